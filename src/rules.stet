@@ -1,0 +1,12 @@
+// How saved rows may change. Each function compares the State before a change with the one after
+// it, and `State.rules` refuses the change unless they're all true.
+import ./state { State }
+
+pub fn names_are_own(before: State, after: State, user_id: Str) -> Bool {
+  after.names.all_changes(before.names, (id, _, _) => id == user_id)
+}
+
+pub fn contests_are_own(before: State, after: State, user_id: Str) -> Bool {
+  after.contests.all_old_rows(before.contests, contest => contest.organizer_id == user_id)
+    and after.contests.all_new_values(before.contests, it => it.organizer_id, id => id == user_id)
+}

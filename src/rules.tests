@@ -1,0 +1,36 @@
+// These tests break each rule on purpose. The mutations never do, so nothing else would notice if a
+// rule were weakened or removed.
+import server/saved_state
+import ./roles { Role }
+import ./state { Brief, Contest }
+
+fn organized_by(organizer_id: Str) -> Contest {
+  Contest { organizer_id, brief: Brief { title: "Our boat", description: "" } }
+}
+
+// Ann organizes the contest "boat".
+fn sample() -> State {
+  var db = State {}
+  db.contests.insert("boat", organized_by("ann"))
+  db
+}
+
+fn allows(before: State, user_id: Str, role: Int = 0, make_edit: fn(edit State)) -> Bool {
+  var after = copy before, tx = saved_state.fake_tx(user_id, Moment.epoch(), role)
+  make_edit(edit after)
+  saved_state.run_rules(before, after, edit tx)
+  tx.broken_rule is none
+}
+
+test "only staff can set someone else's name" {
+  expect allows(sample(), "ann", db => db.names.put("ann", "Ann"))
+  expect not allows(sample(), "bo", db => db.names.put("ann", "Ann"))
+  expect allows(sample(), "bo", role: Role.staff.rank(), db => db.names.put("ann", "Ann"))
+}
+
+test "only its organizer can change a contest" {
+  expect allows(sample(), "bo", db => db.contests.put("band", organized_by("bo")))
+  expect not allows(sample(), "bo", db => db.contests.put("band", organized_by("ann")))
+  expect not allows(sample(), "bo", db => db.contests.put("boat", organized_by("bo")))
+  expect not allows(sample(), "bo", db => db.contests.remove("boat"))
+}
