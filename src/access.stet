@@ -1,9 +1,47 @@
 // Who may do what. Queries and mutations get their rows from these functions, and don't test the
 // user themselves.
-import server/backend { User }
+import calls
 import ./state { Contest, State }
 
-// The user's contests, newest first, each with its id.
-pub fn contests(db: State, user: User) -> List<(Text, Contest)> {
-  db.contests.all().reversed().to_list().filter(((_, contest)) => contest.organizer_id == user.id)
+// One member's place in one contest. Only this module can make a Seat, so code that takes one can't
+// skip the test.
+pub check Seat {
+  pub readonly contest_id: Text,
+  pub readonly user_id: Text,
+  pub readonly contest: Contest,
+}
+
+// A stranger gets the same refusal whether or not the contest exists.
+pub fn seat(db: State, user_id: Str, contest_id: Str) -> Seat {
+  claim succeeds == (db.contests.has(contest_id) and db.members.has((contest_id, user_id)))
+
+  if db.members.has((contest_id, user_id)) and db.contests.get(contest_id) is some(contest) {
+    return Seat { contest_id, user_id, contest }
+  }
+
+  fail calls.not_found("That contest doesn't exist, or you aren't in it.")
+}
+
+// The newest contest comes first.
+pub fn seats(db: State, user_id: Str) -> List<Seat> {
+  keys = db.members.all_with_key(it => it.user, user_id).reversed().keys()
+  keys.map(((contest_id, _)) => seat(db, user_id, contest_id))
+}
+
+pub fn Seat.is_organizer(self) -> Bool { @contest.organizer_id == @user_id }
+
+pub fn own_contest(db: State, user_id: Str, contest_id: Str) -> Contest {
+  found = seat(db, user_id, contest_id)
+  if not found.is_organizer() { fail calls.forbidden("Only the organizer can do that.") }
+  found.contest
+}
+
+// Only the organizer decides who gets the link.
+pub fn invitation_code(seat: Seat) -> Text? {
+  if seat.is_organizer() { seat.contest.invitation_code } else { none }
+}
+
+pub fn invited_to(db: State, code: Str) -> (Text, Contest) {
+  db.contests.find(it => it.invitation_code, code)
+    else fail calls.not_found("That invitation doesn't work. Ask the organizer for a new link.")
 }

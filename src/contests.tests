@@ -1,9 +1,14 @@
 import test_tabs { css, open_tab }
-import server/scenarios
+import server/scenarios { TestClient }
 import ./account { join_by_form, joined }
 import ./main { play }
 
 with scenarios
+
+// Starts a contest, and returns its id.
+pub fn started_by(organizer: TestClient, title: Str = "Our boat") -> Text {
+  organizer.send(Server.contests.start(Brief { title, description: "A small red ferry" }))
+}
 
 test "a newcomer starts two contests, and sees the newest first" with test_tabs {
   play(() => {

@@ -10,3 +10,9 @@ pub fn contests_are_own(before: State, after: State, user_id: Str) -> Bool {
   after.contests.all_old_rows(before.contests, contest => contest.organizer_id == user_id)
     and after.contests.all_new_values(before.contests, it => it.organizer_id, id => id == user_id)
 }
+
+pub fn members_join_themselves(before: State, after: State, user_id: Str) -> Bool {
+  after.members.all_changes(before.members, ((contest_id, member_id), was, _) => {
+    was is none and member_id == user_id and after.contests.has(contest_id)
+  })
+}

@@ -2,16 +2,20 @@
 // rule were weakened or removed.
 import server/saved_state
 import ./roles { Role }
-import ./state { Brief, Contest }
+import ./state { Brief, Contest, Member }
 
 fn organized_by(organizer_id: Str) -> Contest {
-  Contest { organizer_id, brief: Brief { title: "Our boat", description: "" } }
+  brief = Brief { title: "Our boat", description: "" }
+  Contest { organizer_id, brief, invitation_code: "new code" }
 }
 
-// Ann organizes the contest "boat".
+const member = Member { joined_at: Moment.epoch() }
+
+// Ann organizes the contest "boat", and Bo has joined it.
 fn sample() -> State {
   var db = State {}
-  db.contests.insert("boat", organized_by("ann"))
+  db.contests.insert("boat", Contest { ..organized_by("ann"), invitation_code: "code" })
+  for id in ["ann", "bo"] { db.members.insert(("boat", id), member) }
   db
 }
 
@@ -33,4 +37,11 @@ test "only its organizer can change a contest" {
   expect not allows(sample(), "bo", db => db.contests.put("band", organized_by("ann")))
   expect not allows(sample(), "bo", db => db.contests.put("boat", organized_by("bo")))
   expect not allows(sample(), "bo", db => db.contests.remove("boat"))
+}
+
+test "people only join for themselves" {
+  expect allows(sample(), "cy", db => db.members.put(("boat", "cy"), member))
+  expect not allows(sample(), "ann", db => db.members.put(("boat", "cy"), member))
+  expect not allows(sample(), "cy", db => db.members.put(("band", "cy"), member))
+  expect not allows(sample(), "bo", db => db.members.remove(("boat", "ann")))
 }

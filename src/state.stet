@@ -18,12 +18,32 @@ pub type Description = Text where it.char_count() <= 1_000, "Keep this to 1,000 
 
 pub data Brief { title: Title, description: Description }
 
-pub data Contest { organizer_id: Text, brief: Brief }
+pub data Contest { organizer_id: Text, brief: Brief, invitation_code: Text }
+
+pub data ContestIndexes { invitation_code: store.Index<Text> }
+
+pub ContestIndexes is store.Indexes<Text, Contest> {
+  fn add_keys(edit self, _id: Text, contest: Contest) {
+    @invitation_code.add_unique(contest.invitation_code)
+  }
+}
+
+// A contest's id, and then a user's.
+pub type MemberKey = (Text, Text)
+
+pub data Member { joined_at: Moment }
+
+pub data MemberIndexes { user: store.Index<Text> }
+
+pub MemberIndexes is store.Indexes<MemberKey, Member> {
+  fn add_keys(edit self, key: MemberKey, _member: Member) { @user.add(key.1) }
+}
 
 pub type State {
   // By user id. Show these to others, and not email addresses.
   pub names: store.Table<Text, UserName> = store.Table(),
-  pub contests: store.Table<Text, Contest> = store.Table(),  // by id
+  pub contests: store.Table<Text, Contest, store.InMemory, ContestIndexes> = store.Table(),
+  pub members: store.Table<MemberKey, Member, store.InMemory, MemberIndexes> = store.Table(),
 }
 
 pub State is store.Tables
@@ -49,7 +69,7 @@ pub State is saved_state.Stored {
   // also has `stet prove` show that no mutation or job can break that rule.
   fn rules(before: State, after: State, edit tx: saved_state.Tx) {
     // A new table won't compile until it's listed here. Give it a rule too.
-    State { names: _, contests: _ } = after
+    State { names: _, contests: _, members: _ } = after
 
     tx.guard_rule(
       "only staff can set someone else's name",
@@ -61,5 +81,11 @@ pub State is saved_state.Stored {
       rules.contests_are_own(before, after, tx.user_id),
     )
     proved require kept_organizers
+
+    kept_members = tx.keeps_rule(
+      "people only join for themselves",
+      rules.members_join_themselves(before, after, tx.user_id),
+    )
+    proved require kept_members
   }
 }

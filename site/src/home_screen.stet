@@ -27,5 +27,5 @@ view HomeScreen() at "/" in Shell {
 }
 
 view ContestCard(contest: Summary) {
-  <li class="contest card"><h2>{contest.title}</h2></li>
+  <li class="contest card"><h2><a href="/contests/{contest.id}">{contest.title}</a></h2></li>
 }

@@ -18,8 +18,8 @@ view NewContestScreen() at "/new" in Shell {
       edits={edit @draft}
       key={1}
       on.submit={
-        _ = await Server.contests.start(form)
-        router.push("/")
+        id = await Server.contests.start(form)
+        router.replace("/contests/{id}")
       }
     >
       <BriefFields brief={edit @draft}/>

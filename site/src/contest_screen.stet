@@ -1,0 +1,25 @@
+// One contest: its brief, what this member has to do next, and who else is in it.
+import ../../src/overview
+import ./layout { Shell }
+import ./members_panel { MembersPanel }
+import ./organizer_panel { OrganizerPanel }
+
+view ContestScreen(id: Text) at "/contests/{id}" in Shell {
+  live contest = await Server.overview.show(id)
+
+  <title>{@contest.brief.title}</title>
+  <main class="flow">
+    <header>
+      <hgroup>
+        <h1>{@contest.brief.title}</h1>
+        <p class="description">{@contest.brief.description}</p>
+      </hgroup>
+    </header>
+    <div class="contest-body">
+      <aside class="stack">
+        if @contest.is_organizer { <OrganizerPanel contest={@contest}/> }
+        <MembersPanel contest={@contest}/>
+      </aside>
+    </div>
+  </main>
+}

@@ -1,0 +1,37 @@
+// All that a member's screen shows of one contest.
+import server/backend { User }
+import ./access { Seat }
+import ./account
+import ./contests { Brief }
+import ./state { State }
+
+pub data Participant { key id: Text, name: Text, is_organizer: Bool }
+
+pub data Overview {
+  id: Text,
+  brief: Brief,
+  is_organizer: Bool,
+  invitation_code: Text?,
+  participants: List<Participant>,
+}
+
+export query show(user: User, db: State, id: Text) -> Overview {
+  seat = access.seat(db, user.id, id)
+  Overview {
+    id,
+    brief: seat.contest.brief,
+    is_organizer: seat.is_organizer(),
+    invitation_code: access.invitation_code(seat),
+    participants: participants(db, seat),
+  }
+}
+
+// They're in the order that they joined.
+fn participants(db: State, seat: Seat) -> List<Participant> {
+  rows = db.members.all().under(seat.contest_id).to_list().sorted_by(row => row.1.joined_at)
+  rows.map((((_, id), _)) => Participant {
+    id,
+    name: account.name_of(db, id),
+    is_organizer: id == seat.contest.organizer_id,
+  })
+}
