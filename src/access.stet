@@ -1,6 +1,7 @@
 // Who may do what. Queries and mutations get their rows from these functions, and don't test the
 // user themselves.
 import calls
+import server/private_rows { Private }
 import ./state { Contest, State }
 
 // One member's place in one contest. Only this module can make a Seat, so code that takes one can't
@@ -44,4 +45,18 @@ pub fn invitation_code(seat: Seat) -> Text? {
 pub fn invited_to(db: State, code: Str) -> (Text, Contest) {
   db.contests.find(it => it.invitation_code, code)
     else fail calls.not_found("That invitation doesn't work. Ask the organizer for a new link.")
+}
+
+// ## Names
+
+// Every function that calls this has to test that its caller may see the row.
+fn unseal<T: Copy + Owned>(row: Private<T>) -> T {
+  row.read(private_rows.read_as(row.owner)) else panic("a row can be read as its owner")
+}
+
+pub data OwnIdea { key id: Text, name: Text }
+
+pub fn own_ideas(db: State, seat: Seat) -> List<OwnIdea> {
+  rows = db.ideas.all().under((seat.contest_id, seat.user_id)).to_list()
+  rows.map(((key, idea)) => OwnIdea { id: key.2, name: unseal(idea).name })
 }

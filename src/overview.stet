@@ -5,7 +5,12 @@ import ./account
 import ./contests { Brief }
 import ./state { State }
 
-pub data Participant { key id: Text, name: Text, is_organizer: Bool }
+pub type OwnIdea = access.OwnIdea
+
+pub data Participant { key id: Text, name: Text, is_organizer: Bool, idea_count: Int }
+
+// What the member has to do next, with just the names that they may see for it.
+pub type Step = | suggest(List<OwnIdea>)
 
 pub data Overview {
   id: Text,
@@ -13,6 +18,7 @@ pub data Overview {
   is_organizer: Bool,
   invitation_code: Text?,
   participants: List<Participant>,
+  step: Step,
 }
 
 export query show(user: User, db: State, id: Text) -> Overview {
@@ -23,6 +29,7 @@ export query show(user: User, db: State, id: Text) -> Overview {
     is_organizer: seat.is_organizer(),
     invitation_code: access.invitation_code(seat),
     participants: participants(db, seat),
+    step: :suggest(access.own_ideas(db, seat)),
   }
 }
 
@@ -33,5 +40,6 @@ fn participants(db: State, seat: Seat) -> List<Participant> {
     id,
     name: account.name_of(db, id),
     is_organizer: id == seat.contest.organizer_id,
+    idea_count: db.ideas.count_under((seat.contest_id, id)),
   })
 }

@@ -4,6 +4,7 @@ import server/http
 import ./account
 import ./account_mail
 import ./contests
+import ./ideas
 import ./invitations
 import ./overview
 import ./people
@@ -21,6 +22,7 @@ pub fn config() -> http.Config {
 pub fn add(edit router: backend.Router) {
   account.add_routes(edit router)
   contests.add_routes(edit router)
+  ideas.add_routes(edit router)
   invitations.add_routes(edit router)
   overview.add_routes(edit router)
   people.add_routes(edit router)

@@ -16,3 +16,11 @@ pub fn members_join_themselves(before: State, after: State, user_id: Str) -> Boo
     was is none and member_id == user_id and after.contests.has(contest_id)
   })
 }
+
+pub fn ideas_are_own(before: State, after: State, user_id: Str) -> Bool {
+  after.ideas.all_changes(before.ideas, ((contest_id, author_id, _), _, idea) => {
+    author_id == user_id
+      and before.members.has((contest_id, user_id))
+      and (idea is none or idea?.owner == user_id)
+  })
+}

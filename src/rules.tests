@@ -1,8 +1,9 @@
 // These tests break each rule on purpose. The mutations never do, so nothing else would notice if a
 // rule were weakened or removed.
+import server/private_rows { Private }
 import server/saved_state
 import ./roles { Role }
-import ./state { Brief, Contest, Member }
+import ./state { Brief, Contest, Idea, Member }
 
 fn organized_by(organizer_id: Str) -> Contest {
   brief = Brief { title: "Our boat", description: "" }
@@ -11,11 +12,16 @@ fn organized_by(organizer_id: Str) -> Contest {
 
 const member = Member { joined_at: Moment.epoch() }
 
-// Ann organizes the contest "boat", and Bo has joined it.
+fn add_idea(edit db: State, author_id: Str, name: Str) {
+  db.ideas.put(("boat", author_id, name), Private(author_id, Idea { name }))
+}
+
+// Ann organizes the contest "boat". Bo has joined it, and suggested Puffin.
 fn sample() -> State {
   var db = State {}
   db.contests.insert("boat", Contest { ..organized_by("ann"), invitation_code: "code" })
   for id in ["ann", "bo"] { db.members.insert(("boat", id), member) }
+  add_idea(edit db, "bo", "Puffin")
   db
 }
 
@@ -44,4 +50,12 @@ test "people only join for themselves" {
   expect not allows(sample(), "ann", db => db.members.put(("boat", "cy"), member))
   expect not allows(sample(), "cy", db => db.members.put(("band", "cy"), member))
   expect not allows(sample(), "bo", db => db.members.remove(("boat", "ann")))
+}
+
+test "only its author can add or remove an idea" {
+  expect allows(sample(), "bo", db => add_idea(edit db, "bo", "Tern"))
+  expect allows(sample(), "bo", db => db.ideas.remove(("boat", "bo", "Puffin")))
+  expect not allows(sample(), "ann", db => add_idea(edit db, "bo", "Tern"))
+  expect not allows(sample(), "ann", db => db.ideas.remove(("boat", "bo", "Puffin")))
+  expect not allows(sample(), "mal", db => add_idea(edit db, "mal", "Spam"))
 }

@@ -1,8 +1,10 @@
 // What the server saves. Rows are held in memory, and each change is synced to a log on disk before
 // the reply is sent. rules.stet says how they may change, and access.stet who may see them.
 import server/members
+import server/private_rows { Private }
 import server/saved_state
 import server/store
+import ../share/limits { max_ideas_each, max_name_length }
 import ./roles { Role }
 import ./rules
 
@@ -16,7 +18,13 @@ pub type Title = Text
 
 pub type Description = Text where it.char_count() <= 1_000, "Keep this to 1,000 characters."
 
-pub data Brief { title: Title, description: Description }
+pub type IdeaLimit = Int where 1 <= it <= max_ideas_each, "Choose a number from 1 to 10."
+
+pub type Name = Text
+  where not it.is_blank() and it.char_count() <= max_name_length,
+    "Enter a name of up to 40 characters."
+
+pub data Brief { title: Title, description: Description, ideas_each: IdeaLimit = 3 }
 
 pub data Contest { organizer_id: Text, brief: Brief, invitation_code: Text }
 
@@ -39,11 +47,18 @@ pub MemberIndexes is store.Indexes<MemberKey, Member> {
   fn add_keys(edit self, key: MemberKey, _member: Member) { @user.add(key.1) }
 }
 
+// A contest's id, its author's, and then the idea's own.
+pub type IdeaKey = (Text, Text, Text)
+
+pub data Idea { name: Text }
+
+// Only access.stet can look inside what's `Private`.
 pub type State {
   // By user id. Show these to others, and not email addresses.
   pub names: store.Table<Text, UserName> = store.Table(),
   pub contests: store.Table<Text, Contest, store.InMemory, ContestIndexes> = store.Table(),
   pub members: store.Table<MemberKey, Member, store.InMemory, MemberIndexes> = store.Table(),
+  pub ideas: store.Table<IdeaKey, Private<Idea>> = store.Table(),
 }
 
 pub State is store.Tables
@@ -69,7 +84,7 @@ pub State is saved_state.Stored {
   // also has `stet prove` show that no mutation or job can break that rule.
   fn rules(before: State, after: State, edit tx: saved_state.Tx) {
     // A new table won't compile until it's listed here. Give it a rule too.
-    State { names: _, contests: _, members: _ } = after
+    State { names: _, contests: _, members: _, ideas: _ } = after
 
     tx.guard_rule(
       "only staff can set someone else's name",
@@ -87,5 +102,11 @@ pub State is saved_state.Stored {
       rules.members_join_themselves(before, after, tx.user_id),
     )
     proved require kept_members
+
+    kept_authors = tx.keeps_rule(
+      "only its author can add or remove an idea",
+      rules.ideas_are_own(before, after, tx.user_id),
+    )
+    proved require kept_authors
   }
 }

@@ -1,8 +1,9 @@
 // One contest: its brief, what this member has to do next, and who else is in it.
-import ../../src/overview
+import ../../src/overview { Overview }
 import ./layout { Shell }
 import ./members_panel { MembersPanel }
 import ./organizer_panel { OrganizerPanel }
+import ./suggest_step { SuggestStep }
 
 view ContestScreen(id: Text) at "/contests/{id}" in Shell {
   live contest = await Server.overview.show(id)
@@ -16,10 +17,17 @@ view ContestScreen(id: Text) at "/contests/{id}" in Shell {
       </hgroup>
     </header>
     <div class="contest-body">
+      <div class="step stack"><CurrentStep contest={@contest}/></div>
       <aside class="stack">
         if @contest.is_organizer { <OrganizerPanel contest={@contest}/> }
         <MembersPanel contest={@contest}/>
       </aside>
     </div>
   </main>
+}
+
+view CurrentStep(contest: Overview) {
+  match contest.step {
+    :suggest(mine) => <SuggestStep contest={contest} mine={mine}/>
+  }
 }

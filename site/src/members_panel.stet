@@ -18,5 +18,10 @@ view MemberRow(person: Participant) {
       <span class="member-name">{person.name}</span>
       if person.is_organizer { <small class="muted">"Organizer"</small> }
     </div>
+    if person.idea_count == 0 {
+      <span class="badge">"No ideas yet"</span>
+    } else {
+      <span class="badge success">{person.idea_count.with_noun("idea", "ideas")}</span>
+    }
   </li>
 }

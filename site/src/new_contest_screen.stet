@@ -48,4 +48,10 @@ pub view BriefFields(edit brief: Draft<Brief>) {
       ></textarea>
     </label>
   </div>
+  <Field
+    label="How many names can each person suggest?"
+    type="number"
+    value={edit @brief.ideas_each}
+    required
+  />
 }

@@ -1,0 +1,5 @@
+// A list that's much longer couldn't be read in one sitting.
+pub const max_ideas = 200
+
+pub const max_ideas_each = 10
+pub const max_name_length = 40

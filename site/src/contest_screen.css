@@ -1,0 +1,7 @@
+.contest-body { display: grid; grid-template-columns: minmax(0, 1fr); gap: 2rem; align-items: start }
+aside :global(h2) { font-size: 1.05rem }
+.step :global(h2) { font-size: 1.4rem }
+
+@media (min-width: 60rem) {
+  .contest-body { grid-template-columns: minmax(0, 1fr) 19rem }
+}

@@ -1,0 +1,2 @@
+.suggest { align-items: start }
+.suggest > div { flex: 1 }

@@ -1,0 +1,95 @@
+import tasks
+import test_tabs { BrowserTab, css }
+import server/scenarios { TestClient, wait }
+import ./account { joined }
+import ./contests { started_by }
+import ./invitations { new_member }
+import ./main { play }
+import ./overview { OwnIdea }
+
+with scenarios
+
+pub fn own_ideas(member: TestClient, id: Str) -> List<OwnIdea> {
+  :suggest(mine) = member.send(Server.overview.show(id)).step
+  mine
+}
+
+fn suggest_by_form(tab: BrowserTab, name: Str) {
+  tab.type("Your idea", name)
+  tab.click("Suggest it")
+}
+
+test "a member suggests names up to the limit, and takes one back" with test_tabs {
+  play(() => {
+    ann = joined("ann")
+    tab = ann.open_tab("/contests/{started_by(ann)}")
+    for name in ["Puffin", " Red Herring ", "Tern"] { suggest_by_form(tab, name) }
+    expect tab.texts(css(".note-name")) == ["Puffin", "Red Herring", "Tern"]
+    expect not tab.is_visible("Suggest it")
+
+    tab.click("Take back Red Herring")
+    expect tab.texts(css(".note-name")) == ["Puffin", "Tern"]
+    expect tab.is_visible("You have 1 suggestion left.")
+  })
+}
+
+test "a name that can't be used is explained" with test_tabs {
+  play(() => {
+    ann = joined("ann")
+    tab = ann.open_tab("/contests/{started_by(ann)}")
+    suggest_by_form(tab, "Red Herring")
+    suggest_by_form(tab, "red-herring")
+    expect tab.is_visible("You've already suggested “Red Herring”.")
+    suggest_by_form(tab, "?!")
+    expect tab.is_visible("A name needs a letter or a digit.")
+    suggest_by_form(tab, "a".repeat(41))
+    expect tab.is_visible("Enter a name of up to 40 characters.")
+  })
+}
+
+test "the organizer sees how many ideas each member has, but only their own names" with test_tabs {
+  play(() => {
+    ann = joined("ann")
+    id = started_by(ann)
+    (bo, _) = (new_member(ann, id, "bo"), new_member(ann, id, "cy"))
+    for name in ["Puffin", "Red Herring"] { bo.send(Server.ideas.suggest(id, name)) }
+    ann.send(Server.ideas.suggest(id, "PUFFIN"))
+
+    tab = ann.open_tab("/contests/{id}")
+    expect tab.texts(css(".note-name")) == ["PUFFIN"]
+    expect tab.texts(css(".members .badge")) == ["1 idea", "2 ideas", "No ideas yet"]
+    expect not tab.received_text().contains("Herring")
+  })
+}
+
+test "a stranger can't suggest a name, and nobody can take back another's" {
+  play(() => {
+    ann = joined("ann")
+    id = started_by(ann)
+    bo = new_member(ann, id, "bo")
+    expect joined("mal").send(Server.ideas.suggest(id, "Spam")) fails e and e.kind is :not_found
+    bo.send(Server.ideas.suggest(id, "Puffin"))
+    ann.send(Server.ideas.take_back(id, own_ideas(bo, id)[0].id))
+    expect own_ideas(bo, id).size == 1
+  })
+}
+
+test "five suggestions at once can't get past a limit of three" {
+  play(() => {
+    ann = joined("ann")
+    id = started_by(ann)
+    replies = tasks.map_index(5, i => ann.post_call(Server.ideas.suggest(id, "Boat {i}")))
+    expect replies.count(reply => reply.status() == 200) == 3 and own_ideas(ann, id).size == 3
+  })
+}
+
+test "a name is suggested once, whatever the network does" with test_tabs {
+  play(() => {
+    ann = joined("ann")
+    tab = ann.open_tab("/contests/{started_by(ann)}")
+    tab.set_network(each(:lost_request(1), :lost_reply(1), :repeat(5s)))
+    suggest_by_form(tab, "Puffin")
+    wait(45s)
+    expect tab.texts(css(".note-name")) == ["Puffin"] and tab.value("Your idea") == ""
+  })
+}
