@@ -47,6 +47,12 @@ pub fn invited_to(db: State, code: Str) -> (Text, Contest) {
     else fail calls.not_found("That invitation doesn't work. Ask the organizer for a new link.")
 }
 
+pub fn check_gathering(seat: Seat) {
+  if seat.contest.schedule is not :gathering {
+    fail calls.invalid("The voting has opened, so the list can't change.")
+  }
+}
+
 // ## Names
 
 // Every function that calls this has to test that its caller may see the row.
@@ -57,6 +63,9 @@ fn unseal<T: Copy + Owned>(row: Private<T>) -> T {
 pub data OwnIdea { key id: Text, name: Text }
 
 pub fn own_ideas(db: State, seat: Seat) -> List<OwnIdea> {
+  claim if succeeds { seat.contest.schedule is :gathering }
+
+  check_gathering(seat)
   rows = db.ideas.all().under((seat.contest_id, seat.user_id)).to_list()
   rows.map(((key, idea)) => OwnIdea { id: key.2, name: unseal(idea).name })
 }

@@ -1,9 +1,12 @@
 import server/access_test { Customer }
-import server/scenarios { anonymous }
+import server/scenarios { TestClient, anonymous }
 import server/two_worlds
 import ./account { joined, signed_in }
+import ./contests { started_by }
 import ./main { play }
 import ./people { invited }
+import ./ideas
+import ./organizing
 
 // This fails if a user can see or change what's another's, or use what's only for staff. It finds
 // each export by itself, so keep it when you replace the example. If the app is meant to share
@@ -47,6 +50,7 @@ fn set_up_users(name: Str) -> Customer {
   expect signed_out.post("/_calls/sign_out", "").status() == 204
   ((clerk, _), (leaver, leaver_id)) =
     (invited("clerk-{name}", :staff), invited("left-{name}", :staff))
+  hold_contests(user, name)
   Customer {
     people: [user],
     staff: [copy admin, copy clerk],  // They may see every user's data.
@@ -54,4 +58,16 @@ fn set_up_users(name: Str) -> Customer {
     refused: [(signed_out, "/_calls/account/my_name"), (clerk, only_for_admins)],
     leavers: [(leaver, admin.new_call(Server.people.set_disabled(leaver_id, true)))],
   }
+}
+
+// Leaves them with one contest that's gathering ideas, and one that's being voted on.
+fn hold_contests(user: TestClient, name: Str) {
+  (gathering, voting) = (started_by(user, "{name}'s boat"), started_by(user, "{name}'s band"))
+  for idea in ["{name} one", "{name} two"] {
+    user.send(Server.ideas.suggest(gathering, idea))
+    user.send(Server.ideas.suggest(voting, idea))
+  }
+
+  user.send(Server.organizing.open_voting(voting, Clock.now() + 2h))
+  user.send(Server.organizing.extend(voting, Clock.now() + 3h))
 }

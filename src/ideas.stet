@@ -14,6 +14,7 @@ pub type Name = state.Name
 // what's on the list.
 export mutation suggest(edit db: State, edit tx: Tx, id: Text, name: Name) {
   seat = access.seat(db, tx.user_id, id)
+  access.check_gathering(seat)
   key = matching.key(name)
   if key.is_empty() {
     fail calls.invalid("A name needs a letter or a digit.", field: "name")
@@ -41,5 +42,6 @@ export mutation suggest(edit db: State, edit tx: Tx, id: Text, name: Name) {
 // It's harmless to take back an idea that has already gone.
 export mutation take_back(edit db: State, edit tx: Tx, id: Text, idea_id: Text) {
   seat = access.seat(db, tx.user_id, id)
+  access.check_gathering(seat)
   db.ideas.remove((id, seat.user_id, idea_id))
 }

@@ -10,7 +10,7 @@ import ./overview { OwnIdea }
 with scenarios
 
 pub fn own_ideas(member: TestClient, id: Str) -> List<OwnIdea> {
-  :suggest(mine) = member.send(Server.overview.show(id)).step
+  :suggest(mine) = member.send(Server.overview.show(id)).step else panic("the voting is open")
   mine
 }
 

@@ -1,5 +1,6 @@
 // All that a member's screen shows of one contest.
-import server/backend { User }
+import server/backend { Now, User }
+import ../share/schedule { Phase, Schedule }
 import ./access { Seat }
 import ./account
 import ./contests { Brief }
@@ -10,7 +11,7 @@ pub type OwnIdea = access.OwnIdea
 pub data Participant { key id: Text, name: Text, is_organizer: Bool, idea_count: Int }
 
 // What the member has to do next, with just the names that they may see for it.
-pub type Step = | suggest(List<OwnIdea>)
+pub type Step = suggest(List<OwnIdea>) | watch
 
 pub data Overview {
   id: Text,
@@ -18,10 +19,13 @@ pub data Overview {
   is_organizer: Bool,
   invitation_code: Text?,
   participants: List<Participant>,
+  schedule: Schedule,
+  phase: Phase,
   step: Step,
+  next_change: Moment?,  // when this will be out of date, even if nobody does anything
 }
 
-export query show(user: User, db: State, id: Text) -> Overview {
+export query show(user: User, now: Now, db: State, id: Text) -> Overview {
   seat = access.seat(db, user.id, id)
   Overview {
     id,
@@ -29,8 +33,15 @@ export query show(user: User, db: State, id: Text) -> Overview {
     is_organizer: seat.is_organizer(),
     invitation_code: access.invitation_code(seat),
     participants: participants(db, seat),
-    step: :suggest(access.own_ideas(db, seat)),
+    schedule: seat.contest.schedule,
+    phase: seat.contest.schedule.phase(now),
+    step: step(db, seat),
+    next_change: seat.contest.schedule.next_change(now),
   }
+}
+
+fn step(db: State, seat: Seat) -> Step {
+  if seat.contest.schedule is :gathering { :suggest(access.own_ideas(db, seat)) } else { :watch }
 }
 
 // They're in the order that they joined.

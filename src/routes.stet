@@ -6,6 +6,7 @@ import ./account_mail
 import ./contests
 import ./ideas
 import ./invitations
+import ./organizing
 import ./overview
 import ./people
 import ./reset
@@ -24,6 +25,7 @@ pub fn add(edit router: backend.Router) {
   contests.add_routes(edit router)
   ideas.add_routes(edit router)
   invitations.add_routes(edit router)
+  organizing.add_routes(edit router)
   overview.add_routes(edit router)
   people.add_routes(edit router)
   reset.add_routes(edit router)

@@ -24,3 +24,21 @@ pub fn ideas_are_own(before: State, after: State, user_id: Str) -> Bool {
       and (idea is none or idea?.owner == user_id)
   })
 }
+
+pub fn list_is_fixed(before: State, after: State) -> Bool {
+  after.ideas.all_changes(before.ideas, (key, _, _) => {
+    before.contests.get(key.0) is some(contest) and contest.schedule is :gathering
+  })
+}
+
+// A vote doesn't go back to gathering ideas, and a closed contest doesn't reopen.
+pub fn contests_go_forward(before: State, after: State, now: Moment) -> Bool {
+  after.contests.all_changes(before.contests, (_, old_contest, new_contest) => {
+    was = old_contest?.schedule else return true
+    match was.phase(now) {
+      :suggesting => true
+      :ticking | :recalling => new_contest is some(contest) and contest.schedule is not :gathering
+      :closed => new_contest?.schedule == was
+    }
+  })
+}

@@ -2,6 +2,7 @@
 // rule were weakened or removed.
 import server/private_rows { Private }
 import server/saved_state
+import ../share/schedule { Schedule }
 import ./roles { Role }
 import ./state { Brief, Contest, Idea, Member }
 
@@ -25,8 +26,25 @@ fn sample() -> State {
   db
 }
 
-fn allows(before: State, user_id: Str, role: Int = 0, make_edit: fn(edit State)) -> Bool {
-  var after = copy before, tx = saved_state.fake_tx(user_id, Moment.epoch(), role)
+fn reschedule(edit db: State, schedule: Schedule) {
+  _ = db.contests.update("boat", contest => { contest.schedule = schedule })
+}
+
+// Ticks are due at hour 100, so it closes at hour 148.
+fn voting() -> State {
+  var db = sample()
+  reschedule(edit db, :voting(Moment.epoch() + 100h))
+  db
+}
+
+fn allows(
+  before: State,
+  user_id: Str,
+  role: Int = 0,
+  at: Duration = 0s,
+  make_edit: fn(edit State),
+) -> Bool {
+  var after = copy before, tx = saved_state.fake_tx(user_id, Moment.epoch() + at, role)
   make_edit(edit after)
   saved_state.run_rules(before, after, edit tx)
   tx.broken_rule is none
@@ -58,4 +76,17 @@ test "only its author can add or remove an idea" {
   expect not allows(sample(), "ann", db => add_idea(edit db, "bo", "Tern"))
   expect not allows(sample(), "ann", db => db.ideas.remove(("boat", "bo", "Puffin")))
   expect not allows(sample(), "mal", db => add_idea(edit db, "mal", "Spam"))
+}
+
+test "the list is fixed once the voting is open" {
+  expect not allows(voting(), "bo", db => add_idea(edit db, "bo", "Tern"))
+  expect not allows(voting(), "bo", db => db.ideas.remove(("boat", "bo", "Puffin")))
+}
+
+test "a contest never goes back" {
+  later = Schedule.voting(Moment.epoch() + 200h)
+  expect allows(voting(), "ann", at: 147h, db => reschedule(edit db, later))
+  expect not allows(voting(), "ann", at: 148h, db => reschedule(edit db, later))
+  expect not allows(voting(), "ann", db => reschedule(edit db, :gathering))
+  expect not allows(voting(), "ann", db => db.contests.remove("boat"))
 }

@@ -5,6 +5,7 @@ import server/private_rows { Private }
 import server/saved_state
 import server/store
 import ../share/limits { max_ideas_each, max_name_length }
+import ../share/schedule { Schedule }
 import ./roles { Role }
 import ./rules
 
@@ -26,7 +27,12 @@ pub type Name = Text
 
 pub data Brief { title: Title, description: Description, ideas_each: IdeaLimit = 3 }
 
-pub data Contest { organizer_id: Text, brief: Brief, invitation_code: Text }
+pub data Contest {
+  organizer_id: Text,
+  brief: Brief,
+  invitation_code: Text,
+  schedule: Schedule = :gathering,
+}
 
 pub data ContestIndexes { invitation_code: store.Index<Text> }
 
@@ -108,5 +114,13 @@ pub State is saved_state.Stored {
       rules.ideas_are_own(before, after, tx.user_id),
     )
     proved require kept_authors
+
+    kept_list =
+      tx.keeps_rule("the list is fixed once the voting is open", rules.list_is_fixed(before, after))
+    proved require kept_list
+
+    kept_order =
+      tx.keeps_rule("a contest never goes back", rules.contests_go_forward(before, after, tx.now))
+    proved require kept_order
   }
 }

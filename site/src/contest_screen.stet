@@ -3,12 +3,15 @@ import ../../src/overview { Overview }
 import ./layout { Shell }
 import ./members_panel { MembersPanel }
 import ./organizer_panel { OrganizerPanel }
+import ./refresh { RefreshAt }
 import ./suggest_step { SuggestStep }
+import ./timeline { Timeline }
 
 view ContestScreen(id: Text) at "/contests/{id}" in Shell {
   live contest = await Server.overview.show(id)
 
   <title>{@contest.brief.title}</title>
+  <RefreshAt at={@contest.next_change}/>
   <main class="flow">
     <header>
       <hgroup>
@@ -16,6 +19,7 @@ view ContestScreen(id: Text) at "/contests/{id}" in Shell {
         <p class="description">{@contest.brief.description}</p>
       </hgroup>
     </header>
+    <Timeline schedule={@contest.schedule} current={@contest.phase}/>
     <div class="contest-body">
       <div class="step stack"><CurrentStep contest={@contest}/></div>
       <aside class="stack">
@@ -29,5 +33,6 @@ view ContestScreen(id: Text) at "/contests/{id}" in Shell {
 view CurrentStep(contest: Overview) {
   match contest.step {
     :suggest(mine) => <SuggestStep contest={contest} mine={mine}/>
+    :watch => <h2>"The ideas are in"</h2>
   }
 }

@@ -4,10 +4,66 @@ import icons { Icon }
 import widgets/dialog
 import widgets/toasts
 import ../../src/invitations
+import ../../src/organizing
 import ../../src/overview { Overview }
+import ./deadline_dialog { DeadlineDialog }
 
 pub view OrganizerPanel(contest: Overview) {
+  if contest.phase is :suggesting {
+    <OpeningCard contest={contest}/>
+  } else if contest.phase is not :closed and contest.schedule is :voting(ticks_due) {
+    <VotingCard contest={contest} ticks_due={ticks_due}/>
+  }
   if contest.invitation_code is some(code) { <InvitationCard id={contest.id} code={code}/> }
+}
+
+view OpeningCard(contest: Overview) {
+  live idea_count = contest.participants.sum(person => person.idea_count)
+  var suggested: Moment? = none
+
+  <section class="card stack" aria-label="Organize">
+    <h2>"{@idea_count.with_noun("idea", "ideas")} so far"</h2>
+    <p class="muted">
+      "Open the voting once everyone has had their say. It takes at least two ideas."
+    </p>
+    <button disabled={@idea_count < 2} on.click={@suggested = Clock.now() + 72h}>
+      "Open the voting"
+    </button>
+    if @suggested is some(suggested) {
+      <DeadlineDialog
+        title="Open the voting?"
+        accept="Open it"
+        suggested={suggested}
+        on.choose={await Server.organizing.open_voting(contest.id, value)}
+        on.close={@suggested = none}
+      >
+        "After this, nobody can add a name or take one back."
+      </DeadlineDialog>
+    }
+  </section>
+}
+
+view VotingCard(contest: Overview, ticks_due: Moment) {
+  var suggested: Moment? = none
+
+  <section class="card stack" aria-label="Organize">
+    <h2>"The vote is under way"</h2>
+    <p class="muted">"It will close by itself."</p>
+    <div class="row">
+      <button on.click={@suggested = max(ticks_due, Clock.now()) + 24h}>"Allow more time"</button>
+    </div>
+    if @suggested is some(suggested) {
+      <DeadlineDialog
+        title="Allow more time?"
+        accept="Move the deadline"
+        suggested={suggested}
+        on.choose={await Server.organizing.extend(contest.id, value)}
+        on.close={@suggested = none}
+      >
+        "Those who haven't ticked yet will have until then."
+      </DeadlineDialog>
+    }
+  </section>
 }
 
 view InvitationCard(id: Text, code: Text) {

@@ -1,0 +1,38 @@
+// When each thing can be done. A contest's phase follows from the clock, so a deadline holds even
+// if the server is down when it passes.
+
+// How long a voter waits between ticking and recalling.
+pub const forgetting_time = 24h
+
+// The close is this long after ticks are due, which gives the last voter a day to forget and then a
+// day to come back.
+pub const recall_period = 48h
+
+// What the organizer has decided so far.
+pub type Schedule = gathering | voting(ticks_due: Moment) | closed_early(at: Moment)
+
+// A voter whose day is up can recall during `ticking` as well as during `recalling`.
+pub type Phase = suggesting | ticking | recalling | closed
+
+pub fn Schedule.phase(self, now: Moment) -> Phase {
+  match self {
+    :gathering => :suggesting
+    :voting(ticks_due) if now < ticks_due => :ticking
+    :voting(ticks_due) if now < ticks_due + recall_period => :recalling
+    :voting(_) | :closed_early(_) => :closed
+  }
+}
+
+pub fn Schedule.closes_at(self) -> Moment? {
+  match self {
+    :gathering => none
+    :voting(ticks_due) => ticks_due + recall_period
+    :closed_early(at) => at
+  }
+}
+
+// When the phase will next change by itself.
+pub fn Schedule.next_change(self, now: Moment) -> Moment? {
+  :voting(ticks_due) = self else return none
+  [ticks_due, ticks_due + recall_period].first_where(at => now < at)
+}

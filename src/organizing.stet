@@ -1,0 +1,47 @@
+// What an organizer does to move their contest along.
+import calls
+import server/backend { Tx }
+import ./access
+import ./state { Contest, State }
+
+const longest_vote = 365 * 24h
+
+export mutation open_voting(edit db: State, edit tx: Tx, id: Text, ticks_due: Moment) {
+  contest = access.own_contest(db, tx.user_id, id)
+  if contest.schedule is not :gathering {
+    fail calls.invalid("The voting has already been opened.")
+  }
+
+  if db.ideas.count_under(id) < 2 {
+    fail calls.invalid("Wait until there are at least two ideas to vote on.")
+  }
+
+  check_deadline(ticks_due, tx.now)
+  db.contests.put(id, Contest { ..contest, schedule: :voting(ticks_due) })
+}
+
+// The close moves by as much as the deadline does.
+export mutation extend(edit db: State, edit tx: Tx, id: Text, ticks_due: Moment) {
+  contest = access.own_contest(db, tx.user_id, id)
+  if ticks_due <= running_deadline(contest, tx.now) {
+    fail calls.invalid("Choose a time that's later than the current deadline.")
+  }
+
+  check_deadline(ticks_due, tx.now)
+  db.contests.put(id, Contest { ..contest, schedule: :voting(ticks_due) })
+}
+
+// Returns when ticks are due, or fails if the vote isn't under way.
+fn running_deadline(contest: Contest, now: Moment) -> Moment {
+  if contest.schedule.phase(now) is :closed {
+    fail calls.invalid("This contest has already closed.")
+  }
+
+  :voting(ticks_due) = contest.schedule else fail calls.invalid("The voting hasn't opened yet.")
+  ticks_due
+}
+
+fn check_deadline(ticks_due: Moment, now: Moment) {
+  if ticks_due <= now { fail calls.invalid("That time has already passed.") }
+  if ticks_due > now + longest_vote { fail calls.invalid("Choose a time within the next year.") }
+}

@@ -1,0 +1,100 @@
+import test_tabs { css, open_blank_tab }
+import server/scenarios { TestClient, wait }
+import ./account { joined, sign_in_by_form }
+import ./contests { started_by }
+import ./ideas { own_ideas }
+import ./invitations { new_member }
+import ./main { play }
+
+with scenarios
+
+// A contest that Ann organizes.
+pub data Crew { id: Text, ann: TestClient, bo: TestClient, cy: TestClient }
+
+// There are five ideas but only four names, since Bo and Cy both thought of Red Herring.
+pub fn crew_with_ideas() -> Crew {
+  ann = joined("ann")
+  id = started_by(ann)
+  (bo, cy) = (new_member(ann, id, "bo"), new_member(ann, id, "cy"))
+  ann.send(Server.ideas.suggest(id, "Puffin"))
+  for name in ["Red Herring", "Ferry Godmother"] { bo.send(Server.ideas.suggest(id, name)) }
+  for name in ["red-herring", "Tide & Seek"] { cy.send(Server.ideas.suggest(id, name)) }
+  Crew { id, ann, bo, cy }
+}
+
+// Ticks are due in two hours, so it closes in 50.
+pub fn crew_voting() -> Crew {
+  crew = crew_with_ideas()
+  crew.ann.send(Server.organizing.open_voting(crew.id, Clock.now() + 2h))
+  crew
+}
+
+test "the organizer opens the voting in their own time zone, and extends it" with test_tabs {
+  play(() => {
+    Crew { id, bo, .. } = crew_with_ideas()
+    tab = open_blank_tab()
+    tab.set_time_zone("Asia/Tokyo")
+    tab.visit("/contests/{id}")
+    sign_in_by_form(tab, "ann", "a-password")
+    tab.click("Open the voting")
+    tab.type("Ticks are due on", "2027-02-28")
+    tab.click("Open it")
+    expect tab.is_visible("That time has already passed.")
+    tab.type("Ticks are due on", "2027-03-03")
+    tab.click("Open it")
+    expect tab.texts(css(".timeline small"))
+      == ["Finished", "By Mar 3, 5:00 PM", "A day after you tick", "Mar 5, 5:00 PM"]
+
+    tab.click("Allow more time")
+    tab.type("Ticks are due on", "2027-03-02")
+    tab.click("Move the deadline")
+    expect tab.is_visible("Choose a time that's later than the current deadline.")
+    tab.type("Ticks are due on", "2027-03-08")
+    tab.click("Move the deadline")
+    expect bo.open_tab("/contests/{id}").is_visible("By Mar 8, 8:00 AM")
+  })
+}
+
+test "only the organizer sets the deadline, and only a sensible one" {
+  play(() => {
+    Crew { id, ann, bo, .. } = crew_with_ideas()
+    soon = Clock.now() + 2h
+    expect bo.send(Server.organizing.open_voting(id, soon)) fails e and e.kind is :forbidden
+    expect ann.send(Server.organizing.extend(id, soon)) fails e
+      and e.message.contains("hasn't opened")
+    expect ann.send(Server.organizing.open_voting(id, soon + 9_000h)) fails e
+      and e.message.contains("next year")
+    expect ann.send(Server.organizing.open_voting(started_by(ann), soon)) fails e
+      and e.message.contains("two ideas")
+
+    ann.send(Server.organizing.open_voting(id, soon))
+    expect ann.send(Server.organizing.open_voting(id, soon)) fails e
+      and e.message.contains("already")
+    expect bo.send(Server.organizing.extend(id, soon + 1h)) fails e and e.kind is :forbidden
+  })
+}
+
+test "the list can't change once the voting is open" {
+  play(() => {
+    Crew { id, ann, bo, .. } = crew_with_ideas()
+    take_back = Server.ideas.take_back(id, own_ideas(bo, id)[0].id)
+    ann.send(Server.organizing.open_voting(id, Clock.now() + 2h))
+    for call in [take_back, Server.ideas.suggest(id, "Latecomer")] {
+      expect bo.send(call) fails e
+        and e.message == "The voting has opened, so the list can't change."
+    }
+  })
+}
+
+test "an open screen follows the deadlines, and a closed contest can't be extended" with test_tabs {
+  play(() => {
+    Crew { id, ann, .. } = crew_voting()
+    wait(49h + 58m)
+    tab = ann.open_tab("/contests/{id}")
+    expect tab.texts(css("[aria-current=step] strong")) == ["Recall"]
+    wait(3m)
+    expect tab.texts(css("[aria-current=step] strong")) == ["Results"]
+    expect ann.send(Server.organizing.extend(id, Clock.now() + 2h)) fails e
+      and e.message == "This contest has already closed."
+  })
+}
