@@ -2,7 +2,9 @@
 // user themselves.
 import calls
 import server/private_rows { Private }
-import ./state { Contest, State }
+import ../share/schedule { Phase }
+import ./entries { Entry, Suggestion }
+import ./state { Contest, MemberKey, State }
 
 // One member's place in one contest. Only this module can make a Seat, so code that takes one can't
 // skip the test.
@@ -29,6 +31,8 @@ pub fn seats(db: State, user_id: Str) -> List<Seat> {
   keys.map(((contest_id, _)) => seat(db, user_id, contest_id))
 }
 
+pub fn Seat.key(self) -> MemberKey { (@contest_id, @user_id) }
+pub fn Seat.phase(self, now: Moment) -> Phase { @contest.schedule.phase(now) }
 pub fn Seat.is_organizer(self) -> Bool { @contest.organizer_id == @user_id }
 
 pub fn own_contest(db: State, user_id: Str, contest_id: Str) -> Contest {
@@ -53,6 +57,18 @@ pub fn check_gathering(seat: Seat) {
   }
 }
 
+pub fn check_may_tick(db: State, seat: Seat, now: Moment) {
+  claim succeeds
+    == (not db.ticks.has(seat.key()) and seat.contest.schedule is :voting(due) and now < due)
+
+  if db.ticks.has(seat.key()) { fail calls.invalid("You've already submitted your ticks.") }
+  match seat.phase(now) {
+    :suggesting => fail calls.invalid("The voting hasn't opened yet.")
+    :ticking => {}
+    :recalling | :closed => fail calls.invalid("It's too late to tick in this contest.")
+  }
+}
+
 // ## Names
 
 // Every function that calls this has to test that its caller may see the row.
@@ -68,4 +84,21 @@ pub fn own_ideas(db: State, seat: Seat) -> List<OwnIdea> {
   check_gathering(seat)
   rows = db.ideas.all().under((seat.contest_id, seat.user_id)).to_list()
   rows.map(((key, idea)) => OwnIdea { id: key.2, name: unseal(idea).name })
+}
+
+// The whole list, in the order that the names were suggested.
+pub fn list(db: State, seat: Seat) -> List<Entry> {
+  claim if db.ticks.has(seat.key()) { fails }
+  claim if seat.contest.schedule is :gathering { fails }
+
+  check_may_see_list(db, seat)
+  rows = db.ideas.all().under(seat.contest_id).to_list().sorted_by(((key, _)) => key.2)
+  entries.merge(rows.map(((key, idea)) => Suggestion { name: unseal(idea).name, author_id: key.1 }))
+}
+
+fn check_may_see_list(db: State, seat: Seat) {
+  if seat.contest.schedule is :gathering { fail calls.forbidden("The voting hasn't opened yet.") }
+  if db.ticks.has(seat.key()) {
+    fail calls.forbidden("The list is hidden until you've saved your recall.")
+  }
 }

@@ -7,6 +7,7 @@ import ./main { play }
 import ./people { invited }
 import ./ideas
 import ./organizing
+import ./voting
 
 // This fails if a user can see or change what's another's, or use what's only for staff. It finds
 // each export by itself, so keep it when you replace the example. If the app is meant to share
@@ -62,12 +63,13 @@ fn set_up_users(name: Str) -> Customer {
 
 // Leaves them with one contest that's gathering ideas, and one that's being voted on.
 fn hold_contests(user: TestClient, name: Str) {
-  (gathering, voting) = (started_by(user, "{name}'s boat"), started_by(user, "{name}'s band"))
+  (gathering, under_way) = (started_by(user, "{name}'s boat"), started_by(user, "{name}'s band"))
   for idea in ["{name} one", "{name} two"] {
     user.send(Server.ideas.suggest(gathering, idea))
-    user.send(Server.ideas.suggest(voting, idea))
+    user.send(Server.ideas.suggest(under_way, idea))
   }
 
-  user.send(Server.organizing.open_voting(voting, Clock.now() + 2h))
-  user.send(Server.organizing.extend(voting, Clock.now() + 3h))
+  user.send(Server.organizing.open_voting(under_way, Clock.now() + 2h))
+  user.send(Server.organizing.extend(under_way, Clock.now() + 3h))
+  user.send(Server.voting.tick(under_way, []))
 }

@@ -1,11 +1,12 @@
 import tasks
 import test_tabs { BrowserTab, css }
 import server/scenarios { TestClient, wait }
+import ./access { OwnIdea }
 import ./account { joined }
 import ./contests { started_by }
 import ./invitations { new_member }
 import ./main { play }
-import ./overview { OwnIdea }
+import ./overview
 
 with scenarios
 

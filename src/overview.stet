@@ -5,13 +5,10 @@ import ./access { Seat }
 import ./account
 import ./contests { Brief }
 import ./state { State }
+import ./steps { Step }
+import ./turns { Turn }
 
-pub type OwnIdea = access.OwnIdea
-
-pub data Participant { key id: Text, name: Text, is_organizer: Bool, idea_count: Int }
-
-// What the member has to do next, with just the names that they may see for it.
-pub type Step = suggest(List<OwnIdea>) | watch
+pub data Participant { key id: Text, name: Text, is_organizer: Bool, idea_count: Int, turn: Turn }
 
 pub data Overview {
   id: Text,
@@ -32,25 +29,22 @@ export query show(user: User, now: Now, db: State, id: Text) -> Overview {
     brief: seat.contest.brief,
     is_organizer: seat.is_organizer(),
     invitation_code: access.invitation_code(seat),
-    participants: participants(db, seat),
+    participants: participants(db, seat, now),
     schedule: seat.contest.schedule,
     phase: seat.contest.schedule.phase(now),
-    step: step(db, seat),
+    step: steps.current(db, seat, now),
     next_change: seat.contest.schedule.next_change(now),
   }
 }
 
-fn step(db: State, seat: Seat) -> Step {
-  if seat.contest.schedule is :gathering { :suggest(access.own_ideas(db, seat)) } else { :watch }
-}
-
 // They're in the order that they joined.
-fn participants(db: State, seat: Seat) -> List<Participant> {
+fn participants(db: State, seat: Seat, now: Moment) -> List<Participant> {
   rows = db.members.all().under(seat.contest_id).to_list().sorted_by(row => row.1.joined_at)
   rows.map((((_, id), _)) => Participant {
     id,
     name: account.name_of(db, id),
     is_organizer: id == seat.contest.organizer_id,
     idea_count: db.ideas.count_under((seat.contest_id, id)),
+    turn: turns.turn_of(db, (seat.contest_id, id), seat.phase(now)),
   })
 }

@@ -42,3 +42,15 @@ pub fn contests_go_forward(before: State, after: State, now: Moment) -> Bool {
     }
   })
 }
+
+// A member saves their own ticks while ticking is open, and they're never edited or removed.
+pub fn ticks_are_final(before: State, after: State, user_id: Str, now: Moment) -> Bool {
+  after.ticks.all_changes(before.ticks, (key, was, ticks) => {
+    was is none
+      and ticks?.at == now
+      and key.1 == user_id
+      and before.members.has(key)
+      and before.contests.get(key.0) is some(contest)
+      and contest.schedule.phase(now) is :ticking
+  })
+}

@@ -4,7 +4,7 @@ import server/private_rows { Private }
 import server/saved_state
 import ../share/schedule { Schedule }
 import ./roles { Role }
-import ./state { Brief, Contest, Idea, Member }
+import ./state { Answer, Brief, Contest, Idea, Member, Ticks }
 
 fn organized_by(organizer_id: Str) -> Contest {
   brief = Brief { title: "Our boat", description: "" }
@@ -89,4 +89,30 @@ test "a contest never goes back" {
   expect not allows(voting(), "ann", at: 148h, db => reschedule(edit db, later))
   expect not allows(voting(), "ann", db => reschedule(edit db, :gathering))
   expect not allows(voting(), "ann", db => db.contests.remove("boat"))
+}
+
+fn add_ticks(edit db: State, voter_id: Str, at: Duration = 0s) {
+  liked = Private(voter_id, Answer { names: ["Puffin"] })
+  db.ticks.put(("boat", voter_id), Ticks { at: Moment.epoch() + at, liked })
+}
+
+// Ann ticked at hour 0.
+fn ticked() -> State {
+  var db = voting()
+  add_ticks(edit db, "ann")
+  db
+}
+
+test "a member ticks for themselves, while ticking is open" {
+  expect allows(voting(), "ann", db => add_ticks(edit db, "ann"))
+  expect not allows(voting(), "ann", db => add_ticks(edit db, "bo"))
+  expect not allows(voting(), "mal", db => add_ticks(edit db, "mal"))
+  expect not allows(sample(), "ann", db => add_ticks(edit db, "ann"))
+  expect not allows(voting(), "ann", at: 100h, db => add_ticks(edit db, "ann", at: 100h))
+}
+
+test "ticks can't be backdated, replaced or removed" {
+  expect not allows(voting(), "ann", at: 24h, db => add_ticks(edit db, "ann", at: 0s))
+  expect not allows(ticked(), "ann", at: 1h, db => add_ticks(edit db, "ann", at: 1h))
+  expect not allows(ticked(), "ann", db => db.ticks.remove(("boat", "ann")))
 }

@@ -58,6 +58,11 @@ pub type IdeaKey = (Text, Text, Text)
 
 pub data Idea { name: Text }
 
+// The names that a voter ticked, or those that they typed.
+pub data Answer { names: List<Text> }
+
+pub data Ticks { at: Moment, liked: Private<Answer> }
+
 // Only access.stet can look inside what's `Private`.
 pub type State {
   // By user id. Show these to others, and not email addresses.
@@ -65,6 +70,7 @@ pub type State {
   pub contests: store.Table<Text, Contest, store.InMemory, ContestIndexes> = store.Table(),
   pub members: store.Table<MemberKey, Member, store.InMemory, MemberIndexes> = store.Table(),
   pub ideas: store.Table<IdeaKey, Private<Idea>> = store.Table(),
+  pub ticks: store.Table<MemberKey, Ticks> = store.Table(),
 }
 
 pub State is store.Tables
@@ -90,7 +96,7 @@ pub State is saved_state.Stored {
   // also has `stet prove` show that no mutation or job can break that rule.
   fn rules(before: State, after: State, edit tx: saved_state.Tx) {
     // A new table won't compile until it's listed here. Give it a rule too.
-    State { names: _, contests: _, members: _, ideas: _ } = after
+    State { names: _, contests: _, members: _, ideas: _, ticks: _ } = after
 
     tx.guard_rule(
       "only staff can set someone else's name",
@@ -122,5 +128,11 @@ pub State is saved_state.Stored {
     kept_order =
       tx.keeps_rule("a contest never goes back", rules.contests_go_forward(before, after, tx.now))
     proved require kept_order
+
+    kept_ticks = tx.keeps_rule(
+      "a member ticks once, before ticks are due",
+      rules.ticks_are_final(before, after, tx.user_id, tx.now),
+    )
+    proved require kept_ticks
   }
 }

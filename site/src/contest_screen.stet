@@ -5,7 +5,9 @@ import ./members_panel { MembersPanel }
 import ./organizer_panel { OrganizerPanel }
 import ./refresh { RefreshAt }
 import ./suggest_step { SuggestStep }
+import ./tick_step { TickStep }
 import ./timeline { Timeline }
+import ./wait_steps { MissedVoteStep, WaitStep }
 
 view ContestScreen(id: Text) at "/contests/{id}" in Shell {
   live contest = await Server.overview.show(id)
@@ -33,6 +35,8 @@ view ContestScreen(id: Text) at "/contests/{id}" in Shell {
 view CurrentStep(contest: Overview) {
   match contest.step {
     :suggest(mine) => <SuggestStep contest={contest} mine={mine}/>
-    :watch => <h2>"The ideas are in"</h2>
+    :tick(choices) => <TickStep id={contest.id} choices={choices}/>
+    :wait(until) => <WaitStep until={until}/>
+    :missed_vote => <MissedVoteStep/>
   }
 }

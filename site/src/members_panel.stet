@@ -18,10 +18,18 @@ view MemberRow(person: Participant) {
       <span class="member-name">{person.name}</span>
       if person.is_organizer { <small class="muted">"Organizer"</small> }
     </div>
-    if person.idea_count == 0 {
-      <span class="badge">"No ideas yet"</span>
-    } else {
-      <span class="badge success">{person.idea_count.with_noun("idea", "ideas")}</span>
-    }
+    (words, is_done) = progress(person)
+    <span class="badge" class.success={is_done}>{words}</span>
   </li>
+}
+
+// What to say of someone, and whether they've done their part.
+fn progress(person: Participant) -> (Text, Bool) {
+  match person.turn {
+    :suggest if person.idea_count == 0 => ("No ideas yet", false)
+    :suggest => (person.idea_count.with_noun("idea", "ideas"), true)
+    :tick => ("Yet to tick", false)
+    :wait(_) => ("Ticked", false)
+    :missed_vote => ("Didn't vote", false)
+  }
 }

@@ -1,7 +1,8 @@
 // The first step, in which a member suggests names.
 import icons { Icon }
+import ../../src/access { OwnIdea }
 import ../../src/ideas
-import ../../src/overview { Overview, OwnIdea }
+import ../../src/overview { Overview }
 
 pub view SuggestStep(contest: Overview, mine: [OwnIdea]) {
   live left = contest.brief.ideas_each - mine.size

@@ -1,0 +1,24 @@
+// What a member sees while there's nothing for them to do.
+import icons { Icon }
+import widgets/relative_time { RelativeTime }
+import ./notice { Notice }
+import ./timeline
+
+pub view WaitStep(until: Moment) {
+  <Notice title="Now sleep on it">
+    view picture() { <Icon name={icons.moon_star}/> }
+    <p>
+      "Your ticks are saved, and the list is hidden. They'll count once you've come back and typed the names that you remember."
+    </p>
+    <strong>"Come back " <RelativeTime at={until}/> ", from {timeline.short(until)}."</strong>
+  </Notice>
+}
+
+pub view MissedVoteStep() {
+  <Notice title="The deadline for ticks has passed">
+    view picture() { <Icon name={icons.hourglass}/> }
+    <p>
+      "You can't vote now unless the organizer allows more time, but you'll see the results at the close."
+    </p>
+  </Notice>
+}

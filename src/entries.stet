@@ -1,0 +1,35 @@
+// The list that people vote on, which has each name once however many of them suggested it.
+import sha256
+import ./matching
+
+pub data Suggestion { name: Text, author_id: Text }
+
+// `letters` is the name's key for matching.
+pub data Entry { name: Text, letters: Text, author_ids: List<Text> }
+
+// Each name keeps the spelling that comes first.
+pub fn merge(suggestions: [Suggestion]) -> List<Entry> {
+  // Whoever suggested a name is one of its authors, however they spelled it.
+  claim every entry in result {
+    every it in suggestions {
+      if matching.key(it.name) == entry.letters { entry.author_ids.has(it.author_id) }
+    }
+  }
+
+  keyed = suggestions.map(it => (matching.key(it.name), it.author_id))
+  var merged = List<Entry>()
+  for suggestion in suggestions {
+    letters = matching.key(suggestion.name)
+    if merged.any(entry => entry.letters == letters) { continue }
+    author_ids = keyed.filter(it => it.0 == letters).map(it => it.1)
+    merged.push(Entry { name: suggestion.name, letters, author_ids })
+  }
+
+  merged
+}
+
+// People best remember the start and the end of a list, so each voter gets an order of their own.
+// It's the same each time that they look.
+pub fn shuffled_for(voter_id: Str, list: [Entry]) -> List<Entry> {
+  list.sorted_by(entry => sha256.sha256("{voter_id} {entry.letters}"))
+}
