@@ -2,9 +2,11 @@
 // user themselves.
 import calls
 import server/private_rows { Private }
-import ../share/schedule { Phase }
+import ../share/schedule { Phase, forgetting_time }
+import ./ballots { Ballot }
 import ./entries { Entry, Suggestion }
 import ./state { Contest, MemberKey, State }
+import ./turns { Turn }
 
 // One member's place in one contest. Only this module can make a Seat, so code that takes one can't
 // skip the test.
@@ -33,6 +35,11 @@ pub fn seats(db: State, user_id: Str) -> List<Seat> {
 
 pub fn Seat.key(self) -> MemberKey { (@contest_id, @user_id) }
 pub fn Seat.phase(self, now: Moment) -> Phase { @contest.schedule.phase(now) }
+
+pub fn Seat.turn(self, db: State, now: Moment) -> Turn {
+  turns.turn_of(db, @key(), @contest.schedule, now)
+}
+
 pub fn Seat.is_organizer(self) -> Bool { @contest.organizer_id == @user_id }
 
 pub fn own_contest(db: State, user_id: Str, contest_id: Str) -> Contest {
@@ -69,6 +76,20 @@ pub fn check_may_tick(db: State, seat: Seat, now: Moment) {
   }
 }
 
+pub fn check_may_recall(db: State, seat: Seat, now: Moment) {
+  claim succeeds
+    == (not db.recalls.has(seat.key())
+      and db.ticks.get(seat.key()) is some(saved)
+      and now >= saved.at + 24h)
+
+  if db.recalls.has(seat.key()) { fail calls.invalid("You've already had your one attempt.") }
+  ticks = db.ticks.get(seat.key())
+    else fail calls.invalid("You can only recall a day after submitting your ticks.")
+  if now < ticks.at + forgetting_time {
+    fail calls.invalid("It hasn't been a day since your ticks yet.")
+  }
+}
+
 // ## Names
 
 // Every function that calls this has to test that its caller may see the row.
@@ -86,9 +107,14 @@ pub fn own_ideas(db: State, seat: Seat) -> List<OwnIdea> {
   rows.map(((key, idea)) => OwnIdea { id: key.2, name: unseal(idea).name })
 }
 
+spec fn owes_recall(db: State, seat: Seat) -> Bool {
+  db.ticks.has((seat.contest_id, seat.user_id))
+    and not db.recalls.has((seat.contest_id, seat.user_id))
+}
+
 // The whole list, in the order that the names were suggested.
 pub fn list(db: State, seat: Seat) -> List<Entry> {
-  claim if db.ticks.has(seat.key()) { fails }
+  claim if owes_recall(db, seat) { fails }
   claim if seat.contest.schedule is :gathering { fails }
 
   check_may_see_list(db, seat)
@@ -98,7 +124,21 @@ pub fn list(db: State, seat: Seat) -> List<Entry> {
 
 fn check_may_see_list(db: State, seat: Seat) {
   if seat.contest.schedule is :gathering { fail calls.forbidden("The voting hasn't opened yet.") }
-  if db.ticks.has(seat.key()) {
+  if db.ticks.has(seat.key()) and not db.recalls.has(seat.key()) {
     fail calls.forbidden("The list is hidden until you've saved your recall.")
   }
+}
+
+// ## Votes
+
+// A voter's own ticks are part of the list, so this is none until their recall is saved.
+pub fn own_ballot(db: State, seat: Seat) -> Ballot? {
+  claim if owes_recall(db, seat) { result is none }
+
+  ballot_at(db, seat.key())
+}
+
+fn ballot_at(db: State, key: MemberKey) -> Ballot? {
+  (ticks, recall) = (try db.ticks.get(key), try db.recalls.get(key))
+  Ballot(key.1, unseal(ticks.liked).names, unseal(recall.typed).names)
 }

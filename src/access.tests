@@ -1,5 +1,5 @@
 import server/access_test { Customer }
-import server/scenarios { TestClient, anonymous }
+import server/scenarios { TestClient, anonymous, wait }
 import server/two_worlds
 import ./account { joined, signed_in }
 import ./contests { started_by }
@@ -69,7 +69,9 @@ fn hold_contests(user: TestClient, name: Str) {
     user.send(Server.ideas.suggest(under_way, idea))
   }
 
-  user.send(Server.organizing.open_voting(under_way, Clock.now() + 2h))
-  user.send(Server.organizing.extend(under_way, Clock.now() + 3h))
+  user.send(Server.organizing.open_voting(under_way, Clock.now() + 200h))
+  user.send(Server.organizing.extend(under_way, Clock.now() + 300h))
   user.send(Server.voting.tick(under_way, []))
+  wait(24h)
+  user.send(Server.voting.recall(under_way, ["{name} one", "{name} three"]))
 }

@@ -31,9 +31,9 @@ export query show(user: User, now: Now, db: State, id: Text) -> Overview {
     invitation_code: access.invitation_code(seat),
     participants: participants(db, seat, now),
     schedule: seat.contest.schedule,
-    phase: seat.contest.schedule.phase(now),
+    phase: seat.phase(now),
     step: steps.current(db, seat, now),
-    next_change: seat.contest.schedule.next_change(now),
+    next_change: turns.next_change(seat.turn(db, now), seat.contest.schedule, now),
   }
 }
 
@@ -45,6 +45,6 @@ fn participants(db: State, seat: Seat, now: Moment) -> List<Participant> {
     name: account.name_of(db, id),
     is_organizer: id == seat.contest.organizer_id,
     idea_count: db.ideas.count_under((seat.contest_id, id)),
-    turn: turns.turn_of(db, (seat.contest_id, id), seat.phase(now)),
+    turn: turns.turn_of(db, (seat.contest_id, id), seat.contest.schedule, now),
   })
 }

@@ -54,3 +54,20 @@ pub fn ticks_are_final(before: State, after: State, user_id: Str, now: Moment) -
       and contest.schedule.phase(now) is :ticking
   })
 }
+
+// A voter saves their own recall a day or more after their ticks, and it's never edited or removed.
+pub fn recalls_are_final(before: State, after: State, user_id: Str, now: Moment) -> Bool {
+  after.recalls.all_changes(before.recalls, (key, was, _) => {
+    was is none
+      and key.1 == user_id
+      and before.ticks.get(key) is some(ticks)
+      and now >= ticks.at + 24h
+  })
+}
+
+pub fn late_recalls_are_marked(before: State, after: State, now: Moment) -> Bool {
+  after.recalls.all_changes(before.recalls, (key, _, recall) => {
+    before.contests.get(key.0) is some(contest)
+      and recall?.is_in_time == (contest.schedule.phase(now) != :closed)
+  })
+}

@@ -4,7 +4,7 @@ import server/private_rows { Private }
 import server/saved_state
 import ../share/schedule { Schedule }
 import ./roles { Role }
-import ./state { Answer, Brief, Contest, Idea, Member, Ticks }
+import ./state { Answer, Brief, Contest, Idea, Member, Recall, Ticks }
 
 fn organized_by(organizer_id: Str) -> Contest {
   brief = Brief { title: "Our boat", description: "" }
@@ -115,4 +115,28 @@ test "ticks can't be backdated, replaced or removed" {
   expect not allows(voting(), "ann", at: 24h, db => add_ticks(edit db, "ann", at: 0s))
   expect not allows(ticked(), "ann", at: 1h, db => add_ticks(edit db, "ann", at: 1h))
   expect not allows(ticked(), "ann", db => db.ticks.remove(("boat", "ann")))
+}
+
+fn add_recall(edit db: State, voter_id: Str, name: Str = "Puffin", is_in_time: Bool = true) {
+  typed = Private(voter_id, Answer { names: [name] })
+  db.recalls.put(("boat", voter_id), Recall { is_in_time, typed })
+}
+
+test "a voter recalls for themselves, at least a day after ticking" {
+  expect allows(ticked(), "ann", at: 24h, db => add_recall(edit db, "ann"))
+  expect not allows(ticked(), "ann", at: 24h - 1ms, db => add_recall(edit db, "ann"))
+  expect not allows(ticked(), "bo", at: 24h, db => add_recall(edit db, each("ann", "bo")))
+}
+
+test "a recall can't be replaced or removed" {
+  var recalled = ticked()
+  add_recall(edit recalled, "ann")
+  expect not allows(recalled, "ann", at: 25h, db => add_recall(edit db, "ann", name: "Tern"))
+  expect not allows(recalled, "ann", at: 25h, db => db.recalls.remove(("boat", "ann")))
+}
+
+test "a recall counts just if it's saved before the close" {
+  expect allows(ticked(), "ann", at: 148h, db => add_recall(edit db, "ann", is_in_time: false))
+  expect not allows(ticked(), "ann", at: 148h, db => add_recall(edit db, "ann"))
+  expect not allows(ticked(), "ann", at: 147h, db => add_recall(edit db, "ann", is_in_time: false))
 }

@@ -63,6 +63,9 @@ pub data Answer { names: List<Text> }
 
 pub data Ticks { at: Moment, liked: Private<Answer> }
 
+// A recall that comes after the close doesn't count, but still lets its voter see the list again.
+pub data Recall { is_in_time: Bool, typed: Private<Answer> }
+
 // Only access.stet can look inside what's `Private`.
 pub type State {
   // By user id. Show these to others, and not email addresses.
@@ -71,6 +74,7 @@ pub type State {
   pub members: store.Table<MemberKey, Member, store.InMemory, MemberIndexes> = store.Table(),
   pub ideas: store.Table<IdeaKey, Private<Idea>> = store.Table(),
   pub ticks: store.Table<MemberKey, Ticks> = store.Table(),
+  pub recalls: store.Table<MemberKey, Recall> = store.Table(),
 }
 
 pub State is store.Tables
@@ -96,7 +100,7 @@ pub State is saved_state.Stored {
   // also has `stet prove` show that no mutation or job can break that rule.
   fn rules(before: State, after: State, edit tx: saved_state.Tx) {
     // A new table won't compile until it's listed here. Give it a rule too.
-    State { names: _, contests: _, members: _, ideas: _, ticks: _ } = after
+    State { names: _, contests: _, members: _, ideas: _, ticks: _, recalls: _ } = after
 
     tx.guard_rule(
       "only staff can set someone else's name",
@@ -134,5 +138,17 @@ pub State is saved_state.Stored {
       rules.ticks_are_final(before, after, tx.user_id, tx.now),
     )
     proved require kept_ticks
+
+    kept_recalls = tx.keeps_rule(
+      "a voter recalls once, at least a day after ticking",
+      rules.recalls_are_final(before, after, tx.user_id, tx.now),
+    )
+    proved require kept_recalls
+
+    kept_close = tx.keeps_rule(
+      "a recall counts just if it's saved before the close",
+      rules.late_recalls_are_marked(before, after, tx.now),
+    )
+    proved require kept_close
   }
 }

@@ -2,9 +2,13 @@
 import calls
 import server/backend { Tx }
 import server/private_rows { Private }
+import ../share/limits { max_ideas }
 import ./access
 import ./entries { Entry }
-import ./state { Answer, State, Ticks }
+import ./state { Answer, Recall, State, Ticks }
+
+// This leaves room for a name that's typed with more spaces or punctuation than it had.
+const max_guess_length = 100
 
 // A voter who likes none of the names can submit no ticks, and still recalls.
 export mutation tick(edit db: State, edit tx: Tx, id: Text, names: List<Text>) {
@@ -27,4 +31,20 @@ fn checked_ticks(list: [Entry], voter_id: Str, names: [Text]) -> Answer {
   }
 
   Answer { names: ticked.map(entry => entry.name) }
+}
+
+// Nothing here reads the list, so a refusal can't tell the voter whether a guess was right.
+export mutation recall(edit db: State, edit tx: Tx, id: Text, names: List<Text>) {
+  seat = access.seat(db, tx.user_id, id)
+  access.check_may_recall(db, seat, tx.now)
+  if names.size > max_ideas {
+    fail calls.invalid("No list has more than {max_ideas} names.")
+  }
+
+  if names.any(name => name.char_count() > max_guess_length) {
+    fail calls.invalid("One of those is too long to be a name. Put each on its own line.")
+  }
+
+  typed = Private(seat.user_id, Answer { names })
+  db.recalls.insert(seat.key(), Recall { is_in_time: seat.phase(tx.now) != :closed, typed })
 }

@@ -1,9 +1,10 @@
 import tasks
 import test_tabs { css }
-import server/scenarios { becomes_true, wait }
+import server/scenarios { becomes_true, kill, start, wait }
 import ./account { joined }
 import ./main { play }
 import ./organizing { Crew, crew_voting, crew_with_ideas }
+import ./overview
 
 with scenarios
 
@@ -61,5 +62,93 @@ test "nobody can tick before the voting opens, or after ticks are due" with test
     wait(61s)
     expect bo.send(ticking) fails e and e.message == "It's too late to tick in this contest."
     expect tab.is_visible("The deadline for ticks has passed")
+  })
+}
+
+// ## Recalling
+
+test "a voter is sent no name until their recall is saved, and then sees how they did"
+    with test_tabs {
+  play(() => {
+    Crew { id, ann, .. } = crew_voting()
+    ann.send(Server.voting.tick(id, ["Red Herring", "Ferry Godmother"]))
+    wait(23h + 59m)
+    tab = ann.open_tab("/contests/{id}")
+    expect tab.is_visible("Now sleep on it")
+    wait(61s)
+    tab.type("One name on each line", "REDHERRING!\n\n tide-seek \nFairy Godmother\npuffin")
+    tab.click("Save my recall")
+    expect tab.is_visible("Save 4 names?")
+    for word in ["Puffin", "Herring", "Ferry", "Seek"] {
+      expect not tab.received_text().contains(word)
+    }
+
+    tab.click("Save and show the list")
+    expect tab.texts(css(".outcome-stuck li")) == ["Red Herring"]
+    expect tab.texts(css(".outcome-only_recalled li")) == ["Tide & Seek"]
+    expect tab.texts(css(".outcome-only_liked li")) == ["Ferry Godmother"]
+    expect tab.texts(css(".outcome-own li")) == ["Puffin"]
+    expect tab.texts(css(".misses li")) == ["Fairy Godmother"]
+    expect tab.texts(css(".members .badge")) == ["Recalled", "Didn't vote", "Didn't vote"]
+  })
+}
+
+test "a recall needs ticks and a day's wait, and there's only one" {
+  play(() => {
+    Crew { id, bo, .. } = crew_voting()
+    recalling = Server.voting.recall(id, [])
+    expect bo.send(recalling) fails e and e.message.contains("after submitting your ticks")
+    bo.send(Server.voting.tick(id, []))
+    wait(24h - 1s)
+    expect bo.send(recalling) fails e and e.message == "It hasn't been a day since your ticks yet."
+    wait(1s)
+    replies = tasks.map_index(3, i => bo.post_call(Server.voting.recall(id, ["Guess {i}"])))
+    expect replies.count(reply => reply.status() < 300) == 1
+    expect bo.send(recalling) fails e and e.message == "You've already had your one attempt."
+  })
+}
+
+test "a recall that's refused for its size doesn't use up the attempt" {
+  play(() => {
+    Crew { id, bo, .. } = crew_voting()
+    bo.send(Server.voting.tick(id, []))
+    wait(24h)
+    dictionary = List.filled_by(201, i => Text("word {i}"))
+    expect bo.send(Server.voting.recall(id, dictionary)) fails e and e.message.contains("200 names")
+    expect bo.send(Server.voting.recall(id, ["a".repeat(101)])) fails e
+      and e.message.contains("too long")
+    bo.send(Server.voting.recall(id, ["Puffin"]))
+  })
+}
+
+test "a lost reply doesn't cost a voter their attempt" with test_tabs {
+  play(() => {
+    Crew { id, bo, .. } = crew_voting()
+    bo.send(Server.voting.tick(id, ["Puffin"]))
+    wait(24h)
+    tab = bo.open_tab("/contests/{id}")
+    tab.type("One name on each line", "puffin")
+    tab.click("Save my recall")
+    tab.set_network(:lost_reply(1))
+    tab.click("Save and show the list")
+    wait(45s)
+    expect tab.texts(css(".outcome-stuck li")) == ["Puffin"]
+    expect not tab.screen().contains("already had")
+  })
+}
+
+test "a restart neither shows the list again nor gives a second attempt" {
+  play(() => {
+    Crew { id, bo, .. } = crew_voting()
+    bo.send(Server.voting.tick(id, ["Puffin"]))
+    kill()
+    start([])
+    expect bo.send(Server.overview.show(id)).step is :wait(_)
+    wait(24h)
+    bo.send(Server.voting.recall(id, []))
+    kill()
+    start([])
+    expect bo.send(Server.voting.recall(id, ["Puffin"])) fails e
+      and e.message.contains("one attempt")
   })
 }

@@ -3,6 +3,8 @@ import ../../src/overview { Overview }
 import ./layout { Shell }
 import ./members_panel { MembersPanel }
 import ./organizer_panel { OrganizerPanel }
+import ./recall_step { RecallStep }
+import ./recap { RecapStep }
 import ./refresh { RefreshAt }
 import ./suggest_step { SuggestStep }
 import ./tick_step { TickStep }
@@ -37,6 +39,8 @@ view CurrentStep(contest: Overview) {
     :suggest(mine) => <SuggestStep contest={contest} mine={mine}/>
     :tick(choices) => <TickStep id={contest.id} choices={choices}/>
     :wait(until) => <WaitStep until={until}/>
+    :recall => <RecallStep id={contest.id} is_closed={contest.phase is :closed}/>
+    :recap(mine) => <RecapStep recap={mine}/>
     :missed_vote => <MissedVoteStep/>
   }
 }

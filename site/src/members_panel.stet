@@ -30,6 +30,9 @@ fn progress(person: Participant) -> (Text, Bool) {
     :suggest => (person.idea_count.with_noun("idea", "ideas"), true)
     :tick => ("Yet to tick", false)
     :wait(_) => ("Ticked", false)
+    :recall => ("Yet to recall", false)
+    :finished(true) => ("Recalled", true)
+    :finished(false) => ("Recalled late", false)
     :missed_vote => ("Didn't vote", false)
   }
 }
