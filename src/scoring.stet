@@ -1,0 +1,60 @@
+// Counting the ballots, and ranking the names.
+import ./ballots { Ballot }
+import ./entries { Entry }
+
+// How many voters liked a name, recalled it, and did both. The last of those is its score.
+pub data Tally { liked: Int, recalled: Int, score: Int }
+
+pub fn tally(entry: Entry, cast: [Ballot]) -> Tally {
+  claim result.liked == cast.count(it => may_score(it, entry) and it.liked.has(entry.letters))
+  claim result.recalled == cast.count(it => may_score(it, entry) and it.recalled.has(entry.letters))
+  claim result.score == cast.count(
+    it => may_score(it, entry) and it.liked.has(entry.letters) and it.recalled.has(entry.letters)
+  )
+
+  Tally {
+    liked: cast.count(ballot => ballot.outcome(entry) is :stuck | :only_liked),
+    recalled: cast.count(ballot => ballot.outcome(entry) is :stuck | :only_recalled),
+    score: cast.count(ballot => ballot.outcome(entry) is :stuck),
+  }
+}
+
+spec fn may_score(ballot: Ballot, entry: Entry) -> Bool {
+  not entry.author_ids.has(ballot.voter_id)
+}
+
+// Whatever an author ticks or types, their own name's figures stay as they were.
+pub fn authors_change_nothing(entry: Entry, take cast: List<Ballot>, take theirs: Ballot) -> Bool {
+  claim result
+
+  if not entry.author_ids.has(theirs.voter_id) { return true }
+  without = tally(entry, cast)
+  cast.push(theirs)
+  tally(entry, cast) == without
+}
+
+pub data Standing { entry: Entry, tally: Tally, rank: Int }
+
+// The best comes first. Names with the same score share a rank, and are in alphabetical order.
+pub fn standings(list: [Entry], cast: [Ballot]) -> List<Standing> {
+  claim result.size == list.size
+  claim every entry in list {
+    any it in result { it.entry == entry }
+  }
+
+  claim every it in result { it.tally == tally(it.entry, cast) }
+  claim every it in result {
+    it.rank == 1 + list.count(other => tally(other, cast).score > it.tally.score)
+  }
+
+  claim every i in 1..result.size { result[i - 1].tally.score >= result[i].tally.score }
+
+  scores = list.map(entry => tally(entry, cast).score)
+  var ranked = list.map(entry => {
+    counted = tally(entry, cast)
+    Standing { entry, tally: counted, rank: 1 + scores.count(score => score > counted.score) }
+  })
+
+  ranked.sort_by(it => (-it.tally.score, it.entry.letters[..]))
+  ranked
+}
