@@ -138,6 +138,19 @@ pub fn own_ballot(db: State, seat: Seat) -> Ballot? {
   ballot_at(db, seat.key())
 }
 
+// The ballots that were finished before the close.
+pub fn counted_ballots(db: State, seat: Seat, now: Moment) -> List<Ballot> {
+  claim if owes_recall(db, seat) or seat.phase(now) != :closed { fails }
+
+  check_may_see_list(db, seat)
+  if seat.phase(now) != :closed {
+    fail calls.forbidden("The votes are hidden until the close.")
+  }
+
+  recalls = db.recalls.all().under(seat.contest_id).to_list()
+  recalls.filter(((_, recall)) => recall.is_in_time).filter_map(((key, _)) => ballot_at(db, key))
+}
+
 fn ballot_at(db: State, key: MemberKey) -> Ballot? {
   (ticks, recall) = (try db.ticks.get(key), try db.recalls.get(key))
   Ballot(key.1, unseal(ticks.liked).names, unseal(recall.typed).names)

@@ -1,5 +1,5 @@
 // What an organizer does to move their contest along.
-import calls
+import calls { Seen }
 import server/backend { Tx }
 import ./access
 import ./state { Contest, State }
@@ -29,6 +29,17 @@ export mutation extend(edit db: State, edit tx: Tx, id: Text, ticks_due: Moment)
 
   check_deadline(ticks_due, tx.now)
   db.contests.put(id, Contest { ..contest, schedule: :voting(ticks_due) })
+}
+
+// `unfinished` is how many voters the organizer was told would lose their vote.
+export mutation close(edit db: State, edit tx: Tx, id: Text, unfinished: Seen<Int>) {
+  contest = access.own_contest(db, tx.user_id, id)
+  _ = running_deadline(contest, tx.now)
+  unfinished.check_unchanged(
+    db.ticks.count_under(id) - db.recalls.count_under(id),
+    message: "Someone has just voted. Check the numbers, and then try again.",
+  )
+  db.contests.put(id, Contest { ..contest, schedule: :closed_early(tx.now) })
 }
 
 // Returns when ticks are due, or fails if the vote isn't under way.

@@ -2,6 +2,7 @@
 import ./access { OwnIdea, Seat }
 import ./ballots { Recap }
 import ./entries
+import ./results { Results }
 import ./state { State }
 
 pub data Choice { key name: Text, is_mine: Bool }
@@ -13,6 +14,7 @@ pub type Step =
   | recall
   | recap(Recap)
   | missed_vote
+  | results(Results)
 
 pub fn current(db: State, seat: Seat, now: Moment) -> Step {
   match seat.turn(db, now) {
@@ -20,7 +22,7 @@ pub fn current(db: State, seat: Seat, now: Moment) -> Step {
     :tick => :tick(choices(db, seat))
     :wait(until) => :wait(until)
     :recall => :recall
-    :finished(_) | :missed_vote => after_voting(db, seat)
+    :finished(_) | :missed_vote => after_voting(db, seat, now)
   }
 }
 
@@ -29,7 +31,8 @@ fn choices(db: State, seat: Seat) -> List<Choice> {
   list.map(entry => Choice { name: entry.name, is_mine: entry.author_ids.has(seat.user_id) })
 }
 
-fn after_voting(db: State, seat: Seat) -> Step {
+fn after_voting(db: State, seat: Seat, now: Moment) -> Step {
+  if seat.phase(now) is :closed { return :results(results.of(db, seat, now)) }
   ballot = access.own_ballot(db, seat) else return :missed_vote
   :recap(ballot.recap(access.list(db, seat)))
 }

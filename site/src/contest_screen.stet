@@ -6,6 +6,7 @@ import ./organizer_panel { OrganizerPanel }
 import ./recall_step { RecallStep }
 import ./recap { RecapStep }
 import ./refresh { RefreshAt }
+import ./results_step { ResultsStep }
 import ./suggest_step { SuggestStep }
 import ./tick_step { TickStep }
 import ./timeline { Timeline }
@@ -38,9 +39,10 @@ view CurrentStep(contest: Overview) {
   match contest.step {
     :suggest(mine) => <SuggestStep contest={contest} mine={mine}/>
     :tick(choices) => <TickStep id={contest.id} choices={choices}/>
-    :wait(until) => <WaitStep until={until}/>
+    :wait(until) => <WaitStep until={until} is_closed={contest.phase is :closed}/>
     :recall => <RecallStep id={contest.id} is_closed={contest.phase is :closed}/>
     :recap(mine) => <RecapStep recap={mine}/>
     :missed_vote => <MissedVoteStep/>
+    :results(results) => <ResultsStep results={results}/>
   }
 }

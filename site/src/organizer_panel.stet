@@ -6,6 +6,7 @@ import widgets/toasts
 import ../../src/invitations
 import ../../src/organizing
 import ../../src/overview { Overview }
+import ./close_dialog { CloseDialog }
 import ./deadline_dialog { DeadlineDialog }
 
 pub view OrganizerPanel(contest: Overview) {
@@ -44,14 +45,22 @@ view OpeningCard(contest: Overview) {
 }
 
 view VotingCard(contest: Overview, ticks_due: Moment) {
+  live finished = contest.participants.count(person => person.turn is :finished(_))
+  var is_closing = false
   var suggested: Moment? = none
 
   <section class="card stack" aria-label="Organize">
-    <h2>"The vote is under way"</h2>
-    <p class="muted">"It will close by itself."</p>
+    <h2>"{@finished} of {contest.participants.size} finished voting"</h2>
+    <p class="muted">
+      "The contest closes by itself, but you needn't wait once everyone has recalled."
+    </p>
     <div class="row">
       <button on.click={@suggested = max(ticks_due, Clock.now()) + 24h}>"Allow more time"</button>
+      <button on.click={@is_closing = true}>"Close now"</button>
     </div>
+    if @is_closing {
+      <CloseDialog contest={contest} on.close={@is_closing = false}/>
+    }
     if @suggested is some(suggested) {
       <DeadlineDialog
         title="Allow more time?"

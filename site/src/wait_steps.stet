@@ -4,11 +4,15 @@ import widgets/relative_time { RelativeTime }
 import ./notice { Notice }
 import ./timeline
 
-pub view WaitStep(until: Moment) {
+pub view WaitStep(until: Moment, is_closed: Bool) {
   <Notice title="Now sleep on it">
     view picture() { <Icon name={icons.moon_star}/> }
     <p>
-      "Your ticks are saved, and the list is hidden. They'll count once you've come back and typed the names that you remember."
+      if is_closed {
+        "The organizer closed the contest early, so your vote won't count. You'll see the results once you've tried your recall."
+      } else {
+        "Your ticks are saved, and the list is hidden. They'll count once you've come back and typed the names that you remember."
+      }
     </p>
     <strong>"Come back " <RelativeTime at={until}/> ", from {timeline.short(until)}."</strong>
   </Notice>

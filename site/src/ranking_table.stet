@@ -1,0 +1,48 @@
+// Every name with its figures, in a table that can be sorted by any of them.
+import fields
+import locale
+import extra/data_table
+import ../../src/results { RankedName }
+
+data Row { rank: Int, name: Text, authors: Text, liked: Int, recalled: Int, score: Int }
+
+Row is fields.Fields
+
+fn Row.new(ranked: RankedName) -> Row {
+  RankedName { rank, name, authors, liked, recalled, score } = ranked
+  Row { rank, name, authors: locale.list(authors), liked, recalled, score }
+}
+
+pub view RankingTable(ranking: [RankedName], voter_count: Int) {
+  live columns = [
+    data_table.column("rank", "Rank"),
+    data_table.column("name", "Name", cell_class: "wrap card-top"),
+    data_table.column("liked", "Liked"),
+    data_table.column("recalled", "Remembered"),
+    data_table.column("score", "Both"),
+  ]
+  live rows = ranking.map(ranked => Row(ranked))
+  live table = data_table.table(@rows, row => row.name, @columns, default_sort: "rank")
+
+  <data_table.Table table={@table} label="Ranking">
+    view cell(row, field) {
+      match field {
+        "name" => <div class="name">
+          <span class="note-name">{row.name}</span><small class="muted">{row.authors}</small>
+        </div>
+        "score" => <ScoreBar score={row.score} out_of={voter_count}/>
+        else => "{@table.cell_text(row, field)}"
+      }
+    }
+  </data_table.Table>
+  if @table.page_count > 1 { <data_table.Footer table={@table}/> }
+}
+
+view ScoreBar(score: Int, out_of: Int) {
+  <span class="score">
+    <span class="track wide-only">
+      <span class="fill" style.width="{100 * score / max(out_of, 1)}%"></span>
+    </span>
+    <strong>"{score}"</strong>
+  </span>
+}

@@ -1,0 +1,79 @@
+// The last step: the winner, and how every name did.
+import icons { Icon }
+import locale
+import widgets/tabs
+import ../../src/results { RankedName, Results }
+import ./notice { Notice }
+import ./ranking_table { RankingTable }
+import ./recap { RecapGroups }
+
+table Tab  | label: Str {
+  everyone | "Everyone's votes"
+  own      | "Your recall"
+}
+
+pub view ResultsStep(results: Results) {
+  var selected = Tab.everyone
+
+  <Winners results={results}/>
+  if results.recap is some(recap) {
+    <tabs.Tabs
+      id="results"
+      aria-label="Results"
+      items={Tab.all}
+      selected={@selected}
+      on.select={@selected = value}
+    >
+      view label(tab) { {tab.label} }
+    </tabs.Tabs>
+    <tabs.Panel id="results" class="stack">
+      match @selected {
+        :everyone => <Totals results={results}/>
+        :own => <RecapGroups recap={recap}/>
+      }
+    </tabs.Panel>
+  } else {
+    <Totals results={results}/>
+  }
+}
+
+view Winners(results: Results) {
+  live winners = results.ranking.filter(it => it.rank == 1 and it.score > 0)
+
+  if @winners.first() is some(first) {
+    voters = "{first.score} of {results.voter_count.with_noun("voter", "voters")}"
+    <div class="card winners">
+      <h2>
+        if @winners.size == 1 { "The name that stuck" } else { "{@winners.size} names tied" }
+      </h2>
+      <ul>
+        for winner in @winners { <WinningNote winner={winner}/> }
+      </ul>
+      <p>"{voters} both liked and remembered {if @winners.size == 1 { "it" } else { "each" }}."</p>
+    </div>
+  } else {
+    <Notice title="Nothing stuck">
+      view picture() { <Icon name={icons.wind}/> }
+      <p>"Nobody both liked and remembered any name, so there's no winner."</p>
+    </Notice>
+  }
+}
+
+view WinningNote(winner: RankedName) {
+  <li class="note">
+    <span class="note-name">{winner.name}</span>
+    <small>"Suggested by {locale.list(winner.authors)}"</small>
+  </li>
+}
+
+view Totals(results: Results) {
+  <h2>"The ranking"</h2>
+  <p class="muted counted">
+    "This counts the {results.voter_count.with_noun("voter", "voters")} who ticked and then recalled"
+    if results.unfinished_count > 0 {
+      ", and leaves out {results.unfinished_count} who didn't come back in time"
+    }
+    ". Authors don't count for their own names."
+  </p>
+  <RankingTable ranking={results.ranking} voter_count={results.voter_count}/>
+}

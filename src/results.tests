@@ -1,0 +1,121 @@
+import calls { Seen }
+import test_tabs { BrowserTab, css }
+import server/scenarios { TestClient, wait }
+import ./invitations { new_member }
+import ./main { play }
+import ./organizing { Crew, crew_voting }
+import ./voting
+
+with scenarios
+
+// Four people finish voting. Ed, who is returned too, only ticks. Without Ed and each name's
+// authors:
+//
+//     Name             By      Liked by     Recalled by  Both
+//     Puffin           Ann     Bo, Cy       Bo, Cy, Di   2
+//     Ferry Godmother  Bo      Ann, Cy, Di  Di           1
+//     Red Herring      Bo, Cy  Ann          Di           0
+//     Tide & Seek      Cy      Bo           Ann          0
+pub fn crew_after_votes() -> (Crew, TestClient) {
+  crew = crew_voting()
+  Crew { id, ann, bo, cy } = crew
+  (di, ed) = (new_member(ann, id, "di"), new_member(ann, id, "ed"))
+  ann.send(Server.voting.tick(id, ["Ferry Godmother", "Red Herring"]))
+  bo.send(Server.voting.tick(id, ["Puffin", "Tide & Seek"]))
+  cy.send(Server.voting.tick(id, ["Puffin", "Ferry Godmother"]))
+  di.send(Server.voting.tick(id, ["Ferry Godmother"]))
+  ed.send(Server.voting.tick(id, ["Ferry Godmother"]))
+  wait(24h)
+  ann.send(Server.voting.recall(id, ["Puffin", "tide seek", "Fairy Godmother"]))
+  bo.send(Server.voting.recall(id, ["puffin", "Red Herring", "Ferry Godmother"]))
+  cy.send(Server.voting.recall(id, ["PUFFIN", "Puffin!", "Red Herring"]))
+  di.send(Server.voting.recall(id, ["Puffin", "ferrygodmother", "red herring"]))
+  (crew, ed)
+}
+
+fn expect_ranking(tab: BrowserTab) {
+  expect tab.texts(css("td:nth-child(1)")) == ["1", "2", "3", "3"]
+  expect tab.texts(css("td .note-name"))
+    == ["Puffin", "Ferry Godmother", "Red Herring", "Tide & Seek"]
+  expect tab.texts(css("td small")) == ["ann", "bo", "bo and cy", "cy"]
+  expect tab.texts(css("td:nth-child(3)")) == ["2", "3", "1", "1"]
+  expect tab.texts(css("td:nth-child(4)")) == ["3", "1", "1", "1"]
+  expect tab.texts(css("td .score")) == ["2", "1", "0", "0"]
+  expect tab.has_text(
+    css(".counted"),
+    "the 4 voters who ticked and then recalled, and leaves out 1 who",
+  )
+}
+
+test "the results appear at the close, and not before" with test_tabs {
+  play(() => {
+    (Crew { id, ann, .. }, _) = crew_after_votes()
+    wait(25h + 59m)
+    tab = ann.open_tab("/contests/{id}")
+    expect tab.is_visible("Your vote is in")
+    wait(2m)
+    expect tab.texts(css(".winners .note-name")) == ["Puffin"]
+    expect tab.is_visible("2 of 4 voters both liked and remembered it.")
+    expect_ranking(tab)
+    expect tab.attribute(css("tr:first-child .fill"), "style") is some(style)
+      and style.contains("50%")
+    tab.click("Your recall")
+    expect tab.texts(css(".misses li")) == ["Fairy Godmother"]
+  })
+}
+
+test "a late voter has to recall before seeing the results, and doesn't change them"
+    with test_tabs {
+  play(() => {
+    (crew, ed) = crew_after_votes()
+    wait(26h)
+    tab = ed.open_tab("/contests/{crew.id}")
+    expect tab.is_visible(
+      "The contest has closed, so this won't count. Save it to see the results."
+    )
+    expect not tab.received_text().contains("Puffin")
+    tab.type("One name on each line", "Ferry Godmother")
+    tab.click("Save my recall")
+    tab.click("Save and show the list")
+    expect_ranking(tab)
+  })
+}
+
+test "an organizer who closes early is told who is left out, and still has to wait" with test_tabs {
+  play(() => {
+    Crew { id, ann, bo, .. } = crew_voting()
+    ann.send(Server.voting.tick(id, ["Red Herring"]))
+    tab = ann.open_tab("/contests/{id}")
+    tab.click("Close now")
+    expect tab.is_visible("1 voter has ticked but not yet recalled, and won't be counted.")
+    tab.click("Close the contest")
+    expect tab.is_visible("Now sleep on it") and not tab.is_visible("Close now")
+    expect bo.open_tab("/contests/{id}").is_visible("Nothing stuck")
+    expect bo.send(Server.voting.tick(id, [])) fails e and e.message.contains("too late")
+  })
+}
+
+test "only the organizer can close, and not if someone has ticked since they looked" {
+  play(() => {
+    Crew { id, ann, bo, .. } = crew_voting()
+    closing = Server.organizing.close(id, Seen.of(0))
+    expect bo.send(closing) fails e and e.kind is :forbidden
+    bo.send(Server.voting.tick(id, []))
+    expect ann.send(closing) fails e and e.code == "changed_elsewhere"
+    ann.send(Server.organizing.close(id, Seen.of(1)))
+    expect ann.send(closing) fails e and e.message == "This contest has already closed."
+  })
+}
+
+test "names that tie win together" with test_tabs {
+  play(() => {
+    Crew { id, ann, cy, .. } = crew_voting()
+    ann.send(Server.voting.tick(id, ["Red Herring", "Tide & Seek"]))
+    wait(24h)
+    ann.send(Server.voting.recall(id, ["Red Herring", "Tide & Seek"]))
+    ann.send(Server.organizing.close(id, Seen.of(0)))
+    tab = cy.open_tab("/contests/{id}")
+    expect tab.is_visible("2 names tied") and not tab.is_visible("Your recall")
+    expect tab.texts(css(".winners .note-name")) == ["Red Herring", "Tide & Seek"]
+  })
+}
