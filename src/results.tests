@@ -119,3 +119,23 @@ test "names that tie win together" with test_tabs {
     expect tab.texts(css(".winners .note-name")) == ["Red Herring", "Tide & Seek"]
   })
 }
+
+test "the chart puts each name above its likes and level with its recalls" with test_tabs {
+  play(() => {
+    (Crew { id, ann, .. }, _) = crew_after_votes()
+    wait(26h)
+    tab = ann.open_tab("/contests/{id}")
+    expect tab.texts(css(".wide-only .label")) == ["Puffin", "Ferry Godmother", "Red Herring +1"]
+    expect tab.texts(css(".wide-only .winner .label")) == ["Puffin"]
+    expect_dot(tab, "Puffin", liked: 2, recalled: 3)
+    expect_dot(tab, "Ferry Godmother", liked: 3, recalled: 1)
+    expect_dot(tab, "Red Herring and Tide & Seek", liked: 1, recalled: 1)
+  })
+}
+
+fn expect_dot(tab: BrowserTab, names: Str, liked: Int, recalled: Int) {
+  dot = css(".wide-only [aria-label='{names}: liked by {liked}, remembered by {recalled}']")
+  expect tab.attribute(dot, "cx") == tab.attribute(css(".wide-only .x-mark", text: "{liked}"), "x")
+  expect tab.attribute(dot, "cy")
+    == tab.attribute(css(".wide-only .y-mark", text: "{recalled}"), "y")
+}

@@ -3,6 +3,7 @@ import icons { Icon }
 import locale
 import widgets/tabs
 import ../../src/results { RankedName, Results }
+import ./chart { Chart }
 import ./notice { Notice }
 import ./ranking_table { RankingTable }
 import ./recap { RecapGroups }
@@ -67,6 +68,10 @@ view WinningNote(winner: RankedName) {
 }
 
 view Totals(results: Results) {
+  if results.voter_count > 0 {
+    <h2>"Liking against recall"</h2>
+    <Chart ranking={results.ranking}/>
+  }
   <h2>"The ranking"</h2>
   <p class="muted counted">
     "This counts the {results.voter_count.with_noun("voter", "voters")} who ticked and then recalled"

@@ -1,0 +1,93 @@
+// The chart of liking against recall.
+import locale
+import ../../src/results { RankedName }
+import ./chart_layout { Area, Axes, Dot, Point }
+
+// A phone gets a layout of its own, since the wide one's words would shrink too far.
+pub view Chart(ranking: [RankedName]) {
+  live points = ranking.map(it => Point {
+    name: it.name,
+    liked: it.liked,
+    recalled: it.recalled,
+    score: it.score,
+  })
+
+  <figure>
+    <div class="wide-only"><Plot points={@points} width={680} height={440}/></div>
+    <div class="narrow-only"><Plot points={@points} width={360} height={400}/></div>
+    <figcaption class="muted">
+      "The bigger a dot, the more people both liked and remembered that name. Point at one for its names and figures."
+    </figcaption>
+  </figure>
+}
+
+view Plot(points: [Point], width: Int, height: Int) {
+  live axes = Axes(points, Area { x: 44, y: 1, width: width - 45, height: height - 47 })
+  live best_score = points.first()?.score else 0
+
+  <svg viewBox="0 0 {width} {height}" role="group" aria-label="Liking against recall">
+    <Grid axes={@axes}/>
+    <Captions frame={@axes.frame}/>
+    for dot in chart_layout.dots(points, @axes) key dot.best.name {
+      <NameDot dot={dot} is_winner={@best_score > 0 and dot.best.score == @best_score}/>
+    }
+  </svg>
+}
+
+view Grid(axes: Axes) {
+  live frame = axes.frame
+
+  <rect class="frame" x={@frame.x} y={@frame.y} width={@frame.width} height={@frame.height} rx="6"/>
+  for mark in axes.marks() {
+    <line x1={axes.x(mark)} x2={axes.x(mark)} y1={@frame.y} y2={@frame.bottom()}/>
+    <line x1={@frame.x} x2={@frame.right()} y1={axes.y(mark)} y2={axes.y(mark)}/>
+    <text class="x-mark" x={axes.x(mark)} y={@frame.bottom() + 13} text-anchor="middle">
+      "{mark}"
+    </text>
+    <text class="y-mark" x={@frame.x - 7} y={axes.y(mark)} text-anchor="end">"{mark}"</text>
+  }
+}
+
+view Captions(frame: Area) {
+  <text class="axis" x={frame.x + frame.width / 2} y={frame.bottom() + 35}>
+    "People who liked it"
+  </text>
+  <text class="axis" transform="rotate(-90)" x={-frame.y - frame.height / 2} y="9">
+    "People who remembered it"
+  </text>
+  <text class="corner" x={frame.x + 8} y={frame.y + 12}>"Catchy, but unloved"</text>
+  <text class="corner" x={frame.right() - 8} y={frame.y + 12} text-anchor="end">
+    "Liked and remembered"
+  </text>
+  <text class="corner" x={frame.right() - 8} y={frame.bottom() - 9} text-anchor="end">
+    "Liked, but forgotten"
+  </text>
+}
+
+view NameDot(dot: Dot, is_winner: Bool) {
+  live summary =
+    "{locale.list(dot.names)}: liked by {dot.best.liked}, remembered by {dot.best.recalled}"
+
+  <g class.winner={is_winner}>
+    <circle
+      cx={dot.x}
+      cy={dot.y}
+      r={dot.radius}
+      role="img"
+      tabindex="0"
+      aria-label={@summary}
+      data-tip={@summary}
+    />
+    if dot.label is some(label) {
+      area = label.area
+      <text
+        class="label"
+        x={area.x + area.width / 2}
+        y={area.y + area.height / 2}
+        aria-hidden="true"
+      >
+        {label.text}
+      </text>
+    }
+  </g>
+}

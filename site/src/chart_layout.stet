@@ -1,0 +1,95 @@
+// Where each dot and label goes in the chart of liking against recall. Lengths are in the SVG's
+// units.
+import unicode
+
+pub data Point { name: Text, liked: Int, recalled: Int, score: Int }
+
+pub data Area { x: Int, y: Int, width: Int, height: Int }
+
+pub fn Area.right(self) -> Int { @x + @width }
+pub fn Area.bottom(self) -> Int { @y + @height }
+
+fn Area.overlaps(self, other: Area) -> Bool {
+  @x < other.right() and other.x < @right() and @y < other.bottom() and other.y < @bottom()
+}
+
+fn Area.contains(self, other: Area) -> Bool {
+  @x <= other.x and other.right() <= @right() and @y <= other.y and other.bottom() <= @bottom()
+}
+
+// Both axes run from 0 to `top`. They stop short of the frame, to leave room for captions.
+pub data Axes { frame: Area, top: Int }
+
+const inset = 38
+
+pub fn Axes.new(points: [Point], frame: Area) -> Axes {
+  highest = points.map(point => max(point.liked, point.recalled)).max() else 0
+  Axes { frame, top: max(highest, 1) }
+}
+
+pub fn Axes.x(self, liked: Int) -> Int {
+  @frame.x + inset + (@frame.width - 2 * inset) * liked / @top
+}
+
+pub fn Axes.y(self, recalled: Int) -> Int {
+  @frame.bottom() - inset - (@frame.height - 2 * inset) * recalled / @top
+}
+
+pub fn Axes.marks(self) -> List<Int> {
+  step = @top.ceil_div(8)
+  List.filled_by(@top / step + 1, i => i * step)
+}
+
+pub data Label { text: Text, area: Area }
+
+// Names with the same two figures share a dot, which is sized by the best of their scores.
+pub data Dot { best: Point, names: List<Text>, x: Int, y: Int, radius: Int, label: Label? = none }
+
+fn Dot.area(self) -> Area {
+  Area { x: @x - @radius, y: @y - @radius, width: 2 * @radius, height: 2 * @radius }
+}
+
+// `points` are best first, and get room for their labels in that order. A label that would cover
+// another, or a dot, is left out.
+pub fn dots(points: [Point], axes: Axes) -> List<Dot> {
+  var placed = unlabeled_dots(points, axes)
+  var taken = placed.map(dot => dot.area())
+  for edit dot in placed {
+    text = label_text(dot)
+    area = places_beside(dot, text).first_where(place => {
+      axes.frame.contains(place) and not taken.any(other => other.overlaps(place))
+    }) else continue
+
+    dot.label = Label { text, area }
+    taken.push(area)
+  }
+
+  placed
+}
+
+fn unlabeled_dots(points: [Point], axes: Axes) -> List<Dot> {
+  var by_spot = Map<(Int, Int), Dot>()
+  for point in points {
+    radius = 4 + 11 * point.score / axes.top
+    dot = Dot { best: point, names: [], x: axes.x(point.liked), y: axes.y(point.recalled), radius }
+    by_spot.get_or_insert((point.liked, point.recalled), dot).names.push(point.name)
+  }
+
+  by_spot.values()
+}
+
+fn label_text(dot: Dot) -> Text {
+  name = unicode.truncate(dot.best.name, 22)
+  if dot.names.size == 1 { name } else { "{name} +{dot.names.size - 1}" }
+}
+
+// The text can't be measured before it's drawn, so its width is a generous guess.
+fn places_beside(dot: Dot, text: Str) -> List<Area> {
+  (width, height, gap) = (7 * Int(unicode.display_width(text)), 16, dot.radius + 3)
+  [
+    Area { x: dot.x - width / 2, y: dot.y + gap, width, height },
+    Area { x: dot.x + gap, y: dot.y - height / 2, width, height },
+    Area { x: dot.x - gap - width, y: dot.y - height / 2, width, height },
+    Area { x: dot.x - width / 2, y: dot.y - gap - height, width, height },
+  ]
+}
