@@ -2,6 +2,7 @@
 import calls { Seen }
 import server/backend { Tx }
 import ./access
+import ./reminders
 import ./state { Contest, State }
 
 const longest_vote = 365 * 24h
@@ -18,6 +19,7 @@ export mutation open_voting(edit db: State, edit tx: Tx, id: Text, ticks_due: Mo
 
   check_deadline(ticks_due, tx.now)
   db.contests.put(id, Contest { ..contest, schedule: :voting(ticks_due) })
+  reminders.remind_everyone(edit db, id, tx.now)
 }
 
 // The close moves by as much as the deadline does.
@@ -40,6 +42,7 @@ export mutation close(edit db: State, edit tx: Tx, id: Text, unfinished: Seen<In
     message: "Someone has just voted. Check the numbers, and then try again.",
   )
   db.contests.put(id, Contest { ..contest, schedule: :closed_early(tx.now) })
+  reminders.remind_everyone(edit db, id, tx.now)
 }
 
 // Returns when ticks are due, or fails if the vote isn't under way.

@@ -9,6 +9,7 @@ import ./invitations
 import ./organizing
 import ./overview
 import ./people
+import ./reminders
 import ./reset
 import ./state { database }
 import ./voting
@@ -34,6 +35,8 @@ pub fn add(edit router: backend.Router) {
   backend.add_sign_out(edit router, database)
   router.background(() => account_mail.send_codes(database))
   router.background(() => account_mail.send_links(database))
+  router.background(() => reminders.queue_when_due())
+  router.background(() => reminders.send_queued())
 }
 
 // Says who sent each request.

@@ -66,6 +66,15 @@ pub data Ticks { at: Moment, liked: Private<Answer> }
 // A recall that comes after the close doesn't count, but still lets its voter see the list again.
 pub data Recall { is_in_time: Bool, typed: Private<Answer> }
 
+// When to next email a member about their turn.
+pub data Reminder { at: Moment }
+
+pub data ReminderIndexes { due: store.Due }
+
+pub ReminderIndexes is store.Indexes<MemberKey, Reminder> {
+  fn add_keys(edit self, _key: MemberKey, reminder: Reminder) { @due.add(reminder.at) }
+}
+
 // Only access.stet can look inside what's `Private`.
 pub type State {
   // By user id. Show these to others, and not email addresses.
@@ -75,6 +84,7 @@ pub type State {
   pub ideas: store.Table<IdeaKey, Private<Idea>> = store.Table(),
   pub ticks: store.Table<MemberKey, Ticks> = store.Table(),
   pub recalls: store.Table<MemberKey, Recall> = store.Table(),
+  pub reminders: store.Table<MemberKey, Reminder, store.InMemory, ReminderIndexes> = store.Table(),
 }
 
 pub State is store.Tables
@@ -100,7 +110,8 @@ pub State is saved_state.Stored {
   // also has `stet prove` show that no mutation or job can break that rule.
   fn rules(before: State, after: State, edit tx: saved_state.Tx) {
     // A new table won't compile until it's listed here. Give it a rule too.
-    State { names: _, contests: _, members: _, ideas: _, ticks: _, recalls: _ } = after
+    State { names: _, contests: _, members: _, ideas: _, ticks: _, recalls: _, reminders: _ } =
+      after
 
     tx.guard_rule(
       "only staff can set someone else's name",

@@ -3,9 +3,10 @@ import calls
 import server/backend { Tx }
 import server/private_rows { Private }
 import ../share/limits { max_ideas }
+import ../share/schedule { forgetting_time }
 import ./access
 import ./entries { Entry }
-import ./state { Answer, Recall, State, Ticks }
+import ./state { Answer, Recall, Reminder, State, Ticks }
 
 // This leaves room for a name that's typed with more spaces or punctuation than it had.
 const max_guess_length = 100
@@ -18,6 +19,7 @@ export mutation tick(edit db: State, edit tx: Tx, id: Text, names: List<Text>) {
   access.check_may_tick(db, seat, tx.now)
   liked = checked_ticks(access.list(db, seat), seat.user_id, names)
   db.ticks.insert(seat.key(), Ticks { at: tx.now, liked: Private(seat.user_id, liked) })
+  db.reminders.put(seat.key(), Reminder { at: tx.now + forgetting_time })
 }
 
 fn checked_ticks(list: [Entry], voter_id: Str, names: [Text]) -> Answer {

@@ -15,6 +15,7 @@ pub view WaitStep(until: Moment, is_closed: Bool) {
       }
     </p>
     <strong>"Come back " <RelativeTime at={until}/> ", from {timeline.short(until)}."</strong>
+    <small class="muted">"We'll email you when it's time."</small>
   </Notice>
 }
 
