@@ -1,15 +1,38 @@
 // Starting a contest, and listing a person's contests.
-import server/backend { Tx, User }
-import ./access
+import server/backend { Now, Tx, User }
+import ../share/schedule { Phase }
+import ./access { Seat }
+import ./account
 import ./state { Contest, Member, State }
+import ./turns { Turn }
 
 pub type Brief = state.Brief
 
-pub data Summary { key id: Text, title: Text }
+pub data Summary {
+  key id: Text,
+  title: Text,
+  organizer: Text,
+  member_count: Int,
+  phase: Phase,
+  turn: Turn,
+  next_change: Moment?,
+}
 
-export query mine(user: User, db: State) -> List<Summary> {
-  access.seats(db, user.id)
-    .map(seat => Summary { id: seat.contest_id, title: seat.contest.brief.title })
+export query mine(user: User, now: Now, db: State) -> List<Summary> {
+  access.seats(db, user.id).map(seat => summary(db, seat, now))
+}
+
+fn summary(db: State, seat: Seat, now: Moment) -> Summary {
+  turn = seat.turn(db, now)
+  Summary {
+    id: seat.contest_id,
+    title: seat.contest.brief.title,
+    organizer: account.name_of(db, seat.contest.organizer_id),
+    member_count: db.members.count_under(seat.contest_id),
+    phase: seat.phase(now),
+    turn,
+    next_change: turns.next_change(turn, seat.contest.schedule, now),
+  }
 }
 
 export mutation start(edit db: State, edit tx: Tx, brief: Brief) -> Text {

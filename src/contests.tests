@@ -1,7 +1,9 @@
 import test_tabs { css, open_tab }
-import server/scenarios { TestClient }
+import server/scenarios { TestClient, wait }
 import ./account { join_by_form, joined }
 import ./main { play }
+import ./organizing { Crew, crew_voting }
+import ./voting
 
 with scenarios
 
@@ -34,4 +36,32 @@ test "a contest needs a title" with test_tabs {
     tab.click("Start the contest")
     expect tab.is_visible("Say what needs a name, in up to 80 characters.")
   })
+}
+
+test "the home screen says what each contest is waiting for" with test_tabs {
+  play(() => {
+    Crew { id, bo, .. } = crew_voting()
+    _ = started_by(bo, "Our band")
+    expect statuses(bo) == ["Open for your ideas", "Your turn to tick"]
+    bo.send(Server.voting.tick(id, []))
+    expect statuses(bo)[1] == "Come back Mar 2, 9:00 AM"
+    wait(24h)
+    expect statuses(bo)[1] == "Your turn to recall"
+    bo.send(Server.voting.recall(id, []))
+
+    wait(25h + 59m)
+    tab = bo.open_tab("/")
+    expect tab.texts(css(".contest p"))
+      == ["Organized by bo · 1 member", "Organized by ann · 3 members"]
+    expect tab.is_visible("Waiting for the close")
+    wait(2m)
+    expect tab.is_visible("The results are in")
+  })
+}
+
+fn statuses(member: TestClient) -> List<Text> {
+  tab = member.open_tab("/")
+  shown = tab.texts(css(".contest .badge"))
+  tab.close()
+  shown
 }

@@ -1,11 +1,15 @@
 // The contests that a person is in.
 import icons { Icon }
 import ../../src/contests { Summary }
+import ./how_it_works { HowItWorks }
 import ./layout { Shell }
+import ./refresh { RefreshAt }
+import ./timeline
 
 view HomeScreen() at "/" in Shell {
   live mine = await Server.contests.mine()
 
+  <RefreshAt at={@mine.filter_map(contest => contest.next_change).min()}/>
   <main class="flow">
     <header>
       <h1>"Your contests"</h1>
@@ -18,6 +22,7 @@ view HomeScreen() at "/" in Shell {
           "Start one for something that needs a name, or open the link that an organizer sent you."
         </p>
       </div>
+      <HowItWorks/>
     } else {
       <ul class="contests">
         for contest in @mine { <ContestCard contest={contest}/> }
@@ -27,5 +32,24 @@ view HomeScreen() at "/" in Shell {
 }
 
 view ContestCard(contest: Summary) {
-  <li class="contest card"><h2><a href="/contests/{contest.id}">{contest.title}</a></h2></li>
+  <li class="contest card">
+    <h2><a href="/contests/{contest.id}">{contest.title}</a></h2>
+    <p class="muted">
+      "Organized by {contest.organizer} · {contest.member_count.with_noun("member", "members")}"
+    </p>
+    <span class="badge" class.due={contest.turn is :suggest | :tick | :recall}>
+      {status(contest)}
+    </span>
+  </li>
+}
+
+fn status(contest: Summary) -> Text {
+  match contest.turn {
+    :suggest => "Open for your ideas"
+    :tick => "Your turn to tick"
+    :wait(until) => "Come back {timeline.short(until)}"
+    :recall => "Your turn to recall"
+    :finished(_) | :missed_vote if contest.phase is :closed => "The results are in"
+    :finished(_) | :missed_vote => "Waiting for the close"
+  }
 }

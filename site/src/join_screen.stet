@@ -1,6 +1,7 @@
 // Where an invitation's link leads. A visitor gets the sign-in form here first.
 import router
 import ../../src/invitations
+import ./how_it_works { HowItWorks }
 import ./layout { Shell }
 
 view JoinScreen(code: Text) at "/join/{code}" in Shell {
@@ -29,5 +30,6 @@ view JoinScreen(code: Text) at "/join/{code}" in Shell {
         }
       </div>
     </div>
+    <HowItWorks/>
   </main>
 }
