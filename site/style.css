@@ -14,6 +14,8 @@ h1, h2, .description { overflow-wrap: anywhere }
 .description { max-width: 44rem; white-space: pre-line }
 .description:empty { display: none }
 .brand { font-family: var(--font-heading); white-space: nowrap }
+.brand > svg { background: var(--paper-edge); color: var(--paper-ink) }
+main.narrow > form { max-width: none }
 
 /* Every name is on the same sticky note, so that none is easier to remember than another. */
 .notes {
@@ -40,7 +42,7 @@ h1, h2, .description { overflow-wrap: anywhere }
   text-align: center;
 }
 
-.note.unused { border: 1.5px dashed var(--border); background: none; box-shadow: none }
+.note.unused { border: 1.5px dashed var(--input); background: none; box-shadow: none }
 .note-name { font: 600 1.1rem/1.2 var(--font-heading); overflow-wrap: anywhere }
 .note-corner { position: absolute; inset-block-start: 0.45rem; inset-inline-end: 0.45rem }
 

@@ -59,6 +59,7 @@ test "the results appear at the close, and not before" with test_tabs {
     expect_ranking(tab)
     expect tab.attribute(css("tr:first-child .fill"), "style") is some(style)
       and style.contains("50%")
+    expect tab.texts(css(".members .badge")).last() == "Only ticked"
     tab.click("Your recall")
     expect tab.texts(css(".misses li")) == ["Fairy Godmother"]
   })

@@ -25,7 +25,8 @@ test "a voter reads each name once, and ticking hides the list on all their scre
     tab.click("Submit my ticks")
     expect tab.is_visible("Submit 1 tick?")
     tab.click("Submit and hide the list")
-    expect tab.has_text(css(".notice"), "from Mar 2, 9:00 AM.")
+    expect tab.has_text(css(".notice"), "on Mar 2, 9:00 AM.")
+    expect tab.texts(css("[aria-current=step] strong")) == ["Recall"]
     expect tab.texts(css(".members .badge")) == ["Yet to tick", "Yet to tick", "Ticked"]
     expect becomes_true(15s, () => phone.is_visible("Now sleep on it"))
     expect tab.count(css(".note-name")) == 0 and phone.count(css(".note-name")) == 0

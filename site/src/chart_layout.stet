@@ -20,7 +20,8 @@ fn Area.contains(self, other: Area) -> Bool {
 // Both axes run from 0 to `top`. They stop short of the frame, to leave room for captions.
 pub data Axes { frame: Area, top: Int }
 
-const inset = 38
+const inset = 42
+const caption_height = 18
 
 pub fn Axes.new(points: [Point], frame: Area) -> Axes {
   highest = points.map(point => max(point.liked, point.recalled)).max() else 0
@@ -35,8 +36,12 @@ pub fn Axes.y(self, recalled: Int) -> Int {
   @frame.bottom() - inset - (@frame.height - 2 * inset) * recalled / @top
 }
 
+fn Axes.between_captions(self) -> Area {
+  Area { ..@frame, y: @frame.y + caption_height, height: @frame.height - 2 * caption_height }
+}
+
 pub fn Axes.marks(self) -> List<Int> {
-  step = @top.ceil_div(8)
+  step = @top.ceil_div(10)
   List.filled_by(@top / step + 1, i => i * step)
 }
 
@@ -57,7 +62,7 @@ pub fn dots(points: [Point], axes: Axes) -> List<Dot> {
   for edit dot in placed {
     text = label_text(dot)
     area = places_beside(dot, text).first_where(place => {
-      axes.frame.contains(place) and not taken.any(other => other.overlaps(place))
+      axes.between_captions().contains(place) and not taken.any(other => other.overlaps(place))
     }) else continue
 
     dot.label = Label { text, area }
@@ -86,10 +91,17 @@ fn label_text(dot: Dot) -> Text {
 // The text can't be measured before it's drawn, so its width is a generous guess.
 fn places_beside(dot: Dot, text: Str) -> List<Area> {
   (width, height, gap) = (7 * Int(unicode.display_width(text)), 16, dot.radius + 3)
-  [
-    Area { x: dot.x - width / 2, y: dot.y + gap, width, height },
-    Area { x: dot.x + gap, y: dot.y - height / 2, width, height },
-    Area { x: dot.x - gap - width, y: dot.y - height / 2, width, height },
-    Area { x: dot.x - width / 2, y: dot.y - gap - height, width, height },
+  (below, level, above) = (dot.y + gap, dot.y - height / 2, dot.y - gap - height)
+  corners = [
+    (dot.x - width / 2, below),
+    (dot.x + gap, level),
+    (dot.x - gap - width, level),
+    (dot.x - width / 2, above),
+    // These line up with one side of the dot, which suits one that's near an edge.
+    (dot.x + gap - width, below),
+    (dot.x + gap - width, above),
+    (dot.x - gap, below),
+    (dot.x - gap, above),
   ]
+  corners.map(((x, y)) => Area { x, y, width, height })
 }

@@ -1,4 +1,4 @@
-const frame = Area { x: 0, y: 0, width: 476, height: 276 }
+const frame = Area { x: 0, y: 0, width: 484, height: 284 }
 
 test "liking runs to the right and recall runs up, and equal names share a dot" {
   points = [
@@ -7,13 +7,13 @@ test "liking runs to the right and recall runs up, and equal names share a dot" 
     Point { name: "Tern", liked: 4, recalled: 1, score: 0 },
   ]
   placed = dots(points, Axes(points, frame))
-  expect placed.map(dot => (dot.x, dot.y)) == [(438, 188), (38, 138)]
+  expect placed.map(dot => (dot.x, dot.y)) == [(442, 192), (42, 142)]
   expect placed.filter_map(dot => dot.label?.text) == ["Puffin +1", "Auk"]
 }
 
 test "the axes have marks with no votes, and only a few with many" {
   expect Axes([], frame).marks() == [0, 1]
-  expect Axes { frame, top: 40 }.marks() == [0, 5, 10, 15, 20, 25, 30, 35, 40]
+  expect Axes { frame, top: 40 }.marks() == [0, 4, 8, 12, 16, 20, 24, 28, 32, 36, 40]
 }
 
 test "every name is drawn inside the frame, and no label covers another" (figures: List<(u8, u8)>) {
@@ -30,4 +30,12 @@ test "every name is drawn inside the frame, and no label covers another" (figure
 
   labels = placed.filter_map(dot => dot.label?.area)
   for i, label in labels { expect not labels[..i].any(other => other.overlaps(label)) }
+}
+
+test "a winner at the edge is labeled even with a rival beside it" {
+  points = [
+    Point { name: "Ferry Godmother", liked: 9, recalled: 8, score: 8 },
+    Point { name: "Puffin", liked: 8, recalled: 8, score: 6 },
+  ]
+  expect dots(points, Axes(points, frame)).all(dot => dot.label is not none)
 }

@@ -20,11 +20,12 @@ view ContestScreen(id: Text) at "/contests/{id}" in Shell {
   <main class="flow">
     <header>
       <hgroup>
+        <p><a href="/">"Your contests"</a></p>
         <h1>{@contest.brief.title}</h1>
         <p class="description">{@contest.brief.description}</p>
       </hgroup>
     </header>
-    <Timeline schedule={@contest.schedule} current={@contest.phase}/>
+    <Timeline contest={@contest}/>
     <div class="contest-body">
       <div class="step stack"><CurrentStep contest={@contest}/></div>
       <aside class="stack">

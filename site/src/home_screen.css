@@ -7,7 +7,7 @@
 
 .contest { position: relative; display: grid; grid-template-rows: auto 1fr auto; gap: 0.3rem; margin: 0 }
 .contest:hover { border-color: var(--primary-text) }
-.contest h2 { font-size: 1.3rem }
+.contest h2 { font: 600 1.35rem/1.25 var(--font-heading) }
 .contest a { color: inherit; text-decoration: none }
 .contest a::after { content: ""; position: absolute; inset: 0 }
 .badge { justify-self: start; margin-top: 0.9rem }

@@ -6,29 +6,30 @@ pub view MembersPanel(contest: Overview) {
   <section class="card stack members" aria-label="Members">
     <h2>{contest.participants.size.with_noun("member", "members")}</h2>
     <ul>
-      for person in contest.participants { <MemberRow person={person}/> }
+      for person in contest.participants { <MemberRow person={person} contest={contest}/> }
     </ul>
   </section>
 }
 
-view MemberRow(person: Participant) {
+view MemberRow(person: Participant, contest: Overview) {
   <li>
     <Avatar name={person.name}/>
     <div>
       <span class="member-name">{person.name}</span>
       if person.is_organizer { <small class="muted">"Organizer"</small> }
     </div>
-    (words, is_done) = progress(person)
+    (words, is_done) = progress(person, is_closed: contest.phase is :closed)
     <span class="badge" class.success={is_done}>{words}</span>
   </li>
 }
 
 // What to say of someone, and whether they've done their part.
-fn progress(person: Participant) -> (Text, Bool) {
+fn progress(person: Participant, is_closed: Bool) -> (Text, Bool) {
   match person.turn {
     :suggest if person.idea_count == 0 => ("No ideas yet", false)
     :suggest => (person.idea_count.with_noun("idea", "ideas"), true)
     :tick => ("Yet to tick", false)
+    :wait(_) | :recall if is_closed => ("Only ticked", false)
     :wait(_) => ("Ticked", false)
     :recall => ("Yet to recall", false)
     :finished(true) => ("Recalled", true)

@@ -15,16 +15,16 @@ fn Row.new(ranked: RankedName) -> Row {
 
 pub view RankingTable(ranking: [RankedName], voter_count: Int) {
   live columns = [
-    data_table.column("rank", "Rank"),
-    data_table.column("name", "Name", cell_class: "wrap card-top"),
+    data_table.column("rank", "#"),
+    data_table.column("name", "Name", cell_class: "wrap"),
     data_table.column("liked", "Liked"),
-    data_table.column("recalled", "Remembered"),
+    data_table.column("recalled", "Recalled"),
     data_table.column("score", "Both"),
   ]
   live rows = ranking.map(ranked => Row(ranked))
   live table = data_table.table(@rows, row => row.name, @columns, default_sort: "rank")
 
-  <data_table.Table table={@table} label="Ranking">
+  <data_table.Table table={@table} label="Ranking" cards={false}>
     view cell(row, field) {
       match field {
         "name" => <div class="name">

@@ -1,4 +1,4 @@
-ol { display: grid; grid-template-columns: repeat(4, 1fr); gap: 0.5rem; padding: 0; list-style: none }
+ol { display: grid; grid-template-columns: repeat(4, 1fr); gap: 0.5rem; padding: 0 0 1rem; list-style: none }
 
 li {
   display: grid;

@@ -1,13 +1,21 @@
-// A contest's four phases, with the current one marked.
+// A contest's four phases, with the one that this member has reached marked.
 import locale
 import ../../share/schedule { Phase, Schedule }
+import ../../src/overview { Overview }
 
-pub view Timeline(schedule: Schedule, current: Phase) {
+pub view Timeline(contest: Overview) {
+  // Someone who has ticked has moved on, though others may still be ticking.
+  live reached = if contest.phase is :ticking and contest.step is not :tick(_) {
+    Phase.recalling
+  } else {
+    contest.phase
+  }
+
   <ol class="timeline" aria-label="Timeline">
     for phase in Phase.all {
-      <li class.past={Int(phase) < Int(current)} aria-current={if phase == current { "step" }}>
+      <li class.past={Int(phase) < Int(@reached)} aria-current={if phase == @reached { "step" }}>
         <strong>{label(phase)}</strong>
-        <small>{timing(schedule, phase, current)}</small>
+        <small>{timing(contest.schedule, phase, contest.phase)}</small>
       </li>
     }
   </ol>

@@ -14,7 +14,7 @@ pub view WaitStep(until: Moment, is_closed: Bool) {
         "Your ticks are saved, and the list is hidden. They'll count once you've come back and typed the names that you remember."
       }
     </p>
-    <strong>"Come back " <RelativeTime at={until}/> ", from {timeline.short(until)}."</strong>
+    <strong>"Your recall opens " <RelativeTime at={until}/> ", on {timeline.short(until)}."</strong>
     <small class="muted">"We'll email you when it's time."</small>
   </Notice>
 }
