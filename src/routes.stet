@@ -9,6 +9,7 @@ import ./invitations
 import ./organizing
 import ./overview
 import ./people
+import ./preparing
 import ./reminders
 import ./reset
 import ./state { database }
@@ -30,6 +31,7 @@ pub fn add(edit router: backend.Router) {
   organizing.add_routes(edit router)
   overview.add_routes(edit router)
   people.add_routes(edit router)
+  preparing.add_routes(edit router)
   reset.add_routes(edit router)
   voting.add_routes(edit router)
   backend.add_sign_out(edit router, database)

@@ -12,17 +12,23 @@ pub fn contests_are_own(before: State, after: State, user_id: Str) -> Bool {
 }
 
 pub fn members_join_themselves(before: State, after: State, user_id: Str) -> Bool {
-  after.members.all_changes(before.members, ((contest_id, member_id), was, _) => {
+  after.members.all_changes(before.members, ((contest_id, member_id), was, member) => {
+    if member is none { return is_preparing(before, contest_id, user_id) }
     was is none and member_id == user_id and after.contests.has(contest_id)
   })
 }
 
 pub fn ideas_are_own(before: State, after: State, user_id: Str) -> Bool {
-  after.ideas.all_changes(before.ideas, ((contest_id, author_id, _), _, idea) => {
-    author_id == user_id
-      and before.members.has((contest_id, user_id))
-      and (idea is none or idea?.owner == user_id)
+  after.ideas.all_changes(before.ideas, ((contest_id, author_id, _), _, new_idea) => {
+    idea = new_idea else return author_id == user_id or is_preparing(before, contest_id, user_id)
+    author_id == user_id and idea.owner == user_id and before.members.has((contest_id, user_id))
   })
+}
+
+// Whether they organize this contest, and haven't opened its voting yet.
+fn is_preparing(db: State, contest_id: Str, user_id: Str) -> Bool {
+  contest = db.contests.get(contest_id) else return false
+  contest.organizer_id == user_id and contest.schedule is :gathering
 }
 
 pub fn list_is_fixed(before: State, after: State) -> Bool {

@@ -17,11 +17,11 @@ fn add_idea(edit db: State, author_id: Str, name: Str) {
   db.ideas.put(("boat", author_id, name), Private(author_id, Idea { name }))
 }
 
-// Ann organizes the contest "boat". Bo has joined it, and suggested Puffin.
+// Ann organizes the contest "boat". Bo and Di have joined it, and Bo has suggested Puffin.
 fn sample() -> State {
   var db = State {}
   db.contests.insert("boat", Contest { ..organized_by("ann"), invitation_code: "code" })
-  for id in ["ann", "bo"] { db.members.insert(("boat", id), member) }
+  for id in ["ann", "bo", "di"] { db.members.insert(("boat", id), member) }
   add_idea(edit db, "bo", "Puffin")
   db
 }
@@ -63,6 +63,11 @@ test "only its organizer can change a contest" {
   expect not allows(sample(), "bo", db => db.contests.remove("boat"))
 }
 
+test "the organizer can remove a member, but only before the voting" {
+  expect allows(sample(), "ann", db => db.members.remove(("boat", "di")))
+  expect not allows(voting(), "ann", db => db.members.remove(("boat", "di")))
+}
+
 test "people only join for themselves" {
   expect allows(sample(), "cy", db => db.members.put(("boat", "cy"), member))
   expect not allows(sample(), "ann", db => db.members.put(("boat", "cy"), member))
@@ -70,11 +75,12 @@ test "people only join for themselves" {
   expect not allows(sample(), "bo", db => db.members.remove(("boat", "ann")))
 }
 
-test "only its author can add or remove an idea" {
+test "only its author adds an idea, and only they or the organizer remove it" {
   expect allows(sample(), "bo", db => add_idea(edit db, "bo", "Tern"))
   expect allows(sample(), "bo", db => db.ideas.remove(("boat", "bo", "Puffin")))
   expect not allows(sample(), "ann", db => add_idea(edit db, "bo", "Tern"))
-  expect not allows(sample(), "ann", db => db.ideas.remove(("boat", "bo", "Puffin")))
+  expect allows(sample(), "ann", db => db.ideas.remove(("boat", "bo", "Puffin")))
+  expect not allows(sample(), "di", db => db.ideas.remove(("boat", "bo", "Puffin")))
   expect not allows(sample(), "mal", db => add_idea(edit db, "mal", "Spam"))
 }
 

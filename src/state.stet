@@ -125,13 +125,13 @@ pub State is saved_state.Stored {
     proved require kept_organizers
 
     kept_members = tx.keeps_rule(
-      "people only join for themselves",
+      "people join for themselves, and only the organizer removes them, before the voting",
       rules.members_join_themselves(before, after, tx.user_id),
     )
     proved require kept_members
 
     kept_authors = tx.keeps_rule(
-      "only its author can add or remove an idea",
+      "only its author adds an idea, and only they or the organizer remove it",
       rules.ideas_are_own(before, after, tx.user_id),
     )
     proved require kept_authors

@@ -1,5 +1,6 @@
 // One contest: its brief, what this member has to do next, and who else is in it.
 import ../../src/overview { Overview }
+import ./contest_menu { ContestMenu }
 import ./layout { Shell }
 import ./members_panel { MembersPanel }
 import ./organizer_panel { OrganizerPanel }
@@ -24,6 +25,9 @@ view ContestScreen(id: Text) at "/contests/{id}" in Shell {
         <h1>{@contest.brief.title}</h1>
         <p class="description">{@contest.brief.description}</p>
       </hgroup>
+      if @contest.is_organizer and @contest.phase is :suggesting {
+        <ContestMenu contest={@contest}/>
+      }
     </header>
     <Timeline contest={@contest}/>
     <div class="contest-body">

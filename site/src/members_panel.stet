@@ -1,6 +1,9 @@
 // Who is in a contest, and how far each has got.
 import avatar { Avatar }
+import icons { Icon }
+import widgets/dialog
 import ../../src/overview { Overview, Participant }
+import ../../src/preparing
 
 pub view MembersPanel(contest: Overview) {
   <section class="card stack members" aria-label="Members">
@@ -20,7 +23,36 @@ view MemberRow(person: Participant, contest: Overview) {
     </div>
     (words, is_done) = progress(person, is_closed: contest.phase is :closed)
     <span class="badge" class.success={is_done}>{words}</span>
+    if contest.is_organizer and contest.phase is :suggesting and not person.is_organizer {
+      <RemoveButton contest_id={contest.id} person={person}/>
+    }
   </li>
+}
+
+view RemoveButton(contest_id: Text, person: Participant) {
+  action remove() {
+    skip if running
+
+    detail =
+      "Their ideas will go too. To keep them from joining again, replace the invitation's link."
+    if await dialog.confirm(
+      "Remove {person.name}?",
+      detail: detail,
+      accept: "Remove them",
+      is_destructive: true,
+    ) {
+      await Server.preparing.remove_member(contest_id, person.id)
+    }
+  }
+
+  <button
+    class="ghost icon small"
+    aria-label="Remove {person.name}"
+    data-tip="Remove"
+    on.click={remove()}
+  >
+    <Icon name={icons.x}/>
+  </button>
 }
 
 // What to say of someone, and whether they've done their part.
