@@ -15,6 +15,12 @@ pub type Schedule = gathering | voting(ticks_due: Moment) | closed_early(at: Mom
 pub type Phase = suggesting | ticking | recalling | closed
 
 pub fn Schedule.phase(self, now: Moment) -> Phase {
+  // The rules and the mutations both call this, so only these claims would notice a mistake in it.
+  claim (result is :suggesting) == (self is :gathering)
+  claim (result is :ticking) == (self is :voting(due) and now < due)
+  claim (result is :closed)
+    == (self is :closed_early(_) or (self is :voting(due) and now >= due + 48h))
+
   match self {
     :gathering => :suggesting
     :voting(ticks_due) if now < ticks_due => :ticking

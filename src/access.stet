@@ -112,7 +112,7 @@ spec fn owes_recall(db: State, seat: Seat) -> Bool {
     and not db.recalls.has((seat.contest_id, seat.user_id))
 }
 
-// The whole list, in the order that the names were suggested.
+// The whole list. Ideas' ids sort by time, so a name is spelled as it was first suggested.
 pub fn list(db: State, seat: Seat) -> List<Entry> {
   claim if owes_recall(db, seat) { fails }
   claim if seat.contest.schedule is :gathering { fails }

@@ -7,8 +7,13 @@ pub data Suggestion { name: Text, author_id: Text }
 // `letters` is the name's key for matching.
 pub data Entry { name: Text, letters: Text, author_ids: List<Text> }
 
-// Each name keeps the spelling that comes first.
+// Each name keeps the spelling that comes first. The list is alphabetical, since members can watch
+// each other's ideas arrive, and the order of arrival would tell them whose each name was.
 pub fn merge(suggestions: [Suggestion]) -> List<Entry> {
+  claim every it in suggestions {
+    any entry in result { entry.letters == matching.key(it.name) }
+  }
+
   // Whoever suggested a name is one of its authors, however they spelled it.
   claim every entry in result {
     every it in suggestions {
@@ -25,6 +30,7 @@ pub fn merge(suggestions: [Suggestion]) -> List<Entry> {
     merged.push(Entry { name: suggestion.name, letters, author_ids })
   }
 
+  merged.sort_by(entry => entry.letters[..])
   merged
 }
 

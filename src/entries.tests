@@ -5,8 +5,8 @@ test "a name that two people suggested is listed once, with both as its authors"
     Suggestion { name: "red-herring", author_id: "cy" },
   ])
   expect list == [
-    Entry { name: "Red Herring", letters: "redherring", author_ids: ["bo", "cy"] },
     Entry { name: "Puffin", letters: "puffin", author_ids: ["bo"] },
+    Entry { name: "Red Herring", letters: "redherring", author_ids: ["bo", "cy"] },
   ]
 }
 

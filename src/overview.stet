@@ -23,6 +23,17 @@ pub data Overview {
 }
 
 export query show(user: User, now: Now, db: State, id: Text) -> Overview {
+  // A voter who owes their recall gets one of the two steps that have no names in them.
+  claim if succeeds and db.ticks.has((id, user.id)) and not db.recalls.has((id, user.id)) {
+    result.step is :wait(_) | :recall
+  }
+
+  claim if succeeds and result.step is :results(_) {
+    db.contests.get(id) is some(contest) and contest.schedule.phase(now) is :closed
+  }
+
+  claim if succeeds { db.members.has((id, user.id)) }
+
   seat = access.seat(db, user.id, id)
   Overview {
     id,
