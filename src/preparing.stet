@@ -18,7 +18,7 @@ export mutation edit_brief(edit db: State, edit tx: Tx, id: Text, change: Edit<B
 export mutation remove_member(edit db: State, edit tx: Tx, id: Text, member_id: Text) {
   contest = unopened_contest(db, tx.user_id, id)
   if member_id == contest.organizer_id { fail calls.invalid("A contest needs its organizer.") }
-  for key in db.ideas.all().under((id, member_id)).keys() { db.ideas.remove(key) }
+  _ = db.ideas.remove_range(:under((id, member_id)))
   db.members.remove((id, member_id))
 }
 
@@ -26,8 +26,8 @@ export mutation remove_member(edit db: State, edit tx: Tx, id: Text, member_id: 
 export mutation delete_contest(edit db: State, edit tx: Tx, id: Text, idea_count: Seen<Int>) {
   _ = unopened_contest(db, tx.user_id, id)
   idea_count.check_unchanged(db.ideas.count_under(id))
-  for key in db.ideas.all().under(id).keys() { db.ideas.remove(key) }
-  for key in db.members.all().under(id).keys() { db.members.remove(key) }
+  _ = db.ideas.remove_range(:under(id))
+  _ = db.members.remove_range(:under(id))
   db.contests.remove(id)
 }
 
