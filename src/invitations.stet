@@ -3,7 +3,7 @@ import server/backend { Tx, User }
 import ./access
 import ./account
 import ./contests { Brief }
-import ./state { Member, State }
+import ./state { Member, Reminder, State }
 
 // `contest_id` is none unless the user has already joined.
 pub data Invitation { brief: Brief, organizer: Text, contest_id: Text? }
@@ -19,11 +19,12 @@ export query show(user: User, db: State, code: Text) -> Invitation {
 
 // Returns the contest's id. It's harmless to accept twice.
 export mutation accept(edit db: State, edit tx: Tx, code: Text) -> Text {
-  (id, _) = access.invited_to(db, code)
-  if not db.members.has((id, tx.user_id)) {
-    db.members.insert((id, tx.user_id), Member { joined_at: tx.now })
-  }
+  (id, contest) = access.invited_to(db, code)
+  member = (id, tx.user_id)
+  if db.members.has(member) { return id }
 
+  db.members.insert(member, Member { joined_at: tx.now })
+  if contest.schedule.closes_at() is some(at) and at > tx.now { db.reminders.put(member, Reminder { at }) }
   id
 }
 

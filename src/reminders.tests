@@ -1,5 +1,6 @@
 import calls { Seen }
 import server/scenarios { Checkpoint, checkpoint, kill, start, wait }
+import ./invitations { new_member }
 import ./main { play }
 import ./organizing { Crew, crew_voting, crew_with_ideas }
 import ./voting
@@ -59,5 +60,15 @@ test "the results aren't announced at a close that has been put off" {
     expect subjects(since, "cy").is_empty()
     wait(1h)
     expect subjects(since, "cy") == ["The results are in"]
+  })
+}
+
+test "someone who joins during the vote hears of the results too" {
+  play(() => {
+    Crew { id, ann, .. } = crew_voting()
+    _ = new_member(ann, id, "di")
+    since = checkpoint()
+    wait(51h)
+    expect subjects(since, "di") == ["The results are in"]
   })
 }
