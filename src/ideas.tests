@@ -3,7 +3,7 @@ import test_tabs { BrowserTab, css }
 import server/scenarios { TestClient, wait }
 import ./access { OwnIdea }
 import ./account { joined }
-import ./contests { started_by }
+import ./contests { Brief, started_by }
 import ./invitations { new_member }
 import ./main { play }
 import ./overview
@@ -92,5 +92,27 @@ test "a name is suggested once, whatever the network does" with test_tabs {
     suggest_by_form(tab, "Puffin")
     wait(45s)
     expect tab.texts(css(".note-name")) == ["Puffin"] and tab.value("Your idea") == ""
+  })
+}
+
+test "a list is full at 200 suggestions" {
+  set_time_limit(2m)
+  play(() => {
+    ann = joined("ann")
+    id = ann.send(Server.contests.start(Brief {
+      title: "Our boat",
+      description: "",
+      ideas_each: 10,
+    }))
+
+    for number in 0..20 {
+      member = new_member(ann, id, "member{number}")
+      for idea in 0..10 {
+        member.send(Server.ideas.suggest(id, "Boat {number} mark {idea}"))
+      }
+    }
+
+    expect ann.send(Server.ideas.suggest(id, "Puffin")) fails e
+      and e.message == "The list is full, with 200 suggestions."
   })
 }

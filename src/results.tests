@@ -52,7 +52,10 @@ test "the results appear at the close, and not before" with test_tabs {
     (Crew { id, ann, .. }, _) = crew_after_votes()
     wait(25h + 59m)
     tab = ann.open_tab("/contests/{id}")
-    expect tab.is_visible("Your vote is in")
+    expect tab.is_visible("Your vote is in") and tab.is_visible("4 of 5 finished voting")
+    tab.click("Close now")
+    expect tab.is_visible("The result will rest on 4 votes, and the contest can't be reopened.")
+    tab.click("Keep it open")
     wait(2m)
     expect tab.texts(css(".winners .note-name")) == ["Puffin"]
     expect tab.is_visible("2 of 4 voters both liked and remembered it.")

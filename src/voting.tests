@@ -2,6 +2,7 @@ import tasks
 import test_tabs { css }
 import server/scenarios { becomes_true, kill, start, wait }
 import ./account { joined }
+import ./invitations { new_member }
 import ./main { play }
 import ./organizing { Crew, crew_voting, crew_with_ideas }
 import ./overview
@@ -30,6 +31,42 @@ test "a voter reads each name once, and ticking hides the list on all their scre
     expect tab.texts(css(".members .badge")) == ["Yet to tick", "Yet to tick", "Ticked"]
     expect becomes_true(15s, () => phone.is_visible("Now sleep on it"))
     expect tab.count(css(".note-name")) == 0 and phone.count(css(".note-name")) == 0
+  })
+}
+
+test "going Back doesn't show the list again, even with no network" with test_tabs {
+  play(() => {
+    Crew { id, cy, .. } = crew_voting()
+    tab = cy.open_tab("/contests/{id}")
+    for target in [
+      "Show me the list",
+      "Your contests",
+      "Our boat",
+      "Show me the list",
+      "Puffin",
+      "Submit my ticks",
+      "Submit and hide the list",
+    ] {
+      tab.click(target)
+    }
+
+    tab.back()
+    tab.set_network(:offline)
+    tab.back()
+    expect not tab.is_visible("Puffin") and not tab.is_visible("Show me the list")
+  })
+}
+
+test "voters get the list in different orders" {
+  play(() => {
+    Crew { id, ann, .. } = crew_voting()
+    orders = ["di", "ed", "flo", "gus", "hal"].map(name => {
+      :tick(choices) = new_member(ann, id, name).send(Server.overview.show(id)).step
+        else panic("it's their turn to tick")
+      choices.map(choice => choice.name)
+    })
+
+    expect Set.of(orders).size > 1
   })
 }
 
@@ -128,6 +165,8 @@ test "a lost reply doesn't cost a voter their attempt" with test_tabs {
     bo.send(Server.voting.tick(id, ["Puffin"]))
     wait(24h)
     tab = bo.open_tab("/contests/{id}")
+    tab.type("One name on each line", "puffin, tern")
+    expect tab.is_visible("A comma doesn't start a new name. Put each on its own line.")
     tab.type("One name on each line", "puffin")
     tab.click("Save my recall")
     tab.set_network(:lost_reply(1))
