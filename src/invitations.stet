@@ -24,7 +24,10 @@ export mutation accept(edit db: State, edit tx: Tx, code: Text) -> Text {
   if db.members.has(member) { return id }
 
   db.members.insert(member, Member { joined_at: tx.now })
-  if contest.schedule.closes_at() is some(at) and at > tx.now { db.reminders.put(member, Reminder { at }) }
+  if contest.schedule.closes_at() is some(at) and at > tx.now {
+    db.reminders.put(member, Reminder { at })
+  }
+
   id
 }
 

@@ -15,7 +15,9 @@ pub view OrganizerPanel(contest: Overview) {
   } else if contest.phase is not :closed and contest.schedule is :voting(ticks_due) {
     <VotingCard contest={contest} ticks_due={ticks_due}/>
   }
-  if contest.invitation_code is some(code) { <InvitationCard id={contest.id} code={code}/> }
+  if contest.invitation_code is some(code) {
+    <InvitationCard id={contest.id} code={code} is_closed={contest.phase is :closed}/>
+  }
 }
 
 view OpeningCard(contest: Overview) {
@@ -75,7 +77,7 @@ view VotingCard(contest: Overview, ticks_due: Moment) {
   </section>
 }
 
-view InvitationCard(id: Text, code: Text) {
+view InvitationCard(id: Text, code: Text, is_closed: Bool) {
   action copy_link() {
     skip if running
 
@@ -100,7 +102,9 @@ view InvitationCard(id: Text, code: Text) {
   }
 
   <section class="card stack" aria-label="Invite people">
-    <h2>"Invite people"</h2>
+    <h2>
+      if is_closed { "Share the results" } else { "Invite people" }
+    </h2>
     <p class="muted">"Anyone who has " <a href="/join/{code}">"the invitation"</a> " can join."</p>
     <div class="row">
       <button on.click={copy_link()}><Icon name={icons.link}/>"Copy link"</button>

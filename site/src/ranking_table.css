@@ -3,3 +3,9 @@
 .score strong { min-width: 2ch }
 .track { width: 5rem; height: 0.5rem; overflow: hidden; border-radius: 1rem; background: var(--muted) }
 .fill { display: block; height: 100%; background: var(--primary-text) }
+
+/* All five columns have to fit on a phone, since the last one is the score. */
+@media (max-width: 40rem) {
+  .ranking :global(th), .ranking :global(td) { min-width: 0; padding-inline: 0.3rem }
+  .score strong { min-width: 0 }
+}

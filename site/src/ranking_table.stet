@@ -24,7 +24,7 @@ pub view RankingTable(ranking: [RankedName], voter_count: Int) {
   live rows = ranking.map(ranked => Row(ranked))
   live table = data_table.table(@rows, row => row.name, @columns, default_sort: "rank")
 
-  <data_table.Table table={@table} label="Ranking" cards={false}>
+  <data_table.Table table={@table} label="Ranking" cards={false} class="ranking">
     view cell(row, field) {
       match field {
         "name" => <div class="name">
