@@ -14,7 +14,7 @@ The brief doesn't settle these. Each says what the app does until the owner deci
 - **A visitor** can only sign in or create an account.
 - **Anyone who is signed in** can start a contest, and is then its organizer. They can join someone else's only by its invitation link.
 - **A member** sees the brief, who has joined and how far each has got. They suggest names, tick once, recall once, and see the results.
-- **The organizer** is a member who also edits the brief, hands out the link, opens the voting and closes it. They see no more of the names or the votes than any other member.
+- **The organizer** is a member who also edits the brief, hands out the link, removes members, opens the voting and closes it. They see no more of the names or the votes than any other member.
 - **Staff and admins** look after accounts. They have no special access to any contest.
 
 ## Rules that always hold
@@ -25,6 +25,19 @@ The brief doesn't settle these. Each says what the app does until the owner deci
 5. My ticks and my recall never count for a name that I suggested.
 6. A name's score is the number of people who both ticked it and recalled it, and a higher score always ranks higher.
 7. Every voter gets the same names: the list can't change once the voting is open.
-8. Nobody sees a total or an author before the close. A closed contest never reopens, and nothing that's saved later counts.
+8. Nobody sees a name's totals, or who else suggested it, before the close. A closed contest never reopens, and nothing that's saved later counts.
 9. Nobody else is shown my ticks or what I typed. They only see totals.
 10. Only its members can see a contest or take part, and only its organizer can change it.
+
+## Other rules
+- The organizer chooses how many names each member may suggest, from 1 to 10. Lowering that removes none. A name has up to 40 characters, with at least one letter or digit, and a contest holds up to 200 suggestions.
+- Until the voting opens, members see only their own ideas, and how many each of the others has.
+- Only before the voting opens can the organizer edit the brief, delete the contest, or remove a member, whose ideas go too. Someone who was removed can join again unless the link is replaced.
+- The link works in every phase. Someone who joins after ticks are due can only see the results.
+- Opening the voting takes two suggestions, and a deadline for ticks that's within a year. The contest closes 48 hours after that deadline.
+- Until the close, the organizer can move the deadline later, or close at once. Closing early doesn't shorten anyone's wait, even the organizer's.
+- Each voter gets the list in an order of their own. They can't tick their own names, and may tick or recall none.
+- A recall has up to 200 names of up to 100 characters. Wrong guesses cost nothing, and a repeat counts once.
+- A name that several people suggested is spelled as the first of them wrote it.
+- If no name scores, there's no winner.
+- Members are emailed when the voting opens, when their day is up, and when the results are in. If the close is put off, those who still have a turn to take may be reminded at the old time.
