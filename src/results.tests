@@ -1,6 +1,8 @@
 import calls { Seen }
 import test_tabs { BrowserTab, css }
 import server/scenarios { TestClient, wait }
+import ./contests { started_by }
+import ./ideas
 import ./invitations { new_member }
 import ./main { play }
 import ./organizing { Crew, crew_voting }
@@ -142,4 +144,18 @@ fn expect_dot(tab: BrowserTab, names: Str, liked: Int, recalled: Int) {
   expect tab.attribute(dot, "cx") == tab.attribute(css(".wide-only .x-mark", text: "{liked}"), "x")
   expect tab.attribute(dot, "cy")
     == tab.attribute(css(".wide-only .y-mark", text: "{recalled}"), "y")
+}
+
+test "another contest's names and votes stay out of the results" with test_tabs {
+  play(() => {
+    (Crew { id, ann, .. }, _) = crew_after_votes()
+    other = started_by(ann, "Our band")
+    flo = new_member(ann, other, "flo")
+    for name in ["Puffin", "The Gannets"] { ann.send(Server.ideas.suggest(other, name)) }
+    ann.send(Server.organizing.open_voting(other, Clock.now() + 2h))
+    flo.send(Server.voting.tick(other, ["Puffin"]))
+    wait(26h)
+    flo.send(Server.voting.recall(other, ["Puffin"]))
+    expect_ranking(ann.open_tab("/contests/{id}"))
+  })
 }

@@ -31,6 +31,13 @@ test "a voter reads each name once, and ticking hides the list on all their scre
     expect tab.texts(css(".members .badge")) == ["Yet to tick", "Yet to tick", "Ticked"]
     expect becomes_true(15s, () => phone.is_visible("Now sleep on it"))
     expect tab.count(css(".note-name")) == 0 and phone.count(css(".note-name")) == 0
+
+    // The recap is the only place where a voter can see what was saved.
+    tab.close()
+    phone.close()
+    wait(24h)
+    cy.send(Server.voting.recall(id, []))
+    expect cy.open_tab("/contests/{id}").texts(css(".outcome-only_liked li")) == ["Ferry Godmother"]
   })
 }
 

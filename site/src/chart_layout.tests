@@ -39,3 +39,12 @@ test "a winner at the edge is labeled even with a rival beside it" {
   ]
   expect dots(points, Axes(points, frame)).all(dot => dot.label is not none)
 }
+
+test "a dot's size follows its score, and not its likes or its recalls" {
+  points = [
+    Point { name: "Puffin", liked: 3, recalled: 3, score: 3 },
+    Point { name: "Auk", liked: 4, recalled: 4, score: 1 },
+  ]
+  placed = dots(points, Axes(points, frame))
+  expect placed[0].radius > placed[1].radius
+}
