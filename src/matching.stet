@@ -22,10 +22,14 @@ fn letters_of(text: Str) -> Text {
 // Unicode classes some invisible characters as letters or accents, such as the one that follows
 // many emoji.
 fn is_letter_or_digit(c: Char) -> Bool {
-  if unicode.is_default_ignorable(c) { return false }
+  if unicode.is_default_ignorable(c) or is_part_of_symbol(c) { return false }
   match unicode.category(c) {
     :other_number => true
     :enclosing_mark => false
     else => unicode.is_word_char(c)
   }
 }
+
+// NFC splits a few symbols in two, and Unicode classes the second part as an accent. These are the
+// slash that negates a sign, and a musical note's stem and flags.
+fn is_part_of_symbol(c: Char) -> Bool { c is '\u{338}' | '\u{1d165}' | '\u{1d16e}'..='\u{1d172}' }

@@ -33,6 +33,18 @@ test "symbols, emoji and invisible characters are ignored" {
   expect key(each("", "?!", "❤️", "\u{3164}")) == ""
 }
 
+test "a symbol that Unicode splits in two leaves nothing behind" {
+  // a quaver twice, and a sign
+  symbol = each("\u{1d160}", "\u{1d158}\u{1d165}\u{1d16e}", "\u{2adc}")
+  expect key("Acme {symbol}") == "acme" and key(symbol) == ""
+}
+
+// NOTES.md asks the owner about both of these.
+test "Turkish capitals don't match, and an apostrophe that Unicode calls a letter counts" {
+  expect key("İpek") != key("ipek") and key("Işık") != key("ışık")
+  expect key("Hawai\u{2bb}i") != key("Hawai'i") and key("М\u{2bc}ята") != key("М'ята")
+}
+
 test "ASCII names agree with a plain model" (bytes: List<u8>) {
   var name = "", expected = ""
   for byte in bytes {
@@ -42,4 +54,84 @@ test "ASCII names agree with a plain model" (bytes: List<u8>) {
   }
 
   expect key(name) == expected.lower_ascii()
+}
+
+// ## Every script
+
+fn all_characters() -> List<Char> {
+  var all = List<Char>()
+  for code in 0..0x11_0000 {
+    if not (0xd800 <= code < 0xe000) { all.push(Char(code)) }
+  }
+
+  all
+}
+
+test "every space, punctuation mark, symbol and control character is ignored" {
+  kept = all_characters().filter(c => {
+    unicode.category(c).label[0] is 'Z' | 'P' | 'S' | 'C' and key("a{c}b") != "ab"
+  })
+
+  expect kept == []
+}
+
+fn visible_letters_and_digits() -> List<Char> {
+  all_characters().filter(c => {
+    unicode.category(c).label[0] is 'L' | 'N' and not unicode.is_default_ignorable(c)
+  })
+}
+
+test "every letter and digit counts, however its accents are typed" {
+  letters = visible_letters_and_digits()
+  expect letters.filter(c => key("a{c}b") == "ab") == []
+  expect letters.filter(c => key(unicode.nfd("a{c}b")) != key("a{c}b")) == []
+}
+
+test "every letter matches its capital and its small form, except for the Turkish dotless i" {
+  unmatched = visible_letters_and_digits().filter(c => {
+    name: Text = "a{c}"
+    key(unicode.upper(name)) != key(name) or key(unicode.lower(name)) != key(name)
+  })
+
+  expect unmatched == ['ı']
+}
+
+// Each row is one letter or digit, in the ways that people write it. This model was written by
+// hand, and uses none of Unicode's tables. Rows that look alike are in different scripts.
+const spellings: List<List<Text>> = [
+  ["e", "E", "Ｅ"],
+  ["é", "É", "e\u{301}", "E\u{301}"],
+  ["è", "È", "e\u{300}"],
+  ["ệ", "Ệ", "e\u{323}\u{302}", "E\u{302}\u{323}", "ê\u{323}"],
+  ["\u{435}", "\u{415}"],
+  ["ё", "Ё", "\u{435}\u{308}"],
+  ["σ", "ς", "Σ"],
+  ["カ", "ｶ"],
+  ["ガ", "カ\u{3099}", "ｶ\u{ff9e}"],
+  ["力"],
+  ["한", "\u{1112}\u{1161}\u{11ab}"],
+  ["क"],
+  ["का"],
+  ["\u{628}", "\u{fe91}"],
+  ["2", "２", "²", "₂"],
+]
+
+const fillers: List<Text> = ["", " ", "\u{3000}", "-", "’", "…", "・", "।", "™", "\u{200d}", "❤️"]
+
+// One of those letters, which way it's spelled, and what follows it.
+data Keystrokes { letter: u8, spelling: u8, filler: u8 }
+
+fn written(name: [Keystrokes]) -> Text {
+  var text = ""
+  for it in name {
+    ways = spellings[Int(it.letter) % spellings.size]
+    text.add(ways[Int(it.spelling) % ways.size] + fillers[Int(it.filler) % fillers.size])
+  }
+
+  text
+}
+
+test "names in many scripts agree with a plain model" (name: List<Keystrokes>) {
+  plain = name.map(it => Keystrokes { ..it, spelling: 0, filler: 0 })
+  expect key(written(name)) == written(plain)
 }
