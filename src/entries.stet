@@ -21,6 +21,24 @@ pub fn merge(suggestions: [Suggestion]) -> List<Entry> {
     }
   }
 
+  // No name is listed twice, and the order depends on nothing but the names.
+  claim result.all_distinct(entry => entry.letters)
+  claim every i in 1..result.size { result[i - 1].letters <= result[i].letters }
+
+  // Each name was suggested, and is spelled as it was the first time.
+  claim every entry in result {
+    suggestions.first_where(it => matching.key(it.name) == entry.letters)?.name == entry.name
+  }
+
+  // Nobody else is its author, which would cost them their vote for it.
+  claim every entry in result {
+    every id in entry.author_ids {
+      any it in suggestions {
+        it.author_id == id and matching.key(it.name) == entry.letters
+      }
+    }
+  }
+
   keyed = suggestions.map(it => (matching.key(it.name), it.author_id))
   var merged = List<Entry>()
   for suggestion in suggestions {
@@ -37,5 +55,7 @@ pub fn merge(suggestions: [Suggestion]) -> List<Entry> {
 // People best remember the start and the end of a list, so each voter gets an order of their own.
 // It's the same each time that they look.
 pub fn shuffled_for(voter_id: Str, list: [Entry]) -> List<Entry> {
+  claim is_permutation(result, list)
+
   list.sorted_by(entry => sha256.sha256("{voter_id} {entry.letters}"))
 }
