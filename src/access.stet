@@ -116,6 +116,7 @@ spec fn owes_recall(db: State, seat: Seat) -> Bool {
 pub fn list(db: State, seat: Seat) -> List<Entry> {
   claim if owes_recall(db, seat) { fails }
   claim if seat.contest.schedule is :gathering { fails }
+  claim if succeeds { result.all_distinct(entry => entry.name) }
 
   check_may_see_list(db, seat)
   rows = db.ideas.all().under(seat.contest_id).to_list().sorted_by(((key, _)) => key.2)

@@ -1,11 +1,21 @@
 // What one voter ticked and typed, and what that says about each name on the list.
 import ./entries { Entry }
+import ./facts
 import ./matching
 
 // `liked` and `recalled` hold matching keys, and `typed` is the recall as it was written.
 pub data Ballot { voter_id: Text, liked: List<Text>, recalled: List<Text>, typed: List<Text> }
 
 pub fn Ballot.new(voter_id: Str, ticked: [Text], typed: [Text]) -> Ballot {
+  claim result.voter_id == voter_id and result.typed == typed
+  claim every letters: Text {
+    result.liked.has(letters) == facts.has_match(ticked, letters)
+  }
+
+  claim every letters: Text {
+    result.recalled.has(letters) == facts.has_match(typed, letters)
+  }
+
   Ballot {
     voter_id,
     liked: ticked.map(name => matching.key(name)),
@@ -18,6 +28,10 @@ pub fn Ballot.new(voter_id: Str, ticked: [Text], typed: [Text]) -> Ballot {
 pub type Outcome = stuck | only_recalled | only_liked | neither | own
 
 pub fn Ballot.outcome(self, entry: Entry) -> Outcome {
+  claim (result is :own) == entry.author_ids.has(@voter_id)
+  claim result is :own or (result is :stuck | :only_liked) == @liked.has(entry.letters)
+  claim result is :own or (result is :stuck | :only_recalled) == @recalled.has(entry.letters)
+
   outcome_for(
     entry.author_ids.has(@voter_id),
     @liked.has(entry.letters),

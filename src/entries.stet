@@ -22,7 +22,7 @@ pub fn merge(suggestions: [Suggestion]) -> List<Entry> {
   }
 
   // No name is listed twice, and the order depends on nothing but the names.
-  claim result.all_distinct(entry => entry.letters)
+  claim result.all_distinct(entry => entry.letters) and result.all_distinct(entry => entry.name)
   claim every i in 1..result.size { result[i - 1].letters <= result[i].letters }
 
   // Each name was suggested, and is spelled as it was the first time.

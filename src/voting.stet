@@ -6,6 +6,7 @@ import ../share/limits { max_ideas }
 import ../share/schedule { forgetting_time }
 import ./access
 import ./entries { Entry }
+import ./facts
 import ./state { Answer, Recall, Reminder, State, Ticks }
 
 // This leaves room for a name that's typed with more spaces or punctuation than it had.
@@ -13,6 +14,13 @@ const max_guess_length = 100
 
 // A voter who likes none of the names can submit no ticks, and still recalls.
 export mutation tick(edit db: State, edit tx: Tx, id: Text, names: List<Text>) {
+  // Just the names that were sent are saved.
+  claim if succeeds {
+    every name: Text {
+      facts.ticked(db, (id, tx.user_id)).has(name) == names.has(name)
+    }
+  }
+
   seat = access.seat(db, tx.user_id, id)
 
   // This comes first, so that a voter who is waiting can't test guesses against the list.
@@ -23,7 +31,26 @@ export mutation tick(edit db: State, edit tx: Tx, id: Text, names: List<Text>) {
 }
 
 fn checked_ticks(list: [Entry], voter_id: Str, names: [Text]) -> Answer {
+  proved require list.all_distinct(entry => entry.name)
+
+  // Any choice of other people's names is accepted, and nothing else is.
+  spec are_others = every name in names {
+    any entry in list { entry.name == name and not entry.author_ids.has(voter_id) }
+  }
+
+  claim succeeds == (are_others and names.all_distinct(name => name))
+  claim if succeeds {
+    every name: Text { result.names.has(name) == names.has(name) }
+  }
+
   ticked = list.filter(entry => names.has(entry.name))
+
+  // Comparing the sizes is enough, since no name is listed twice.
+  proof pigeonhole(ticked, entry => entry.name, names)
+  prove if are_others and names.all_distinct(name => name) { names.size <= ticked.size } by {
+    pigeonhole(names, name => name, ticked.map(entry => entry.name))
+  }
+
   if ticked.size != names.size {
     fail calls.invalid("Tick only names that are on the list, once each.")
   }
@@ -37,6 +64,8 @@ fn checked_ticks(list: [Entry], voter_id: Str, names: [Text]) -> Answer {
 
 // Nothing here reads the list, so a refusal can't tell the voter whether a guess was right.
 export mutation recall(edit db: State, edit tx: Tx, id: Text, names: List<Text>) {
+  claim if succeeds { facts.typed(db, (id, tx.user_id)) == names }
+
   seat = access.seat(db, tx.user_id, id)
   access.check_may_recall(db, seat, tx.now)
   if names.size > max_ideas {
