@@ -5,6 +5,7 @@ import server/private_rows { Private }
 import ../share/schedule { Phase, forgetting_time }
 import ./ballots { Ballot }
 import ./entries { Entry, Suggestion }
+import ./facts
 import ./state { Contest, MemberKey, State }
 import ./turns { Turn }
 
@@ -19,6 +20,9 @@ pub check Seat {
 // A stranger gets the same refusal whether or not the contest exists.
 pub fn seat(db: State, user_id: Str, contest_id: Str) -> Seat {
   claim succeeds == (db.contests.has(contest_id) and db.members.has((contest_id, user_id)))
+  claim if succeeds {
+    result.key() == (contest_id, user_id) and db.contests.get(contest_id) == result.contest
+  }
 
   if db.members.has((contest_id, user_id)) and db.contests.get(contest_id) is some(contest) {
     return Seat { contest_id, user_id, contest }
@@ -112,15 +116,31 @@ spec fn owes_recall(db: State, seat: Seat) -> Bool {
     and not db.recalls.has((seat.contest_id, seat.user_id))
 }
 
-// The whole list. Ideas' ids sort by time, so a name is spelled as it was first suggested.
 pub fn list(db: State, seat: Seat) -> List<Entry> {
-  claim if owes_recall(db, seat) { fails }
-  claim if seat.contest.schedule is :gathering { fails }
+  claim fails == (owes_recall(db, seat) or seat.contest.schedule is :gathering)
   claim if succeeds { result.all_distinct(entry => entry.name) }
+  claim if succeeds { facts.is_saved_list(db, seat.contest_id, result) }
 
   check_may_see_list(db, seat)
-  rows = db.ideas.all().under(seat.contest_id).to_list().sorted_by(((key, _)) => key.2)
-  entries.merge(rows.map(((key, idea)) => Suggestion { name: unseal(idea).name, author_id: key.1 }))
+  entries.merge(suggestions(db, seat.contest_id))
+}
+
+// Ideas' ids sort by time, so the oldest comes first.
+fn suggestions(db: State, contest_id: Str) -> List<Suggestion> {
+  claim every (key, row) in db.ideas.entries() {
+    if key.0 == contest_id {
+      any it in result { it.author_id == key.1 and facts.inside(row)?.name == it.name }
+    }
+  }
+
+  claim every it in result {
+    any (key, row) in db.ideas.entries() {
+      key.0 == contest_id and it.author_id == key.1 and facts.inside(row)?.name == it.name
+    }
+  }
+
+  rows = db.ideas.all().under(contest_id).to_list().sorted_by(((key, _)) => key.2)
+  rows.map(((key, idea)) => Suggestion { name: unseal(idea).name, author_id: key.1 })
 }
 
 fn check_may_see_list(db: State, seat: Seat) {
@@ -134,25 +154,36 @@ fn check_may_see_list(db: State, seat: Seat) {
 
 // A voter's own ticks are part of the list, so this is none until their recall is saved.
 pub fn own_ballot(db: State, seat: Seat) -> Ballot? {
-  claim if owes_recall(db, seat) { result is none }
+  claim (result is not none) == (db.ticks.has(seat.key()) and db.recalls.has(seat.key()))
+  claim if result is some(ballot) { facts.is_saved_ballot(db, seat.key(), ballot) }
 
   ballot_at(db, seat.key())
 }
 
 // The ballots that were finished before the close.
 pub fn counted_ballots(db: State, seat: Seat, now: Moment) -> List<Ballot> {
-  claim if owes_recall(db, seat) or seat.phase(now) != :closed { fails }
+  claim fails == (owes_recall(db, seat) or seat.phase(now) != :closed)
+  spec voters = facts.counted_voters(db, seat.contest_id)
+  claim if succeeds {
+    result.size == voters.size
+      and every i, ballot in result { facts.is_saved_ballot(db, voters[i], ballot) }
+  }
 
   check_may_see_list(db, seat)
   if seat.phase(now) != :closed {
     fail calls.forbidden("The votes are hidden until the close.")
   }
 
-  recalls = db.recalls.all().under(seat.contest_id).to_list()
-  recalls.filter(((_, recall)) => recall.is_in_time).filter_map(((key, _)) => ballot_at(db, key))
+  recallers = db.recalls.all().under(seat.contest_id).keys()
+  in_time = recallers.filter(key => db.ticks.has(key) and db.recalls.get(key)?.is_in_time == true)
+  prove in_time == voters
+  in_time.map(key => ballot_at(db, key) else panic("they've ticked and recalled"))
 }
 
 fn ballot_at(db: State, key: MemberKey) -> Ballot? {
+  claim (result is not none) == (db.ticks.has(key) and db.recalls.has(key))
+  claim if result is some(ballot) { facts.is_saved_ballot(db, key, ballot) }
+
   (ticks, recall) = (try db.ticks.get(key), try db.recalls.get(key))
   Ballot(key.1, unseal(ticks.liked).names, unseal(recall.typed).names)
 }

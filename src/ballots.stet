@@ -1,6 +1,5 @@
 // What one voter ticked and typed, and what that says about each name on the list.
 import ./entries { Entry }
-import ./facts
 import ./matching
 
 // `liked` and `recalled` hold matching keys, and `typed` is the recall as it was written.
@@ -9,11 +8,11 @@ pub data Ballot { voter_id: Text, liked: List<Text>, recalled: List<Text>, typed
 pub fn Ballot.new(voter_id: Str, ticked: [Text], typed: [Text]) -> Ballot {
   claim result.voter_id == voter_id and result.typed == typed
   claim every letters: Text {
-    result.liked.has(letters) == facts.has_match(ticked, letters)
+    result.liked.has(letters) == any name in ticked { matching.key(name) == letters }
   }
 
   claim every letters: Text {
-    result.recalled.has(letters) == facts.has_match(typed, letters)
+    result.recalled.has(letters) == any name in typed { matching.key(name) == letters }
   }
 
   Ballot {

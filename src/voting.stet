@@ -16,9 +16,8 @@ const max_guess_length = 100
 export mutation tick(edit db: State, edit tx: Tx, id: Text, names: List<Text>) {
   // Just the names that were sent are saved.
   claim if succeeds {
-    every name: Text {
-      facts.ticked(db, (id, tx.user_id)).has(name) == names.has(name)
-    }
+    facts.ticked(db, (id, tx.user_id)) is some(saved)
+      and every name: Text { saved.names.has(name) == names.has(name) }
   }
 
   seat = access.seat(db, tx.user_id, id)
@@ -64,7 +63,7 @@ fn checked_ticks(list: [Entry], voter_id: Str, names: [Text]) -> Answer {
 
 // Nothing here reads the list, so a refusal can't tell the voter whether a guess was right.
 export mutation recall(edit db: State, edit tx: Tx, id: Text, names: List<Text>) {
-  claim if succeeds { facts.typed(db, (id, tx.user_id)) == names }
+  claim if succeeds { facts.typed(db, (id, tx.user_id))?.names == names }
 
   seat = access.seat(db, tx.user_id, id)
   access.check_may_recall(db, seat, tx.now)
