@@ -119,10 +119,32 @@ spec fn owes_recall(db: State, seat: Seat) -> Bool {
 pub fn list(db: State, seat: Seat) -> List<Entry> {
   claim fails == (owes_recall(db, seat) or seat.contest.schedule is :gathering)
   claim if succeeds { result.all_distinct(entry => entry.name) }
-  claim if succeeds { facts.is_saved_list(db, seat.contest_id, result) }
+  claim if succeeds {
+    facts.are_the_names(db, seat.contest_id, result.map(it => it.name))
+  }
+
+  claim if succeeds {
+    every entry in result { facts.is_saved_entry(db, seat.contest_id, entry) }
+  }
 
   check_may_see_list(db, seat)
-  entries.merge(suggestions(db, seat.contest_id))
+  suggested = suggestions(db, seat.contest_id)
+  merged = entries.merge(suggested)
+  prove every it in suggested {
+    any entry in merged { facts.key_of(it.name) == entry.letters }
+  }
+
+  prove every entry in merged {
+    any it in suggested { it.name == entry.name }
+  }
+
+  prove every entry in merged { facts.key_of(entry.name) == entry.letters }
+  prove merged.map(it => it.name).all_distinct(name => facts.key_of(name))
+  prove every entry in merged {
+    every id in entry.author_ids { facts.is_author(db, seat.contest_id, id, entry.letters) }
+  }
+
+  merged
 }
 
 // Ideas' ids sort by time, so the oldest comes first.
@@ -163,11 +185,7 @@ pub fn own_ballot(db: State, seat: Seat) -> Ballot? {
 // The ballots that were finished before the close.
 pub fn counted_ballots(db: State, seat: Seat, now: Moment) -> List<Ballot> {
   claim fails == (owes_recall(db, seat) or seat.phase(now) != :closed)
-  spec voters = facts.counted_voters(db, seat.contest_id)
-  claim if succeeds {
-    result.size == voters.size
-      and every i, ballot in result { facts.is_saved_ballot(db, voters[i], ballot) }
-  }
+  claim if succeeds { facts.are_counted_ballots(db, seat.contest_id, result) }
 
   check_may_see_list(db, seat)
   if seat.phase(now) != :closed {
@@ -176,7 +194,20 @@ pub fn counted_ballots(db: State, seat: Seat, now: Moment) -> List<Ballot> {
 
   recallers = db.recalls.all().under(seat.contest_id).keys()
   in_time = recallers.filter(key => db.ticks.has(key) and db.recalls.get(key)?.is_in_time == true)
-  prove in_time == voters
+  spec voters = facts.counted_voters(db, seat.contest_id)
+  prove recallers.strictly_sorted((a, b) => a < b)
+  prove db.recalls.entries().map(row => row.0).strictly_sorted((a, b) => a < b)
+  prove in_time.strictly_sorted((a, b) => a < b)
+  prove voters.strictly_sorted((a, b) => a < b)
+  prove every it in recallers { it.0 == seat.contest_id and db.recalls.has(it) }
+  prove every it in recallers {
+    any row in db.recalls.entries() { row.0 == it }
+  }
+
+  prove every it in recallers { db.recalls.entries().map(row => row.0).has(it) }
+  prove every it in voters { in_time.has(it) }
+  prove every it in in_time { voters.has(it) }
+  proof same_members_sorted(in_time, voters, (a, b) => a < b)
   in_time.map(key => ballot_at(db, key) else panic("they've ticked and recalled"))
 }
 

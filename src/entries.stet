@@ -39,6 +39,8 @@ pub fn merge(suggestions: [Suggestion]) -> List<Entry> {
     }
   }
 
+  claim every it in suggestions { matching.key(it.name) returns _ }  // for its callers' proofs
+
   keyed = suggestions.map(it => (matching.key(it.name), it.author_id))
   var merged = List<Entry>()
   for suggestion in suggestions {

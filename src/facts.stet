@@ -10,40 +10,46 @@ pub spec fn inside<T: Copy + Owned>(row: Private<T>) -> T? {
   row.read(private_rows.read_as(row.owner))
 }
 
+// A proof has to allow for `matching.key` running out of memory (`stet doc PROVE-MORE.grows`).
+pub spec fn key_of(name: Str) -> Text? {
+  if matching.key(name) returns _ { matching.key(name) } else { none }
+}
+
 // ## Names
 
 pub spec fn is_author(db: State, contest_id: Str, user_id: Str, letters: Str) -> Bool {
+  opaque
+
   any (key, row) in db.ideas.entries() {
     key.0 == contest_id
       and key.1 == user_id
       and inside(row) is some(idea)
-      and matching.key(idea.name) == letters
+      and key_of(idea.name) == letters
   }
 }
 
-pub spec fn was_suggested(db: State, contest_id: Str, name: Str) -> Bool {
+spec fn was_suggested(db: State, contest_id: Str, name: Str) -> Bool {
   any (key, row) in db.ideas.entries() { key.0 == contest_id and inside(row)?.name == name }
 }
 
-// Whether it has just the names that were suggested in this contest, once each, and their authors.
-pub spec fn is_saved_list(db: State, contest_id: Str, list: [Entry]) -> Bool {
+// Whether these are just the names that were suggested in this contest, and no two of them match.
+pub spec fn are_the_names(db: State, contest_id: Str, names: [Text]) -> Bool {
+  opaque
+
   is_complete = every (key, row) in db.ideas.entries() {
     if key.0 == contest_id and inside(row) is some(idea) {
-      any entry in list { entry.letters == matching.key(idea.name) }
+      any name in names { key_of(name) == key_of(idea.name) }
     }
   }
 
-  has_no_others = every entry in list {
-    entry.letters == matching.key(entry.name) and was_suggested(db, contest_id, entry.name)
-  }
+  has_no_others = every name in names { was_suggested(db, contest_id, name) }
+  is_complete and has_no_others and names.all_distinct(name => key_of(name))
+}
 
-  has_authors = every entry in list {
-    every id: Text {
-      entry.author_ids.has(id) == is_author(db, contest_id, id, entry.letters)
-    }
+pub spec fn is_saved_entry(db: State, contest_id: Str, entry: Entry) -> Bool {
+  key_of(entry.name) == entry.letters and every id: Text {
+    entry.author_ids.has(id) == is_author(db, contest_id, id, entry.letters)
   }
-
-  is_complete and has_no_others and has_authors and list.all_distinct(entry => entry.letters)
 }
 
 // ## Votes
@@ -56,28 +62,37 @@ pub spec fn typed(db: State, voter: MemberKey) -> Answer? {
   inside((try db.recalls.row(voter)).typed)
 }
 
-pub spec fn has_match(answer: Answer?, letters: Str) -> Bool {
-  answer is some(it) and any name in it.names { matching.key(name) == letters }
+pub spec fn liked(db: State, voter: MemberKey, letters: Str) -> Bool {
+  opaque
+
+  ticked(db, voter) is some(it) and any name in it.names { key_of(name) == letters }
+}
+
+pub spec fn recalled(db: State, voter: MemberKey, letters: Str) -> Bool {
+  opaque
+
+  typed(db, voter) is some(it) and any name in it.names { key_of(name) == letters }
 }
 
 pub spec fn is_saved_ballot(db: State, voter: MemberKey, ballot: Ballot) -> Bool {
-  ballot.voter_id == voter.1 and typed(db, voter)?.names == ballot.typed and every letters: Text {
-    ballot.liked.has(letters) == has_match(ticked(db, voter), letters)
-      and ballot.recalled.has(letters) == has_match(typed(db, voter), letters)
-  }
+  has_ticks = every letters: Text { ballot.liked.has(letters) == liked(db, voter, letters) }
+  has_recall = every letters: Text { ballot.recalled.has(letters) == recalled(db, voter, letters) }
+  ballot.voter_id == voter.1
+    and has_ticks
+    and has_recall
+    and typed(db, voter)?.names == ballot.typed
 }
 
-// Whether they ticked, and then recalled before the close.
-pub spec fn is_counted(db: State, voter: MemberKey) -> Bool {
-  db.ticks.has(voter) and db.recalls.row(voter)?.is_in_time == true
-}
-
+// Those who ticked in this contest, and then recalled before its close.
 pub spec fn counted_voters(db: State, contest_id: Str) -> List<MemberKey> {
-  claim every voter: MemberKey {
-    result.has(voter) == (voter.0 == contest_id and is_counted(db, voter))
-  }
+  opaque
 
-  claim result.all_distinct(voter => voter)
+  db.recalls.entries().map(row => row.0).filter(voter => {
+    voter.0 == contest_id and db.ticks.has(voter) and db.recalls.row(voter)?.is_in_time == true
+  })
+}
 
-  db.recalls.all().under(contest_id).keys().filter(voter => is_counted(db, voter))
+pub spec fn are_counted_ballots(db: State, contest_id: Str, cast: [Ballot]) -> Bool {
+  voters = counted_voters(db, contest_id)
+  cast.size == voters.size and every i, ballot in cast { is_saved_ballot(db, voters[i], ballot) }
 }

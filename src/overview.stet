@@ -4,6 +4,7 @@ import ../share/schedule { Phase, Schedule }
 import ./access { Seat }
 import ./account
 import ./contests { Brief }
+import ./results
 import ./state { State }
 import ./steps { Step }
 import ./turns { Turn }
@@ -32,6 +33,7 @@ export query show(user: User, now: Now, db: State, id: Text) -> Overview {
     db.contests.get(id) is some(contest) and contest.schedule.phase(now) is :closed
   }
 
+  claim if succeeds and result.step is :results(shown) { results.are_right(db, id, shown) }
   claim if succeeds { db.members.has((id, user.id)) }
 
   seat = access.seat(db, user.id, id)

@@ -1,8 +1,12 @@
 // What a contest's members see once it has closed.
+part proofs/results
+
 import ./access { Seat }
 import ./account
-import ./ballots { Recap }
-import ./scoring
+import ./ballots { Ballot, Recap }
+import ./entries { Entry }
+import ./facts
+import ./scoring { Standing }
 import ./state { State }
 
 pub data RankedName {
@@ -22,18 +26,101 @@ pub data Results {
 }
 
 pub fn of(db: State, seat: Seat, now: Moment) -> Results {
+  claim if succeeds { are_right(db, seat.contest_id, result) }
+
   (list, cast) = (access.list(db, seat), access.counted_ballots(db, seat, now))
+  standings = scoring.standings(list, cast)
+  ranking = standings.map(standing => row_for(db, standing))
+  prove every i, row in ranking { is_row_for(db, row, standings[i]) }
+  proof names_are_kept(db, seat.contest_id, list, standings, ranking)
+  prove every it in standings { facts.is_saved_entry(db, seat.contest_id, it.entry) }
+  prove every i, row in ranking {
+    has_right_figures(db, seat.contest_id, row) and has_right_authors(db, seat.contest_id, row)
+  } by {
+    figures_count_saved_votes(db, seat.contest_id, cast, standings[i], row)
+    authors_are_saved_authors(db, seat.contest_id, standings[i], row)
+  }
+
+  proof ranks_are_kept(db, standings, ranking)
   Results {
-    ranking: scoring.standings(list, cast).map(standing => RankedName {
-      rank: standing.rank,
-      name: standing.entry.name,
-      authors: standing.entry.author_ids.map(id => account.name_of(db, id)),
-      liked: standing.tally.liked,
-      recalled: standing.tally.recalled,
-      score: standing.tally.score,
-    }),
+    ranking,
     voter_count: cast.size,
     unfinished_count: db.ticks.count_under(seat.contest_id) - cast.size,
     recap: access.own_ballot(db, seat).map(ballot => ballot.recap(list)),
   }
+}
+
+fn row_for(db: State, standing: Standing) -> RankedName {
+  claim is_row_for(db, result, standing)
+
+  RankedName {
+    rank: standing.rank,
+    name: standing.entry.name,
+    authors: standing.entry.author_ids.map(id => account.name_of(db, id)),
+    liked: standing.tally.liked,
+    recalled: standing.tally.recalled,
+    score: standing.tally.score,
+  }
+}
+
+// ## What the results have to be
+
+pub spec fn are_right(db: State, contest_id: Str, results: Results) -> Bool {
+  opaque
+
+  facts.are_the_names(db, contest_id, results.ranking.map(row => row.name))
+    and (every row in results.ranking { has_right_figures(db, contest_id, row) })
+    and (every row in results.ranking { has_right_authors(db, contest_id, row) })
+    and is_ranked(results.ranking)
+    and results.voter_count == facts.counted_voters(db, contest_id).size
+    and results.voter_count + results.unfinished_count == db.ticks.count_under(contest_id)
+}
+
+spec fn has_right_figures(db: State, contest_id: Str, row: RankedName) -> Bool {
+  opaque
+
+  letters = facts.key_of(row.name) else return false
+  row.liked == total(db, contest_id, letters, :liked)
+    and row.recalled == total(db, contest_id, letters, :recalled)
+    and row.score == total(db, contest_id, letters, :both)
+}
+
+type Deed = liked | recalled | both
+
+// How many of the counted voters did this for a name that isn't their own.
+spec fn total(db: State, contest_id: Str, letters: Str, deed: Deed) -> Int {
+  opaque
+
+  facts.counted_voters(db, contest_id).count(voter => {
+    not facts.is_author(db, contest_id, voter.1, letters)
+      and is_done(deed, facts.liked(db, voter, letters), facts.recalled(db, voter, letters))
+  })
+}
+
+spec fn is_done(deed: Deed, is_liked: Bool, is_recalled: Bool) -> Bool {
+  match deed {
+    :liked => is_liked
+    :recalled => is_recalled
+    :both => is_liked and is_recalled
+  }
+}
+
+spec fn has_right_authors(db: State, contest_id: Str, row: RankedName) -> Bool {
+  opaque
+
+  letters = facts.key_of(row.name) else return false
+  (every id: Text {
+    if facts.is_author(db, contest_id, id, letters) { row.authors.has(db.names.row(id) else "") }
+  })
+    and every author in row.authors {
+      any id: Text {
+        facts.is_author(db, contest_id, id, letters) and author == (db.names.row(id) else "")
+      }
+    }
+}
+
+spec fn is_ranked(ranking: [RankedName]) -> Bool {
+  (every row in ranking {
+    row.rank == 1 + ranking.count(other => other.score > row.score)
+  }) and every i in 1..ranking.size { ranking[i - 1].score >= ranking[i].score }
 }

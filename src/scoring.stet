@@ -6,17 +6,22 @@ import ./entries { Entry }
 pub data Tally { liked: Int, recalled: Int, score: Int }
 
 pub fn tally(entry: Entry, cast: [Ballot]) -> Tally {
-  claim result.liked == cast.count(it => may_score(it, entry) and it.liked.has(entry.letters))
-  claim result.recalled == cast.count(it => may_score(it, entry) and it.recalled.has(entry.letters))
-  claim result.score == cast.count(
-    it => may_score(it, entry) and it.liked.has(entry.letters) and it.recalled.has(entry.letters)
-  )
+  claim is_tally_of(result, entry, cast)
 
   Tally {
     liked: cast.count(ballot => ballot.outcome(entry) is :stuck | :only_liked),
     recalled: cast.count(ballot => ballot.outcome(entry) is :stuck | :only_recalled),
     score: cast.count(ballot => ballot.outcome(entry) is :stuck),
   }
+}
+
+pub spec fn is_tally_of(figures: Tally, entry: Entry, cast: [Ballot]) -> Bool {
+  figures.liked == cast.count(it => may_score(it, entry) and it.liked.has(entry.letters))
+    and figures.recalled
+      == cast.count(it => may_score(it, entry) and it.recalled.has(entry.letters))
+    and figures.score == cast.count(
+      it => may_score(it, entry) and it.liked.has(entry.letters) and it.recalled.has(entry.letters)
+    )
 }
 
 spec fn may_score(ballot: Ballot, entry: Entry) -> Bool {
@@ -37,14 +42,10 @@ pub data Standing { entry: Entry, tally: Tally, rank: Int }
 
 // The best comes first. Names with the same score share a rank, and are in alphabetical order.
 pub fn standings(list: [Entry], cast: [Ballot]) -> List<Standing> {
-  claim result.size == list.size
-  claim every entry in list {
-    any it in result { it.entry == entry }
-  }
-
-  claim every it in result { it.tally == tally(it.entry, cast) }
+  claim is_permutation(result.map(it => it.entry), list)
+  claim every it in result { is_tally_of(it.tally, it.entry, cast) }
   claim every it in result {
-    it.rank == 1 + list.count(other => tally(other, cast).score > it.tally.score)
+    it.rank == 1 + result.count(other => other.tally.score > it.tally.score)
   }
 
   claim every i in 1..result.size { result[i - 1].tally.score >= result[i].tally.score }
@@ -54,6 +55,11 @@ pub fn standings(list: [Entry], cast: [Ballot]) -> List<Standing> {
     counted = tally(entry, cast)
     Standing { entry, tally: counted, rank: 1 + scores.count(score => score > counted.score) }
   })
+
+  prove scores == ranked.map(it => it.tally.score)
+  prove every it in ranked {
+    it.rank == 1 + ranked.count(other => other.tally.score > it.tally.score)
+  }
 
   ranked.sort_by(it => (-it.tally.score, it.entry.letters[..]))
   ranked
