@@ -104,7 +104,13 @@ fn unseal<T: Copy + Owned>(row: Private<T>) -> T {
 pub data OwnIdea { key id: Text, name: Text }
 
 pub fn own_ideas(db: State, seat: Seat) -> List<OwnIdea> {
-  claim if succeeds { seat.contest.schedule is :gathering }
+  claim succeeds == (seat.contest.schedule is :gathering)
+  claim if succeeds {
+    every it in result {
+      db.ideas.row((seat.contest_id, seat.user_id, it.id)) is some(row)
+        and facts.inside(row)?.name == it.name
+    }
+  }
 
   check_gathering(seat)
   rows = db.ideas.all().under((seat.contest_id, seat.user_id)).to_list()

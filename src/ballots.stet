@@ -1,5 +1,6 @@
 // What one voter ticked and typed, and what that says about each name on the list.
 import ./entries { Entry }
+import ./facts
 import ./matching
 
 // `liked` and `recalled` hold matching keys, and `typed` is the recall as it was written.
@@ -52,9 +53,22 @@ pub data RecapName { key name: Text, outcome: Outcome }
 pub data Recap { names: List<RecapName>, misses: List<Text> }
 
 pub fn Ballot.recap(self, list: [Entry]) -> Recap {
+  claim is_recap_of(result, self, list)
+
   listed = list.map(entry => entry.letters)
   Recap {
     names: list.map(entry => RecapName { name: entry.name, outcome: @outcome(entry) }),
     misses: @typed.filter(name => not listed.has(matching.key(name))),
+  }
+}
+
+pub spec fn is_recap_of(recap: Recap, ballot: Ballot, list: [Entry]) -> Bool {
+  has_outcomes = recap.names.size == list.size and every i, it in recap.names {
+    it.name == list[i].name and it.outcome == ballot.outcome(list[i])
+  }
+
+  has_outcomes and every name: Text {
+    recap.misses.has(name)
+      == (ballot.typed.has(name) and every entry in list { facts.key_of(name) != entry.letters })
   }
 }

@@ -46,6 +46,15 @@ pub spec fn are_the_names(db: State, contest_id: Str, names: [Text]) -> Bool {
   is_complete and has_no_others and names.all_distinct(name => key_of(name))
 }
 
+pub proof fn order_is_ignored(db: State, contest_id: Str, list: [Entry], reordered: [Entry]) {
+  require are_the_names(db, contest_id, list.map(it => it.name)) and is_permutation(reordered, list)
+
+  claim are_the_names(db, contest_id, reordered.map(it => it.name))
+
+  permutation_map(reordered, list, it => it.name)
+  permutation_distinct(reordered.map(it => it.name), list.map(it => it.name), name => key_of(name))
+}
+
 pub spec fn is_saved_entry(db: State, contest_id: Str, entry: Entry) -> Bool {
   key_of(entry.name) == entry.letters and every id: Text {
     entry.author_ids.has(id) == is_author(db, contest_id, id, entry.letters)

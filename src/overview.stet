@@ -4,7 +4,6 @@ import ../share/schedule { Phase, Schedule }
 import ./access { Seat }
 import ./account
 import ./contests { Brief }
-import ./results
 import ./state { State }
 import ./steps { Step }
 import ./turns { Turn }
@@ -33,8 +32,19 @@ export query show(user: User, now: Now, db: State, id: Text) -> Overview {
     db.contests.get(id) is some(contest) and contest.schedule.phase(now) is :closed
   }
 
-  claim if succeeds and result.step is :results(shown) { results.are_right(db, id, shown) }
+  claim if succeeds { steps.is_right(db, (id, user.id), result.step) }
   claim if succeeds { db.members.has((id, user.id)) }
+
+  // Nothing is withheld that's due. A member who hasn't voted gets the list while ticking is open,
+  // and one who owes no recall gets the results after the close.
+  claim if db.members.has((id, user.id)) and db.contests.get(id) is some(contest) {
+    (has_ticked, has_recalled) = (db.ticks.has((id, user.id)), db.recalls.has((id, user.id)))
+    match contest.schedule.phase(now) {
+      :ticking if not (has_ticked or has_recalled) => succeeds and result.step is :tick(_)
+      :closed if has_recalled or not has_ticked => succeeds and result.step is :results(_)
+      else => true
+    }
+  }
 
   seat = access.seat(db, user.id, id)
   Overview {

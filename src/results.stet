@@ -6,6 +6,7 @@ import ./account
 import ./ballots { Ballot, Recap }
 import ./entries { Entry }
 import ./facts
+import ./recaps
 import ./scoring { Standing }
 import ./state { State }
 
@@ -27,6 +28,7 @@ pub data Results {
 
 pub fn of(db: State, seat: Seat, now: Moment) -> Results {
   claim if succeeds { are_right(db, seat.contest_id, result) }
+  claim if succeeds { recaps.is_own(db, seat.key(), result.recap) }
 
   (list, cast) = (access.list(db, seat), access.counted_ballots(db, seat, now))
   standings = scoring.standings(list, cast)
@@ -46,7 +48,7 @@ pub fn of(db: State, seat: Seat, now: Moment) -> Results {
     ranking,
     voter_count: cast.size,
     unfinished_count: db.ticks.count_under(seat.contest_id) - cast.size,
-    recap: access.own_ballot(db, seat).map(ballot => ballot.recap(list)),
+    recap: recaps.own(db, seat, list),
   }
 }
 

@@ -2,8 +2,10 @@
 import ./access { OwnIdea, Seat }
 import ./ballots { Recap }
 import ./entries
+import ./facts
+import ./recaps
 import ./results { Results }
-import ./state { State }
+import ./state { MemberKey, State }
 
 pub data Choice { key name: Text, is_mine: Bool }
 
@@ -17,6 +19,8 @@ pub type Step =
   | results(Results)
 
 pub fn current(db: State, seat: Seat, now: Moment) -> Step {
+  claim if succeeds { is_right(db, seat.key(), result) }
+
   match seat.turn(db, now) {
     :suggest => :suggest(access.own_ideas(db, seat))
     :tick => :tick(choices(db, seat))
@@ -27,12 +31,42 @@ pub fn current(db: State, seat: Seat, now: Moment) -> Step {
 }
 
 fn choices(db: State, seat: Seat) -> List<Choice> {
-  list = entries.shuffled_for(seat.user_id, access.list(db, seat))
-  list.map(entry => Choice { name: entry.name, is_mine: entry.author_ids.has(seat.user_id) })
+  claim if succeeds { are_right_choices(db, seat.key(), result) }
+
+  list = access.list(db, seat)
+  shuffled = entries.shuffled_for(seat.user_id, list)
+  shown = shuffled.map(it => Choice { name: it.name, is_mine: it.author_ids.has(seat.user_id) })
+  proof facts.order_is_ignored(db, seat.contest_id, list, shuffled)
+  prove shown.map(it => it.name) == shuffled.map(it => it.name)
+  shown
 }
 
 fn after_voting(db: State, seat: Seat, now: Moment) -> Step {
   if seat.phase(now) is :closed { return :results(results.of(db, seat, now)) }
-  ballot = access.own_ballot(db, seat) else return :missed_vote
-  :recap(ballot.recap(access.list(db, seat)))
+  if not db.recalls.has(seat.key()) { return :missed_vote }
+  recap = recaps.own(db, seat, access.list(db, seat)) else panic("ticks come before a recall")
+  :recap(recap)
+}
+
+// Whether all that's in a step agrees with the saved rows.
+pub spec fn is_right(db: State, member: MemberKey, step: Step) -> Bool {
+  match step {
+    :suggest(ideas) => every it in ideas {
+      db.ideas.row((member.0, member.1, it.id)) is some(row) and facts.inside(row)?.name == it.name
+    }
+    :tick(shown) => are_right_choices(db, member, shown)
+    :recap(recap) => recaps.is_right(db, member, recap)
+    :results(shown) =>
+      results.are_right(db, member.0, shown) and recaps.is_own(db, member, shown.recap)
+    :wait(_) | :recall | :missed_vote => true
+  }
+}
+
+spec fn are_right_choices(db: State, member: MemberKey, shown: [Choice]) -> Bool {
+  opaque
+
+  facts.are_the_names(db, member.0, shown.map(it => it.name)) and every it in shown {
+    facts.key_of(it.name) is some(letters)
+      and it.is_mine == facts.is_author(db, member.0, member.1, letters)
+  }
 }

@@ -25,13 +25,8 @@ proof fn names_are_kept(
 
   claim facts.are_the_names(db, contest_id, ranking.map(it => it.name))
 
-  permutation_map(standings.map(it => it.entry), list, it => it.name)
+  facts.order_is_ignored(db, contest_id, list, standings.map(it => it.entry))
   prove ranking.map(it => it.name) == standings.map(it => it.entry).map(it => it.name)
-  permutation_distinct(
-    ranking.map(it => it.name),
-    list.map(it => it.name),
-    name => facts.key_of(name),
-  )
 }
 
 proof fn figures_count_saved_votes(
