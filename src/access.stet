@@ -2,11 +2,12 @@
 // user themselves.
 import calls
 import server/private_rows { Private }
+import server/store
 import ../share/schedule { Phase, forgetting_time }
 import ./ballots { Ballot }
 import ./entries { Entry, Suggestion }
 import ./facts
-import ./state { Contest, MemberKey, State }
+import ./state { Contest, Idea, IdeaKey, MemberKey, State }
 import ./turns { Turn }
 
 // One member's place in one contest. Only this module can make a Seat, so code that takes one can't
@@ -134,7 +135,7 @@ pub fn list(db: State, seat: Seat) -> List<Entry> {
   }
 
   check_may_see_list(db, seat)
-  suggested = suggestions(db, seat.contest_id)
+  suggested = suggestions(db.ideas, seat.contest_id)
   merged = entries.merge(suggested)
   prove every it in suggested {
     any entry in merged { facts.key_of(it.name) == entry.letters }
@@ -154,20 +155,20 @@ pub fn list(db: State, seat: Seat) -> List<Entry> {
 }
 
 // Ideas' ids sort by time, so the oldest comes first.
-fn suggestions(db: State, contest_id: Str) -> List<Suggestion> {
-  claim every (key, row) in db.ideas.entries() {
+fn suggestions(ideas: store.Table<IdeaKey, Private<Idea>>, contest_id: Str) -> List<Suggestion> {
+  claim every (key, row) in ideas.entries() {
     if key.0 == contest_id {
       any it in result { it.author_id == key.1 and facts.inside(row)?.name == it.name }
     }
   }
 
   claim every it in result {
-    any (key, row) in db.ideas.entries() {
+    any (key, row) in ideas.entries() {
       key.0 == contest_id and it.author_id == key.1 and facts.inside(row)?.name == it.name
     }
   }
 
-  rows = db.ideas.all().under(contest_id).to_list().sorted_by(((key, _)) => key.2)
+  rows = ideas.all().under(contest_id).to_list().sorted_by(((key, _)) => key.2)
   rows.map(((key, idea)) => Suggestion { name: unseal(idea).name, author_id: key.1 })
 }
 

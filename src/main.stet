@@ -13,9 +13,14 @@ import server/http
 import server/private_rows
 import server/saved_state
 import ./access
+import ./ideas
+import ./overview
 import ./people
+import ./privacy
+import ./results
 import ./routes
 import ./state { database }
+import ./voting
 
 // These are the only ways to look inside a private row.
 claim never uses private_rows.read_as except [
@@ -24,6 +29,15 @@ claim never uses private_rows.read_as except [
   access.own_ballot,
   access.counted_ballots,
 ]
+
+// So a saved name or vote reaches just one query. Two mutations read names, to check a request.
+claim never uses access.own_ideas except [overview.show, ideas.suggest]
+claim never uses access.list except [overview.show, voting.tick]
+claim never uses access.own_ballot except [overview.show]
+claim never uses results.of except [overview.show]
+
+// Other people's ballots go only to the function that adds them up.
+claim never uses access.counted_ballots except [results.of]
 
 fn main() {
   system.private_file_modes()  // so that this machine's other users can't read what it saves
