@@ -3,8 +3,9 @@ import server/scenarios { TestClient, anonymous, wait }
 import server/two_worlds
 import ./account { joined, signed_in }
 import ./contests { started_by }
+import ./invitations { new_member }
 import ./main { play }
-import ./people { invited }
+import ./people { invited, try_invitation_routes }
 import ./ideas
 import ./organizing
 import ./voting
@@ -35,6 +36,7 @@ test "only staff can tell what a member's email address is" with scenarios {
       () => admin.post_call(Server.people.invite("Ann", "ann@example.com", :member)),
       () => admin.post_call(Server.people.invite("Ann", "amy@example.com", :member)),
     )
+    try_invitation_routes(bo, "bo")
   })
 }
 
@@ -64,14 +66,15 @@ fn set_up_users(name: Str) -> Customer {
 // Leaves them with one contest that's gathering ideas, and one that's being voted on.
 fn hold_contests(user: TestClient, name: Str) {
   (gathering, under_way) = (started_by(user, "{name}'s boat"), started_by(user, "{name}'s band"))
+  friend = new_member(user, under_way, "friend-{name}")  // Nobody can tick their own ideas.
   for idea in ["{name} one", "{name} two"] {
     user.send(Server.ideas.suggest(gathering, idea))
-    user.send(Server.ideas.suggest(under_way, idea))
+    friend.send(Server.ideas.suggest(under_way, idea))
   }
 
   user.send(Server.organizing.open_voting(under_way, Clock.now() + 200h))
   user.send(Server.organizing.extend(under_way, Clock.now() + 300h))
-  user.send(Server.voting.tick(under_way, []))
+  user.send(Server.voting.tick(under_way, ["{name} one", "{name} two"]))
   wait(24h)
   user.send(Server.voting.recall(under_way, ["{name} one", "{name} three"]))
 }

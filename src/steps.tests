@@ -1,33 +1,57 @@
 // Each of these plays a scene twice, changing only a secret. The outsiders then try every query and
 // mutation, and the test fails if any reply differs.
-import server/scenarios { wait }
+import calls { Seen }
+import server/scenarios { TestClient, wait }
 import server/two_worlds
 import ./account { signed_in }
+import ./contests { started_by }
 import ./ideas
 import ./main { play }
 import ./organizing { Crew, crew_voting, crew_with_ideas }
+import ./people { try_invitation_routes }
 import ./voting
 
 with scenarios
 
+// Sends the calls whose arguments two_worlds can't make up. They leave this contest as it was.
+fn try_other_routes(outsider: TestClient, name: Str, id: Str) {
+  try_invitation_routes(outsider, name)
+  expect outsider.send(Server.organizing.extend(id, Clock.now() - 1h)) fails _
+  expect outsider.send(Server.organizing.close(id, Seen.of(99))) fails _
+
+  // Those two only work for an organizer during the vote, so the outsider holds one of their own.
+  own = started_by(outsider, "Our band")
+  for idea in ["Albatross", "Puffin"] { outsider.send(Server.ideas.suggest(own, idea)) }
+  outsider.send(Server.organizing.open_voting(own, Clock.now() + 1h))
+  outsider.send(Server.organizing.extend(own, Clock.now() + 100h))
+  outsider.send(Server.organizing.close(own, Seen.of(0)))
+}
+
 test "a voter who owes their recall can't tell what's on the list, even by guessing" {
   set_time_limit(5m)
-  waited = each(1h, 25h, 80h)  // too early to recall, in time, and after the close
+
+  // Too early to recall, in time, after the close, and after she has closed it herself.
+  (waited, closes_early) = each((1h, false), (25h, false), (80h, false), (1h, true))
   two_worlds.run(
     play,
     worlds => {
       Crew { id, ann, bo, .. } = crew_with_ideas()
+      admin = signed_in("admin")
       _ = worlds.secretly_either(
         owner: bo,
-        outsiders: [ann, signed_in("admin")],
+        outsiders: [ann, admin],
         () => bo.post_call(Server.ideas.suggest(id, "Albatross")),
         () => bo.post_call(Server.ideas.suggest(id, "Puffin")),
       )
-      ann.send(Server.organizing.open_voting(id, Clock.now() + 30h))
+      ann.send(Server.organizing.open_voting(id, Clock.now() + 20h))
       ann.send(Server.voting.tick(id, ["Red Herring"]))
+      ann.send(Server.organizing.extend(id, Clock.now() + 30h))
       wait(waited)
       expect ann.send(Server.voting.tick(id, ["Albatross"])) fails _
       expect ann.send(Server.ideas.suggest(id, "Albatross")) fails _
+      if closes_early { ann.send(Server.organizing.close(id, Seen.of(1))) }
+      try_other_routes(ann, "ann", id)
+      try_other_routes(admin, "admin", id)
     },
     except: ["POST /_calls/voting/recall"],  // Saving that is meant to show the list.
   )
@@ -53,6 +77,7 @@ test "before the close, nobody can tell who suggested which name" {
     ann.send(Server.voting.tick(id, []))
     wait(24h)
     ann.send(Server.voting.recall(id, []))
+    try_other_routes(ann, "ann", id)
   })
 }
 
@@ -68,10 +93,11 @@ test "before the close, even the organizer can't tell what a voter ticked or typ
       () => vote_for(bo, id, "Tide & Seek"),
     )
     ann.send(Server.voting.recall(id, []))
+    try_other_routes(ann, "ann", id)
   })
 }
 
-fn vote_for(voter: scenarios.TestClient, id: Str, name: Text) -> scenarios.Reply {
+fn vote_for(voter: TestClient, id: Str, name: Text) -> scenarios.Reply {
   voter.send(Server.voting.tick(id, [name]))
   wait(24h)
   voter.post_call(Server.voting.recall(id, [name]))
