@@ -6,10 +6,12 @@ import server/two_worlds
 import ./account { signed_in }
 import ./contests { started_by }
 import ./ideas
+import ./invitations { new_member }
 import ./main { play }
 import ./organizing { Crew, crew_voting, crew_with_ideas }
 import ./people { try_invitation_routes }
 import ./voting
+import ./overview
 
 with scenarios
 
@@ -101,4 +103,82 @@ fn vote_for(voter: TestClient, id: Str, name: Text) -> scenarios.Reply {
   voter.send(Server.voting.tick(id, [name]))
   wait(24h)
   voter.post_call(Server.voting.recall(id, [name]))
+}
+
+// ## After the close
+
+// Members are shown the totals then, so these scenes keep those the same in both worlds.
+
+data Vote { ticked: List<Text>, typed: List<Text> }
+
+fn cast(id: Str, voters: [TestClient], votes: [Vote]) -> scenarios.Reply {
+  for i, voter in voters { voter.send(Server.voting.tick(id, votes[i].ticked)) }
+  wait(24h)
+  for i, voter in voters { voter.send(Server.voting.recall(id, votes[i].typed)) }
+  voters[0].post_call(Server.overview.show(id))
+}
+
+fn scores_shown_to(member: TestClient, id: Str) -> List<Int> {
+  :results(shown) = member.send(Server.overview.show(id)).step else panic("it should have closed")
+  shown.ranking.map(row => row.score)
+}
+
+test "after the close, nobody else can tell whose vote was which, or how it was typed" {
+  set_time_limit(5m)
+  first = [
+    Vote { ticked: ["Puffin", "Red Herring"], typed: ["puffin", "tide seek", "Albatross"] },
+    Vote { ticked: ["Ferry Godmother"], typed: ["Ferry Godmother"] },
+  ]
+
+  // The voters swap, and change their spellings, repeats, order and wrong guesses.
+  second = [
+    Vote { ticked: ["Ferry Godmother"], typed: ["Auk", "ferrygodmother", "Tern"] },
+    Vote { ticked: ["Red Herring", "Puffin"], typed: ["Tide & Seek", "PUFFIN!", "Puffin"] },
+  ]
+
+  two_worlds.run(play, worlds => {
+    Crew { id, ann, bo, .. } = crew_voting()
+    voters = [new_member(ann, id, "di"), new_member(ann, id, "ed")]
+    ann.send(Server.voting.tick(id, ["Red Herring"]))
+    _ = worlds.secretly_either(
+      owner: voters[0],
+      outsiders: [ann, bo],  // the organizer, who votes too, and an author who doesn't
+      () => cast(id, voters, first),
+      () => cast(id, voters, second),
+    )
+    ann.send(Server.voting.recall(id, ["Albatross"]))
+    wait(26h)
+    expect scores_shown_to(ann, id) == [1, 1, 0, 0]
+    try_other_routes(ann, "ann", id)
+    try_other_routes(bo, "bo", id)
+  })
+}
+
+test "after the close, nobody else can tell what was in a vote that doesn't count" {
+  set_time_limit(5m)
+  two_worlds.run(play, worlds => {
+    Crew { id, ann, bo, cy } = crew_voting()
+    _ = worlds.secretly_either(
+      owner: bo,
+      outsiders: [ann],
+      () => vote_in_vain(id, late: bo, liked: "Puffin", author: cy, typed: "Tide & Seek"),
+      () => vote_in_vain(id, late: bo, liked: "Tide & Seek", author: cy, typed: "Red Herring"),
+    )
+    expect scores_shown_to(ann, id) == [0, 0, 0, 0]
+    try_other_routes(ann, "ann", id)
+  })
+}
+
+// An author recalls only a name of their own, and another voter comes back after the close.
+fn vote_in_vain(
+  id: Str,
+  late: TestClient,
+  liked: Text,
+  author: TestClient,
+  typed: Text,
+) -> scenarios.Reply {
+  late.send(Server.voting.tick(id, [liked]))
+  _ = cast(id, [author], [Vote { ticked: [], typed: [typed] }])
+  wait(26h)
+  late.post_call(Server.voting.recall(id, [liked]))
 }
