@@ -63,7 +63,14 @@ fn checked_ticks(list: [Entry], voter_id: Str, names: [Text]) -> Answer {
 
 // Nothing here reads the list, so a refusal can't tell the voter whether a guess was right.
 export mutation recall(edit db: State, edit tx: Tx, id: Text, names: List<Text>) {
-  claim if succeeds { facts.typed(db, (id, tx.user_id))?.names == names }
+  spec voter = (id, (old tx).user_id)
+  spec is_member = (old db).contests.has(id) and (old db).members.has(voter)
+  spec has_waited = (old db).ticks.row(voter) is some(ticks) and (old tx).now >= ticks.at + 24h
+  spec fits = names.size <= 200 and every name in names { name.char_count() <= 100 }
+
+  // No attempt is refused for what it guesses, or for coming after the close.
+  claim succeeds == (is_member and has_waited and fits and not (old db).recalls.has(voter))
+  claim if succeeds { facts.typed(db, voter)?.names == names }
 
   seat = access.seat(db, tx.user_id, id)
   access.check_may_recall(db, seat, tx.now)

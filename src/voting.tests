@@ -2,6 +2,7 @@ import tasks
 import test_tabs { css }
 import server/scenarios { becomes_true, kill, start, wait }
 import ./account { joined }
+import ./ideas
 import ./invitations { new_member }
 import ./main { play }
 import ./organizing { Crew, crew_voting, crew_with_ideas }
@@ -74,6 +75,18 @@ test "voters get the list in different orders" {
     })
 
     expect Set.of(orders).size > 1
+  })
+}
+
+test "a name that two people suggested is spelled as the first did, whoever joined first" {
+  play(() => {
+    Crew { id, ann, bo, cy } = crew_with_ideas()
+    cy.send(Server.ideas.suggest(id, "Sea Biscuit"))
+    bo.send(Server.ideas.suggest(id, "SEABISCUIT"))
+    ann.send(Server.organizing.open_voting(id, Clock.now() + 2h))
+    :tick(choices) = ann.send(Server.overview.show(id)).step else panic("it's her turn to tick")
+    expect choices.map(choice => choice.name).sorted()
+      == ["Ferry Godmother", "Puffin", "Red Herring", "Sea Biscuit", "Tide & Seek"]
   })
 }
 
