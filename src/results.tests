@@ -1,12 +1,13 @@
 import calls { Seen }
 import test_tabs { BrowserTab, css }
-import server/scenarios { TestClient, wait }
+import server/scenarios { TestClient, move_clock, wait }
 import ./contests { started_by }
 import ./ideas
 import ./invitations { new_member }
 import ./main { play }
 import ./organizing { Crew, crew_voting }
 import ./voting
+import ./overview
 
 with scenarios
 
@@ -157,5 +158,21 @@ test "another contest's names and votes stay out of the results" with test_tabs 
     wait(26h)
     flo.send(Server.voting.recall(other, ["Puffin"]))
     expect_ranking(ann.open_tab("/contests/{id}"))
+  })
+}
+
+// The store follows a step of over a minute, which does undo a close. NOTES.md asks about that.
+test "nothing counts after the close, even if the server's clock slips back a little" {
+  play(() => {
+    (Crew { id, ann, .. }, ed) = crew_after_votes()
+    wait(26h + 10s)
+    before = ann.send(Server.overview.show(id)).step
+    expect before is :results(_)
+    move_clock(0s - 40s)
+    ed.send(Server.voting.recall(id, ["Ferry Godmother"]))
+    expect ann.send(Server.organizing.extend(id, Clock.now() + 2h)) fails e
+      and e.message == "This contest has already closed."
+    wait(1m)
+    expect ann.send(Server.overview.show(id)).step == before
   })
 }
