@@ -137,14 +137,8 @@ pub fn list(db: State, seat: Seat) -> List<Entry> {
   check_may_see_list(db, seat)
   suggested = suggestions(db.ideas, seat.contest_id)
   merged = entries.merge(suggested)
-  prove every it in suggested {
-    any entry in merged { facts.key_of(it.name) == entry.letters }
-  }
 
-  prove every entry in merged {
-    any it in suggested { it.name == entry.name }
-  }
-
+  // What `merge` claims of the suggestions carries over to the rows that they came from.
   prove every entry in merged { facts.key_of(entry.name) == entry.letters }
   prove merged.map(it => it.name).all_distinct(name => facts.key_of(name))
   prove every entry in merged {
@@ -201,6 +195,8 @@ pub fn counted_ballots(db: State, seat: Seat, now: Moment) -> List<Ballot> {
 
   recallers = db.recalls.all().under(seat.contest_id).keys()
   in_time = recallers.filter(key => db.ticks.has(key) and db.recalls.get(key)?.is_in_time == true)
+
+  // These are the counted voters, since both lists are in key order and have the same members.
   spec voters = facts.counted_voters(db, seat.contest_id)
   prove recallers.strictly_sorted((a, b) => a < b)
   prove db.recalls.entries().map(row => row.0).strictly_sorted((a, b) => a < b)

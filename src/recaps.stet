@@ -52,7 +52,6 @@ proof fn recap_is_right(db: State, voter: MemberKey, ballot: Ballot, list: [Entr
 
   claim is_right(db, voter, recap)
 
-  prove recap.names.map(it => it.name) == list.map(it => it.name)
   prove every it in recap.names { has_right_outcome(db, voter, it) }
   prove every i, entry in list { facts.key_of(recap.names[i].name) == entry.letters }
 }

@@ -33,7 +33,8 @@ pub fn of(db: State, seat: Seat, now: Moment) -> Results {
   (list, cast) = (access.list(db, seat), access.counted_ballots(db, seat, now))
   standings = scoring.standings(list, cast)
   ranking = standings.map(standing => row_for(db, standing))
-  prove every i, row in ranking { is_row_for(db, row, standings[i]) }
+
+  // The scoring's claims are about a list and ballots. These steps tie them to the saved rows.
   proof names_are_kept(db, seat.contest_id, list, standings, ranking)
   prove every it in standings { facts.is_saved_entry(db, seat.contest_id, it.entry) }
   prove every i, row in ranking {

@@ -56,7 +56,6 @@ pub fn standings(list: [Entry], cast: [Ballot]) -> List<Standing> {
     Standing { entry, tally: counted, rank: 1 + scores.count(score => score > counted.score) }
   })
 
-  prove scores == ranked.map(it => it.tally.score)
   prove every it in ranked {
     it.rank == 1 + ranked.count(other => other.tally.score > it.tally.score)
   }

@@ -37,7 +37,6 @@ fn choices(db: State, seat: Seat) -> List<Choice> {
   shuffled = entries.shuffled_for(seat.user_id, list)
   shown = shuffled.map(it => Choice { name: it.name, is_mine: it.author_ids.has(seat.user_id) })
   proof facts.order_is_ignored(db, seat.contest_id, list, shuffled)
-  prove shown.map(it => it.name) == shuffled.map(it => it.name)
   shown
 }
 

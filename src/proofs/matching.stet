@@ -34,11 +34,5 @@ proof fn plain_names_are_lowered(name: Str) {
   spec lower = name.bytes.map(b => b.lower_ascii())
   claim if name.bytes.all(b => is_plain(b)) { unicode.name_key(name) == lower }
 
-  if name.bytes.all(b => is_plain(b)) {
-    ascii_folds_to_lower(name)
-    prove unicode.trim(name) == name
-    prove unicode.nfd(name) == name
-    prove unicode.nfc_spec(name) == name
-    prove unicode.nfc_spec(lower) == lower
-  }
+  if name.bytes.all(b => is_plain(b)) { ascii_folds_to_lower(name) }
 }

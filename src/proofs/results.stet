@@ -26,7 +26,6 @@ proof fn names_are_kept(
   claim facts.are_the_names(db, contest_id, ranking.map(it => it.name))
 
   facts.order_is_ignored(db, contest_id, list, standings.map(it => it.entry))
-  prove ranking.map(it => it.name) == standings.map(it => it.entry).map(it => it.name)
 }
 
 proof fn figures_count_saved_votes(
