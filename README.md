@@ -10,24 +10,35 @@ A naming contest with a memory test. An organizer asks for names and sends round
 Create an account with the code that's printed, and start a contest. [NOTES.md](NOTES.md) has the rules, and what was decided where [the brief](SPEC.md) is silent.
 
 ## What's proved
-These rest on Stet's store working as it says.
+These rest on Stet's store working as it says, and cover calls that don't panic or run out of memory. They start once the server knows who is calling, and stop at the reply, so they don't cover signing in or the page. Times are by the server's clock.
 
-- **For every mutation and job:** a member ticks once, while ticking is open, and recalls once, at least 24 hours later. Nobody can do either for them, or change or remove it. A recall is marked late just if it comes after the close. The ideas are fixed once the voting opens, only its organizer changes a contest, and a closed one can't be rescheduled. (`State.rules`)
-- **Hiding the list:** for a voter who has ticked and not recalled, the contest's query gives only the step that says to wait or to recall, and neither holds a name. It gives results only after the close, and nothing to someone who isn't a member. (`overview.show`) The compiler checks that only four functions, all in src/access.stet, can read a saved name or vote.
-- **Scoring:** given a list and its ballots, a name's score is the number of ballots that both liked and recalled it, leaving out its authors'. Its rank is one more than the number of names that scored higher. (src/scoring.stet) Everyone whose suggestion matches a name is one of its authors. (`entries.merge`)
+- **For every mutation and job:** a member ticks once, while ticking is open, and recalls once, at least 24 hours later. Nobody can do either for them, or change or remove it. A recall is marked late just if it comes after the close. The ideas are fixed once the voting opens, only its organizer changes a contest, and a closed one can't be rescheduled. That's about this build's changes, and not rows that another saved. (`State.rules`)
+- **Matching:** two ASCII names match just if they have the same letters and digits in the same order, ignoring case. In any script, two names match if they differ only in spaces, punctuation and symbols, once each accent is joined to its letter. The rest of matching beyond ASCII is only tested, and the claims below take it as given. (src/matching.stet)
+- **Voting:** what's saved is just the names that the voter ticked, and just what they typed. A recall is accepted just if it's their first, a day has passed, and it's within the limits on size. (src/voting.stet)
+- **The list:** while ticking is open, a member who hasn't voted gets it. However it's shuffled, it has each name that was suggested in that contest, once, and no others. A name is marked as theirs just if they suggested one that matches it. (`overview.show`, as are the next three)
+- **The results:** after the close, every member who owes no recall gets them, and nobody does before. They have the same names as the list, each with just its authors. A name's three figures count the contest's voters who ticked it, who typed a match for it, and who did both, leaving out its authors and anyone who didn't recall in time. Its rank is one more than the number of names that scored higher, and the best comes first. The numbers of counted and uncounted voters are right too. (`results.are_right`)
+- **A voter's recap** says just which names they ticked, recalled and suggested, and which of their guesses matched nothing.
+- **Hiding the list:** a voter who has ticked and not recalled gets only the step that says to wait or to recall, and someone who isn't a member gets nothing.
+- **Secrets:** changing a saved name makes no difference to what the contest's query gives a voter who owes their recall. Before the close, changing what someone else ticked or typed makes none to what it gives any member. That includes refusals, but not timing. (src/privacy.stet)
+
+The compiler checks that no other query and no email can read a saved name or vote, that the only mutations which read a name are suggesting and ticking, and that other people's ballots go only to the function that adds them up. (src/main.stet)
+
+## What's checked at run time
+Only staff can set someone else's display name. A change that broke this would be refused.
 
 ## What's only tested
-- Which spellings match.
-- Fetching the right ideas and ballots to be scored, leaving out late ones, and copying the figures into the results.
-- That no other reply or refusal gives away the list, an author or a vote. Scenes are played twice with different secrets, and the replies are compared.
-- The limits on suggestions, the invitations and the emails.
-- All of the page, including each figure and the chart, and what happens with races, lost replies and restarts.
+- Beyond ASCII, that case is ignored and that different letters don't match. Each Unicode character is tried for whether it counts and whether its case matters, and names in several scripts are compared with a hand-written model.
+- That after the close a member learns nothing of another's vote but the totals, that before it nobody learns who suggested a name, and that no mutation's reply gives away a secret. Scenes are played twice with different secrets, and every route's replies are compared.
+- That a valid set of ticks is accepted, and a bad one refused. The checks on its time and its names are each proved, and putting them together is tested.
+- That a shared name is spelled as its first author wrote it, that the shuffle is fair, and the order of names that tie.
+- Saving a suggestion, showing a member all of their own, and the limits on them. Accounts, invitations and emails.
+- All of the page, including each figure, the choice of winners and the chart, and what happens with races, lost replies and restarts.
 
 ## What it can't prevent
-A voter can write the list down, or join again from a second account. Members can see who has joined, but the contest relies on good faith. In a small group the totals can show how someone voted, and whoever runs the server can read everything.
+A voter can write the list down, or join again from a second account. Members can see who has joined, but the contest relies on good faith. In a small group the totals can show how someone voted, and whoever runs the server can read everything. If the server's clock is set back by over a minute, a deadline that had passed can come round again (NOTES.md).
 
 ## Reading the code
-Start at src/state.stet for the data, src/rules.stet for how it may change, and src/access.stet for who may see it. src/steps.stet picks what a member is shown, and site/src/contest_screen.stet draws that. Each .tests file tests the file beside it.
+Start at src/state.stet for the data, src/rules.stet for how it may change, and src/access.stet for who may see it. src/steps.stet picks what a member is shown, and site/src/contest_screen.stet draws that. src/facts.stet defines the words that the claims use, and src/proofs/ has lemmas. Each .tests file tests the file beside it.
 
 The page uses Stet's look, data table, dialogs, tabs, menus, toasts and tooltips. Recall is typed in a plain text area and not in `MultiSelect`, which ends an entry at each comma, and so would split "Ready, Set, Go" into three. The chart is hand-written SVG, since Stet has no part for one.
 
