@@ -21,13 +21,13 @@ These rest on Stet's store working as it says, and cover calls that don't panic 
 - **Hiding the list:** a voter who has ticked and not recalled gets only the step that says to wait or to recall, and someone who isn't a member gets nothing.
 - **Secrets:** changing a saved name makes no difference to what the contest's query gives a voter who owes their recall. Before the close, changing what someone else ticked or typed makes none to what it gives any member. That includes refusals, but not timing. (src/privacy.stet)
 
-The compiler checks that no other query and no email can read a saved name or vote, that the only mutations which read a name are suggesting and ticking, and that other people's ballots go only to the function that adds them up. (src/main.stet)
+The compiler checks that a saved name or vote is read only by way of the contest's query, or of suggesting and ticking, which read names to check a request, and that other people's ballots go only to the function that adds them up. (src/main.stet)
 
 ## What's checked at run time
 Only staff can set someone else's display name. A change that broke this would be refused.
 
 ## What's only tested
-- Beyond ASCII, that case is ignored and that different letters don't match. Each Unicode character is tried for whether it counts and whether its case matters, and names in several scripts are compared with a hand-written model.
+- Beyond ASCII, that case is ignored and that different letters don't match. The same goes for which characters Unicode's tables call letters. Every letter, digit, space, punctuation mark and symbol is tried, and accented names in several scripts are compared with a hand-written model.
 - That after the close a member learns nothing of another's vote but the totals, that before it nobody learns who suggested a name, and that no mutation's reply gives away a secret. Scenes are played twice with different secrets, and every route's replies are compared.
 - That a valid set of ticks is accepted, and a bad one refused. The checks on its time and its names are each proved, and putting them together is tested.
 - That a shared name is spelled as its first author wrote it, that the shuffle is fair, and the order of names that tie.
