@@ -1,4 +1,5 @@
 import calls { Seen }
+import tasks
 import test_tabs { BrowserTab, css }
 import server/scenarios { TestClient, move_clock, wait }
 import ./contests { started_by }
@@ -161,18 +162,41 @@ test "another contest's names and votes stay out of the results" with test_tabs 
   })
 }
 
-// The store follows a step of over a minute, which does undo a close. NOTES.md asks about that.
-test "nothing counts after the close, even if the server's clock slips back a little" {
+// The store's own time stands still through a step of up to a minute, and follows a larger one.
+test "nothing counts after the close, even if the server's clock is set back" {
   play(() => {
     (Crew { id, ann, .. }, ed) = crew_after_votes()
     wait(26h + 10s)
     before = ann.send(Server.overview.show(id)).step
     expect before is :results(_)
-    move_clock(0s - 40s)
+    move_clock(0s - each(40s, 1h))
     ed.send(Server.voting.recall(id, ["Ferry Godmother"]))
     expect ann.send(Server.organizing.extend(id, Clock.now() + 2h)) fails e
       and e.message == "This contest has already closed."
     wait(1m)
     expect ann.send(Server.overview.show(id)).step == before
+  })
+}
+
+test "an organizer can't both see the results and put off the close" {
+  play(() => {
+    Crew { id, ann, .. } = crew_voting()
+    close = ann.send(Server.overview.show(id)).schedule.closes_at() else panic("it's under way")
+    wait(close - Clock.now() - 1ms * each(0..4))
+
+    // She looks every millisecond while the extension is being saved.
+    replies = tasks.map_index(10, i => {
+      if i == 0 {
+        return ann.post_call(Server.organizing.extend(id, close + 1h))
+      }
+
+      wait(1ms * i)
+      ann.post_call(Server.overview.show(id))
+    })
+
+    is_extended = replies[0].status() == 200
+    expect not (is_extended and replies.any(reply => reply.contains("ranking")))
+    wait(5s)
+    expect (ann.send(Server.overview.show(id)).step is :results(_)) != is_extended
   })
 }
