@@ -28,8 +28,10 @@ export query show(user: User, now: Now, db: State, id: Text) -> Overview {
     result.step is :wait(_) | :recall
   }
 
+  // Results can't be unseen, so no other call may find the contest open, whatever its clock says.
   claim if succeeds and result.step is :results(_) {
-    db.contests.get(id) is some(contest) and contest.schedule.phase(now) is :closed
+    db.contests.get(id) is some(contest)
+      and every at: Moment { contest.schedule.phase(at) is :closed }
   }
 
   claim if succeeds { steps.is_right(db, (id, user.id), result.step) }
