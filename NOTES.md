@@ -10,7 +10,7 @@ The brief doesn't settle these. Each says what the app does until the owner deci
 - **Whose alphabet decides?** Unicode's, for no one language. So "I" is the capital of "i", and the Turkish "İpek" doesn't match "ipek", nor "Işık" "ışık". The apostrophes that Unicode calls letters (U+02BB and U+02BC, in Hawaiian and Ukrainian) count as letters, so typing a plain ' for one is a miss. Matching these would let some names match whose letters differ.
 - **What if two people suggest the same name?** It's listed once, both are its authors, and neither is told, since a refusal would give away part of the list.
 - **How are ties broken?** They aren't. Names with the same score share a rank, and may win together.
-- **What if the server's clock is set back past a close?** Rule 8 can then break. Deadlines follow the clock, so after a step back of over a minute, a contest that closed by its deadline is open until that time comes again. Saving each close would stop that, but then a clock that was wrongly fast would end contests for good. A close by the organizer is saved, and always holds.
+- **Is a close final even if the server's clock was wrongly fast?** Yes. It's saved as the deadline passes, and the results are then out, so rule 8 holds when the clock is put right. Only a backup undoes it. The alternative is to reopen a vote whose totals and authors people have seen.
 
 ## Who may do what
 - **A visitor** can only sign in or create an account.

@@ -12,11 +12,11 @@ Create an account with the code that's printed, and start a contest. [NOTES.md](
 ## What's proved
 These rest on Stet's store working as it says, and cover calls that don't panic or run out of memory. They start once the server knows who is calling, and stop at the reply, so they don't cover signing in or the page. Times are by the server's clock.
 
-- **For every mutation and job:** a member ticks once, while ticking is open, and recalls once, at least 24 hours later. Nobody can do either for them, or change or remove it. A recall is marked late just if it comes after the close. The ideas are fixed once the voting opens, only its organizer changes a contest, and a closed one can't be rescheduled. That's about this build's changes, and not rows that another saved. (`State.rules`)
+- **For every mutation and job:** a member ticks once, while ticking is open, and recalls once, at least 24 hours later. Nobody can do either for them, or change or remove it. A recall is marked late just if it comes after the close. The ideas are fixed once the voting opens, only its organizer changes a contest, but for its closing at the deadline, and once a close is saved it holds whatever the clock says. That's about this build's changes, and not rows that another saved. (`State.rules`)
 - **Matching:** two ASCII names match just if they have the same letters and digits in the same order, ignoring case. In any script, two names match if they differ only in spaces, punctuation and symbols, once each accent is joined to its letter. The rest of matching beyond ASCII is only tested, and the claims below take it as given. (src/matching.stet)
 - **Voting:** what's saved is just the names that the voter ticked, and just what they typed. A recall is accepted just if it's their first, a day has passed, and it's within the limits on size. (src/voting.stet)
 - **The list:** while ticking is open, a member who hasn't voted gets it. However it's shuffled, it has each name that was suggested in that contest, once, and no others. A name is marked as theirs just if they suggested one that matches it. (`overview.show`, as are the next three)
-- **The results:** after the close, every member who owes no recall gets them, and nobody does before. They have the same names as the list, each with just its authors. A name's three figures count the contest's voters who ticked it, who typed a match for it, and who did both, leaving out its authors and anyone who didn't recall in time. Its rank is one more than the number of names that scored higher, and the best comes first. The numbers of counted and uncounted voters are right too. (`results.are_right`)
+- **The results:** once the close is saved, every member who owes no recall gets them, and nobody does before. They have the same names as the list, each with just its authors. A name's three figures count the contest's voters who ticked it, who typed a match for it, and who did both, leaving out its authors and anyone who didn't recall in time. Its rank is one more than the number of names that scored higher, and the best comes first. The numbers of counted and uncounted voters are right too. (`results.are_right`)
 - **A voter's recap** says just which names they ticked, recalled and suggested, and which of their guesses matched nothing.
 - **Hiding the list:** a voter who has ticked and not recalled gets only the step that says to wait or to recall, and someone who isn't a member gets nothing.
 - **Secrets:** changing a saved name makes no difference to what the contest's query gives a voter who owes their recall. Before the close, changing what someone else ticked or typed makes none to what it gives any member. That includes refusals, but not timing. (src/privacy.stet)
@@ -29,13 +29,14 @@ Only staff can set someone else's display name. A change that broke this would b
 ## What's only tested
 - Beyond ASCII, that case is ignored and that different letters don't match. The same goes for which characters Unicode's tables call letters. Every letter, digit, space, punctuation mark and symbol is tried, and accented names in several scripts are compared with a hand-written model.
 - That after the close a member learns nothing of another's vote but the totals, that before it nobody learns who suggested a name, and that no mutation's reply gives away a secret. Scenes are played twice with different secrets, and every route's replies are compared.
+- That the close is saved when its deadline comes, or at the next start if the server was down.
 - That a valid set of ticks is accepted, and a bad one refused. The checks on its time and its names are each proved, and putting them together is tested.
 - That a shared name is spelled as its first author wrote it, that the shuffle is fair, and the order of names that tie.
 - Saving a suggestion, showing a member all of their own, and the limits on them. Accounts, invitations and emails.
 - All of the page, including each figure, the choice of winners and the chart, and what happens with races, lost replies and restarts.
 
 ## What it can't prevent
-A voter can write the list down, or join again from a second account. Members can see who has joined, but the contest relies on good faith. In a small group the totals can show how someone voted, and whoever runs the server can read everything. If the server's clock is set back by over a minute, a deadline that had passed can come round again (NOTES.md).
+A voter can write the list down, or join again from a second account. Members can see who has joined, but the contest relies on good faith. In a small group the totals can show how someone voted, and whoever runs the server can read everything. If the server's clock jumps ahead, it cuts waits short and can close a contest for good (NOTES.md).
 
 ## Reading the code
 Start at src/state.stet for the data, src/rules.stet for how it may change, and src/access.stet for who may see it. src/steps.stet picks what a member is shown, and site/src/contest_screen.stet draws that. src/facts.stet defines the words that the claims use, and src/proofs/ has lemmas. Each .tests file tests the file beside it.

@@ -1,5 +1,6 @@
 // When each thing can be done. A contest's phase follows from the clock, so a deadline holds even
 // if the server is down when it passes.
+import bytes { Bytes }
 
 // How long a voter waits between ticking and recalling.
 pub const forgetting_time = 24h
@@ -8,8 +9,11 @@ pub const forgetting_time = 24h
 // day to come back.
 pub const recall_period = 48h
 
-// What the organizer has decided so far.
-pub type Schedule = gathering | voting(ticks_due: Moment) | closed_early(at: Moment)
+// What has been saved so far. Only a saved close is final, since a clock can be set back, and an
+// extension may be on its way to the disk as the deadline passes.
+pub type Schedule = gathering | voting(ticks_due: Moment) | closed(at: Moment)
+
+pub Schedule is Bytes { closed as "closed_early" }
 
 // A voter whose day is up can recall during `ticking` as well as during `recalling`.
 pub type Phase = suggesting | ticking | recalling | closed
@@ -18,14 +22,13 @@ pub fn Schedule.phase(self, now: Moment) -> Phase {
   // The rules and the mutations both call this, so only these claims would notice a mistake in it.
   claim (result is :suggesting) == (self is :gathering)
   claim (result is :ticking) == (self is :voting(due) and now < due)
-  claim (result is :closed)
-    == (self is :closed_early(_) or (self is :voting(due) and now >= due + 48h))
+  claim (result is :closed) == (self is :closed(_) or (self is :voting(due) and now >= due + 48h))
 
   match self {
     :gathering => :suggesting
     :voting(ticks_due) if now < ticks_due => :ticking
     :voting(ticks_due) if now < ticks_due + recall_period => :recalling
-    :voting(_) | :closed_early(_) => :closed
+    :voting(_) | :closed(_) => :closed
   }
 }
 
@@ -33,7 +36,7 @@ pub fn Schedule.closes_at(self) -> Moment? {
   match self {
     :gathering => none
     :voting(ticks_due) => ticks_due + recall_period
-    :closed_early(at) => at
+    :closed(at) => at
   }
 }
 

@@ -9,5 +9,5 @@ test "each phase ends exactly at its deadline" {
 }
 
 test "a contest that was closed early stays closed if the clock is set back" {
-  expect Schedule.closed_early(due).phase(due - 1h) == :closed
+  expect Schedule.closed(due).phase(due - 1h) == :closed
 }

@@ -184,12 +184,12 @@ pub fn own_ballot(db: State, seat: Seat) -> Ballot? {
 }
 
 // The ballots that were finished before the close.
-pub fn counted_ballots(db: State, seat: Seat, now: Moment) -> List<Ballot> {
-  claim fails == (owes_recall(db, seat) or seat.phase(now) != :closed)
+pub fn counted_ballots(db: State, seat: Seat) -> List<Ballot> {
+  claim fails == (owes_recall(db, seat) or seat.contest.schedule is not :closed(_))
   claim if succeeds { facts.are_counted_ballots(db, seat.contest_id, result) }
 
   check_may_see_list(db, seat)
-  if seat.phase(now) != :closed {
+  if seat.contest.schedule is not :closed(_) {
     fail calls.forbidden("The votes are hidden until the close.")
   }
 

@@ -1,9 +1,10 @@
-// What an organizer does to move their contest along.
+// How a contest moves along, by what its organizer does and at its deadline.
 import calls { Seen }
 import server/backend { Tx }
+import server/jobs
 import ./access
 import ./reminders
-import ./state { Contest, State }
+import ./state { Contest, State, database }
 
 const longest_vote = 365 * 24h
 
@@ -41,8 +42,22 @@ export mutation close(edit db: State, edit tx: Tx, id: Text, unfinished: Seen<In
     db.ticks.count_under(id) - db.recalls.count_under(id),
     message: "Someone has just voted. Check the numbers, and then try again.",
   )
-  db.contests.put(id, Contest { ..contest, schedule: :closed_early(tx.now) })
+  db.contests.put(id, Contest { ..contest, schedule: :closed(tx.now) })
   reminders.remind_everyone(edit db, id, tx.now)
+}
+
+// Runs until the server stops.
+pub fn close_when_due() {
+  jobs.when_due(database, db => db.contests.times(it => it.closes), save_close)
+}
+
+// The members' reminders are already set for this time.
+fn save_close(edit db: State, edit tx: Tx, id: Str) {
+  contest = db.contests.get(id) else panic("a contest that's due is there")
+  at = contest.schedule.closes_at() else panic("only a vote is ever due")
+  if tx.now >= at {
+    db.contests.put(id, Contest { ..contest, schedule: :closed(at) })
+  }
 }
 
 // Returns when ticks are due, or fails if the vote isn't under way.

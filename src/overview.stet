@@ -38,12 +38,13 @@ export query show(user: User, now: Now, db: State, id: Text) -> Overview {
   claim if succeeds { db.members.has((id, user.id)) }
 
   // Nothing is withheld that's due. A member who hasn't voted gets the list while ticking is open,
-  // and one who owes no recall gets the results after the close.
+  // and one who owes no recall gets the results once the close is saved.
   claim if db.members.has((id, user.id)) and db.contests.get(id) is some(contest) {
     (has_ticked, has_recalled) = (db.ticks.has((id, user.id)), db.recalls.has((id, user.id)))
-    match contest.schedule.phase(now) {
-      :ticking if not (has_ticked or has_recalled) => succeeds and result.step is :tick(_)
-      :closed if has_recalled or not has_ticked => succeeds and result.step is :results(_)
+    match contest.schedule {
+      :voting(due) if now < due and not (has_ticked or has_recalled) =>
+        succeeds and result.step is :tick(_)
+      :closed(_) if has_recalled or not has_ticked => succeeds and result.step is :results(_)
       else => true
     }
   }

@@ -22,7 +22,7 @@ pub fn ticks_are_hidden(
 ) -> ProofOnly<Bool> fails nothing {
   claim result
 
-  is_closed = db.contests.get(id) is some(contest) and contest.schedule.phase(now) is :closed
+  is_closed = db.contests.get(id) is some(contest) and contest.schedule is :closed(_)
   if voter.1 == user.id or is_closed { return proof_only(true) }
 
   before = outcome(() => overview.show(user, now, db, id))
@@ -42,7 +42,7 @@ pub fn recalls_are_hidden(
 ) -> ProofOnly<Bool> fails nothing {
   claim result
 
-  is_closed = db.contests.get(id) is some(contest) and contest.schedule.phase(now) is :closed
+  is_closed = db.contests.get(id) is some(contest) and contest.schedule is :closed(_)
   if voter.1 == user.id or is_closed { return proof_only(true) }
 
   before = outcome(() => overview.show(user, now, db, id))

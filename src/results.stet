@@ -26,11 +26,11 @@ pub data Results {
   recap: Recap?,          // none for a member who didn't vote
 }
 
-pub fn of(db: State, seat: Seat, now: Moment) -> Results {
+pub fn of(db: State, seat: Seat) -> Results {
   claim if succeeds { are_right(db, seat.contest_id, result) }
   claim if succeeds { recaps.is_own(db, seat.key(), result.recap) }
 
-  (list, cast) = (access.list(db, seat), access.counted_ballots(db, seat, now))
+  (list, cast) = (access.list(db, seat), access.counted_ballots(db, seat))
   standings = scoring.standings(list, cast)
   ranking = standings.map(standing => row_for(db, standing))
 

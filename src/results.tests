@@ -1,7 +1,7 @@
 import calls { Seen }
 import tasks
 import test_tabs { BrowserTab, css }
-import server/scenarios { TestClient, move_clock, wait }
+import server/scenarios { TestClient, becomes_true, kill, move_clock, start, wait }
 import ./contests { started_by }
 import ./ideas
 import ./invitations { new_member }
@@ -198,5 +198,15 @@ test "an organizer can't both see the results and put off the close" {
     expect not (is_extended and replies.any(reply => reply.contains("ranking")))
     wait(5s)
     expect (ann.send(Server.overview.show(id)).step is :results(_)) != is_extended
+  })
+}
+
+test "the results appear even if the server was down at the close" {
+  play(() => {
+    Crew { id, ann, .. } = crew_voting()
+    kill()
+    wait(60h)
+    start([])
+    expect becomes_true(2s, () => ann.send(Server.overview.show(id)).step is :results(_))
   })
 }

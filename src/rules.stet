@@ -1,14 +1,26 @@
 // How saved rows may change. Each function compares the State before a change with the one after
 // it, and `State.rules` refuses the change unless they're all true.
-import ./state { State }
+import ./state { Contest, State }
 
 pub fn names_are_own(before: State, after: State, user_id: Str) -> Bool {
   after.names.all_changes(before.names, (id, _, _) => id == user_id)
 }
 
-pub fn contests_are_own(before: State, after: State, user_id: Str) -> Bool {
-  after.contests.all_old_rows(before.contests, contest => contest.organizer_id == user_id)
-    and after.contests.all_new_values(before.contests, it => it.organizer_id, id => id == user_id)
+pub fn contests_are_own(before: State, after: State, user_id: Str, now: Moment) -> Bool {
+  after.contests.all_changes(before.contests, (_, was, contest) => {
+    if was is some(running) and contest is some(closed) and is_due_close(running, closed, now) {
+      return true
+    }
+
+    (was is none or was?.organizer_id == user_id)
+      and (contest is none or contest?.organizer_id == user_id)
+  })
+}
+
+// Whether all that has changed is that a close whose time has come is now saved.
+fn is_due_close(was: Contest, contest: Contest, now: Moment) -> Bool {
+  at = was.schedule.closes_at() else return false
+  now >= at and contest == Contest { ..was, schedule: :closed(at) }
 }
 
 pub fn members_join_themselves(before: State, after: State, user_id: Str) -> Bool {
@@ -45,6 +57,7 @@ pub fn contests_go_forward(before: State, after: State, now: Moment) -> Bool {
       :suggesting => true
       :ticking | :recalling => new_contest is some(contest) and contest.schedule is not :gathering
       :closed => new_contest?.schedule == was
+        or (new_contest?.schedule is some(:closed(at)) and was.closes_at() == at)
     }
   })
 }

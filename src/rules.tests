@@ -97,6 +97,29 @@ test "a contest never goes back" {
   expect not allows(voting(), "ann", db => db.contests.remove("boat"))
 }
 
+test "a close that's due can be saved with no caller, and nothing else can" {
+  closed = Schedule.closed(Moment.epoch() + 148h)
+  expect allows(voting(), "", at: each(148h, 500h), db => reschedule(edit db, closed))
+  expect not allows(voting(), "", at: 148h - 1ms, db => reschedule(edit db, closed))
+  expect not allows(sample(), "", at: 148h, db => reschedule(edit db, closed))
+  expect not allows(
+    voting(),
+    each("", "ann"),
+    at: 148h,
+    db => reschedule(edit db, :closed(Moment.epoch())),
+  )
+  expect not allows(voting(), "", at: 148h, db => {
+    db.contests.put("boat", Contest { ..organized_by("ann"), schedule: closed })
+  })
+}
+
+test "a saved close holds at any time" {
+  var closed = sample()
+  reschedule(edit closed, :closed(Moment.epoch() + 148h))
+  reopened = each(Schedule.gathering, Schedule.voting(Moment.epoch() + 100h))
+  expect not allows(closed, "ann", at: each(0s, 147h, 149h), db => reschedule(edit db, reopened))
+}
+
 fn add_ticks(edit db: State, voter_id: Str, at: Duration = 0s) {
   liked = Private(voter_id, Answer { names: ["Puffin"] })
   db.ticks.put(("boat", voter_id), Ticks { at: Moment.epoch() + at, liked })

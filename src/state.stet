@@ -34,11 +34,12 @@ pub data Contest {
   schedule: Schedule = :gathering,
 }
 
-pub data ContestIndexes { invitation_code: store.Index<Text> }
+pub data ContestIndexes { invitation_code: store.Index<Text>, closes: store.Due }
 
 pub ContestIndexes is store.Indexes<Text, Contest> {
   fn add_keys(edit self, _id: Text, contest: Contest) {
     @invitation_code.add_unique(contest.invitation_code)
+    if contest.schedule is :voting(_) { @closes.add(contest.schedule.closes_at()) }
   }
 }
 
@@ -119,8 +120,8 @@ pub State is saved_state.Stored {
     )
 
     kept_organizers = tx.keeps_rule(
-      "only its organizer can change a contest",
-      rules.contests_are_own(before, after, tx.user_id),
+      "only its organizer can change a contest, but for closing it at its deadline",
+      rules.contests_are_own(before, after, tx.user_id, tx.now),
     )
     proved require kept_organizers
 

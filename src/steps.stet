@@ -26,7 +26,7 @@ pub fn current(db: State, seat: Seat, now: Moment) -> Step {
     :tick => :tick(choices(db, seat))
     :wait(until) => :wait(until)
     :recall => :recall
-    :finished(_) | :missed_vote => after_voting(db, seat, now)
+    :finished(_) | :missed_vote => after_voting(db, seat)
   }
 }
 
@@ -40,8 +40,8 @@ fn choices(db: State, seat: Seat) -> List<Choice> {
   shown
 }
 
-fn after_voting(db: State, seat: Seat, now: Moment) -> Step {
-  if seat.phase(now) is :closed { return :results(results.of(db, seat, now)) }
+fn after_voting(db: State, seat: Seat) -> Step {
+  if seat.contest.schedule is :closed(_) { return :results(results.of(db, seat)) }
   if not db.recalls.has(seat.key()) { return :missed_vote }
   recap = recaps.own(db, seat, access.list(db, seat)) else panic("ticks come before a recall")
   :recap(recap)
