@@ -39,10 +39,15 @@ test "a symbol that Unicode splits in two leaves nothing behind" {
   expect key("Acme {symbol}") == "acme" and key(symbol) == ""
 }
 
+test "the Ukrainian apostrophe and the Arabic stroke that stretches a word aren't letters" {
+  expect key("М\u{2bc}ята") == key("М'ята")
+  expect key("جم\u{640}\u{640}يل") == key("جميل")
+}
+
 // NOTES.md asks the owner about both of these.
-test "Turkish capitals don't match, and an apostrophe that Unicode calls a letter counts" {
+test "Turkish capitals don't match, and the Hawaiian okina is a letter" {
   expect key("İpek") != key("ipek") and key("Işık") != key("ışık")
-  expect key("Hawai\u{2bb}i") != key("Hawai'i") and key("М\u{2bc}ята") != key("М'ята")
+  expect key("Hawai\u{2bb}i") != key("Hawai'i")
 }
 
 test "ASCII names agree with a plain model" (bytes: List<u8>) {
