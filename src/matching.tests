@@ -121,7 +121,24 @@ const spellings: List<List<Text>> = [
   ["2", "２", "²", "₂"],
 ]
 
-const fillers: List<Text> = ["", " ", "\u{3000}", "-", "’", "…", "・", "।", "™", "\u{200d}", "❤️"]
+// What a reader wouldn't call a letter, whatever Unicode files it under.
+const apostrophes: List<Text> = [
+  "'",
+  "’",
+  "‘",
+  "`",
+  "´",
+  "′",
+  "＇",
+  "\u{2bc}",
+  "\u{55a}",
+  "\u{5f3}",
+]
+
+const strokes: List<Text> = ["-", "_", "—", "\u{5be}", "\u{640}", "\u{7fa}", "\u{180a}"]
+
+const fillers: List<Text> =
+  ["", " ", "\u{3000}", "…", "・", "।", "™", "\u{200d}", "❤️"] + apostrophes + strokes
 
 // One of those letters, which way it's spelled, and what follows it.
 data Keystrokes { letter: u8, spelling: u8, filler: u8 }
