@@ -7,7 +7,7 @@ The brief doesn't settle these. Each says what the app does until the owner deci
 - **Do that voter's ticks count?** No. Liking and recall are compared over the same people, so only voters who did both before the close are counted.
 - **Does "reads the list once" mean a time limit?** No. A voter can reload the list until they submit their ticks, and their day starts then.
 - **What are a name's "letters"?** Letters and digits in any script, with their accents. So "Café" isn't "Cafe", and "Studio 54" isn't "Studio 45". Symbols and emoji are ignored, as punctuation is.
-- **Whose alphabet decides?** Unicode's, for no one language. So "I" is the capital of "i", and the Turkish "İpek" doesn't match "ipek", nor "Işık" "ışık". The apostrophes that Unicode calls letters (U+02BB and U+02BC, in Hawaiian and Ukrainian) count as letters, so typing a plain ' for one is a miss. Matching these would let some names match whose letters differ.
+- **Whose alphabet decides?** Unicode's, for no one language. So "I" is the capital of "i", and the Turkish "İpek" doesn't match "ipek", nor "Işık" "ışık". Greek capitals that drop their accents are a miss too, and so is a plain ' for the Hawaiian and Uzbek letter ʻ (U+02BB). Matching these would let some names match whose letters differ. The Ukrainian apostrophe (U+02BC) and the strokes that stretch Arabic and N'Ko words are taken as punctuation, though Unicode calls them letters.
 - **What if two people suggest the same name?** It's listed once, both are its authors, and neither is told, since a refusal would give away part of the list.
 - **How are ties broken?** They aren't. Names with the same score share a rank, and may win together.
 - **Is a close final even if the server's clock was wrongly fast?** Yes. It's saved as the deadline passes, and the results are then out, so rule 8 holds when the clock is put right. Only a backup undoes it. The alternative is to reopen a vote whose totals and authors people have seen.

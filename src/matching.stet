@@ -45,6 +45,7 @@ spec fn counts(c: Char) -> Bool {
     return false
   }
 
+  if Int(c) is 0x2bc | 0x640 | 0x7fa { return false }
   category = unicode.category(c)
   (unicode.is_word_char(c) and category is not :enclosing_mark) or category is :other_number
 }
@@ -69,7 +70,10 @@ fn letters_of(text: Str) -> Text {
 fn is_letter_or_digit(c: Char) -> Bool {
   claim result == counts(c)
 
-  if unicode.is_default_ignorable(c) or is_part_of_symbol(c) { return false }
+  if unicode.is_default_ignorable(c) or is_part_of_symbol(c) or is_used_as_punctuation(c) {
+    return false
+  }
+
   match unicode.category(c) {
     :other_number => true
     :enclosing_mark => false
@@ -80,3 +84,7 @@ fn is_letter_or_digit(c: Char) -> Bool {
 // NFC splits a few symbols in two, and Unicode classes the second part as an accent. These are the
 // slash that negates a sign, and a musical note's stem and flags.
 fn is_part_of_symbol(c: Char) -> Bool { c is '\u{338}' | '\u{1d165}' | '\u{1d16e}'..='\u{1d172}' }
+
+// Unicode classes these as letters so that they don't split a word. They're the Ukrainian
+// apostrophe, and the strokes that stretch a word in Arabic and N'Ko.
+fn is_used_as_punctuation(c: Char) -> Bool { c is '\u{2bc}' | '\u{640}' | '\u{7fa}' }
