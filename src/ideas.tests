@@ -48,6 +48,24 @@ test "a name that can't be used is explained" with test_tabs {
   })
 }
 
+test "of all the kinds of character, only letters and digits can make a name" {
+  var samples = Map<Text, Char>()
+  for code in 0..0xd800 {
+    _ = samples.get_or_insert(unicode.category(Char(code)).label, Char(code))
+  }
+
+  play(() => {
+    ann = joined("ann")
+    id = started_by(ann)
+    for category, c in samples {
+      reply = ann.post_call(Server.ideas.suggest(id, "({c})"))
+      expect (category, reply.status())
+        == (category, if category[0] is 'L' | 'N' { 200 } else { 400 })
+      for idea in own_ideas(ann, id) { ann.send(Server.ideas.take_back(id, idea.id)) }
+    }
+  })
+}
+
 test "the organizer sees how many ideas each member has, but only their own names" with test_tabs {
   play(() => {
     ann = joined("ann")
