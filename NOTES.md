@@ -6,7 +6,7 @@ The brief doesn't settle these. Each says what the app does until the owner deci
 - **Does the close reveal the list to a voter who never came back?** No. The brief says that it stays hidden until their recall is saved, so they make that attempt first, though it's too late to count.
 - **Do that voter's ticks count?** No. Liking and recall are compared over the same people, so only voters who did both before the close are counted.
 - **Does "reads the list once" mean a time limit?** No. A voter can reload the list until they submit their ticks, and their day starts then.
-- **What are a name's "letters"?** Letters and digits in any script, with their accents. So "Café" isn't "Cafe", and "Studio 54" isn't "Studio 45". Symbols and emoji are ignored, as punctuation is.
+- **What are a name's "letters"?** Letters and digits in any script, with their accents. So "Café" isn't "Cafe", and "Studio 54" isn't "Studio 45". Symbols and emoji are ignored, as punctuation is, so "C++" and "C#" are one name. An accent that's on a symbol still counts.
 - **Whose alphabet decides?** Unicode's, for no one language. So "I" is the capital of "i", and the Turkish "İpek" doesn't match "ipek", nor "Işık" "ışık". Greek capitals that drop their accents are a miss too, and so is a plain ' for the Hawaiian and Uzbek letter ʻ (U+02BB). Matching these would let some names match whose letters differ. The Ukrainian apostrophe (U+02BC) and the strokes that stretch Arabic and N'Ko words are taken as punctuation, though Unicode calls them letters.
 - **What if two people suggest the same name?** It's listed once, both are its authors, and neither is told, since a refusal would give away part of the list.
 - **How are ties broken?** They aren't. Names with the same score share a rank, and may win together.

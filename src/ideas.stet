@@ -16,7 +16,9 @@ export mutation suggest(edit db: State, edit tx: Tx, id: Text, name: Name) {
   seat = access.seat(db, tx.user_id, id)
   access.check_gathering(seat)
   key = matching.key(name)
-  if key.is_empty() {
+
+  // A key may have accents that aren't on any letter.
+  if key.chars.all(c => unicode.mark_category(c) is not none) {
     fail calls.invalid("A name needs a letter or a digit.", field: "name")
   }
 
