@@ -197,6 +197,20 @@ test "a lost reply doesn't cost a voter their attempt" with test_tabs {
   })
 }
 
+test "a half-typed recall is still there after a reload" with test_tabs {
+  play(() => {
+    Crew { id, bo, cy, .. } = crew_voting()
+    for voter in [bo, cy] { voter.send(Server.voting.tick(id, [])) }
+    wait(24h)
+    tab = cy.open_tab("/contests/{id}")
+    tab.type("One name on each line", "puffin\nred herring")
+    bo.send(Server.voting.recall(id, []))
+    wait(5s)
+    tab.reload()
+    expect tab.value("One name on each line") == "puffin\nred herring"
+  })
+}
+
 test "a restart neither shows the list again nor gives a second attempt" {
   play(() => {
     Crew { id, bo, .. } = crew_voting()
