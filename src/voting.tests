@@ -1,3 +1,4 @@
+import calls { Seen }
 import tasks
 import test_tabs { css }
 import server/scenarios { becomes_true, kill, start, wait }
@@ -197,16 +198,32 @@ test "a lost reply doesn't cost a voter their attempt" with test_tabs {
   })
 }
 
-test "a half-typed recall is still there after a reload" with test_tabs {
+type News = nothing | recall | newcomer | extension | close
+
+test "a half-typed recall is still there after a reload or Back, whatever the others do"
+    with test_tabs {
   play(() => {
-    Crew { id, bo, cy, .. } = crew_voting()
+    Crew { id, ann, bo, cy } = crew_voting()
     for voter in [bo, cy] { voter.send(Server.voting.tick(id, [])) }
     wait(24h)
     tab = cy.open_tab("/contests/{id}")
     tab.type("One name on each line", "puffin\nred herring")
-    bo.send(Server.voting.recall(id, []))
+    match each(News.all) {
+      :nothing => {}
+      :recall => bo.send(Server.voting.recall(id, []))
+      :newcomer => _ = new_member(ann, id, "di")
+      :extension => ann.send(Server.organizing.extend(id, Clock.now() + 2h))
+      :close => ann.send(Server.organizing.close(id, Seen.of(2)))
+    }
+
     wait(5s)
-    tab.reload()
+    if each(true, false) {
+      tab.reload()
+    } else {
+      tab.click("Your contests")
+      tab.back()
+    }
+
     expect tab.value("One name on each line") == "puffin\nred herring"
   })
 }
