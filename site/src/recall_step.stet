@@ -31,7 +31,9 @@ pub view RecallStep(id: Text, is_closed: Bool) {
       "The contest has closed, so this won't count. Save it to see the results."
     </p>
   }
-  <form on.submit={save()}>
+
+  // The key lets typing come back after a reload, even if the rest of the screen has changed.
+  <form key={id} on.submit={save()}>
     <div>
       <label>
         "One name on each line"
