@@ -102,6 +102,15 @@ test "only other people's listed names can be ticked, and only by a member" {
   })
 }
 
+test "more ticks than any list has are refused without a search for each" {
+  play(() => {
+    Crew { id, cy, .. } = crew_voting()
+    expect cy.send(Server.voting.tick(id, List.filled(201, Text("")))) fails e
+      and e.message == "No list has more than 200 names."
+    cy.send(Server.voting.tick(id, ["Puffin"]))
+  })
+}
+
 test "of several sets of ticks that a voter sends at once, one is saved" {
   play(() => {
     Crew { id, cy, .. } = crew_voting()
