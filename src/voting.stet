@@ -32,6 +32,9 @@ export mutation tick(edit db: State, edit tx: Tx, id: Text, names: List<Text>) {
 fn checked_ticks(list: [Entry], voter_id: Str, names: [Text]) -> Answer {
   proved require list.all_distinct(entry => entry.name)
 
+  // This compares every name with every entry, while everyone else's saves wait.
+  proved require names.size <= max_ideas
+
   // Any choice of other people's names is accepted, and nothing else is.
   spec are_others = every name in names {
     any entry in list { entry.name == name and not entry.author_ids.has(voter_id) }
