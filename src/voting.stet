@@ -24,6 +24,7 @@ export mutation tick(edit db: State, edit tx: Tx, id: Text, names: List<Text>) {
 
   // This comes first, so that a voter who is waiting can't test guesses against the list.
   access.check_may_tick(db, seat, tx.now)
+  check_count(names)
   liked = checked_ticks(access.list(db, seat), seat.user_id, names)
   db.ticks.insert(seat.key(), Ticks { at: tx.now, liked: Private(seat.user_id, liked) })
   db.reminders.put(seat.key(), Reminder { at: tx.now + forgetting_time })
@@ -77,14 +78,17 @@ export mutation recall(edit db: State, edit tx: Tx, id: Text, names: List<Text>)
 
   seat = access.seat(db, tx.user_id, id)
   access.check_may_recall(db, seat, tx.now)
-  if names.size > max_ideas {
-    fail calls.invalid("No list has more than {max_ideas} names.")
-  }
-
+  check_count(names)
   if names.any(name => name.char_count() > max_guess_length) {
     fail calls.invalid("One of those is too long to be a name. Put each on its own line.")
   }
 
   typed = Private(seat.user_id, Answer { names })
   db.recalls.insert(seat.key(), Recall { is_in_time: seat.phase(tx.now) != :closed, typed })
+}
+
+fn check_count(names: [Text]) {
+  if names.size > max_ideas {
+    fail calls.invalid("No list has more than {max_ideas} names.")
+  }
 }
