@@ -1,6 +1,8 @@
+import tasks
 import test_tabs { css, open_tab }
 import server/scenarios { TestClient, wait }
 import ./account { join_by_form, joined }
+import ./invitations { code_of }
 import ./main { play }
 import ./organizing { Crew, crew_voting }
 import ./voting
@@ -35,6 +37,27 @@ test "a contest needs a title" with test_tabs {
     tab.type("What needs a name?", " ")
     tab.click("Start the contest")
     expect tab.is_visible("Say what needs a name, in up to 80 characters.")
+  })
+}
+
+test "a person can start 50 contests a day, however many they ask for at once" {
+  play(() => {
+    (ann, bo) = (joined("ann"), joined("bo"))
+    starting = Server.contests.start(Brief { title: "Our boat", description: "" })
+    replies = tasks.map_index(55, _ => ann.post_call(starting))
+    expect replies.count(reply => reply.status() == 200) == 50
+
+    // Joining someone else's doesn't count.
+    for contest in ann.send(Server.contests.mine()) {
+      _ = bo.send(Server.invitations.accept(code_of(ann, contest.id)))
+    }
+
+    _ = bo.send(starting)
+    wait(23h + 59m)
+    expect ann.send(starting) fails e
+      and e.message == "You can start up to 50 contests a day. Try again tomorrow."
+    wait(1m)
+    _ = ann.send(starting)
   })
 }
 
