@@ -53,6 +53,13 @@ pub fn own_contest(db: State, user_id: Str, contest_id: Str) -> Contest {
   found.contest
 }
 
+// An organizer joins their contest as they start it.
+pub fn started_in_last_day(db: State, user_id: Str, now: Moment) -> Int {
+  db.members.all_with_key(it => it.user, user_id).to_list().count(((key, member)) => {
+    member.joined_at + 24h > now and db.contests.get(key.0)?.organizer_id == user_id
+  })
+}
+
 // Only the organizer decides who gets the link.
 pub fn invitation_code(seat: Seat) -> Text? {
   if seat.is_organizer() { seat.contest.invitation_code } else { none }

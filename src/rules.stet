@@ -1,5 +1,7 @@
 // How saved rows may change. Each function compares the State before a change with the one after
 // it, and `State.rules` refuses the change unless they're all true.
+import ../share/limits { max_daily_contests }
+import ./access
 import ./state { Contest, State }
 
 pub fn names_are_own(before: State, after: State, user_id: Str) -> Bool {
@@ -21,6 +23,16 @@ pub fn contests_are_own(before: State, after: State, user_id: Str, now: Moment) 
 fn is_due_close(was: Contest, contest: Contest, now: Moment) -> Bool {
   at = was.schedule.closes_at() else return false
   now >= at and contest == Contest { ..was, schedule: :closed(at) }
+}
+
+pub fn new_contests_are_limited(before: State, after: State, now: Moment) -> Bool {
+  after.contests.all_new_values(
+    before.contests,
+    it => it.organizer_id,
+    id => {
+      access.started_in_last_day(after, id, now) <= max_daily_contests
+    },
+  )
 }
 
 pub fn members_join_themselves(before: State, after: State, user_id: Str) -> Bool {

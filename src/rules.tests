@@ -63,6 +63,18 @@ test "only its organizer can change a contest" {
   expect not allows(sample(), "bo", db => db.contests.remove("boat"))
 }
 
+fn add_contests(edit db: State, organizer_id: Str, count: Int) {
+  for i in 0..count {
+    db.contests.insert("{i}", Contest { ..organized_by(organizer_id), invitation_code: "{i}" })
+    db.members.insert(("{i}", organizer_id), member)
+  }
+}
+
+test "nobody starts more than 50 contests in a day" {
+  expect allows(sample(), "bo", db => add_contests(edit db, "bo", 50))
+  expect not allows(sample(), "ann", db => add_contests(edit db, "ann", 50))
+}
+
 test "the organizer can remove a member, but only before the voting" {
   expect allows(sample(), "ann", db => db.members.remove(("boat", "di")))
   expect not allows(voting(), "ann", db => db.members.remove(("boat", "di")))
