@@ -11,6 +11,7 @@ The brief doesn't settle these. Each says what the app does until the owner deci
 - **What if two people suggest the same name?** It's listed once, both are its authors, and neither is told, since a refusal would give away part of the list.
 - **How are ties broken?** They aren't. Names with the same score share a rank, and may win together.
 - **Is a close final even if the server's clock was wrongly fast?** Yes. It's saved as the deadline passes, and the results are then out, so rule 8 holds when the clock is put right. Only a backup undoes it. The alternative is to reopen a vote whose totals and authors people have seen.
+- **How many contests may one person start?** 50 in any 24 hours, not counting those that they've deleted. Anyone can sign up, so with no limit one account could fill the server.
 
 ## Who may do what
 - **A visitor** can only sign in or create an account.

@@ -24,7 +24,7 @@ These rest on Stet's store working as it says, and cover calls that don't panic 
 The compiler checks that a saved name or vote is read only by way of the contest's query, or of suggesting and ticking, which read names to check a request, and that other people's ballots go only to the function that adds them up. (src/main.stet)
 
 ## What's checked at run time
-Only staff can set someone else's display name. A change that broke this would be refused.
+Only staff can set someone else's display name, and nobody has more than 50 contests that they started in the last day. A change that broke either would be refused.
 
 ## What's only tested
 - Beyond ASCII, that case is ignored and that different letters don't match. The same goes for which characters Unicode's tables call letters. Every letter, digit, space, punctuation mark and symbol is tried, and accented names in several scripts are compared with a hand-written model.

@@ -1,5 +1,7 @@
 // Starting a contest, and listing a person's contests.
+import calls
 import server/backend { Now, Tx, User }
+import ../share/limits { max_daily_contests }
 import ../share/schedule { Phase }
 import ./access { Seat }
 import ./account
@@ -36,6 +38,12 @@ fn summary(db: State, seat: Seat, now: Moment) -> Summary {
 }
 
 export mutation start(edit db: State, edit tx: Tx, brief: Brief) -> Text {
+  if access.started_in_last_day(db, tx.user_id, tx.now) >= max_daily_contests {
+    fail calls.invalid(
+      "You can start up to {max_daily_contests} contests a day. Try again tomorrow."
+    )
+  }
+
   id = tx.new_id()
   invitation_code = tx.new_id()
   db.contests.insert(id, Contest { organizer_id: tx.user_id, brief, invitation_code })
