@@ -12,7 +12,7 @@ Create an account with the code that's printed, and start a contest. [NOTES.md](
 ## What's proved
 These rest on Stet's store working as it says, and cover calls that don't panic or run out of memory. They start once the server knows who is calling, and stop at the reply, so they don't cover signing in or the page. Times are by the server's clock.
 
-- **For every mutation and job:** a member ticks once, while ticking is open, and recalls once, at least 24 hours later. Nobody can do either for them, or change or remove it. A recall is marked late just if it comes after the close. The ideas are fixed once the voting opens, only its organizer changes a contest, but for its closing at the deadline, and once a close is saved it holds whatever the clock says. That's about this build's changes, and not rows that another saved. (`State.rules`)
+- **For every mutation and job:** a member ticks once, while ticking is open, and recalls once, at least 24 hours later. Nobody can do either for them, or change or remove it. A recall is marked late just if it comes after the close. Once the voting opens, the ideas and the brief are fixed, and the deadline only moves later. Only its organizer changes a contest, but for its closing at the deadline, and once a close is saved it holds whatever the clock says. That's about this build's changes, and not rows that another saved. (`State.rules`)
 - **Matching:** two ASCII names match just if they have the same letters and digits in the same order, ignoring case. In any script, two names match if they differ only in spaces, punctuation and symbols, once each accent is joined to its letter. The rest of matching beyond ASCII is only tested, and the claims below take it as given. (src/matching.stet)
 - **Voting:** what's saved is just the names that the voter ticked, and just what they typed. A recall is accepted just if it's their first, a day has passed, and it's within the limits on size. (src/voting.stet)
 - **The list:** while ticking is open, a member who hasn't voted gets it. However it's shuffled, it has each name that was suggested in that contest, once, and no others. A name is marked as theirs just if they suggested one that matches it. (`overview.show`, as are the next three)

@@ -1,6 +1,7 @@
 // How saved rows may change. Each function compares the State before a change with the one after
 // it, and `State.rules` refuses the change unless they're all true.
 import ../share/limits { max_daily_contests }
+import ../share/schedule { Schedule }
 import ./access
 import ./state { Contest, State }
 
@@ -61,17 +62,24 @@ pub fn list_is_fixed(before: State, after: State) -> Bool {
   })
 }
 
-// A vote doesn't go back to gathering ideas, and a closed contest doesn't reopen.
+// Once the voting is open, the brief is fixed, the deadline only moves later, and a close is final.
 pub fn contests_go_forward(before: State, after: State, now: Moment) -> Bool {
   after.contests.all_changes(before.contests, (_, old_contest, new_contest) => {
-    was = old_contest?.schedule else return true
-    match was.phase(now) {
-      :suggesting => true
-      :ticking | :recalling => new_contest is some(contest) and contest.schedule is not :gathering
-      :closed => new_contest?.schedule == was
-        or (new_contest?.schedule is some(:closed(at)) and was.closes_at() == at)
-    }
+    was = old_contest else return true
+    if was.schedule is :gathering { return true }
+    new_contest is some(contest)
+      and contest.brief == was.brief
+      and may_follow(was.schedule, contest.schedule, now)
   })
+}
+
+fn may_follow(was: Schedule, next: Schedule, now: Moment) -> Bool {
+  has_closed = was.phase(now) is :closed
+  next == was or match next {
+    :gathering => false
+    :voting(due) => not has_closed and was is :voting(old_due) and due > old_due
+    :closed(at) => if has_closed { was.closes_at() == at } else { at == now }
+  }
 }
 
 // A member saves their own ticks while ticking is open, and they're never edited or removed.

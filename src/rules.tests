@@ -109,6 +109,22 @@ test "a contest never goes back" {
   expect not allows(voting(), "ann", db => db.contests.remove("boat"))
 }
 
+test "a deadline only moves later, and an early close isn't backdated" {
+  expect not allows(voting(), "ann", db => reschedule(edit db, :voting(Moment.epoch() + 99h)))
+  closed = Schedule.closed(Moment.epoch() + 5h)
+  expect allows(voting(), "ann", at: 5h, db => reschedule(edit db, closed))
+  expect not allows(voting(), "ann", at: each(4h, 6h), db => reschedule(edit db, closed))
+}
+
+fn retitle(edit db: State) {
+  _ = db.contests.update("boat", contest => { contest.brief.title = "Our band" })
+}
+
+test "the brief is fixed once the voting is open" {
+  expect allows(sample(), "ann", db => retitle(edit db))
+  expect not allows(voting(), "ann", at: each(0s, 148h), db => retitle(edit db))
+}
+
 test "a close that's due can be saved with no caller, and nothing else can" {
   closed = Schedule.closed(Moment.epoch() + 148h)
   expect allows(voting(), "", at: each(148h, 500h), db => reschedule(edit db, closed))
