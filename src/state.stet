@@ -119,7 +119,10 @@ pub State is saved_state.Stored {
       rules.names_are_own(before, after, tx.user_id) or tx.role >= Role.staff.rank(),
     )
 
-    tx.guard_rule("nobody starts too many contests in a day", rules.new_contests_are_limited(before, after, tx.now))
+    tx.guard_rule(
+      "nobody starts too many contests in a day",
+      rules.new_contests_are_limited(before, after, tx.now),
+    )
 
     kept_organizers = tx.keeps_rule(
       "only its organizer can change a contest, but for closing it at its deadline",
