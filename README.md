@@ -17,8 +17,8 @@ These rest on Stet's store working as it says, and cover calls that don't panic 
 - **Voting:** what's saved is just the names that the voter ticked, and just what they typed. A recall is accepted just if it's their first, a day has passed, and it's within the limits on size. (src/voting.stet)
 - **The list:** while ticking is open, a member who hasn't voted gets it. However it's shuffled, it has each name that was suggested in that contest, once, and no others. A name is marked as theirs just if they suggested one that matches it. (`overview.show`, as are the next three)
 - **The results:** once the close is saved, every member who owes no recall gets them, and nobody does before. They have the same names as the list, each with just its authors. A name's three figures count the contest's voters who ticked it, who typed a match for it, and who did both, leaving out its authors and anyone who didn't recall in time. Its rank is one more than the number of names that scored higher, and the best comes first. The numbers of counted and uncounted voters are right too. (`results.are_right`)
-- **A voter's recap** says just which names they ticked, recalled and suggested, and which of their guesses matched nothing.
-- **Hiding the list:** a voter who has ticked and not recalled gets only the step that says to wait or to recall, and someone who isn't a member gets nothing.
+- **A voter's recap** comes as soon as their recall is saved. It says just which names they ticked, recalled and suggested, and which of their guesses matched nothing.
+- **Hiding the list:** a voter who has ticked and not recalled gets only the step that says to wait, and after 24 hours, the one that asks for their recall. Someone who isn't a member gets nothing, and only the organizer gets the invitation's code.
 - **Secrets:** changing a saved name makes no difference to what the contest's query gives a voter who owes their recall. Before the close, changing what someone else ticked or typed makes none to what it gives any member. That includes refusals, but not timing. (src/privacy.stet)
 
 The compiler checks that a saved name or vote is read only by way of the contest's query, or of suggesting and ticking, which read names to check a request, and that other people's ballots go only to the function that adds them up. (src/main.stet)

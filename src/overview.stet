@@ -23,9 +23,16 @@ pub data Overview {
 }
 
 export query show(user: User, now: Now, db: State, id: Text) -> Overview {
-  // A voter who owes their recall gets one of the two steps that have no names in them.
-  claim if succeeds and db.ticks.has((id, user.id)) and not db.recalls.has((id, user.id)) {
-    result.step is :wait(_) | :recall
+  // A voter who owes their recall waits for a day, and is then asked for it. Neither step has
+  // names.
+  claim if succeeds
+      and db.ticks.get((id, user.id)) is some(ticks)
+      and not db.recalls.has((id, user.id)) {
+    if now < ticks.at + 24h {
+      result.step is :wait(until) and until == ticks.at + 24h
+    } else {
+      result.step is :recall
+    }
   }
 
   // Results can't be unseen, so no other call may find the contest open, whatever its clock says.
@@ -36,16 +43,21 @@ export query show(user: User, now: Now, db: State, id: Text) -> Overview {
 
   claim if succeeds { steps.is_right(db, (id, user.id), result.step) }
   claim if succeeds { db.members.has((id, user.id)) }
+  claim if succeeds and result.invitation_code is not none {
+    db.contests.get(id)?.organizer_id == user.id
+  }
 
   // Nothing is withheld that's due. A member who hasn't voted gets the list while ticking is open,
-  // and one who owes no recall gets the results once the close is saved.
+  // and one who owes no recall gets the results once the close is saved. Until then, a voter who
+  // has finished gets their recap. One who owes their recall is never refused.
   claim if db.members.has((id, user.id)) and db.contests.get(id) is some(contest) {
     (has_ticked, has_recalled) = (db.ticks.has((id, user.id)), db.recalls.has((id, user.id)))
     match contest.schedule {
       :voting(due) if now < due and not (has_ticked or has_recalled) =>
         succeeds and result.step is :tick(_)
       :closed(_) if has_recalled or not has_ticked => succeeds and result.step is :results(_)
-      else => true
+      :voting(_) if has_ticked and has_recalled => succeeds and result.step is :recap(_)
+      else => if has_ticked and not has_recalled { succeeds } else { true }
     }
   }
 
