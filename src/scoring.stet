@@ -8,10 +8,11 @@ pub data Tally { liked: Int, recalled: Int, score: Int }
 pub fn tally(entry: Entry, cast: [Ballot]) -> Tally {
   claim is_tally_of(result, entry, cast)
 
+  outcomes = cast.map(ballot => ballot.outcome(entry))
   Tally {
-    liked: cast.count(ballot => ballot.outcome(entry) is :stuck | :only_liked),
-    recalled: cast.count(ballot => ballot.outcome(entry) is :stuck | :only_recalled),
-    score: cast.count(ballot => ballot.outcome(entry) is :stuck),
+    liked: outcomes.count(it => it is :stuck | :only_liked),
+    recalled: outcomes.count(it => it is :stuck | :only_recalled),
+    score: outcomes.count(it => it is :stuck),
   }
 }
 
