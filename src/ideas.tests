@@ -6,7 +6,9 @@ import ./account { joined }
 import ./contests { Brief, started_by }
 import ./invitations { new_member }
 import ./main { play }
+import ./organizing
 import ./overview
+import ./voting
 
 with scenarios
 
@@ -113,7 +115,7 @@ test "a name is suggested once, whatever the network does" with test_tabs {
   })
 }
 
-test "a list is full at 200 suggestions" {
+test "a list is full at 200 suggestions, and a voter can tick and recall them all" {
   set_time_limit(2m)
   play(() => {
     ann = joined("ann")
@@ -132,5 +134,15 @@ test "a list is full at 200 suggestions" {
 
     expect ann.send(Server.ideas.suggest(id, "Puffin")) fails e
       and e.message == "The list is full, with 200 suggestions."
+
+    ann.send(Server.organizing.open_voting(id, Clock.now() + 2h))
+    :tick(choices) = ann.send(Server.overview.show(id)).step else panic("it's her turn to tick")
+    names = choices.map(choice => choice.name)
+    ann.send(Server.voting.tick(id, names))
+    wait(24h)
+    ann.send(Server.voting.recall(id, names))
+    wait(27h)
+    :results(shown) = ann.send(Server.overview.show(id)).step else panic("it should have closed")
+    expect shown.ranking.map(row => row.score) == List.filled(200, 1)
   })
 }
