@@ -4,8 +4,8 @@
 The brief doesn't settle these. Each says what the app does until the owner decides otherwise.
 
 - **Does the close reveal the list to a voter who never came back?** No. The brief says that it stays hidden until their recall is saved, so they make that attempt first, though it's too late to count.
-- **Do that voter's ticks count?** No. Liking and recall are compared over the same people, so only voters who did both before the close are counted.
-- **Does "reads the list once" mean a time limit?** No. A voter can reload the list until they submit their ticks, and their day starts then.
+- **Do that voter's ticks count?** No. Liking and recall are compared over the same people, so only voters who did both before the close are counted. Counting their ticks would raise "Liked", and change no score.
+- **Does "reads the list once" mean a time limit?** No. A voter can reload the list until they submit their ticks, and their day starts then. So they can study it for days. The alternative is to send it only once, which would cost a vote whenever a tab is closed.
 - **What are a name's "letters"?** Letters and digits in any script, with their accents. So "Café" isn't "Cafe", and "Studio 54" isn't "Studio 45". Symbols and emoji are ignored, as punctuation is, so "C++" and "C#" are one name. An accent that's on a symbol still counts.
 - **Whose alphabet decides?** Unicode's, for no one language. So "I" is the capital of "i", and the Turkish "İpek" doesn't match "ipek", nor "Işık" "ışık". Greek capitals that drop their accents are a miss too, and so is a plain ' for the Hawaiian and Uzbek letter ʻ (U+02BB). Matching these would let some names match whose letters differ. The Ukrainian apostrophe (U+02BC) and the strokes that stretch Arabic and N'Ko words are taken as punctuation, though Unicode calls them letters.
 - **What if two people suggest the same name?** It's listed once, both are its authors, and neither is told, since a refusal would give away part of the list.
@@ -43,4 +43,4 @@ The brief doesn't settle these. Each says what the app does until the owner deci
 - A recall has up to 200 names of up to 100 characters. Wrong guesses cost nothing, and a repeat counts once.
 - A name that several people suggested is spelled as the first of them wrote it.
 - If no name scores, there's no winner.
-- Members are emailed when the voting opens, when their day is up, and when the results are in. If the close is put off, those who still have a turn to take may be reminded at the old time.
+- Members are emailed when the voting opens, when their day is up, and when the results are in. If the close is put off, those who still have a turn to take may be reminded at the old time, but nobody is emailed about the new deadline.

@@ -36,7 +36,7 @@ Only staff can set someone else's display name, and nobody has more than 50 cont
 - All of the page, including each figure, the choice of winners and the chart, and what happens with races, lost replies and restarts.
 
 ## What it can't prevent
-A voter can write the list down, or join again from a second account. Members can see who has joined, but the contest relies on good faith. In a small group the totals can show how someone voted, and whoever runs the server can read everything. If the server's clock jumps ahead, it cuts waits short and can close a contest for good (NOTES.md).
+A voter can write the list down, or join again from a second account. Members can see who has joined, but the contest relies on good faith. A member can split a rival's votes with a name that only looks the same, as by using a Cyrillic letter. Someone with many accounts can still fill the server. In a small group the totals can show how someone voted, the counts of ideas can show whose a name is, and whoever runs the server can read everything. If the server's clock jumps ahead, it cuts waits short and can close a contest for good (NOTES.md).
 
 ## Reading the code
 Start at src/state.stet for the data, src/rules.stet for how it may change, and src/access.stet for who may see it. src/steps.stet picks what a member is shown, and site/src/contest_screen.stet draws that. src/facts.stet defines the words that the claims use, and src/proofs/ has lemmas. Each .tests file tests the file beside it.
