@@ -1,27 +1,21 @@
 # Notes
 
 ## Open questions
-The brief doesn't settle these. Each says what the app does until the owner decides otherwise.
+Neither the brief nor the ticket settles these. Each says what the app does until the owner decides otherwise.
 
-- **Does the close reveal the list to a voter who never came back?** No. The brief says that it stays hidden until their recall is saved, so they make that attempt first, though it's too late to count.
-- **Do that voter's ticks count?** No. Liking and recall are compared over the same people, so only voters who did both before the close are counted. Counting their ticks would raise "Liked", and change no score.
-- **Does "reads the list once" mean a time limit?** No. A voter can reload the list until they submit their ticks, and their day starts then. So they can study it for days. The alternative is to send it only once, which would cost a vote whenever a tab is closed.
-- **What are a name's "letters"?** Letters and digits in any script, with their accents. So "Café" isn't "Cafe", and "Studio 54" isn't "Studio 45". Symbols and emoji are ignored, as punctuation is, so "C++" and "C#" are one name. An accent that's on a symbol still counts.
-- **Whose alphabet decides?** Unicode's, for no one language. So "I" is the capital of "i", and the Turkish "İpek" doesn't match "ipek", nor "Işık" "ışık". Greek capitals that drop their accents are a miss too, and so is a plain ' for the Hawaiian and Uzbek letter ʻ (U+02BB). Matching these would let some names match whose letters differ. The Ukrainian apostrophe (U+02BC) and the strokes that stretch Arabic and N'Ko words are taken as punctuation, though Unicode calls them letters.
-- **What if two people suggest the same name?** It's listed once, both are its authors, and neither is told, since a refusal would give away part of the list.
-- **How are ties broken?** They aren't. Names with the same score share a rank, and may win together.
-- **Is a close final even if the server's clock was wrongly fast?** Yes. It's saved as the deadline passes, and the results are then out, so rule 8 holds when the clock is put right. Only a backup undoes it. The alternative is to reopen a vote whose totals and authors people have seen.
-- **How many contests may one person start?** 50 in any 24 hours, not counting those that they've deleted. Anyone can sign up, so with no limit one account could fill the server.
+- **What about someone who suggested every finalist?** They have nothing to pick, so they aren't told that it's their turn, or listed as yet to pick. They get both emails like anyone else.
+- **May a voter who owes their recall know that there's a final?** Yes, since they're emailed when it opens and when it ends. That tells them that there was a tie, but no name.
+- **What "decided" once a finalist is ruled out?** The winner is compared with the next finalist that's still in the running. If there's none, the page says that it's the only one left. The final's own card keeps what decided it at the time.
 
 ## Who may do what
 - **A visitor** can only sign in or create an account.
 - **Anyone who is signed in** can start a contest, and is then its organizer. They can join someone else's only by its invitation link.
-- **A member** sees the brief, who has joined and how far each has got. They suggest names, tick once, recall once, and see the results.
-- **The organizer** is a member who also edits the brief, hands out the link, removes members, opens the voting and closes it. They see no more of the names or the votes than any other member.
+- **A member** sees the brief, who has joined and how far each has got. They suggest names, tick once, recall once, and see the results. They pick once in each final that opens after they've joined.
+- **The organizer** is a member who also edits the brief, hands out the link, removes members, opens the voting and closes it. After the close, they rule names out, and open and end finals. They see no more of the names, the votes or the picks than any other member.
 - **Staff and admins** look after accounts. They have no special access to any contest.
 
 ## Rules that always hold
-1. Once I've submitted my ticks, I'm shown no name from that contest, even my own, until my recall is saved.
+1. Once I've submitted my ticks, I'm shown no name from that contest, even my own, until my recall is saved. Until then I also see no finalist, ruling or reason, and can't pick, rule out, or open or end a final. No refusal tells me whether a name is on the list.
 2. I can't recall until 24 hours after my ticks.
 3. I tick once and recall once. Nobody can do either for me, or change or remove what I saved.
 4. A name that I type matches only if its letters agree, ignoring case, spaces and punctuation.
@@ -31,16 +25,38 @@ The brief doesn't settle these. Each says what the app does until the owner deci
 8. Nobody sees a name's totals, or who else suggested it, before the close. A closed contest never reopens, and nothing that's saved later counts.
 9. Nobody else is shown my ticks or what I typed. They only see totals.
 10. Only its members can see a contest or take part, and only its organizer can change it.
+11. The winner is never a name that's ruled out, and no name still in the running has a higher score.
+12. No ruling or final changes any name's Liked, Recalled, Both or rank.
+13. I pick at most once in a final, never my own name, and nobody can see or change my pick. Nobody sees its totals until it has ended.
+14. A ruling is permanent. A final is never extended, canceled or reopened, its lot is drawn once, and no name is in two finals.
+15. A close or a final's end that's due gets saved without anyone acting, at the next start if the server was down. It then holds whatever the clock says, even if the clock was wrongly fast.
 
 ## Other rules
+- A person may start 50 contests in any 24 hours, not counting those that they've deleted.
 - The organizer chooses how many names each member may suggest, from 1 to 10. Lowering that removes none. A name has up to 40 characters, with at least one letter or digit, and a contest holds up to 200 suggestions.
 - Until the voting opens, members see only their own ideas, and how many each of the others has.
 - Only before the voting opens can the organizer edit the brief, delete the contest, or remove a member, whose ideas go too. Someone who was removed can join again unless the link is replaced.
 - The link works in every phase. Someone who joins after ticks are due can only see the results.
 - Opening the voting takes two suggestions, and a deadline for ticks that's within a year. The contest closes 48 hours after that deadline.
 - Until the close, the organizer can move the deadline later, or close at once. Closing early doesn't shorten anyone's wait, even the organizer's.
-- Each voter gets the list in an order of their own. They can't tick their own names, and may tick or recall none.
+- Each voter gets the list in an order of their own. They can reload it until they submit their ticks, and their day starts then. They can't tick their own names, and may tick or recall none.
+- Only voters who both ticked and recalled before the close are counted, even for "Liked". One who comes back later still has to recall before they see the results.
 - A recall has up to 200 names of up to 100 characters. Wrong guesses cost nothing, and a repeat counts once.
-- A name that several people suggested is spelled as the first of them wrote it.
-- If no name scores, there's no winner.
+- A name's "letters" are letters and digits in any script, with their accents. So "Café" isn't "Cafe", and "Studio 54" isn't "Studio 45". Symbols and emoji are ignored, as punctuation is, so "C++" and "C#" are one name. An accent that's on a symbol still counts.
+- The alphabet is Unicode's, for no one language. So the Turkish "İpek" doesn't match "ipek", nor "Işık" "ışık". Greek capitals that drop their accents are a miss too, and so is a plain ' for the Hawaiian and Uzbek letter ʻ (U+02BB). The Ukrainian apostrophe (U+02BC) and the strokes that stretch Arabic and N'Ko words are taken as punctuation.
+- A name that several people suggested is listed once, as the first of them wrote it. They're all its authors, and none of them is told.
 - Members are emailed when the voting opens, when their day is up, and when the results are in. If the close is put off, those who still have a turn to take may be reminded at the old time, but nobody is emailed about the new deadline.
+
+### Settling on a name
+- After the close, the organizer can rule out any name, once, with a reason of up to 200 characters that isn't blank. They confirm first. The name keeps its figures and rank, and is marked with the reason.
+- The leaders are the highest-scoring names that aren't ruled out, if they score at least 1. A sole leader wins, and with none there's no winner. Several share a rank, and are shown as tied until a final settles it.
+- The organizer may open a final among all the tied leaders, with a future deadline within a year, and can end it early. No name can be ruled out while it runs.
+- Everyone who was a member when it opened may pick one finalist, whether or not they voted. Later joiners only watch.
+- Until it ends, members see who has picked and their own pick. Afterwards they see each finalist's total, and earlier finals stay on show.
+- A final orders its finalists by most picks, then by "Recalled", then by lot. The first that isn't ruled out wins, and the page says what decided. If they're all ruled out, the next leaders may have their own final.
+- Those who were members when it opened are emailed then, and when it ends. If the first email can't be sent before the end, it's dropped. "Your contests" tells them when it's their turn.
+
+### The results page
+- "2 of 3 voters" leaves out the name's authors.
+- Each of the chart's axes has its own scale. The winner, or else the leaders, are highlighted and labeled first, with a line to their dot. Names with the same figures share a dot, whose label has up to eight leaders and counts the rest.
+- No label covers a dot or another label. Any other name goes unlabeled if there's no room beside its dot.
