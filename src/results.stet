@@ -17,6 +17,7 @@ pub data RankedName {
   liked: Int,
   recalled: Int,
   score: Int,
+  out_of: Int,  // the counted voters who could have scored for it, so not its authors
 }
 
 pub data Results {
@@ -63,6 +64,7 @@ fn row_for(db: State, standing: Standing) -> RankedName {
     liked: standing.tally.liked,
     recalled: standing.tally.recalled,
     score: standing.tally.score,
+    out_of: standing.tally.out_of,
   }
 }
 
@@ -86,9 +88,10 @@ spec fn has_right_figures(db: State, contest_id: Str, row: RankedName) -> Bool {
   row.liked == total(db, contest_id, letters, :liked)
     and row.recalled == total(db, contest_id, letters, :recalled)
     and row.score == total(db, contest_id, letters, :both)
+    and row.out_of == total(db, contest_id, letters, :voted)
 }
 
-type Deed = liked | recalled | both
+type Deed = liked | recalled | both | voted
 
 // How many of the counted voters did this for a name that isn't their own.
 spec fn total(db: State, contest_id: Str, letters: Str, deed: Deed) -> Int {
@@ -105,6 +108,7 @@ spec fn is_done(deed: Deed, is_liked: Bool, is_recalled: Bool) -> Bool {
     :liked => is_liked
     :recalled => is_recalled
     :both => is_liked and is_recalled
+    :voted => true
   }
 }
 

@@ -62,7 +62,7 @@ test "the results appear at the close, and not before" with test_tabs {
     tab.click("Keep it open")
     wait(2m)
     expect tab.texts(css(".winners .note-name")) == ["Puffin"]
-    expect tab.is_visible("2 of 4 voters both liked and remembered it.")
+    expect tab.is_visible("2 of 3 voters both liked and remembered it.")
     expect_ranking(tab)
     expect tab.attribute(css("tr:first-child .fill"), "style") is some(style)
       and style.contains("50%")
@@ -125,6 +125,25 @@ test "names that tie win together" with test_tabs {
     tab = cy.open_tab("/contests/{id}")
     expect tab.is_visible("2 names tied") and not tab.is_visible("Your recall")
     expect tab.texts(css(".winners .note-name")) == ["Red Herring", "Tide & Seek"]
+  })
+}
+
+test "a name's voters leave out just those of its authors who were counted" with test_tabs {
+  play(() => {
+    Crew { id, ann, bo, cy } = crew_voting()
+    names: List<Text> = ["Ferry Godmother", "Red Herring", "Tide & Seek"]
+    ann.send(Server.voting.tick(id, names))
+    for author in [bo, cy] { author.send(Server.voting.tick(id, [])) }
+    wait(24h)
+    ann.send(Server.voting.recall(id, names))
+    bo.send(Server.voting.recall(id, []))
+    ann.send(Server.organizing.close(id, Seen.of(1)))
+    cy.send(Server.voting.recall(id, []))  // This is too late to count.
+    expect ann.open_tab("/contests/{id}").texts(css(".support")) == [
+      "1 of 1 voter both liked and remembered it.",
+      "1 of 1 voter both liked and remembered it.",
+      "1 of 2 voters both liked and remembered it.",
+    ]
   })
 }
 

@@ -2,8 +2,9 @@
 import ./ballots { Ballot }
 import ./entries { Entry }
 
-// How many voters liked a name, recalled it, and did both. The last of those is its score.
-pub data Tally { liked: Int, recalled: Int, score: Int }
+// How many voters liked a name, recalled it, and did both. The last of those is its score. They're
+// `out_of` the voters who aren't its authors.
+pub data Tally { liked: Int, recalled: Int, score: Int, out_of: Int }
 
 pub fn tally(entry: Entry, cast: [Ballot]) -> Tally {
   claim is_tally_of(result, entry, cast)
@@ -13,6 +14,7 @@ pub fn tally(entry: Entry, cast: [Ballot]) -> Tally {
     liked: outcomes.count(it => it is :stuck | :only_liked),
     recalled: outcomes.count(it => it is :stuck | :only_recalled),
     score: outcomes.count(it => it is :stuck),
+    out_of: outcomes.count(it => it is not :own),
   }
 }
 
@@ -23,6 +25,7 @@ pub spec fn is_tally_of(figures: Tally, entry: Entry, cast: [Ballot]) -> Bool {
     and figures.score == cast.count(
       it => may_score(it, entry) and it.liked.has(entry.letters) and it.recalled.has(entry.letters)
     )
+    and figures.out_of == cast.count(it => may_score(it, entry))
 }
 
 spec fn may_score(ballot: Ballot, entry: Entry) -> Bool {

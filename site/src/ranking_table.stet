@@ -9,7 +9,7 @@ data Row { rank: Int, name: Text, authors: Text, liked: Int, recalled: Int, scor
 Row is fields.Fields
 
 fn Row.new(ranked: RankedName) -> Row {
-  RankedName { rank, name, authors, liked, recalled, score } = ranked
+  RankedName { rank, name, authors, liked, recalled, score, .. } = ranked
   Row { rank, name, authors: locale.list(authors), liked, recalled, score }
 }
 

@@ -41,8 +41,7 @@ pub view ResultsStep(results: Results) {
 view Winners(results: Results) {
   live winners = results.ranking.filter(it => it.rank == 1 and it.score > 0)
 
-  if @winners.first() is some(first) {
-    voters = "{first.score} of {results.voter_count.with_noun("voter", "voters")}"
+  if not @winners.is_empty() {
     <div class="card winners">
       <h2>
         if @winners.size == 1 { "The name that stuck" } else { "{@winners.size} names tied" }
@@ -50,7 +49,6 @@ view Winners(results: Results) {
       <ul>
         for winner in @winners { <WinningNote winner={winner}/> }
       </ul>
-      <p>"{voters} both liked and remembered {if @winners.size == 1 { "it" } else { "each" }}."</p>
     </div>
   } else {
     <Notice title="Nothing stuck">
@@ -61,9 +59,14 @@ view Winners(results: Results) {
 }
 
 view WinningNote(winner: RankedName) {
-  <li class="note">
-    <span class="note-name">{winner.name}</span>
-    <small>"Suggested by {locale.list(winner.authors)}"</small>
+  <li>
+    <div class="note">
+      <span class="note-name">{winner.name}</span>
+      <small>"Suggested by {locale.list(winner.authors)}"</small>
+    </div>
+    <p class="support">
+      "{winner.score} of {winner.out_of.with_noun("voter", "voters")} both liked and remembered it."
+    </p>
   </li>
 }
 

@@ -9,6 +9,7 @@ spec fn is_row_for(db: State, row: RankedName, standing: Standing) -> Bool {
     and row.liked == tally.liked
     and row.recalled == tally.recalled
     and row.score == tally.score
+    and row.out_of == tally.out_of
 }
 
 proof fn names_are_kept(
@@ -45,6 +46,7 @@ proof fn figures_count_saved_votes(
   ballots_give_total(db, contest_id, cast, standing.entry, :liked)
   ballots_give_total(db, contest_id, cast, standing.entry, :recalled)
   ballots_give_total(db, contest_id, cast, standing.entry, :both)
+  ballots_give_total(db, contest_id, cast, standing.entry, :voted)
 }
 
 proof fn ballots_give_total(db: State, contest_id: Str, cast: [Ballot], entry: Entry, deed: Deed) {
