@@ -38,12 +38,14 @@ view Grid(axes: Axes) {
   live frame = axes.frame
 
   <rect class="frame" x={@frame.x} y={@frame.y} width={@frame.width} height={@frame.height} rx="6"/>
-  for mark in axes.marks() {
+  for mark in chart_layout.marks(axes.most_liked) {
     <line x1={axes.x(mark)} x2={axes.x(mark)} y1={@frame.y} y2={@frame.bottom()}/>
-    <line x1={@frame.x} x2={@frame.right()} y1={axes.y(mark)} y2={axes.y(mark)}/>
     <text class="x-mark" x={axes.x(mark)} y={@frame.bottom() + 13} text-anchor="middle">
       "{mark}"
     </text>
+  }
+  for mark in chart_layout.marks(axes.most_recalled) {
+    <line x1={@frame.x} x2={@frame.right()} y1={axes.y(mark)} y2={axes.y(mark)}/>
     <text class="y-mark" x={@frame.x - 7} y={axes.y(mark)} text-anchor="end">"{mark}"</text>
   }
 }

@@ -17,32 +17,36 @@ fn Area.contains(self, other: Area) -> Bool {
   @x <= other.x and other.right() <= @right() and @y <= other.y and other.bottom() <= @bottom()
 }
 
-// Both axes run from 0 to `top`. They stop short of the frame, to leave room for captions.
-pub data Axes { frame: Area, top: Int }
+// Each axis runs from 0 to its own highest figure. They stop short of the frame, to leave room for
+// captions.
+pub data Axes { frame: Area, most_liked: Int, most_recalled: Int }
 
 const inset = 42
 const caption_height = 18
 
 pub fn Axes.new(points: [Point], frame: Area) -> Axes {
-  highest = points.map(point => max(point.liked, point.recalled)).max() else 0
-  Axes { frame, top: max(highest, 1) }
+  Axes {
+    frame,
+    most_liked: max(points.map(point => point.liked).max() else 0, 1),
+    most_recalled: max(points.map(point => point.recalled).max() else 0, 1),
+  }
 }
 
 pub fn Axes.x(self, liked: Int) -> Int {
-  @frame.x + inset + (@frame.width - 2 * inset) * liked / @top
+  @frame.x + inset + (@frame.width - 2 * inset) * liked / @most_liked
 }
 
 pub fn Axes.y(self, recalled: Int) -> Int {
-  @frame.bottom() - inset - (@frame.height - 2 * inset) * recalled / @top
+  @frame.bottom() - inset - (@frame.height - 2 * inset) * recalled / @most_recalled
 }
 
 fn Axes.between_captions(self) -> Area {
   Area { ..@frame, y: @frame.y + caption_height, height: @frame.height - 2 * caption_height }
 }
 
-pub fn Axes.marks(self) -> List<Int> {
-  step = @top.ceil_div(10)
-  List.filled_by(@top / step + 1, i => i * step)
+pub fn marks(top: Int) -> List<Int> {
+  step = top.ceil_div(10)
+  List.filled_by(top / step + 1, i => i * step)
 }
 
 pub data Label { text: Text, area: Area }
@@ -75,7 +79,7 @@ pub fn dots(points: [Point], axes: Axes) -> List<Dot> {
 fn unlabeled_dots(points: [Point], axes: Axes) -> List<Dot> {
   var by_spot = Map<(Int, Int), Dot>()
   for point in points {
-    radius = 4 + 11 * point.score / axes.top
+    radius = 4 + 11 * point.score / max(axes.most_liked, axes.most_recalled)
     dot = Dot { best: point, names: [], x: axes.x(point.liked), y: axes.y(point.recalled), radius }
     by_spot.get_or_insert((point.liked, point.recalled), dot).names.push(point.name)
   }

@@ -7,13 +7,20 @@ test "liking runs to the right and recall runs up, and equal names share a dot" 
     Point { name: "Tern", liked: 4, recalled: 1, score: 0 },
   ]
   placed = dots(points, Axes(points, frame))
-  expect placed.map(dot => (dot.x, dot.y)) == [(442, 192), (42, 142)]
+  expect placed.map(dot => (dot.x, dot.y)) == [(442, 142), (42, 42)]
   expect placed.filter_map(dot => dot.label?.text) == ["Puffin +1", "Auk"]
 }
 
 test "the axes have marks with no votes, and only a few with many" {
-  expect Axes([], frame).marks() == [0, 1]
-  expect Axes { frame, top: 40 }.marks() == [0, 4, 8, 12, 16, 20, 24, 28, 32, 36, 40]
+  empty = Axes([], frame)
+  expect marks(empty.most_liked) == [0, 1] and marks(empty.most_recalled) == [0, 1]
+  expect marks(40) == [0, 4, 8, 12, 16, 20, 24, 28, 32, 36, 40]
+}
+
+test "the dots fill the chart, however far apart liking and recall are" {
+  (liked, recalled) = each((60, 22), (2, 90))
+  axes = Axes([Point { name: "Puffin", liked, recalled, score: 1 }], frame)
+  expect (axes.x(0), axes.x(liked)) == (42, 442) and (axes.y(0), axes.y(recalled)) == (242, 42)
 }
 
 test "every name is drawn inside the frame, and no label covers another" (figures: List<(u8, u8)>) {
