@@ -6,7 +6,7 @@ import ./contests { started_by }
 import ./ideas
 import ./invitations { new_member }
 import ./main { play }
-import ./organizing { Crew, crew_voting }
+import ./organizing { Crew, crew_voting, crew_with_ideas }
 import ./voting
 import ./overview
 
@@ -165,6 +165,36 @@ fn expect_dot(tab: BrowserTab, names: Str, liked: Int, recalled: Int) {
   expect tab.attribute(dot, "cx") == tab.attribute(css(".wide-only .x-mark", text: "{liked}"), "x")
   expect tab.attribute(dot, "cy")
     == tab.attribute(css(".wide-only .y-mark", text: "{recalled}"), "y")
+}
+
+// This measures what a real browser draws.
+pub fn expect_clear_labels(tab: BrowserTab, chart: Str) {
+  labels = tab.bounding_boxes(css("{chart} .label"))
+  dots = tab.bounding_boxes(css("{chart} circle"))
+  for i, label in labels {
+    expect not dots.any(dot => dot.overlaps(label))
+    expect not labels[..i].any(other => other.overlaps(label))
+  }
+}
+
+test "a label in wide letters stays off its dot" with test_tabs {
+  wide = each("HOMEWARD MOONWALK", "ЖЖЖЩЩЩЮЮЮ ШШШ", "a⸻⸻⸻⸻⸻")
+  play(() => {
+    Crew { id, ann, bo, cy } = crew_with_ideas()
+    ann.send(Server.ideas.suggest(id, wide))
+    ann.send(Server.organizing.open_voting(id, Clock.now() + 2h))
+    for voter in [bo, cy] { voter.send(Server.voting.tick(id, [wide, "Puffin"])) }
+    wait(24h)
+    bo.send(Server.voting.recall(id, [wide]))
+    cy.send(Server.voting.recall(id, ["Puffin", wide]))
+    ann.send(Server.organizing.close(id, Seen.of(0)))
+    tab = ann.open_tab("/contests/{id}")
+    for (chart, width) in [(".wide-only", 1280), (".narrow-only", 390)] {
+      tab.resize(width, 900)
+      expect tab.texts(css("{chart} .winner .label")) == [wide]
+      expect_clear_labels(tab, chart)
+    }
+  })
 }
 
 test "another contest's names and votes stay out of the results" with test_tabs {

@@ -11,4 +11,5 @@ text { fill: var(--muted-foreground); font-size: 12px; dominant-baseline: centra
 .axis { font-weight: 600; text-anchor: middle }
 .corner { font-size: 11px; font-style: italic }
 .label { fill: var(--foreground); font: 13px var(--font-heading); text-anchor: middle }
+.label { clip-path: inset(-1px) } /* A pile of accents would reach out of its line. */
 .winner .label { font-weight: 700 }

@@ -86,6 +86,8 @@ view NameDot(dot: Dot, is_winner: Bool) {
         class="label"
         x={area.x + area.width / 2}
         y={area.y + area.height / 2}
+        textLength={area.width}
+        lengthAdjust="spacingAndGlyphs"
         aria-hidden="true"
       >
         {label.text}

@@ -92,9 +92,27 @@ fn label_text(dot: Dot) -> Text {
   if dot.names.size == 1 { name } else { "{name} +{dot.names.size - 1}" }
 }
 
-// The text can't be measured before it's drawn, so its width is a generous guess.
+// Text can't be measured before it's drawn, so this is a guess. The label is then stretched or
+// squeezed to just this width, whatever the reader's font.
+fn text_width(text: Str) -> Int {
+  var width = 0
+  for c in text.chars { width += char_width(c) }
+  max(width, 4)
+}
+
+fn char_width(c: Char) -> Int {
+  match c {
+    ' ' | 'i' | 'j' | 'l' | 'I' | '.' | ',' | '\'' | '!' => 4
+    'f' | 'r' | 't' | '-' => 5
+    'M' | 'W' | '…' => 13
+    'm' | 'w' => 11
+    _ if unicode.category(c) is :uppercase_letter => 10
+    else => 7 * unicode.char_width(c)
+  }
+}
+
 fn places_beside(dot: Dot, text: Str) -> List<Area> {
-  (width, height, gap) = (7 * Int(unicode.display_width(text)), 16, dot.radius + 3)
+  (width, height, gap) = (text_width(text), 16, dot.radius + 3)
   (below, level, above) = (dot.y + gap, dot.y - height / 2, dot.y - gap - height)
   corners = [
     (dot.x - width / 2, below),
