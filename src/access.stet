@@ -9,6 +9,7 @@ import ./entries { Entry, Suggestion }
 import ./facts
 import ./state { Contest, Idea, IdeaKey, MemberKey, State }
 import ./turns { Turn }
+import ./verdicts { RuledOut }
 
 // One member's place in one contest. Only this module can make a Seat, so code that takes one can't
 // skip the test.
@@ -48,9 +49,13 @@ pub fn Seat.turn(self, db: State, now: Moment) -> Turn {
 pub fn Seat.is_organizer(self) -> Bool { @contest.organizer_id == @user_id }
 
 pub fn own_contest(db: State, user_id: Str, contest_id: Str) -> Contest {
+  organizer_seat(db, user_id, contest_id).contest
+}
+
+pub fn organizer_seat(db: State, user_id: Str, contest_id: Str) -> Seat {
   found = seat(db, user_id, contest_id)
   if not found.is_organizer() { fail calls.forbidden("Only the organizer can do that.") }
-  found.contest
+  found
 }
 
 // An organizer joins their contest as they start it.
@@ -227,4 +232,28 @@ fn ballot_at(db: State, key: MemberKey) -> Ballot? {
 
   (ticks, recall) = (try db.ticks.get(key), try db.recalls.get(key))
   Ballot(key.1, unseal(ticks.liked).names, unseal(recall.typed).names)
+}
+
+// ## Settling on a name
+
+// A mutation calls this before it looks at any name, so that a voter who owes their recall gets the
+// same refusal whatever they ask.
+pub fn check_has_results(db: State, seat: Seat) {
+  claim fails == (owes_recall(db, seat) or seat.contest.schedule is not :closed(_))
+
+  if seat.contest.schedule is not :closed(_) {
+    fail calls.invalid("This contest hasn't closed yet.")
+  }
+
+  check_may_see_list(db, seat)
+}
+
+pub fn rulings(db: State, seat: Seat) -> List<RuledOut> {
+  claim fails == (owes_recall(db, seat) or seat.contest.schedule is not :closed(_))
+
+  check_has_results(db, seat)
+  db.rulings.all().under(seat.contest_id).values().map(row => {
+    ruling = unseal(row)
+    RuledOut { name: ruling.name, reason: ruling.reason }
+  })
 }

@@ -1,3 +1,4 @@
+import calls { Seen }
 import server/access_test { Customer }
 import server/scenarios { TestClient, anonymous, wait }
 import server/two_worlds
@@ -8,6 +9,7 @@ import ./main { play }
 import ./people { invited, try_invitation_routes }
 import ./ideas
 import ./organizing
+import ./rulings
 import ./voting
 
 // This fails if a user can see or change what's another's, or use what's only for staff. It finds
@@ -54,6 +56,7 @@ fn set_up_users(name: Str) -> Customer {
   ((clerk, _), (leaver, leaver_id)) =
     (invited("clerk-{name}", :staff), invited("left-{name}", :staff))
   hold_contests(user, name)
+  settle_contests(user, name)
   Customer {
     people: [user],
     staff: [copy admin, copy clerk],  // They may see every user's data.
@@ -77,4 +80,18 @@ fn hold_contests(user: TestClient, name: Str) {
   user.send(Server.voting.tick(under_way, ["{name} one", "{name} two"]))
   wait(24h)
   user.send(Server.voting.recall(under_way, ["{name} one", "{name} three"]))
+}
+
+// Leaves them with a closed contest that's tied.
+fn settle_contests(user: TestClient, name: Str) {
+  id = started_by(user, "{name}'s club")
+  friend = new_member(user, id, "rival-{name}")
+  ideas = ["red", "green", "blue"].map(color => Text("{name} {color}"))
+  for idea in ideas { friend.send(Server.ideas.suggest(id, idea)) }
+  user.send(Server.organizing.open_voting(id, Clock.now() + 1h))
+  user.send(Server.voting.tick(id, ideas))
+  wait(24h)
+  user.send(Server.voting.recall(id, ideas))
+  user.send(Server.organizing.close(id, Seen.of(0)))
+  user.send(Server.rulings.rule_out(id, ideas[0], "{name} can't use it"))
 }

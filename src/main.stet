@@ -19,6 +19,7 @@ import ./people
 import ./privacy
 import ./results
 import ./routes
+import ./rulings
 import ./state { database }
 import ./voting
 
@@ -28,11 +29,13 @@ claim never uses private_rows.read_as except [
   access.list,
   access.own_ballot,
   access.counted_ballots,
+  access.rulings,
 ]
 
-// So a saved name or vote reaches just one query. Two mutations read names, to check a request.
+// So a saved name or vote reaches just one query. Some mutations read names, to check a request.
 claim never uses access.own_ideas except [overview.show, ideas.suggest]
-claim never uses access.list except [overview.show, voting.tick]
+claim never uses access.list except [overview.show, voting.tick, rulings.rule_out]
+claim never uses access.rulings except [overview.show, rulings.rule_out]
 claim never uses access.own_ballot except [overview.show]
 claim never uses results.of except [overview.show]
 

@@ -4,6 +4,7 @@ part proofs/results
 import ./access { Seat }
 import ./account
 import ./ballots { Ballot, Recap }
+import ./decisions { Decision }
 import ./entries { Entry }
 import ./facts
 import ./recaps
@@ -25,6 +26,7 @@ pub data Results {
   voter_count: Int,       // those who ticked and recalled before the close
   unfinished_count: Int,  // those who only ticked
   recap: Recap?,          // none for a member who didn't vote
+  decision: Decision,
 }
 
 pub fn of(db: State, seat: Seat) -> Results {
@@ -47,6 +49,7 @@ pub fn of(db: State, seat: Seat) -> Results {
 
   proof ranks_are_kept(db, standings, ranking)
   Results {
+    decision: decisions.of(db, seat, ranking),
     ranking,
     voter_count: cast.size,
     unfinished_count: db.ticks.count_under(seat.contest_id) - cast.size,

@@ -110,3 +110,21 @@ pub fn late_recalls_are_marked(before: State, after: State, now: Moment) -> Bool
       and recall?.is_in_time == (contest.schedule.phase(now) != :closed)
   })
 }
+
+pub fn rulings_are_final(before: State, after: State, user_id: Str) -> Bool {
+  after.rulings.all_changes(before.rulings, ((contest_id, _), was, _) => {
+    was is none and may_settle(before, contest_id, user_id)
+  })
+}
+
+// Whether they organize this contest, and can see its results.
+fn may_settle(db: State, contest_id: Str, user_id: Str) -> Bool {
+  contest = db.contests.get(contest_id) else return false
+  contest.organizer_id == user_id
+    and contest.schedule is :closed(_)
+    and not owes_recall(db, contest_id, user_id)
+}
+
+fn owes_recall(db: State, contest_id: Str, user_id: Str) -> Bool {
+  db.ticks.has((contest_id, user_id)) and not db.recalls.has((contest_id, user_id))
+}

@@ -4,7 +4,7 @@ import server/private_rows { Private }
 import server/saved_state
 import ../share/schedule { Schedule }
 import ./roles { Role }
-import ./state { Answer, Brief, Contest, Idea, Member, Recall, Ticks }
+import ./state { Answer, Brief, Contest, Idea, Member, Recall, Ruling, Ticks }
 
 fn organized_by(organizer_id: Str) -> Contest {
   brief = Brief { title: "Our boat", description: "" }
@@ -142,10 +142,13 @@ test "a close that's due can be saved with no caller, and nothing else can" {
 }
 
 test "a saved close holds at any time" {
-  var closed = sample()
-  reschedule(edit closed, :closed(Moment.epoch() + 148h))
   reopened = each(Schedule.gathering, Schedule.voting(Moment.epoch() + 100h))
-  expect not allows(closed, "ann", at: each(0s, 147h, 149h), db => reschedule(edit db, reopened))
+  expect not allows(
+    after_close(),
+    "ann",
+    at: each(0s, 147h, 149h),
+    db => reschedule(edit db, reopened),
+  )
 }
 
 fn add_ticks(edit db: State, voter_id: Str, at: Duration = 0s) {
@@ -196,4 +199,33 @@ test "a recall counts just if it's saved before the close" {
   expect allows(ticked(), "ann", at: 148h, db => add_recall(edit db, "ann", is_in_time: false))
   expect not allows(ticked(), "ann", at: 148h, db => add_recall(edit db, "ann"))
   expect not allows(ticked(), "ann", at: 147h, db => add_recall(edit db, "ann", is_in_time: false))
+}
+
+// It closed at hour 148. Bo ticked, and still owes his recall.
+fn after_close() -> State {
+  var db = sample()
+  add_ticks(edit db, "bo")
+  reschedule(edit db, :closed(Moment.epoch() + 148h))
+  db
+}
+
+fn add_ruling(edit db: State, reason: Str = "It's taken") {
+  db.rulings.put(("boat", "ruling"), Private("ann", Ruling { name: "Puffin", reason }))
+}
+
+test "only an organizer who can see the results rules a name out" {
+  expect allows(after_close(), "ann", db => add_ruling(edit db))
+  expect not allows(after_close(), each("di", ""), db => add_ruling(edit db))
+  expect not allows(voting(), "ann", at: each(0s, 148h), db => add_ruling(edit db))
+
+  var owing = after_close()
+  add_ticks(edit owing, "ann")
+  expect not allows(owing, "ann", db => add_ruling(edit db))
+}
+
+test "a ruling can't be reworded or removed" {
+  var ruled = after_close()
+  add_ruling(edit ruled)
+  expect not allows(ruled, "ann", db => add_ruling(edit db, reason: "It's rude"))
+  expect not allows(ruled, "ann", db => db.rulings.remove(("boat", "ruling")))
 }

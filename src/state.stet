@@ -4,7 +4,7 @@ import server/members
 import server/private_rows { Private }
 import server/saved_state
 import server/store
-import ../share/limits { max_ideas_each, max_name_length }
+import ../share/limits { max_ideas_each, max_name_length, max_reason_length }
 import ../share/schedule { Schedule }
 import ./roles { Role }
 import ./rules
@@ -24,6 +24,10 @@ pub type IdeaLimit = Int where 1 <= it <= max_ideas_each, "Choose a number from 
 pub type Name = Text
   where not it.is_blank() and it.char_count() <= max_name_length,
     "Enter a name of up to 40 characters."
+
+pub type Reason = Text
+  where not it.is_blank() and it.char_count() <= max_reason_length,
+    "Give a reason of up to 200 characters."
 
 pub data Brief { title: Title, description: Description, ideas_each: IdeaLimit = 3 }
 
@@ -67,6 +71,12 @@ pub data Ticks { at: Moment, liked: Private<Answer> }
 // A recall that comes after the close doesn't count, but still lets its voter see the list again.
 pub data Recall { is_in_time: Bool, typed: Private<Answer> }
 
+// A contest's id, and then the ruling's own.
+pub type RulingKey = (Text, Text)
+
+// A name that can't win, spelled as it is on the list.
+pub data Ruling { name: Text, reason: Text }
+
 // When to next email a member about their turn.
 pub data Reminder { at: Moment }
 
@@ -86,6 +96,7 @@ pub type State {
   pub ticks: store.Table<MemberKey, Ticks> = store.Table(),
   pub recalls: store.Table<MemberKey, Recall> = store.Table(),
   pub reminders: store.Table<MemberKey, Reminder, store.InMemory, ReminderIndexes> = store.Table(),
+  pub rulings: store.Table<RulingKey, Private<Ruling>> = store.Table(),
 }
 
 pub State is store.Tables
@@ -111,7 +122,7 @@ pub State is saved_state.Stored {
   // also has `stet prove` show that no mutation or job can break that rule.
   fn rules(before: State, after: State, edit tx: saved_state.Tx) {
     // A new table won't compile until it's listed here. Give it a rule too.
-    State { names: _, contests: _, members: _, ideas: _, ticks: _, recalls: _, reminders: _ } =
+    State { names: _, contests: _, members: _, ideas: _, ticks: _, recalls: _, reminders: _, rulings: _ } =
       after
 
     tx.guard_rule(
@@ -167,5 +178,11 @@ pub State is saved_state.Stored {
       rules.late_recalls_are_marked(before, after, tx.now),
     )
     proved require kept_close
+
+    kept_rulings = tx.keeps_rule(
+      "only the organizer rules a name out, after the close, and for good",
+      rules.rulings_are_final(before, after, tx.user_id),
+    )
+    proved require kept_rulings
   }
 }
