@@ -1,7 +1,8 @@
 import calls { CallError, Seen }
 import json
 import tasks
-import server/scenarios { TestClient, wait }
+import test_tabs { BrowserTab, css }
+import server/scenarios { TestClient, becomes_true, wait }
 import ./account { joined }
 import ./contests { started_by }
 import ./decisions { Decision }
@@ -126,5 +127,39 @@ test "no name is ruled out before the close, or by an organizer who owes her rec
     ann.send(Server.voting.tick(id, []))
     ann.send(Server.organizing.close(id, Seen.of(1)))
     expect refusal(() => ann.send(ruling)) == "The list is hidden until you've saved your recall."
+  })
+}
+
+pub fn rule_out_by_form(tab: BrowserTab, name: Str, reason: Str) {
+  tab.click("Rule out {name}")
+  tab.type("Reason, which the members will see", reason)
+  tab.click("Rule it out")
+}
+
+test "the organizer confirms a ruling, and everyone sees the reason and the new winner"
+    with test_tabs {
+  play(() => {
+    Team { id, ann, bo, .. } = tied_team()
+    (tab, watching) = (ann.open_tab("/contests/{id}"), bo.open_tab("/contests/{id}"))
+    expect watching.is_visible("2 names tied") and not watching.is_visible("Rule out Puffin")
+    rule_out_by_form(tab, "Puffin", " ")
+    expect tab.is_visible("Give a reason of up to 200 characters.")
+    expect tab.has_text(css("dialog"), "This can't be undone.")
+    tab.click("Keep it")
+    expect decision_for(ann, id).rulings.is_empty()
+
+    rule_out_by_form(tab, "Puffin", "It's a trademark")
+    expect tab.count(css("dialog")) == 0 and not tab.is_visible("Rule out Puffin")
+    expect becomes_true(15s, () => watching.is_visible("The name that stuck"))
+    expect watching.texts(css(".winners .note-name")) == ["Nimbus"]
+    expect watching.is_visible("2 of 3 voters both liked and remembered it.")
+    expect watching.texts(css("tr:has(.ruled-out) td:first-child")) == ["1"]
+    expect watching.texts(css(".ruled-out > *")) == ["Puffin", "ann", "Ruled out: It's a trademark"]
+    expect watching.texts(css(".wide-only .winner .label")) == ["Nimbus"]
+    expect watching.count(css(".wide-only .winner circle")) == 1
+
+    for name in ["Nimbus", "Ember", "Lark"] { rule_out_by_form(tab, name, "Taken") }
+    expect tab.is_visible("Every name that scored has been ruled out.")
+    expect tab.count(css(".winner")) == 0
   })
 }

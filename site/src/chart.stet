@@ -4,12 +4,13 @@ import ../../src/results { RankedName }
 import ./chart_layout { Area, Axes, Dot, Point }
 
 // A phone gets a layout of its own, since the wide one's words would shrink too far.
-pub view Chart(ranking: [RankedName]) {
+pub view Chart(ranking: [RankedName], winners: [Text]) {
   live points = ranking.map(it => Point {
     name: it.name,
     liked: it.liked,
     recalled: it.recalled,
     score: it.score,
+    is_winner: winners.has(it.name),
   })
 
   <figure>
@@ -23,13 +24,12 @@ pub view Chart(ranking: [RankedName]) {
 
 view Plot(points: [Point], width: Int, height: Int) {
   live axes = Axes(points, Area { x: 44, y: 1, width: width - 45, height: height - 47 })
-  live best_score = points.first()?.score else 0
 
   <svg viewBox="0 0 {width} {height}" role="group" aria-label="Liking against recall">
     <Grid axes={@axes}/>
     <Captions frame={@axes.frame}/>
     for dot in chart_layout.dots(points, @axes) key dot.best.name {
-      <NameDot dot={dot} is_winner={@best_score > 0 and dot.best.score == @best_score}/>
+      <NameDot dot={dot}/>
     }
   </svg>
 }
@@ -66,11 +66,11 @@ view Captions(frame: Area) {
   </text>
 }
 
-view NameDot(dot: Dot, is_winner: Bool) {
+view NameDot(dot: Dot) {
   live summary =
     "{locale.list(dot.names)}: liked by {dot.best.liked}, remembered by {dot.best.recalled}"
 
-  <g class.winner={is_winner}>
+  <g class.winner={dot.best.is_winner}>
     <circle
       cx={dot.x}
       cy={dot.y}

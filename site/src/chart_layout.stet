@@ -2,7 +2,8 @@
 // units.
 import unicode
 
-pub data Point { name: Text, liked: Int, recalled: Int, score: Int }
+// Until a tie is settled, each of the leaders counts as a winner here.
+pub data Point { name: Text, liked: Int, recalled: Int, score: Int, is_winner: Bool = false }
 
 pub data Area { x: Int, y: Int, width: Int, height: Int }
 
@@ -58,8 +59,8 @@ fn Dot.area(self) -> Area {
   Area { x: @x - @radius, y: @y - @radius, width: 2 * @radius, height: 2 * @radius }
 }
 
-// `points` are best first, and get room for their labels in that order. A label that would cover
-// another, or a dot, is left out.
+// `points` are best first, and get room for their labels in that order, after the winners. A label
+// that would cover another, or a dot, is left out.
 pub fn dots(points: [Point], axes: Axes) -> List<Dot> {
   var placed = unlabeled_dots(points, axes)
   var taken = placed.map(dot => dot.area())
@@ -78,10 +79,19 @@ pub fn dots(points: [Point], axes: Axes) -> List<Dot> {
 
 fn unlabeled_dots(points: [Point], axes: Axes) -> List<Dot> {
   var by_spot = Map<(Int, Int), Dot>()
-  for point in points {
+  for point in points.sorted_by(it => not it.is_winner) {
     radius = 4 + 11 * point.score / max(axes.most_liked, axes.most_recalled)
-    dot = Dot { best: point, names: [], x: axes.x(point.liked), y: axes.y(point.recalled), radius }
-    by_spot.get_or_insert((point.liked, point.recalled), dot).names.push(point.name)
+    fresh = Dot {
+      best: point,
+      names: [],
+      x: axes.x(point.liked),
+      y: axes.y(point.recalled),
+      radius,
+    }
+
+    edit dot = by_spot.get_or_insert((point.liked, point.recalled), fresh)
+    dot.names.push(point.name)
+    dot.radius = max(dot.radius, radius)
   }
 
   by_spot.values()

@@ -55,3 +55,11 @@ test "a dot's size follows its score, and not its likes or its recalls" {
   placed = dots(points, Axes(points, frame))
   expect placed[0].radius > placed[1].radius
 }
+
+test "a dot that's shared with a name that's ruled out is labeled as the winner's" {
+  points = [
+    Point { name: "Puffin", liked: 3, recalled: 3, score: 3 },
+    Point { name: "Auk", liked: 3, recalled: 3, score: 2, is_winner: true },
+  ]
+  expect dots(points, Axes(points, frame)).filter_map(dot => dot.label?.text) == ["Auk +1"]
+}

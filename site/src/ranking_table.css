@@ -1,4 +1,7 @@
+.name-cell { display: flex; align-items: center; justify-content: space-between }
 .name { display: grid }
+.ruled-out .note-name { text-decoration: line-through }
+.ruling { font-size: 0.875rem; overflow-wrap: anywhere }
 .score { display: inline-flex; align-items: center; gap: 0.5rem }
 .score strong { min-width: 2ch }
 .track { width: 5rem; height: 0.5rem; overflow: hidden; border-radius: 1rem; background: var(--muted) }

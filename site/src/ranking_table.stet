@@ -1,8 +1,9 @@
 // Every name with its figures, in a table that can be sorted by any of them.
 import fields
+import icons { Icon }
 import locale
 import extra/data_table
-import ../../src/results { RankedName }
+import ../../src/results { RankedName, Results }
 
 data Row { rank: Int, name: Text, authors: Text, liked: Int, recalled: Int, score: Int }
 
@@ -13,7 +14,7 @@ fn Row.new(ranked: RankedName) -> Row {
   Row { rank, name, authors: locale.list(authors), liked, recalled, score }
 }
 
-pub view RankingTable(ranking: [RankedName], voter_count: Int) {
+pub view RankingTable(results: Results, may_rule_out: Bool, on.rule_out: Text) {
   live columns = [
     data_table.column("rank", "#"),
     data_table.column("name", "Name", cell_class: "wrap"),
@@ -21,21 +22,43 @@ pub view RankingTable(ranking: [RankedName], voter_count: Int) {
     data_table.column("recalled", "Recalled"),
     data_table.column("score", "Both"),
   ]
-  live rows = ranking.map(ranked => Row(ranked))
+  live rows = results.ranking.map(ranked => Row(ranked))
   live table = data_table.table(@rows, row => row.name, @columns, default_sort: "rank")
 
   <data_table.Table table={@table} label="Ranking" cards={false} class="ranking">
     view cell(row, field) {
       match field {
-        "name" => <div class="name">
-          <span class="note-name">{row.name}</span><small class="muted">{row.authors}</small>
-        </div>
-        "score" => <ScoreBar score={row.score} out_of={voter_count}/>
+        "name" => <NameCell
+          row={row}
+          reason={results.decision.rulings.first_where(it => it.name == row.name)?.reason}
+          may_rule_out={may_rule_out}
+          on.rule_out={on.rule_out(row.name)}
+        />
+        "score" => <ScoreBar score={row.score} out_of={results.voter_count}/>
         else => "{@table.cell_text(row, field)}"
       }
     }
   </data_table.Table>
   if @table.page_count > 1 { <data_table.Footer table={@table}/> }
+}
+
+view NameCell(row: Row, reason: Text?, may_rule_out: Bool, on.rule_out) {
+  <div class="name-cell">
+    <div class="name" class.ruled-out={reason is not none}>
+      <span class="note-name">{row.name}</span><small class="muted">{row.authors}</small>
+      if reason is some(why) { <span class="ruling danger">"Ruled out: {why}"</span> }
+    </div>
+    if may_rule_out and reason is none {
+      <button
+        class="ghost icon small"
+        aria-label="Rule out {row.name}"
+        data-tip="Rule out"
+        on.click={on.rule_out()}
+      >
+        <Icon name={icons.ban}/>
+      </button>
+    }
+  </div>
 }
 
 view ScoreBar(score: Int, out_of: Int) {

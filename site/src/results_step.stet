@@ -7,13 +7,14 @@ import ./chart { Chart }
 import ./notice { Notice }
 import ./ranking_table { RankingTable }
 import ./recap { RecapGroups }
+import ./ruling_dialog { RulingDialog }
 
 table Tab  | label: Str {
   everyone | "Everyone's votes"
   own      | "Your recall"
 }
 
-pub view ResultsStep(results: Results) {
+pub view ResultsStep(id: Text, is_organizer: Bool, results: Results) {
   var selected = Tab.everyone
 
   <Winners results={results}/>
@@ -29,17 +30,26 @@ pub view ResultsStep(results: Results) {
     </tabs.Tabs>
     <tabs.Panel id="results" class="stack">
       match @selected {
-        :everyone => <Totals results={results}/>
+        :everyone => <Totals id={id} is_organizer={is_organizer} results={results}/>
         :own => <RecapGroups recap={recap}/>
       }
     </tabs.Panel>
   } else {
-    <Totals results={results}/>
+    <Totals id={id} is_organizer={is_organizer} results={results}/>
   }
 }
 
+// The winner, or else the tied leaders.
+fn winners_of(results: Results) -> List<RankedName> {
+  results.ranking.filter(row => match results.decision.verdict {
+    :no_winner => false
+    :won(winner) => winner == row.name
+    :tied(leaders) => leaders.has(row.name)
+  })
+}
+
 view Winners(results: Results) {
-  live winners = results.ranking.filter(it => it.rank == 1 and it.score > 0)
+  live winners = winners_of(results)
 
   if not @winners.is_empty() {
     <div class="card winners">
@@ -50,6 +60,11 @@ view Winners(results: Results) {
         for winner in @winners { <WinningNote winner={winner}/> }
       </ul>
     </div>
+  } else if results.ranking.any(it => it.score > 0) {
+    <Notice title="No winner">
+      view picture() { <Icon name={icons.ban}/> }
+      <p>"Every name that scored has been ruled out."</p>
+    </Notice>
   } else {
     <Notice title="Nothing stuck">
       view picture() { <Icon name={icons.wind}/> }
@@ -70,10 +85,12 @@ view WinningNote(winner: RankedName) {
   </li>
 }
 
-view Totals(results: Results) {
+view Totals(id: Text, is_organizer: Bool, results: Results) {
+  var doubted: Text? = none
+
   if results.voter_count > 0 {
     <h2>"Liking against recall"</h2>
-    <Chart ranking={results.ranking}/>
+    <Chart ranking={results.ranking} winners={winners_of(results).map(it => it.name)}/>
   }
   <h2>"The ranking"</h2>
   <p class="muted counted">
@@ -83,5 +100,6 @@ view Totals(results: Results) {
     }
     ". Authors don't count for their own names."
   </p>
-  <RankingTable ranking={results.ranking} voter_count={results.voter_count}/>
+  <RankingTable results={results} may_rule_out={is_organizer} on.rule_out={@doubted = value}/>
+  if @doubted is some(name) { <RulingDialog id={id} name={name} on.close={@doubted = none}/> }
 }
