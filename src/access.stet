@@ -7,7 +7,7 @@ import ../share/schedule { Phase, forgetting_time }
 import ./ballots { Ballot }
 import ./entries { Entry, Suggestion }
 import ./facts
-import ./state { Contest, Idea, IdeaKey, MemberKey, State }
+import ./state { Contest, Final, FinalKey, Idea, IdeaKey, MemberKey, State }
 import ./turns { Turn }
 import ./verdicts { RuledOut }
 
@@ -256,4 +256,17 @@ pub fn rulings(db: State, seat: Seat) -> List<RuledOut> {
     ruling = unseal(row)
     RuledOut { name: ruling.name, reason: ruling.reason }
   })
+}
+
+pub fn running_final(db: State, seat: Seat) -> (FinalKey, Final)? {
+  db.finals.find(it => it.running_in, seat.contest_id)
+}
+
+// They're in the order that the lot drew them, which isn't shown until the final has ended.
+pub fn finalists(db: State, seat: Seat, final: Final) -> List<Text> {
+  claim fails == (owes_recall(db, seat) or seat.contest.schedule is not :closed(_))
+  claim if succeeds { facts.inside(final.finalists)?.names == result }
+
+  check_has_results(db, seat)
+  unseal(final.finalists).names
 }

@@ -7,6 +7,7 @@ import ./contests { started_by }
 import ./invitations { new_member }
 import ./main { play }
 import ./people { invited, try_invitation_routes }
+import ./finals { end_final }
 import ./ideas
 import ./organizing
 import ./rulings
@@ -82,16 +83,24 @@ fn hold_contests(user: TestClient, name: Str) {
   user.send(Server.voting.recall(under_way, ["{name} one", "{name} three"]))
 }
 
-// Leaves them with a closed contest that's tied.
+// Leaves them with a contest whose final has ended, and another whose final is under way.
 fn settle_contests(user: TestClient, name: Str) {
-  id = started_by(user, "{name}'s club")
-  friend = new_member(user, id, "rival-{name}")
-  ideas = ["red", "green", "blue"].map(color => Text("{name} {color}"))
-  for idea in ideas { friend.send(Server.ideas.suggest(id, idea)) }
-  user.send(Server.organizing.open_voting(id, Clock.now() + 1h))
-  user.send(Server.voting.tick(id, ideas))
+  ids = ["club", "shop"].map(it => started_by(user, "{name}'s {it}"))
+  ideas = ["blue", "green", "red"].map(color => Text("{name} {color}"))
+  for i, id in ids {
+    friend = new_member(user, id, "rival{i}-{name}")
+    for idea in ideas { friend.send(Server.ideas.suggest(id, idea)) }
+    user.send(Server.organizing.open_voting(id, Clock.now() + 1h))
+    user.send(Server.voting.tick(id, ideas))
+  }
+
   wait(24h)
-  user.send(Server.voting.recall(id, ideas))
-  user.send(Server.organizing.close(id, Seen.of(0)))
-  user.send(Server.rulings.rule_out(id, ideas[0], "{name} can't use it"))
+  for id in ids {
+    user.send(Server.voting.recall(id, ideas))
+    user.send(Server.organizing.close(id, Seen.of(0)))
+    user.send(Server.rulings.rule_out(id, ideas[2], "{name} can't use it"))
+    user.send(Server.finals.open(id, Clock.now() + 300h, Seen.of([ideas[0], ideas[1]])))
+  }
+
+  end_final(user, ids[0])
 }

@@ -1,12 +1,46 @@
 // What a member is shown of how a closed contest is being settled.
 import ./access { Seat }
+import ./entries { Entry }
 import ./results { RankedName }
-import ./state { State }
-import ./verdicts { RuledOut, Verdict }
+import ./state { Final, State }
+import ./steps { Choice }
+import ./verdicts { Basis, Placing, RuledOut, Verdict }
 
-pub data Decision { verdict: Verdict, rulings: List<RuledOut> }
+// This has no totals. Its choices are in alphabetical order, and not the lot's.
+pub data RunningFinal { id: Text, due: Moment, choices: List<Choice> }
 
-pub fn of(db: State, seat: Seat, ranking: [RankedName]) -> Decision {
+pub data EndedFinal { key id: Text, placings: List<Placing>, basis: Basis }
+
+pub data Decision {
+  verdict: Verdict,
+  rulings: List<RuledOut>,
+  running: RunningFinal?,
+  ended: List<EndedFinal>,  // the oldest first
+}
+
+pub fn of(db: State, seat: Seat, list: [Entry], ranking: [RankedName]) -> Decision {
   rulings = access.rulings(db, seat)
-  Decision { verdict: verdicts.decide(ranking, rulings), rulings }
+  past = db.finals.all().under(seat.contest_id).to_list().filter(row => row.1.has_ended)
+  ended = past.map(((key, final)) => ended_final(db, seat, ranking, key.1, final))
+  running = access.running_final(db, seat).map(((key, final)) => {
+    running_final(db, seat, list, key.1, final)
+  })
+
+  verdict = verdicts.decide(ranking, rulings, ended.map(it => it.placings))
+  Decision { verdict, rulings, running, ended }
+}
+
+fn running_final(db: State, seat: Seat, list: [Entry], id: Str, final: Final) -> RunningFinal {
+  names = access.finalists(db, seat, final)
+  choices = list.filter(it => names.has(it.name)).map(it => Choice {
+    name: it.name,
+    is_mine: it.author_ids.has(seat.user_id),
+  })
+
+  RunningFinal { id, due: final.due, choices }
+}
+
+fn ended_final(db: State, seat: Seat, ranking: [RankedName], id: Str, final: Final) -> EndedFinal {
+  placings = verdicts.placings(ranking, access.finalists(db, seat, final), [])
+  EndedFinal { id, placings, basis: verdicts.basis_of(placings) }
 }

@@ -13,6 +13,7 @@ import server/http
 import server/private_rows
 import server/saved_state
 import ./access
+import ./finals
 import ./ideas
 import ./overview
 import ./people
@@ -30,14 +31,16 @@ claim never uses private_rows.read_as except [
   access.own_ballot,
   access.counted_ballots,
   access.rulings,
+  access.finalists,
 ]
 
 // So a saved name or vote reaches just one query. Some mutations read names, to check a request.
 claim never uses access.own_ideas except [overview.show, ideas.suggest]
-claim never uses access.list except [overview.show, voting.tick, rulings.rule_out]
-claim never uses access.rulings except [overview.show, rulings.rule_out]
-claim never uses access.own_ballot except [overview.show]
-claim never uses results.of except [overview.show]
+claim never uses access.list except [overview.show, voting.tick, rulings.rule_out, finals.open]
+claim never uses access.rulings except [results.of, rulings.rule_out]
+claim never uses access.finalists except [results.of]
+claim never uses access.own_ballot except [results.of, overview.show]
+claim never uses results.of except [overview.show, finals.open]
 
 // Other people's ballots go only to the function that adds them up.
 claim never uses access.counted_ballots except [results.of]

@@ -70,7 +70,7 @@ fn running_deadline(contest: Contest, now: Moment) -> Moment {
   ticks_due
 }
 
-fn check_deadline(ticks_due: Moment, now: Moment) {
-  if ticks_due <= now { fail calls.invalid("That time has already passed.") }
-  if ticks_due > now + longest_vote { fail calls.invalid("Choose a time within the next year.") }
+pub fn check_deadline(due: Moment, now: Moment) {
+  if due <= now { fail calls.invalid("That time has already passed.") }
+  if due > now + longest_vote { fail calls.invalid("Choose a time within the next year.") }
 }

@@ -49,7 +49,7 @@ pub fn of(db: State, seat: Seat) -> Results {
 
   proof ranks_are_kept(db, standings, ranking)
   Results {
-    decision: decisions.of(db, seat, ranking),
+    decision: decisions.of(db, seat, list, ranking),
     ranking,
     voter_count: cast.size,
     unfinished_count: db.ticks.count_under(seat.contest_id) - cast.size,

@@ -4,6 +4,7 @@ import server/http
 import ./account
 import ./account_mail
 import ./contests
+import ./finals
 import ./ideas
 import ./invitations
 import ./organizing
@@ -27,6 +28,7 @@ pub fn config() -> http.Config {
 pub fn add(edit router: backend.Router) {
   account.add_routes(edit router)
   contests.add_routes(edit router)
+  finals.add_routes(edit router)
   ideas.add_routes(edit router)
   invitations.add_routes(edit router)
   organizing.add_routes(edit router)
@@ -39,6 +41,7 @@ pub fn add(edit router: backend.Router) {
   backend.add_sign_out(edit router, database)
   router.background(() => account_mail.send_codes(database))
   router.background(() => account_mail.send_links(database))
+  router.background(() => finals.end_when_due())
   router.background(() => organizing.close_when_due())
   router.background(() => reminders.queue_when_due())
   router.background(() => reminders.send_queued())

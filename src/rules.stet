@@ -3,7 +3,7 @@
 import ../share/limits { max_daily_contests }
 import ../share/schedule { Schedule }
 import ./access
-import ./state { Contest, State }
+import ./state { Contest, Final, State }
 
 pub fn names_are_own(before: State, after: State, user_id: Str) -> Bool {
   after.names.all_changes(before.names, (id, _, _) => id == user_id)
@@ -113,8 +113,32 @@ pub fn late_recalls_are_marked(before: State, after: State, now: Moment) -> Bool
 
 pub fn rulings_are_final(before: State, after: State, user_id: Str) -> Bool {
   after.rulings.all_changes(before.rulings, ((contest_id, _), was, _) => {
-    was is none and may_settle(before, contest_id, user_id)
+    was is none
+      and may_settle(before, contest_id, user_id)
+      and not has_running_final(before, contest_id)
   })
+}
+
+// A final is for the members that there are as it opens. Before its deadline, only the organizer
+// can end it.
+pub fn finals_only_end(before: State, after: State, user_id: Str, now: Moment) -> Bool {
+  after.finals.all_changes(before.finals, ((contest_id, _), old_final, new_final) => {
+    final = new_final else return false
+    if old_final is some(was) {
+      return final == Final { ..was, has_ended: true }
+        and (now >= was.due or may_settle(before, contest_id, user_id))
+    }
+
+    may_settle(before, contest_id, user_id)
+      and not has_running_final(before, contest_id)
+      and not final.has_ended
+      and now < final.due <= now + 365 * 24h
+      and final.member_ids == before.members.all().under(contest_id).keys().map(key => key.1)
+  })
+}
+
+fn has_running_final(db: State, contest_id: Str) -> Bool {
+  db.finals.find(it => it.running_in, contest_id) is not none
 }
 
 // Whether they organize this contest, and can see its results.

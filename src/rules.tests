@@ -4,7 +4,7 @@ import server/private_rows { Private }
 import server/saved_state
 import ../share/schedule { Schedule }
 import ./roles { Role }
-import ./state { Answer, Brief, Contest, Idea, Member, Recall, Ruling, Ticks }
+import ./state { Answer, Brief, Contest, Final, Idea, Member, Recall, Ruling, Ticks }
 
 fn organized_by(organizer_id: Str) -> Contest {
   brief = Brief { title: "Our boat", description: "" }
@@ -228,4 +228,67 @@ test "a ruling can't be reworded or removed" {
   add_ruling(edit ruled)
   expect not allows(ruled, "ann", db => add_ruling(edit db, reason: "It's rude"))
   expect not allows(ruled, "ann", db => db.rulings.remove(("boat", "ruling")))
+}
+
+// It's due at hour 200.
+fn a_final() -> Final {
+  finalists = Private("ann", Answer { names: ["Puffin", "Tern"] })
+  Final {
+    due: Moment.epoch() + 200h,
+    finalists,
+    member_ids: ["ann", "bo", "di"],
+    choiceless_ids: [],
+  }
+}
+
+fn put_final(edit db: State, final: Final) { db.finals.put(("boat", "final"), final) }
+
+fn in_final(has_ended: Bool = false) -> State {
+  var db = after_close()
+  put_final(edit db, Final { ..a_final(), has_ended })
+  db
+}
+
+test "only an organizer who can see the results opens a final, for just the members" {
+  expect allows(after_close(), "ann", db => put_final(edit db, a_final()))
+  expect not allows(after_close(), each("di", ""), db => put_final(edit db, a_final()))
+  expect not allows(voting(), "ann", at: 148h, db => put_final(edit db, a_final()))
+  expect not allows(after_close(), "ann", at: 200h, db => put_final(edit db, a_final()))
+
+  rigged = each(
+    Final { ..a_final(), member_ids: ["ann", "bo"] },
+    Final { ..a_final(), has_ended: true },
+    Final { ..a_final(), due: Moment.epoch() + 365 * 24h + 1ms },
+  )
+  expect not allows(after_close(), "ann", db => put_final(edit db, rigged))
+
+  var owing = after_close()
+  add_ticks(edit owing, "ann")
+  expect not allows(owing, "ann", db => put_final(edit db, a_final()))
+}
+
+test "a final is ended by the organizer, or by its deadline" {
+  ended = Final { ..a_final(), has_ended: true }
+  expect allows(in_final(), "ann", db => put_final(edit db, ended))
+  expect allows(in_final(), "", at: 200h, db => put_final(edit db, ended))
+  expect not allows(in_final(), each("di", ""), at: 200h - 1ms, db => put_final(edit db, ended))
+}
+
+test "a final isn't extended, redrawn, canceled or reopened" {
+  changed = each(
+    Final { ..a_final(), due: Moment.epoch() + 201h },
+    Final {
+      ..a_final(),
+      has_ended: true,
+      finalists: Private("ann", Answer { names: ["Tern", "Puffin"] }),
+    },
+  )
+  expect not allows(in_final(), "ann", db => put_final(edit db, changed))
+  expect not allows(in_final(), "ann", db => db.finals.remove(("boat", "final")))
+  expect not allows(in_final(has_ended: true), "ann", db => put_final(edit db, a_final()))
+}
+
+test "no name is ruled out while a final runs" {
+  expect not allows(in_final(), "ann", db => add_ruling(edit db))
+  expect allows(in_final(has_ended: true), "ann", db => add_ruling(edit db))
 }

@@ -10,6 +10,10 @@ pub type Reason = state.Reason
 export mutation rule_out(edit db: State, edit tx: Tx, id: Text, name: Text, reason: Reason) {
   seat = access.organizer_seat(db, tx.user_id, id)
   access.check_has_results(db, seat)
+  if access.running_final(db, seat) is not none {
+    fail calls.invalid("No name can be ruled out until the final has ended.")
+  }
+
   if not access.list(db, seat).any(entry => entry.name == name) {
     fail calls.invalid("That name isn't on the list.")
   }

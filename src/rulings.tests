@@ -83,7 +83,7 @@ test "as names are ruled out, the best of the rest lead, until none has scored" 
     Team { id, ann, bo, .. } = tied_team()
     expect decision_for(bo, id).verdict == :tied(["Nimbus", "Puffin"])
     ann.send(Server.rulings.rule_out(id, "Puffin", "It's a trademark"))
-    expect decision_for(bo, id).verdict == :won("Nimbus")
+    expect decision_for(bo, id).verdict == :won("Nimbus", :score)
     expect decision_for(bo, id).rulings == [RuledOut { name: "Puffin", reason: "It's a trademark" }]
     ann.send(Server.rulings.rule_out(id, "Nimbus", "Taken"))
     expect decision_for(bo, id).verdict == :tied(["Ember", "Lark"])

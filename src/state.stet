@@ -63,7 +63,7 @@ pub type IdeaKey = (Text, Text, Text)
 
 pub data Idea { name: Text }
 
-// The names that a voter ticked, or those that they typed.
+// The names that a voter ticked, or those that they typed. A final keeps its names in one too.
 pub data Answer { names: List<Text> }
 
 pub data Ticks { at: Moment, liked: Private<Answer> }
@@ -76,6 +76,29 @@ pub type RulingKey = (Text, Text)
 
 // A name that can't win, spelled as it is on the list.
 pub data Ruling { name: Text, reason: Text }
+
+// A contest's id, and then the final's own.
+pub type FinalKey = (Text, Text)
+
+pub data Final {
+  due: Moment,
+  finalists: Private<Answer>,  // in the order that the lot drew them
+  member_ids: List<Text>,      // who had joined when it opened
+  choiceless_ids: List<Text>,  // those of them who suggested every finalist
+
+  // As with a close, only a saved end is final, since a clock can be set back.
+  has_ended: Bool = false,
+}
+
+pub data FinalIndexes { running_in: store.Index<Text>, ends: store.Due }
+
+pub FinalIndexes is store.Indexes<FinalKey, Final> {
+  fn add_keys(edit self, key: FinalKey, final: Final) {
+    if final.has_ended { return }
+    @running_in.add_unique(key.0)
+    @ends.add(final.due)
+  }
+}
 
 // When to next email a member about their turn.
 pub data Reminder { at: Moment }
@@ -97,6 +120,7 @@ pub type State {
   pub recalls: store.Table<MemberKey, Recall> = store.Table(),
   pub reminders: store.Table<MemberKey, Reminder, store.InMemory, ReminderIndexes> = store.Table(),
   pub rulings: store.Table<RulingKey, Private<Ruling>> = store.Table(),
+  pub finals: store.Table<FinalKey, Final, store.InMemory, FinalIndexes> = store.Table(),
 }
 
 pub State is store.Tables
@@ -122,7 +146,7 @@ pub State is saved_state.Stored {
   // also has `stet prove` show that no mutation or job can break that rule.
   fn rules(before: State, after: State, edit tx: saved_state.Tx) {
     // A new table won't compile until it's listed here. Give it a rule too.
-    State { names: _, contests: _, members: _, ideas: _, ticks: _, recalls: _, reminders: _, rulings: _ } =
+    State { names: _, contests: _, members: _, ideas: _, ticks: _, recalls: _, reminders: _, rulings: _, finals: _ } =
       after
 
     tx.guard_rule(
@@ -180,9 +204,15 @@ pub State is saved_state.Stored {
     proved require kept_close
 
     kept_rulings = tx.keeps_rule(
-      "only the organizer rules a name out, after the close, and for good",
+      "only the organizer rules a name out, for good, after the close and outside a final",
       rules.rulings_are_final(before, after, tx.user_id),
     )
     proved require kept_rulings
+
+    kept_finals = tx.keeps_rule(
+      "only the organizer opens a final, and all that can then happen to it is that it ends",
+      rules.finals_only_end(before, after, tx.user_id, tx.now),
+    )
+    proved require kept_finals
   }
 }

@@ -43,7 +43,7 @@ pub view ResultsStep(id: Text, is_organizer: Bool, results: Results) {
 fn winners_of(results: Results) -> List<RankedName> {
   results.ranking.filter(row => match results.decision.verdict {
     :no_winner => false
-    :won(winner) => winner == row.name
+    :won(winner, _) => winner == row.name
     :tied(leaders) => leaders.has(row.name)
   })
 }

@@ -1,0 +1,63 @@
+// A final, which settles a tie between the leaders.
+import calls { Seen }
+import sha256
+import server/backend { Tx }
+import server/jobs
+import server/private_rows { Private }
+import ./access
+import ./organizing
+import ./results
+import ./state { Answer, Final, FinalKey, State, database }
+
+// `tied` is the names that the organizer was told would be in it.
+export mutation open(edit db: State, edit tx: Tx, id: Text, due: Moment, tied: Seen<List<Text>>) {
+  seat = access.organizer_seat(db, tx.user_id, id)
+  access.check_has_results(db, seat)
+  if access.running_final(db, seat) is not none {
+    fail calls.invalid("A final is already under way.")
+  }
+
+  organizing.check_deadline(due, tx.now)
+  :tied(leaders) =
+    results.of(db, seat).decision.verdict else fail calls.invalid("There's no tie to settle.")
+  tied.check_unchanged(
+    leaders,
+    message: "The leaders have changed. Check them, and then try again.",
+  )
+
+  member_ids = db.members.all().under(id).keys().map(key => key.1)
+  entries = access.list(db, seat).filter(entry => leaders.has(entry.name))
+  choiceless_ids = member_ids.filter(member => entries.all(entry => entry.author_ids.has(member)))
+  (final_id, seed) = (tx.new_id(), tx.new_id())
+  finalists = Private(seat.user_id, Answer { names: drawn_by_lot(leaders, seed) })
+  db.finals.insert((id, final_id), Final { due, finalists, member_ids, choiceless_ids })
+}
+
+// The seed can't be guessed, and isn't kept.
+fn drawn_by_lot(names: [Text], seed: Str) -> List<Text> {
+  claim is_permutation(result, names)
+
+  names.sorted_by(name => sha256.sha256("{seed} {name}"))
+}
+
+export mutation end_early(edit db: State, edit tx: Tx, id: Text, final_id: Text) {
+  seat = access.organizer_seat(db, tx.user_id, id)
+  access.check_has_results(db, seat)
+  final = db.finals.get((id, final_id)) else fail calls.not_found()
+  if final.has_ended { fail calls.invalid("That final has already ended.") }
+  end(edit db, (id, final_id), final)
+}
+
+// Runs until the server stops.
+pub fn end_when_due() {
+  jobs.when_due(database, db => db.finals.times(it => it.ends), save_end)
+}
+
+fn save_end(edit db: State, edit tx: Tx, key: FinalKey) {
+  final = db.finals.get(key) else panic("a final that's due is there")
+  if tx.now >= final.due { end(edit db, key, final) }
+}
+
+fn end(edit db: State, key: FinalKey, final: Final) {
+  db.finals.put(key, Final { ..final, has_ended: true })
+}
