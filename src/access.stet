@@ -7,7 +7,7 @@ import ../share/schedule { Phase, forgetting_time }
 import ./ballots { Ballot }
 import ./entries { Entry, Suggestion }
 import ./facts
-import ./state { Contest, Final, FinalKey, Idea, IdeaKey, MemberKey, State }
+import ./state { Contest, Final, FinalKey, Idea, IdeaKey, MemberKey, PickKey, State }
 import ./turns { Turn }
 import ./verdicts { RuledOut }
 
@@ -270,3 +270,36 @@ pub fn finalists(db: State, seat: Seat, final: Final) -> List<Text> {
   check_has_results(db, seat)
   unseal(final.finalists).names
 }
+
+// Returns the final that they may pick in now.
+pub fn final_to_pick_in(db: State, seat: Seat, now: Moment) -> (FinalKey, Final) {
+  check_has_results(db, seat)
+  (key, final) = running_final(db, seat) else fail calls.invalid("No final is under way.")
+  if now >= final.due { fail calls.invalid("No final is under way.") }
+  if not final.member_ids.has(seat.user_id) {
+    fail calls.forbidden("You joined after this final opened, so you can only watch.")
+  }
+
+  if db.picks.has((key.0, key.1, seat.user_id)) { fail calls.invalid("You've already picked.") }
+  (key, final)
+}
+
+pub fn own_pick(db: State, seat: Seat, final_id: Str) -> Text? {
+  claim fails == (owes_recall(db, seat) or seat.contest.schedule is not :closed(_))
+
+  check_has_results(db, seat)
+  pick_at(db, (seat.contest_id, final_id, seat.user_id))
+}
+
+// There's one for each member that the final had, which is none if they didn't pick.
+pub fn counted_picks(db: State, seat: Seat, final_id: Str) -> List<Text?> {
+  check_has_results(db, seat)
+  final = db.finals.get((seat.contest_id, final_id)) else fail calls.not_found()
+  if not final.has_ended {
+    fail calls.forbidden("The picks are hidden until the final ends.")
+  }
+
+  final.member_ids.map(id => pick_at(db, (seat.contest_id, final_id, id)))
+}
+
+fn pick_at(db: State, key: PickKey) -> Text? { unseal(try db.picks.get(key)).name }

@@ -102,5 +102,6 @@ fn settle_contests(user: TestClient, name: Str) {
     user.send(Server.finals.open(id, Clock.now() + 300h, Seen.of([ideas[0], ideas[1]])))
   }
 
+  user.send(Server.finals.pick(ids[0], ideas[0]))
   end_final(user, ids[0])
 }

@@ -7,7 +7,7 @@ import server/private_rows { Private }
 import ./access
 import ./organizing
 import ./results
-import ./state { Answer, Final, FinalKey, State, database }
+import ./state { Answer, Final, FinalKey, Pick, State, database }
 
 // `tied` is the names that the organizer was told would be in it.
 export mutation open(edit db: State, edit tx: Tx, id: Text, due: Moment, tied: Seen<List<Text>>) {
@@ -38,6 +38,23 @@ fn drawn_by_lot(names: [Text], seed: Str) -> List<Text> {
   claim is_permutation(result, names)
 
   names.sorted_by(name => sha256.sha256("{seed} {name}"))
+}
+
+// No name is in two finals, so a request that comes late can't count in the next one.
+export mutation pick(edit db: State, edit tx: Tx, id: Text, name: Text) {
+  seat = access.seat(db, tx.user_id, id)
+
+  // This comes first, so that a voter who owes their recall can't test guesses against the list.
+  (key, final) = access.final_to_pick_in(db, seat, tx.now)
+  if not access.finalists(db, seat, final).has(name) {
+    fail calls.invalid("That name isn't in the final.")
+  }
+
+  if not access.list(db, seat).any(it => it.name == name and not it.author_ids.has(seat.user_id)) {
+    fail calls.invalid("You can't pick a name that you suggested.")
+  }
+
+  db.picks.insert((key.0, key.1, seat.user_id), Private(seat.user_id, Pick { name }))
 }
 
 export mutation end_early(edit db: State, edit tx: Tx, id: Text, final_id: Text) {

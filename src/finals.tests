@@ -1,6 +1,8 @@
 import calls { Seen }
-import server/scenarios { TestClient, becomes_true, kill, start, wait }
+import tasks
+import server/scenarios { TestClient, becomes_true, kill, move_clock, start, wait }
 import ./decisions { RunningFinal }
+import ./invitations { new_member }
 import ./main { play }
 import ./organizing { Crew, crew_voting }
 import ./rulings { Team, decision_for, refusal, results_for, tied_team }
@@ -88,5 +90,131 @@ test "a late request to end one final doesn't end the next" {
     open_final(ann, id)
     expect refusal(() => ann.send(ending)) == "That final has already ended."
     expect running_for(ann, id).choices.map(it => it.name) == ["Ember", "Lark"]
+  })
+}
+
+// ## Picking
+
+// Nimbus gets three picks, and Puffin two.
+pub fn cast_picks(team: Team) {
+  Team { id, ann, bo, cy, di, flo, .. } = team
+  for member in [ann, cy, flo] { member.send(Server.finals.pick(id, "Nimbus")) }
+  for member in [bo, di] { member.send(Server.finals.pick(id, "Puffin")) }
+}
+
+fn totals(member: TestClient, id: Str) -> List<Text> {
+  decision_for(member, id).ended.map(final => {
+    final.placings.map(it => Text("{it.name} {it.picks}")).join(", ")
+  })
+}
+
+test "the most picks win at the deadline, even if the server was down, and whatever the clock says" {
+  is_down = each(false, true)
+  play(() => {
+    team = tied_team()
+    Team { id, ann, ed, .. } = team
+    open_final(ann, id)
+    cast_picks(team)
+    shown = running_for(ann, id)
+    expect shown.picked.sorted() == ["ann", "bo", "cy", "di", "flo"] and shown.awaited == ["ed"]
+    expect shown.own_pick == "Nimbus" and totals(ann, id).is_empty()
+
+    if is_down { kill() }
+    wait(24h + 10s)
+    if is_down { start([]) }
+    expect becomes_true(2s, () => decision_for(ann, id).verdict == :won("Nimbus", :picks(3, 2)))
+
+    move_clock(0s - each(40s, 1h))
+    ed.send(Server.voting.recall(id, []))
+    expect refusal(() => ed.send(Server.finals.pick(id, "Puffin"))) == "No final is under way."
+    expect totals(ed, id) == ["Nimbus 3, Puffin 2"]
+  })
+}
+
+test "what isn't allowed during a final is refused, and changes nothing" {
+  play(() => {
+    Team { id, ann, bo, cy, di, .. } = tied_team()
+    open_final(ann, id)
+    di.send(Server.finals.pick(id, "Puffin"))
+    gus = new_member(ann, id, "gus")
+    before = [ann, bo, cy, di, gus].map(member => results_for(member, id))
+
+    expect refusal(() => ann.send(Server.finals.pick(id, "Puffin")))
+      == "You can't pick a name that you suggested."
+    expect refusal(() => cy.send(Server.finals.pick(id, "Ember")))
+      == "That name isn't in the final."
+    expect refusal(() => di.send(Server.finals.pick(id, "Nimbus"))) == "You've already picked."
+    expect refusal(() => gus.send(Server.finals.pick(id, "Nimbus")))
+      == "You joined after this final opened, so you can only watch."
+    expect refusal(() => end_final(bo, id)) == "Only the organizer can do that."
+    expect refusal(() => ann.send(Server.rulings.rule_out(id, "Orbit", "Taken")))
+      == "No name can be ruled out until the final has ended."
+    expect refusal(() => open_final(ann, id)) == "A final is already under way."
+    expect [ann, bo, cy, di, gus].map(member => results_for(member, id)) == before
+  })
+}
+
+test "recall decides between equal picks, and nothing follows an early end" {
+  play(() => {
+    Team { id, ann, bo, cy, .. } = tied_team()
+    open_final(ann, id)
+    ann.send(Server.finals.pick(id, "Nimbus"))
+    bo.send(Server.finals.pick(id, "Puffin"))
+    end_final(ann, id)
+    expect totals(cy, id) == ["Puffin 1, Nimbus 1"]
+    expect decision_for(cy, id).verdict == :won("Puffin", :recall(3, 2))
+    expect refusal(() => cy.send(Server.finals.pick(id, "Nimbus"))) == "No final is under way."
+    expect refusal(() => open_final(ann, id)) == "There's no tie to settle."
+  })
+}
+
+test "the next finalist wins in place of one that's ruled out, and then the next leaders draw lots" {
+  play(() => {
+    team = tied_team()
+    Team { id, ann, bo, cy, di, flo, .. } = team
+    open_final(ann, id)
+    cast_picks(team)
+    wait(25h)
+    ann.send(Server.rulings.rule_out(id, "Nimbus", "Taken"))
+    expect decision_for(bo, id).verdict == :won("Puffin", :last_finalist)
+    ann.send(Server.rulings.rule_out(id, "Puffin", "Taken"))
+    expect decision_for(bo, id).verdict == :tied(["Ember", "Lark"])
+
+    open_final(ann, id)
+    wait(25h)
+    :won(lucky, :lot) = decision_for(ann, id).verdict else panic("the lot should decide")
+    other = if lucky == "Ember" { "Lark" } else { "Ember" }
+    kill()
+    start([])
+    for member in [ann, bo, cy, di, flo] {
+      expect decision_for(member, id).verdict == :won(lucky, :lot)
+      expect totals(member, id) == ["Nimbus 3, Puffin 2", "{lucky} 0, {other} 0"]
+    }
+
+    ann.send(Server.rulings.rule_out(id, lucky, "Taken"))
+    expect decision_for(bo, id).verdict == :won(other, :last_finalist)
+    ann.send(Server.rulings.rule_out(id, other, "Taken"))
+    expect decision_for(bo, id).verdict == :no_winner
+  })
+}
+
+test "when everyone picks twice as the final is ended, just the accepted picks are counted" {
+  delay = 1ms * each(0..4)
+  play(() => {
+    Team { id, ann, cy, di, flo, .. } = tied_team()
+    open_final(ann, id)
+    ending = Server.finals.end_early(id, running_for(ann, id).id)
+    (members, names) = ([cy, di, flo], ["Nimbus", "Puffin"])
+    accepted = tasks.map_index(7, i => {
+      wait(if i == 6 { delay } else { 1ms * (i / 2) })
+      if i == 6 { return ann.post_call(ending).status() < 300 }
+      members[i / 2].post_call(Server.finals.pick(id, names[i % 2])).status() < 300
+    })
+
+    expect accepted[6] and [0, 2, 4].all(i => not (accepted[i] and accepted[i + 1]))
+    for placing in decision_for(ann, id).ended[0].placings {
+      expect placing.picks
+        == [0, 1, 2, 3, 4, 5].count(i => accepted[i] and names[i % 2] == placing.name)
+    }
   })
 }

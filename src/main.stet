@@ -32,18 +32,22 @@ claim never uses private_rows.read_as except [
   access.counted_ballots,
   access.rulings,
   access.finalists,
+  access.own_pick,
+  access.counted_picks,
 ]
 
 // So a saved name or vote reaches just one query. Some mutations read names, to check a request.
 claim never uses access.own_ideas except [overview.show, ideas.suggest]
-claim never uses access.list except [overview.show, voting.tick, rulings.rule_out, finals.open]
+claim never uses access.list except [overview.show, voting.tick, rulings.rule_out, finals.open, finals.pick]
 claim never uses access.rulings except [results.of, rulings.rule_out]
-claim never uses access.finalists except [results.of]
+claim never uses access.finalists except [results.of, finals.pick]
+claim never uses access.own_pick except [results.of]
 claim never uses access.own_ballot except [results.of, overview.show]
 claim never uses results.of except [overview.show, finals.open]
 
-// Other people's ballots go only to the function that adds them up.
+// Other people's ballots and picks go only to the function that adds them up.
 claim never uses access.counted_ballots except [results.of]
+claim never uses access.counted_picks except [results.of]
 
 fn main() {
   system.private_file_modes()  // so that this machine's other users can't read what it saves

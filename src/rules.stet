@@ -137,6 +137,19 @@ pub fn finals_only_end(before: State, after: State, user_id: Str, now: Moment) -
   })
 }
 
+// A member saves their own pick while the final runs, and it's never edited or removed.
+pub fn picks_are_final(before: State, after: State, user_id: Str, now: Moment) -> Bool {
+  after.picks.all_changes(before.picks, ((contest_id, final_id, picker_id), was, _) => {
+    was is none
+      and picker_id == user_id
+      and not owes_recall(before, contest_id, user_id)
+      and before.finals.get((contest_id, final_id)) is some(final)
+      and final.member_ids.has(user_id)
+      and not final.has_ended
+      and now < final.due
+  })
+}
+
 fn has_running_final(db: State, contest_id: Str) -> Bool {
   db.finals.find(it => it.running_in, contest_id) is not none
 }

@@ -4,7 +4,7 @@ import server/private_rows { Private }
 import server/saved_state
 import ../share/schedule { Schedule }
 import ./roles { Role }
-import ./state { Answer, Brief, Contest, Final, Idea, Member, Recall, Ruling, Ticks }
+import ./state { Answer, Brief, Contest, Final, Idea, Member, Pick, Recall, Ruling, Ticks }
 
 fn organized_by(organizer_id: Str) -> Contest {
   brief = Brief { title: "Our boat", description: "" }
@@ -291,4 +291,28 @@ test "a final isn't extended, redrawn, canceled or reopened" {
 test "no name is ruled out while a final runs" {
   expect not allows(in_final(), "ann", db => add_ruling(edit db))
   expect allows(in_final(has_ended: true), "ann", db => add_ruling(edit db))
+}
+
+fn add_pick(edit db: State, picker_id: Str, name: Str = "Puffin") {
+  db.picks.put(("boat", "final", picker_id), Private(picker_id, Pick { name }))
+}
+
+test "a member picks for themselves, while a final that they're in runs" {
+  expect allows(in_final(), "di", at: 200h - 1ms, db => add_pick(edit db, "di"))
+  expect not allows(in_final(), "di", at: 200h, db => add_pick(edit db, "di"))
+  expect not allows(in_final(has_ended: true), "di", db => add_pick(edit db, "di"))
+  expect not allows(after_close(), "di", db => add_pick(edit db, "di"))
+  expect not allows(in_final(), "ann", db => add_pick(edit db, "di"))
+  expect not allows(in_final(), "bo", db => add_pick(edit db, "bo"))  // He owes his recall.
+
+  var joined = in_final()
+  joined.members.put(("boat", "gus"), member)
+  expect not allows(joined, "gus", db => add_pick(edit db, "gus"))
+}
+
+test "a pick can't be replaced or removed" {
+  var picked = in_final()
+  add_pick(edit picked, "di")
+  expect not allows(picked, each("di", "ann"), db => add_pick(edit db, "di", name: "Tern"))
+  expect not allows(picked, each("di", "ann"), db => db.picks.remove(("boat", "final", "di")))
 }

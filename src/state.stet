@@ -100,6 +100,11 @@ pub FinalIndexes is store.Indexes<FinalKey, Final> {
   }
 }
 
+// A contest's id, a final's, and then a user's.
+pub type PickKey = (Text, Text, Text)
+
+pub data Pick { name: Text }
+
 // When to next email a member about their turn.
 pub data Reminder { at: Moment }
 
@@ -121,6 +126,7 @@ pub type State {
   pub reminders: store.Table<MemberKey, Reminder, store.InMemory, ReminderIndexes> = store.Table(),
   pub rulings: store.Table<RulingKey, Private<Ruling>> = store.Table(),
   pub finals: store.Table<FinalKey, Final, store.InMemory, FinalIndexes> = store.Table(),
+  pub picks: store.Table<PickKey, Private<Pick>> = store.Table(),
 }
 
 pub State is store.Tables
@@ -146,7 +152,7 @@ pub State is saved_state.Stored {
   // also has `stet prove` show that no mutation or job can break that rule.
   fn rules(before: State, after: State, edit tx: saved_state.Tx) {
     // A new table won't compile until it's listed here. Give it a rule too.
-    State { names: _, contests: _, members: _, ideas: _, ticks: _, recalls: _, reminders: _, rulings: _, finals: _ } =
+    State { names: _, contests: _, members: _, ideas: _, ticks: _, recalls: _, reminders: _, rulings: _, finals: _, picks: _ } =
       after
 
     tx.guard_rule(
@@ -214,5 +220,11 @@ pub State is saved_state.Stored {
       rules.finals_only_end(before, after, tx.user_id, tx.now),
     )
     proved require kept_finals
+
+    kept_picks = tx.keeps_rule(
+      "a member picks once, in a final that opened after they joined, before it ends",
+      rules.picks_are_final(before, after, tx.user_id, tx.now),
+    )
+    proved require kept_picks
   }
 }

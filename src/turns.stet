@@ -1,6 +1,6 @@
-// How far a member has got in a contest, and so what they have to do next. None of this is secret.
+// How far a member has got in a contest, and so what they have to do next. This has no names or votes.
 import ../share/schedule { Schedule, forgetting_time }
-import ./state { MemberKey, State }
+import ./state { Final, FinalKey, MemberKey, State }
 
 pub type Turn =
   | suggest
@@ -29,4 +29,14 @@ pub fn next_change(turn: Turn, schedule: Schedule, now: Moment) -> Moment? {
   deadline = schedule.next_change(now)
   :wait(until) = turn else return deadline
   min(until, deadline else until)
+}
+
+// Someone who suggested every finalist has `no_choice`, and someone who joined later can `watch`.
+// This says something of the finalists, so it isn't for a voter who owes their recall.
+pub type FinalTurn = pick | picked | no_choice | watch
+
+pub fn final_turn_of(db: State, key: FinalKey, final: Final, user_id: Str) -> FinalTurn {
+  if not final.member_ids.has(user_id) { return :watch }
+  if db.picks.has((key.0, key.1, user_id)) { return :picked }
+  if final.choiceless_ids.has(user_id) { :no_choice } else { :pick }
 }
