@@ -1,8 +1,11 @@
 import calls { Seen }
 import tasks
 import server/scenarios { TestClient, becomes_true, kill, move_clock, start, wait }
+import ./account { joined }
+import ./contests { started_by }
 import ./decisions { RunningFinal }
-import ./invitations { new_member }
+import ./ideas
+import ./invitations { code_of, new_member }
 import ./main { play }
 import ./organizing { Crew, crew_voting }
 import ./rulings { Team, decision_for, refusal, results_for, tied_team }
@@ -216,5 +219,43 @@ test "when everyone picks twice as the final is ended, just the accepted picks a
       expect placing.picks
         == [0, 1, 2, 3, 4, 5].count(i => accepted[i] and names[i % 2] == placing.name)
     }
+  })
+}
+
+// ## The lot
+
+test "each order of the finalists is as likely as any other" {
+  var counts = Map<Text, Int>()
+  for seed in 0..6_000 {
+    counts.get_or_insert(drawn_by_lot(["Auk", "Puffin", "Tern"], "{seed}").join(" "), 0) += 1
+  }
+
+  expect counts.size == 6 and counts.all((_, count) => 900 < count < 1_100)
+}
+
+test "each final draws its own lot, which its choices don't give away" {
+  play(() => {
+    (ann, bo) = (joined("ann"), joined("bo"))
+    names: List<Text> = ["Auk", "Tern"]
+    ids = List.filled_by(16, _ => started_by(ann))
+    for id in ids {
+      _ = bo.send(Server.invitations.accept(code_of(ann, id)))
+      for name in names { ann.send(Server.ideas.suggest(id, name)) }
+      ann.send(Server.organizing.open_voting(id, Clock.now() + 1h))
+      bo.send(Server.voting.tick(id, names))
+    }
+
+    wait(24h)
+    var winners = Set<Text>()
+    for id in ids {
+      bo.send(Server.voting.recall(id, names))
+      ann.send(Server.organizing.close(id, Seen.of(0)))
+      open_final(ann, id)
+      expect running_for(bo, id).choices.map(it => it.name) == names
+      end_final(ann, id)
+      winners.add(results_for(bo, id).decision.ended[0].placings[0].name)
+    }
+
+    expect winners.size == 2
   })
 }
