@@ -32,9 +32,8 @@ pub fn of(db: State, seat: Seat, list: [Entry], ranking: [RankedName]) -> Decisi
   rulings = access.rulings(db, seat)
   past = db.finals.all().under(seat.contest_id).to_list().filter(row => row.1.has_ended)
   ended = past.map(((key, final)) => ended_final(db, seat, ranking, key.1, final))
-  running = access.running_final(db, seat).map(((key, final)) => {
-    running_final(db, seat, list, key.1, final)
-  })
+  running = access.running_final(db, seat)
+    .map(((key, final)) => { running_final(db, seat, list, key.1, final) })
 
   verdict = verdicts.decide(ranking, rulings, ended.map(it => it.placings))
   Decision { verdict, rulings, running, ended }
@@ -42,10 +41,9 @@ pub fn of(db: State, seat: Seat, list: [Entry], ranking: [RankedName]) -> Decisi
 
 fn running_final(db: State, seat: Seat, list: [Entry], id: Str, final: Final) -> RunningFinal {
   names = access.finalists(db, seat, final)
-  choices = list.filter(it => names.has(it.name)).map(it => Choice {
-    name: it.name,
-    is_mine: it.author_ids.has(seat.user_id),
-  })
+  choices = list
+    .filter(it => names.has(it.name))
+    .map(it => Choice { name: it.name, is_mine: it.author_ids.has(seat.user_id) })
 
   has_picked = final.member_ids.map(member => (member, db.picks.has((seat.contest_id, id, member))))
   picked = has_picked.filter(it => it.1)
@@ -64,5 +62,10 @@ fn running_final(db: State, seat: Seat, list: [Entry], id: Str, final: Final) ->
 fn ended_final(db: State, seat: Seat, ranking: [RankedName], id: Str, final: Final) -> EndedFinal {
   picks = access.counted_picks(db, seat, id)
   placings = verdicts.placings(ranking, access.finalists(db, seat, final), picks)
-  EndedFinal { id, placings, basis: verdicts.basis_of(placings), own_pick: access.own_pick(db, seat, id) }
+  EndedFinal {
+    id,
+    placings,
+    basis: verdicts.basis_of(placings),
+    own_pick: access.own_pick(db, seat, id),
+  }
 }

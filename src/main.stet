@@ -38,7 +38,15 @@ claim never uses private_rows.read_as except [
 
 // So a saved name or vote reaches just one query. Some mutations read names, to check a request.
 claim never uses access.own_ideas except [overview.show, ideas.suggest]
-claim never uses access.list except [overview.show, voting.tick, rulings.rule_out, finals.open, finals.pick]
+
+claim never uses access.list except [
+  overview.show,
+  voting.tick,
+  rulings.rule_out,
+  finals.open,
+  finals.pick,
+]
+
 claim never uses access.rulings except [results.of, rulings.rule_out]
 claim never uses access.finalists except [results.of, finals.pick]
 claim never uses access.own_pick except [results.of]

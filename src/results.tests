@@ -63,6 +63,7 @@ test "the results appear at the close, and not before" with test_tabs {
     wait(2m)
     expect tab.texts(css(".winners .note-name")) == ["Puffin"]
     expect tab.is_visible("2 of 3 voters both liked and remembered it.")
+    expect tab.count(css(".basis")) == 0 and not tab.is_visible("Hold a final")
     expect_ranking(tab)
     expect tab.attribute(css("tr:first-child .fill"), "style") is some(style)
       and style.contains("50%")

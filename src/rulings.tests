@@ -153,6 +153,7 @@ test "the organizer confirms a ruling, and everyone sees the reason and the new 
     expect becomes_true(15s, () => watching.is_visible("The name that stuck"))
     expect watching.texts(css(".winners .note-name")) == ["Nimbus"]
     expect watching.is_visible("2 of 3 voters both liked and remembered it.")
+    expect watching.is_visible("It's the highest-scoring name that hasn't been ruled out.")
     expect watching.texts(css("tr:has(.ruled-out) td:first-child")) == ["1"]
     expect watching.texts(css(".ruled-out > *")) == ["Puffin", "ann", "Ruled out: It's a trademark"]
     expect watching.texts(css(".wide-only .winner .label")) == ["Nimbus"]

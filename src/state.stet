@@ -152,8 +152,18 @@ pub State is saved_state.Stored {
   // also has `stet prove` show that no mutation or job can break that rule.
   fn rules(before: State, after: State, edit tx: saved_state.Tx) {
     // A new table won't compile until it's listed here. Give it a rule too.
-    State { names: _, contests: _, members: _, ideas: _, ticks: _, recalls: _, reminders: _, rulings: _, finals: _, picks: _ } =
-      after
+    State {
+      names: _,
+      contests: _,
+      members: _,
+      ideas: _,
+      ticks: _,
+      recalls: _,
+      reminders: _,
+      rulings: _,
+      finals: _,
+      picks: _,
+    } = after
 
     tx.guard_rule(
       "only staff can set someone else's name",

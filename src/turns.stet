@@ -1,4 +1,5 @@
-// How far a member has got in a contest, and so what they have to do next. This has no names or votes.
+// How far a member has got in a contest, and so what they have to do next. This has no names or
+// votes.
 import ../share/schedule { Schedule, forgetting_time }
 import ./state { Final, FinalKey, MemberKey, State }
 

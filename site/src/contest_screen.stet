@@ -48,6 +48,10 @@ view CurrentStep(contest: Overview) {
     :recall => <RecallStep id={contest.id} is_closed={contest.phase is :closed}/>
     :recap(mine) => <RecapStep recap={mine}/>
     :missed_vote => <MissedVoteStep/>
-    :results(results) => <ResultsStep id={contest.id} is_organizer={contest.is_organizer} results={results}/>
+    :results(results) => <ResultsStep
+      id={contest.id}
+      is_organizer={contest.is_organizer}
+      results={results}
+    />
   }
 }

@@ -1,26 +1,32 @@
-// Asks the organizer when ticks should be due, in their own time zone.
+// Asks the organizer when ticks or picks should be due, in their own time zone.
 import calls
 import locale
 import time
 import widgets/dialog
 import ../../share/schedule { recall_period }
 
+pub table DueFor | label: Str {
+  ticks          | "Ticks are due on"
+  picks          | "Picks are due on"
+}
+
 pub view DeadlineDialog(
   title: Str,
   accept: Str,
   suggested: Moment,
+  due_for: DueFor = :ticks,
   children: view(),
   on.choose: Moment,
   on.close,
 ) {
   var day: time.Date? = locale.local_date(suggested)
   var time_of_day: time.TimeOfDay? = time.TimeOfDay.parse("17:00")
-  live ticks_due = moment_of(@day, @time_of_day)
+  live due = moment_of(@day, @time_of_day)
 
   action choose() {
     skip if running
 
-    chosen = @ticks_due else fail calls.invalid("Choose a day and a time.")
+    chosen = @due else fail calls.invalid("Choose a day and a time.")
     await on.choose(chosen)
     on.close()
   }
@@ -30,10 +36,10 @@ pub view DeadlineDialog(
       <h2>{title}</h2>
       <p>children()</p>
       <div class="row">
-        <div><label>"Ticks are due on" <input type="date" value={edit @day} required/></label></div>
+        <div><label>{due_for.label} <input type="date" value={edit @day} required/></label></div>
         <div><label>"At" <input type="time" value={edit @time_of_day} required/></label></div>
       </div>
-      if @ticks_due is some(ticks_due) {
+      if due_for is :ticks and @due is some(ticks_due) {
         <p class="muted">
           "The contest will close two days later, on {locale.date_time(ticks_due + recall_period)}, so that the last voter has time to come back."
         </p>

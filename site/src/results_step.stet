@@ -2,8 +2,10 @@
 import icons { Icon }
 import locale
 import widgets/tabs
+import ../../src/decisions { Decision }
 import ../../src/results { RankedName, Results }
 import ./chart { Chart }
+import ./final_cards { EndedFinalCard, OpenFinalButton, RunningFinalCard }
 import ./notice { Notice }
 import ./ranking_table { RankingTable }
 import ./recap { RecapGroups }
@@ -17,7 +19,8 @@ table Tab  | label: Str {
 pub view ResultsStep(id: Text, is_organizer: Bool, results: Results) {
   var selected = Tab.everyone
 
-  <Winners results={results}/>
+  <Winners id={id} is_organizer={is_organizer} results={results}/>
+  <Finals id={id} is_organizer={is_organizer} decision={results.decision}/>
   if results.recap is some(recap) {
     <tabs.Tabs
       id="results"
@@ -48,7 +51,7 @@ fn winners_of(results: Results) -> List<RankedName> {
   })
 }
 
-view Winners(results: Results) {
+view Winners(id: Text, is_organizer: Bool, results: Results) {
   live winners = winners_of(results)
 
   if not @winners.is_empty() {
@@ -59,6 +62,12 @@ view Winners(results: Results) {
       <ul>
         for winner in @winners { <WinningNote winner={winner}/> }
       </ul>
+      if why_it_won(results) is some(why) { <p class="basis">{why}</p> }
+      if is_organizer
+          and results.decision.running is none
+          and results.decision.verdict is :tied(leaders) {
+        <OpenFinalButton id={id} leaders={leaders}/>
+      }
     </div>
   } else if results.ranking.any(it => it.score > 0) {
     <Notice title="No winner">
@@ -70,6 +79,31 @@ view Winners(results: Results) {
       view picture() { <Icon name={icons.wind}/> }
       <p>"Nobody both liked and remembered any name, so there's no winner."</p>
     </Notice>
+  }
+}
+
+// This is none if the name simply scored highest.
+fn why_it_won(results: Results) -> Text? {
+  :won(name, basis) = results.decision.verdict else return none
+  if basis is :last_finalist { return "It's the only finalist that hasn't been ruled out." }
+  if final_cards.margin(basis) is some(how) { return "It wins {how}." }
+  if results.ranking.all(it => it.rank > 1 or it.name == name) { return none }
+  "It's the highest-scoring name that hasn't been ruled out."
+}
+
+// The newest comes first.
+view Finals(id: Text, is_organizer: Bool, decision: Decision) {
+  live is_only_one = decision.ended.size == 1 and decision.running is none
+
+  if decision.running is some(final) {
+    <RunningFinalCard key={final.id} id={id} is_organizer={is_organizer} final={final}/>
+  }
+  for i, final in reverse decision.ended {
+    <EndedFinalCard
+      title={if @is_only_one { "The final" } else { "Final {i + 1}" }}
+      final={final}
+      rulings={decision.rulings}
+    />
   }
 }
 
@@ -86,6 +120,7 @@ view WinningNote(winner: RankedName) {
 }
 
 view Totals(id: Text, is_organizer: Bool, results: Results) {
+  live may_rule_out = is_organizer and results.decision.running is none
   var doubted: Text? = none
 
   if results.voter_count > 0 {
@@ -100,6 +135,8 @@ view Totals(id: Text, is_organizer: Bool, results: Results) {
     }
     ". Authors don't count for their own names."
   </p>
-  <RankingTable results={results} may_rule_out={is_organizer} on.rule_out={@doubted = value}/>
-  if @doubted is some(name) { <RulingDialog id={id} name={name} on.close={@doubted = none}/> }
+  <RankingTable results={results} may_rule_out={@may_rule_out} on.rule_out={@doubted = value}/>
+  if @doubted is some(name) {
+    <RulingDialog id={id} name={name} on.close={@doubted = none}/>
+  }
 }

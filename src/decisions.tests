@@ -1,0 +1,101 @@
+import test_tabs { BrowserTab, css }
+import server/scenarios { becomes_true, checkpoint, wait }
+import ./finals { cast_picks, end_final, open_final }
+import ./invitations { new_member }
+import ./main { play }
+import ./rulings { Team, rule_out_by_form, tied_team }
+
+with scenarios
+
+fn pick_by_form(tab: BrowserTab, name: Str) {
+  tab.click("Pick {name}")
+  tab.click("Save my pick")
+}
+
+test "a final is opened, picked in and won, on screens that follow it" with test_tabs {
+  play(() => {
+    Team { id, ann, bo, cy, di, flo, .. } = tied_team()
+    tab = ann.open_tab("/contests/{id}")
+    expect not bo.open_tab("/contests/{id}").is_visible("Hold a final")
+    tab.click("Hold a final")
+    tab.type("Picks are due on", "2027-03-01")
+    tab.click("Open the final")
+    expect tab.is_visible("That time has already passed.")
+    tab.type("Picks are due on", "2027-03-02")
+    tab.type("At", "09:10")
+    tab.click("Open the final")
+    expect tab.is_visible("It ends on Mar 2, 9:10 AM. The totals are hidden until then.")
+    expect tab.is_visible("2 names tied")
+      and tab.texts(css(".running .note small")) == ["Your idea"]
+    for gone in ["Hold a final", "Pick Puffin", "Rule out Orbit"] {
+      expect not tab.is_visible(gone)
+    }
+
+    for member in [cy, flo] { member.send(Server.finals.pick(id, "Nimbus")) }
+    for member in [bo, di] { member.send(Server.finals.pick(id, "Puffin")) }
+    pick_by_form(tab, "Nimbus")
+    expect tab.is_visible("You picked “Nimbus”.") and not tab.is_visible("Pick Nimbus")
+    expect tab.texts(css(".progress > *"))
+      == ["5 of 6 picked", "Picked: ann, bo, cy, di, and flo", "Yet to pick: ed"]
+    expect tab.count(css(".total")) == 0
+
+    watching = new_member(ann, id, "gus").open_tab("/contests/{id}")
+    expect watching.is_visible("You joined after this final opened, so you can only watch.")
+    expect not watching.is_visible("Pick Nimbus") and not watching.is_visible("End now")
+
+    wait(10m)
+    for screen in [tab, watching] {
+      expect screen.texts(css(".winners .note-name")) == ["Nimbus"]
+      expect screen.is_visible("It wins on picks, 3 to 2.")
+      expect screen.texts(css(".ended li span")) == ["Nimbus", "3 picks", "Puffin", "2 picks"]
+      expect screen.texts(css(".wide-only .winner .label")) == ["Nimbus"]
+    }
+
+    expect tab.is_visible("You picked “Nimbus”.") and watching.count(css(".own-pick")) == 0
+  })
+}
+
+test "the organizer ends a final early, and the page says that recall decided" with test_tabs {
+  play(() => {
+    Team { id, ann, bo, .. } = tied_team()
+    open_final(ann, id)
+    bo.send(Server.finals.pick(id, "Puffin"))
+    tab = ann.open_tab("/contests/{id}")
+    pick_by_form(tab, "Nimbus")
+    tab.click("End now")
+    tab.click("End the final")
+    expect tab.texts(css(".winners .note-name")) == ["Puffin"]
+    expect tab.is_visible("It wins on recall, 3 to 2, as the picks were level.")
+    expect tab.texts(css(".total")) == ["1 pick", "1 pick"] and not tab.is_visible("Hold a final")
+  })
+}
+
+test "an earlier final stays on show, and a lot's winner is the same after a reload"
+    with test_tabs {
+  play(() => {
+    team = tied_team()
+    Team { id, ann, .. } = team
+    open_final(ann, id)
+    cast_picks(team)
+    end_final(ann, id)
+    tab = ann.open_tab("/contests/{id}")
+    rule_out_by_form(tab, "Nimbus", "Taken")
+    expect tab.texts(css(".winners .note-name")) == ["Puffin"]
+    expect tab.is_visible("It's the only finalist that hasn't been ruled out.")
+    rule_out_by_form(tab, "Puffin", "Taken")
+    expect tab.texts(css(".winners .note-name")) == ["Ember", "Lark"]
+
+    for target in ["Hold a final", "Open the final", "End now", "End the final"] {
+      tab.click(target)
+    }
+
+    expect tab.is_visible("It wins by lot, as the picks and the recall were level.")
+    lucky = tab.texts(css(".winners .note-name"))
+    tab.reload()
+    expect lucky.size == 1 and tab.texts(css(".winners .note-name")) == lucky
+    expect tab.texts(css(".ended h2")) == ["Final 2", "Final 1"]
+    expect tab.texts(css(".total")) == ["0 picks", "0 picks", "3 picks", "2 picks"]
+    expect tab.is_visible("“Nimbus” came first on picks, 3 to 2.")
+    expect tab.texts(css(".ended small")) == ["Ruled out", "Ruled out"]
+  })
+}
