@@ -8,7 +8,7 @@ import ./ballots { Ballot }
 import ./entries { Entry, Suggestion }
 import ./facts
 import ./state { Contest, Final, FinalKey, Idea, IdeaKey, MemberKey, PickKey, State }
-import ./turns { Turn }
+import ./turns { FinalTurn, Turn }
 import ./verdicts { RuledOut }
 
 // One member's place in one contest. Only this module can make a Seat, so code that takes one can't
@@ -303,3 +303,10 @@ pub fn counted_picks(db: State, seat: Seat, final_id: Str) -> List<Text?> {
 }
 
 fn pick_at(db: State, key: PickKey) -> Text? { unseal(try db.picks.get(key)).name }
+
+// This is none if no final is under way, or if they can't see it yet.
+pub fn final_turn(db: State, seat: Seat) -> FinalTurn? {
+  check_has_results(db, seat) catch _ { return none }
+  (key, final) = try running_final(db, seat)
+  turns.final_turn_of(db, key, final, seat.user_id)
+}

@@ -6,7 +6,7 @@ import ../share/schedule { Phase }
 import ./access { Seat }
 import ./account
 import ./state { Contest, Member, State }
-import ./turns { Turn }
+import ./turns { FinalTurn, Turn }
 
 pub type Brief = state.Brief
 
@@ -17,6 +17,7 @@ pub data Summary {
   member_count: Int,
   phase: Phase,
   turn: Turn,
+  final_turn: FinalTurn?,
   next_change: Moment?,
 }
 
@@ -33,6 +34,7 @@ fn summary(db: State, seat: Seat, now: Moment) -> Summary {
     member_count: db.members.count_under(seat.contest_id),
     phase: seat.phase(now),
     turn,
+    final_turn: access.final_turn(db, seat),
     next_change: turns.next_change(turn, seat.contest.schedule, now),
   }
 }

@@ -1,10 +1,13 @@
+import calls { Seen }
 import tasks
 import test_tabs { css, open_tab }
 import server/scenarios { TestClient, wait }
 import ./account { join_by_form, joined }
-import ./invitations { code_of }
+import ./finals { open_final }
+import ./invitations { code_of, new_member }
 import ./main { play }
 import ./organizing { Crew, crew_voting }
+import ./rulings { Team, tied_team }
 import ./voting
 
 with scenarios
@@ -79,6 +82,48 @@ test "the home screen says what each contest is waiting for" with test_tabs {
     expect tab.is_visible("Waiting for the close")
     wait(2m)
     expect tab.is_visible("The results are in")
+  })
+}
+
+test "the home screen says whose turn it is to pick" with test_tabs {
+  play(() => {
+    Team { id, ann, bo, ed, flo, .. } = tied_team()
+    open_final(ann, id)
+    gus = new_member(ann, id, "gus")
+    bo.send(Server.finals.pick(id, "Puffin"))
+    expect [flo, ed, bo, gus].flat_map(member => statuses(member)) == [
+      "Your turn to pick",
+      "Your turn to recall",
+      "Waiting for the final to end",
+      "Waiting for the final to end",
+    ]
+
+    ed.send(Server.voting.recall(id, []))
+    expect statuses(ed) == ["Your turn to pick"]
+    wait(24h - 1m)
+    tab = flo.open_tab("/")
+    expect tab.texts(css(".badge.due")) == ["Your turn to pick"]
+    wait(2m)
+    expect tab.is_visible("The results are in")
+  })
+}
+
+test "someone who suggested every finalist isn't asked to pick, or waited for" with test_tabs {
+  play(() => {
+    Crew { id, ann, cy, .. } = crew_voting()
+    ann.send(Server.voting.tick(id, ["Red Herring", "Tide & Seek"]))
+    wait(24h)
+    ann.send(Server.voting.recall(id, ["Red Herring", "Tide & Seek"]))
+    ann.send(Server.organizing.close(id, Seen.of(0)))
+    open_final(ann, id)
+    expect statuses(cy) == ["Waiting for the final to end"]
+    tab = cy.open_tab("/contests/{id}")
+    expect tab.is_visible("You suggested every finalist, so you have nothing to pick.")
+    expect tab.is_visible("0 of 2 picked") and tab.is_visible("Yet to pick: ann and bo")
+
+    // The list has Bo's spelling of this one.
+    expect cy.send(Server.finals.pick(id, "Red Herring")) fails e
+      and e.message == "You can't pick a name that you suggested."
   })
 }
 

@@ -6,6 +6,7 @@ import server/jobs
 import server/private_rows { Private }
 import ./access
 import ./organizing
+import ./reminders
 import ./results
 import ./state { Answer, Final, FinalKey, Pick, State, database }
 
@@ -31,6 +32,7 @@ export mutation open(edit db: State, edit tx: Tx, id: Text, due: Moment, tied: S
   (final_id, seed) = (tx.new_id(), tx.new_id())
   finalists = Private(seat.user_id, Answer { names: drawn_by_lot(leaders, seed) })
   db.finals.insert((id, final_id), Final { due, finalists, member_ids, choiceless_ids })
+  reminders.announce_final(edit tx, (id, final_id), member_ids)
 }
 
 // The seed can't be guessed, and isn't kept.
@@ -62,7 +64,7 @@ export mutation end_early(edit db: State, edit tx: Tx, id: Text, final_id: Text)
   access.check_has_results(db, seat)
   final = db.finals.get((id, final_id)) else fail calls.not_found()
   if final.has_ended { fail calls.invalid("That final has already ended.") }
-  end(edit db, (id, final_id), final)
+  end(edit db, edit tx, (id, final_id), final)
 }
 
 // Runs until the server stops.
@@ -72,9 +74,10 @@ pub fn end_when_due() {
 
 fn save_end(edit db: State, edit tx: Tx, key: FinalKey) {
   final = db.finals.get(key) else panic("a final that's due is there")
-  if tx.now >= final.due { end(edit db, key, final) }
+  if tx.now >= final.due { end(edit db, edit tx, key, final) }
 }
 
-fn end(edit db: State, key: FinalKey, final: Final) {
+fn end(edit db: State, edit tx: Tx, key: FinalKey, final: Final) {
   db.finals.put(key, Final { ..final, has_ended: true })
+  reminders.announce_final(edit tx, key, final.member_ids, has_ended: true)
 }

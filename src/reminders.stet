@@ -1,12 +1,14 @@
 // Emails that tell a member when it's their turn, since a vote only counts if they come back. These
 // never have any of the names in them.
 import error
+import json { Json }
 import smtp
+import system
 import server/backend { Tx }
 import server/jobs
 import server/mail
 import ./mail_settings { Mailer }
-import ./state { MemberKey, Reminder, State, database }
+import ./state { FinalKey, MemberKey, Reminder, State, database }
 import ./turns { Turn }
 
 pub fn remind_everyone(edit db: State, contest_id: Str, at: Moment) {
@@ -58,29 +60,79 @@ fn send(mailer: Mailer, site_url: Href, ids: Str) {
   (contest_id, some(user_id)) = ids.cut(' ') else panic("`queue` saves two ids")
   db = database.state()
   contest = db.contests.get(contest_id) else return
-  account = database.members().get(user_id) else return
-  if account.disabled { return }
-
   now = Clock.now()
   turn = turns.turn_of(db, (contest_id, user_id), contest.schedule, now)
   subject = subject_for(turn, contest.schedule.phase(now) is :closed) else return
-  link: Href = "{site_url}/contests/{contest_id}"
-  deliver(
-    mailer,
-    account.name,
-    subject,
-    "You're helping to name “{contest.brief.title}”.\n\n{link}\n",
-  )
+  deliver(mailer, site_url, (contest_id, user_id), contest.brief.title, subject)
 }
 
+// ## Finals
+
+data FinalEmail { contest_id: Text, final_id: Text, user_id: Text, has_ended: Bool }
+
+FinalEmail is Json { is_saved = true }
+
+data FinalEmails {}
+
+FinalEmails is jobs.Queue {
+  name = "finals"
+  Value = FinalEmail
+  max_backlog_from_jobs = system.no_limit  // Unsent mail mustn't keep a final from ending.
+}
+
+pub fn announce_final(edit tx: Tx, key: FinalKey, member_ids: [Text], has_ended: Bool = false) {
+  for user_id in member_ids {
+    FinalEmails {}.add(edit tx, key.0, FinalEmail {
+      contest_id: key.0,
+      final_id: key.1,
+      user_id,
+      has_ended,
+    })
+  }
+}
+
+// Runs until the server stops.
+pub fn send_announcements() {
+  (mailer, site_url) = (mail_settings.mailer(), mail_settings.site_url()) catch _ { return }
+  FinalEmails {}.run_calls(database, :one_peer, job => announce(mailer, site_url, job.value))
+}
+
+// Nobody is asked to a final that ended while the mail was held up.
+fn announce(mailer: Mailer, site_url: Href, email: FinalEmail) {
+  db = database.state()
+  contest = db.contests.get(email.contest_id) else return
+  if db.finals.get((email.contest_id, email.final_id))?.has_ended != email.has_ended { return }
+
+  member = (email.contest_id, email.user_id)
+  subject = if email.has_ended { "The final has ended" } else { "The final is open" }
+  owes_recall = turns.turn_of(db, member, contest.schedule, Clock.now()) is :wait(_) | :recall
+  note = if owes_recall { " You'll see the final once you've saved your recall." } else { "" }
+  deliver(mailer, site_url, member, contest.brief.title, subject, note: note)
+}
+
+// ## Sending
+
 // If this fails, the job is tried again later.
-fn deliver(mailer: Mailer, to: Str, subject: Str, text: Str) {
-  address = smtp.Address.parse_international(to) else fail jobs.give_up(error.other("bad address"))
+fn deliver(
+  mailer: Mailer,
+  site_url: Href,
+  to: MemberKey,
+  title: Str,
+  subject: Str,
+  note: Str = "",
+) {
+  (contest_id, user_id) = to
+  account = database.members().get(user_id) else return
+  if account.disabled { return }
+
+  link: Href = "{site_url}/contests/{contest_id}"
+  address = smtp.Address.parse_international(account.name)
+    else fail jobs.give_up(error.other("bad address"))
   message = smtp.Mail {
     sender: smtp.Mailbox { name: "The Name That Sticks", address: mailer.sender },
     to: [smtp.Mailbox { name: "", address }],
     subject,
-    text,
+    text: "You're helping to name “{title}”.{note}\n\n{link}\n",
   }
 
   with mail.Transport = mailer.relay { jobs.require_sent(mail.try_send("", message)) }

@@ -1,8 +1,10 @@
 import calls { Seen }
-import server/scenarios { Checkpoint, checkpoint, kill, start, wait }
+import server/scenarios { Checkpoint, checkpoint, kill, set_peer, start, wait }
+import ./finals { end_final, open_final }
 import ./invitations { new_member }
 import ./main { play }
 import ./organizing { Crew, crew_voting, crew_with_ideas }
+import ./rulings { Team, tied_team }
 import ./voting
 
 with scenarios
@@ -70,5 +72,49 @@ test "someone who joins during the vote hears of the results too" {
     since = checkpoint()
     wait(51h)
     expect subjects(since, "di") == ["The results are in"]
+  })
+}
+
+test "those who may pick are emailed when a final opens and when it ends, and told no name" {
+  ends_early = each(false, true)
+  play(() => {
+    Team { id, ann, bo, .. } = tied_team()
+    wait(1m)
+    since = checkpoint()
+    ann.send(Server.rulings.rule_out(id, "Lark", "Too like Puffin"))
+    open_final(ann, id)
+    bo.send(Server.finals.pick(id, "Puffin"))
+    _ = new_member(ann, id, "gus")
+    wait(1m)
+    team = ["ann", "bo", "cy", "di", "ed", "flo"]
+    for name in team { expect subjects(since, name) == ["The final is open"] }
+
+    if ends_early { end_final(ann, id) } else { kill() }
+    wait(25h)
+    if not ends_early { start([]) }
+    wait(1m)
+    expect not subjects(since, "gus").any(subject => subject.contains("final"))
+    for name in team {
+      expect subjects(since, name) == ["The final is open", "The final has ended"]
+      note = if name == "ed" { " You'll see the final once you've saved your recall." } else { "" }
+      for email in since.outgoing_calls("MAIL {name}@example.com") {
+        expect email.body.lines()
+          == ["You're helping to name “Our boat”.{note}", "", "https://app.example/contests/{id}"]
+      }
+    }
+  })
+}
+
+test "nobody is asked to a final that ended while the mail was down" {
+  play(() => {
+    Team { id, ann, .. } = tied_team()
+    wait(1m)
+    set_peer("smtp", :down)
+    open_final(ann, id)
+    wait(25h)
+    since = checkpoint()
+    set_peer("smtp", :ok)
+    wait(1h)
+    expect subjects(since, "bo") == ["The final has ended"]
   })
 }

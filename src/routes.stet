@@ -45,6 +45,7 @@ pub fn add(edit router: backend.Router) {
   router.background(() => organizing.close_when_due())
   router.background(() => reminders.queue_when_due())
   router.background(() => reminders.send_queued())
+  router.background(() => reminders.send_announcements())
 }
 
 // Says who sent each request.

@@ -37,13 +37,20 @@ view ContestCard(contest: Summary) {
     <p class="muted">
       "Organized by {contest.organizer} · {contest.member_count.with_noun("member", "members")}"
     </p>
-    <span class="badge" class.due={contest.turn is :suggest | :tick | :recall}>
+    <span
+      class="badge"
+      class.due={contest.turn is :suggest | :tick | :recall or contest.final_turn == :pick}
+    >
       {status(contest)}
     </span>
   </li>
 }
 
 fn status(contest: Summary) -> Text {
+  if contest.final_turn is some(turn) {
+    return if turn is :pick { "Your turn to pick" } else { "Waiting for the final to end" }
+  }
+
   match contest.turn {
     :suggest => "Open for your ideas"
     :tick => "Your turn to tick"
