@@ -1,8 +1,9 @@
 import calls { Seen }
 import tasks
-import test_tabs { BrowserTab, css }
+import test_tabs { BoundingBox, BrowserTab, css }
 import server/scenarios { TestClient, becomes_true, kill, move_clock, start, wait }
-import ./contests { started_by }
+import ./account { joined }
+import ./contests { Brief, started_by }
 import ./ideas
 import ./invitations { new_member }
 import ./main { play }
@@ -196,6 +197,81 @@ test "a label in wide letters stays off its dot" with test_tabs {
       expect_clear_labels(tab, chart)
     }
   })
+}
+
+data Reception { liked: Int, recalled: Int, score: Int }
+
+// Names 0 and 1 tie for first, in the thick of the rest. Two others share the second one's dot.
+fn reception(name: Int) -> Reception {
+  match name {
+    0 => Reception { liked: 33, recalled: 12, score: 11 }
+    1 => Reception { liked: 35, recalled: 13, score: 11 }
+    2 => Reception { liked: 60, recalled: 9, score: 8 }
+    3 => Reception { liked: 21, recalled: 22, score: 7 }
+    else => {
+      recalled = 2 + name * 7 % 11 + name * 5 % 9
+      Reception { liked: 12 + name * 13 % 23 + name * 11 % 19, recalled, score: recalled / 2 }
+    }
+  }
+}
+
+// A closed contest with 200 names and 100 voters, of whom the last 20 are the authors.
+pub fn crowded_contest() -> (Text, TestClient) {
+  ann = joined("ann")
+  id = ann.send(Server.contests.start(Brief { title: "Our boat", description: "", ideas_each: 10 }))
+  voters = List.filled_by(100, i => new_member(ann, id, "voter{i}"))
+  numbers = List.filled_by(200, i => Int(i))
+  names = numbers.map(i => Text(["HOMEWARD MOONWALK", "Puffin"].get(i) else "Gannet {i}"))
+  for i, name in names { voters[80 + i / 10].send(Server.ideas.suggest(id, name)) }
+  ann.send(Server.organizing.open_voting(id, Clock.now() + 2h))
+  for v, voter in voters {
+    voter.send(
+      Server.voting.tick(id, numbers.filter(i => v < reception(i).liked).map(i => names[i]))
+    )
+  }
+
+  wait(24h)
+  for v, voter in voters {
+    typed = numbers.filter(i => {
+      Reception { liked, recalled, score } = reception(i)
+      liked - score <= v < liked - score + recalled
+    })
+
+    voter.send(Server.voting.recall(id, typed.map(i => names[i])))
+  }
+
+  ann.send(Server.organizing.close(id, Seen.of(0)))
+  (id, ann)
+}
+
+test "two leaders in a crowd are each labeled and pointed to, and the dots fill the chart"
+    with test_tabs {
+  set_time_limit(5m)
+  play(() => {
+    (id, ann) = crowded_contest()
+    tab = ann.open_tab("/contests/{id}")
+    for (chart, width) in [(".wide-only", 1280), (".narrow-only", 390)] {
+      tab.resize(width, 900)
+      expect tab.texts(css("{chart} .winner .label")) == ["HOMEWARD MOONWALK", "Puffin +2"]
+      expect_clear_labels(tab, chart)
+
+      pointers = tab.bounding_boxes(css("{chart} .pointer"))
+      labels = tab.bounding_boxes(css("{chart} .winner .label"))
+      for i, dot in tab.bounding_boxes(css("{chart} .winner circle")) {
+        expect touches(pointers[i], dot) and touches(pointers[i], labels[i])
+      }
+
+      heights = tab.bounding_boxes(css("{chart} circle")).map(dot => dot.y)
+      spread = (heights.max() else 0.0) - (heights.min() else 0.0)
+      expect spread > 0.6 * tab.bounding_box(css("{chart} .frame")).height
+    }
+  })
+}
+
+fn touches(a: BoundingBox, b: BoundingBox) -> Bool {
+  BoundingBox { x: a.x - 2.0, y: a.y - 2.0, width: a.width + 4.0, height: a.height + 4.0 }.overlaps(
+    b
+  )
 }
 
 test "another contest's names and votes stay out of the results" with test_tabs {

@@ -1,7 +1,7 @@
 // The chart of liking against recall.
 import locale
 import ../../src/results { RankedName }
-import ./chart_layout { Area, Axes, Dot, Point }
+import ./chart_layout { Area, Axes, Dot, Label, Point, row_height }
 
 // A phone gets a layout of its own, since the wide one's words would shrink too far.
 pub view Chart(ranking: [RankedName], winners: [Text]) {
@@ -24,12 +24,16 @@ pub view Chart(ranking: [RankedName], winners: [Text]) {
 
 view Plot(points: [Point], width: Int, height: Int) {
   live axes = Axes(points, Area { x: 44, y: 1, width: width - 45, height: height - 47 })
+  live dots = chart_layout.dots(points, @axes)
+  live top = min(@dots.filter_map(dot => dot.label?.area.y).min() else 0, 0)
 
-  <svg viewBox="0 0 {width} {height}" role="group" aria-label="Liking against recall">
+  <svg viewBox="0 {@top} {width} {height - @top}" role="group" aria-label="Liking against recall">
     <Grid axes={@axes}/>
     <Captions frame={@axes.frame}/>
-    for dot in chart_layout.dots(points, @axes) key dot.best.name {
-      <NameDot dot={dot}/>
+    // The winners are drawn last, so that no other dot hides them.
+    for dot in @dots.sorted_by(it => it.best.is_winner) key dot.best.name { <NameDot dot={dot}/> }
+    for dot in @dots key dot.best.name {
+      if dot.label is some(label) { <DotLabel label={label} is_winner={dot.best.is_winner}/> }
     }
   </svg>
 }
@@ -80,17 +84,23 @@ view NameDot(dot: Dot) {
       aria-label={@summary}
       data-tip={@summary}
     />
-    if dot.label is some(label) {
-      area = label.area
+  </g>
+}
+
+view DotLabel(label: Label, is_winner: Bool) {
+  <g class.winner={is_winner} aria-hidden="true">
+    if label.pointer is some(line) {
+      <line class="pointer" x1={line.x1} y1={line.y1} x2={line.x2} y2={line.y2}/>
+    }
+    for i, row in label.rows key i {
       <text
         class="label"
-        x={area.x + area.width / 2}
-        y={area.y + area.height / 2}
-        textLength={area.width}
+        x={label.area.x + label.area.width / 2}
+        y={label.area.y + i * row_height + row_height / 2}
+        textLength={row.width}
         lengthAdjust="spacingAndGlyphs"
-        aria-hidden="true"
       >
-        {label.text}
+        {row.text}
       </text>
     }
   </g>
