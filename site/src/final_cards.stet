@@ -80,7 +80,11 @@ view PickButtons(id: Text, choices: [Choice]) {
       } else {
         <div class="note">
           <span class="note-name">{choice.name}</span>
-          <button class="small" aria-label="Pick {choice.name}" on.click={pick(choice.name)}>
+          <button
+            class="small primary light"
+            aria-label="Pick {choice.name}"
+            on.click={pick(choice.name)}
+          >
             "Pick"
           </button>
         </div>

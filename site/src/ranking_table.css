@@ -1,4 +1,4 @@
-.name-cell { display: flex; align-items: center; justify-content: space-between }
+.name-cell { display: flex; align-items: center; justify-content: space-between; gap: 0.3rem }
 .name { display: grid }
 .ruled-out .note-name { text-decoration: line-through }
 .ruling { font-size: 0.875rem; overflow-wrap: anywhere }
@@ -11,4 +11,5 @@
 @media (max-width: 40rem) {
   .ranking :global(th), .ranking :global(td) { min-width: 0; padding-inline: 0.3rem }
   .score strong { min-width: 0 }
+  .name-cell { flex-direction: column; align-items: start }
 }

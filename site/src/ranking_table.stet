@@ -1,6 +1,5 @@
 // Every name with its figures, in a table that can be sorted by any of them.
 import fields
-import icons { Icon }
 import locale
 import extra/data_table
 import ../../src/results { RankedName, Results }
@@ -49,13 +48,8 @@ view NameCell(row: Row, reason: Text?, may_rule_out: Bool, on.rule_out) {
       if reason is some(why) { <span class="ruling danger">"Ruled out: {why}"</span> }
     </div>
     if may_rule_out and reason is none {
-      <button
-        class="ghost icon small"
-        aria-label="Rule out {row.name}"
-        data-tip="Rule out"
-        on.click={on.rule_out()}
-      >
-        <Icon name={icons.ban}/>
+      <button class="small" aria-label="Rule out {row.name}" on.click={on.rule_out()}>
+        "Rule out"
       </button>
     }
   </div>

@@ -8,3 +8,4 @@ li:nth-child(even) .note { rotate: 1.5deg }
 li:only-child .note { min-width: 16rem; min-height: 10rem }
 li:only-child .note-name { font-size: clamp(1.8rem, 5vw, 2.6rem) }
 li:only-child .support { max-width: none }
+.winners :global(dialog) { text-align: start }
