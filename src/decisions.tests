@@ -1,9 +1,9 @@
 import test_tabs { BrowserTab, css }
-import server/scenarios { becomes_true, checkpoint, wait }
+import server/scenarios { wait }
 import ./finals { cast_picks, end_final, open_final }
 import ./invitations { new_member }
 import ./main { play }
-import ./rulings { Team, rule_out_by_form, tied_team }
+import ./rulings { Team, decision_for, refusal, rule_out_by_form, tied_team }
 
 with scenarios
 
@@ -97,5 +97,36 @@ test "an earlier final stays on show, and a lot's winner is the same after a rel
     expect tab.texts(css(".total")) == ["0 picks", "0 picks", "3 picks", "2 picks"]
     expect tab.is_visible("“Nimbus” came first on picks, 3 to 2.")
     expect tab.texts(css(".ended small")) == ["Ruled out", "Ruled out"]
+  })
+}
+
+test "a voter who owes his recall learns nothing of a final, and takes part once it's saved"
+    with test_tabs {
+  play(() => {
+    Team { id, ann, ed, .. } = tied_team()
+    ann.send(Server.rulings.rule_out(id, "Lark", "Too like Puffin"))
+    open_final(ann, id)
+    tab = ed.open_tab("/")
+    tab.click("Our boat")
+    expect tab.is_visible("Which names do you remember?") and not tab.screen().contains("final")
+    for word in ["Puffin", "Nimbus", "Ember", "Lark", "Orbit", "Too like"] {
+      expect not tab.received_text().contains(word)
+    }
+
+    for name in ["Puffin", "Zebra"] {
+      expect refusal(() => ed.send(Server.finals.pick(id, name)))
+        == "The list is hidden until you've saved your recall."
+    }
+
+    tab.type("One name on each line", "Puffin")
+    tab.click("Save my recall")
+    tab.click("Save and show the list")
+    expect tab.is_visible("Ruled out: Too like Puffin")
+    pick_by_form(tab, "Puffin")
+    wait(24h - 1m)
+    expect decision_for(ed, id).ended.is_empty()
+    wait(2m)
+    expect tab.texts(css(".winners .note-name")) == ["Puffin"]
+    expect tab.is_visible("It wins on picks, 1 to 0.")
   })
 }

@@ -1,17 +1,20 @@
 // Each of these plays a scene twice, changing only a secret. The outsiders then try every query and
 // mutation, and the test fails if any reply differs.
-import calls { Seen }
+import calls { Edit, Seen }
 import server/scenarios { TestClient, wait }
 import server/two_worlds
 import ./account { signed_in }
 import ./contests { started_by }
-import ./ideas
+import ./finals { end_final, open_final, running_for }
+import ./ideas { own_ideas }
 import ./invitations { new_member }
 import ./main { play }
 import ./organizing { Crew, crew_voting, crew_with_ideas }
 import ./people { try_invitation_routes }
+import ./rulings { Team, tied_team }
 import ./voting
-import ./overview
+import ./overview { Overview }
+import ./preparing
 
 with scenarios
 
@@ -181,4 +184,86 @@ fn vote_in_vain(
   _ = cast(id, [author], [Vote { ticked: [], typed: [typed] }])
   wait(26h)
   late.post_call(Server.voting.recall(id, [liked]))
+}
+
+// ## Rulings and finals
+
+test "until a final ends, nobody else can tell what a member picked" {
+  set_time_limit(5m)
+  two_worlds.run(
+    play,
+    worlds => {
+      Team { id, ann, cy, di, .. } = tied_team()
+      open_final(ann, id)
+      _ = worlds.secretly_either(
+        owner: di,
+        outsiders: [ann, cy],  // the organizer, who has picked, and a member who hasn't
+        () => di.post_call(Server.finals.pick(id, "Puffin")),
+        () => di.post_call(Server.finals.pick(id, "Nimbus")),
+      )
+      ann.send(Server.finals.pick(id, "Nimbus"))
+      try_other_routes(ann, "ann", id)
+    },
+    except: ["POST /_calls/finals/end_early"],  // That's meant to show the totals.
+  )
+}
+
+test "after a final, nobody else can tell whose pick was which" {
+  set_time_limit(5m)
+  two_worlds.run(play, worlds => {
+    Team { id, ann, di, flo, .. } = tied_team()
+    open_final(ann, id)
+    _ = worlds.secretly_either(
+      owner: di,
+      outsiders: [ann],
+      () => {
+        flo.send(Server.finals.pick(id, "Nimbus"))
+        di.post_call(Server.finals.pick(id, "Puffin"))
+      },
+      () => {
+        flo.send(Server.finals.pick(id, "Puffin"))
+        di.post_call(Server.finals.pick(id, "Nimbus"))
+      },
+    )
+    end_final(ann, id)
+    try_other_routes(ann, "ann", id)
+  })
+}
+
+test "a voter who owes their recall can't tell what's ruled out, or why, or what's in the final" {
+  set_time_limit(5m)
+  two_worlds.run(
+    play,
+    worlds => {
+      Team { id, ann, ed, .. } = tied_team()
+      _ = worlds.secretly_either(
+        owner: ann,
+        outsiders: [ed],
+        () => rule_out_all(ann, id, ["Lark", "Orbit"], "Too like Puffin"),
+        () => rule_out_all(ann, id, ["Puffin", "Nimbus"], "It's a trademark"),
+      )
+      open_final(ann, id)
+      for name in ["Puffin", "Ember"] { expect ed.send(Server.finals.pick(id, name)) fails _ }
+      expect ed.send(Server.finals.end_early(id, running_for(ann, id).id)) fails _
+      try_other_routes(ed, "ed", id)
+      prepare_own_contest(ed)
+    },
+    except: ["POST /_calls/voting/recall"],
+  )
+}
+
+// Someone who has only joined a contest has no other way to make these calls work.
+fn prepare_own_contest(outsider: TestClient) {
+  own = started_by(outsider, "Our club")
+  outsider.send(Server.ideas.suggest(own, "Puffin"))
+  outsider.send(Server.ideas.take_back(own, own_ideas(outsider, own)[0].id))
+  _ = new_member(outsider, own, "gus")
+  Overview { brief, participants, .. } = outsider.send(Server.overview.show(own))
+  _ = outsider.send(Server.preparing.edit_brief(own, Edit.of(brief, brief)))
+  outsider.send(Server.preparing.remove_member(own, participants[1].id))
+}
+
+fn rule_out_all(organizer: TestClient, id: Str, names: [Str], reason: Str) -> scenarios.Reply {
+  for name in names { organizer.send(Server.rulings.rule_out(id, name, reason)) }
+  organizer.post_call(Server.overview.show(id))
 }
