@@ -64,7 +64,7 @@ export mutation end_early(edit db: State, edit tx: Tx, id: Text, final_id: Text)
   access.check_has_results(db, seat)
   final = db.finals.get((id, final_id)) else fail calls.not_found()
   if final.has_ended { fail calls.invalid("That final has already ended.") }
-  end(edit db, edit tx, (id, final_id), final)
+  db.finals.put((id, final_id), Final { ..final, has_ended: true })
 }
 
 // Runs until the server stops.
@@ -72,12 +72,23 @@ pub fn end_when_due() {
   jobs.when_due(database, db => db.finals.times(it => it.ends), save_end)
 }
 
+// This adds no rows, so that a server that's full can still save it.
 fn save_end(edit db: State, edit tx: Tx, key: FinalKey) {
   final = db.finals.get(key) else panic("a final that's due is there")
-  if tx.now >= final.due { end(edit db, edit tx, key, final) }
+  if tx.now >= final.due {
+    tx.allow_when_full()
+    db.finals.put(key, Final { ..final, has_ended: true })
+  }
 }
 
-fn end(edit db: State, edit tx: Tx, key: FinalKey, final: Final) {
-  db.finals.put(key, Final { ..final, has_ended: true })
+// Runs until the server stops.
+pub fn announce_when_ended() {
+  jobs.when_due(database, db => db.finals.times(it => it.announces), announce_end)
+}
+
+fn announce_end(edit db: State, edit tx: Tx, key: FinalKey) {
+  final = db.finals.get(key) else panic("a final that's due is there")
+  if not final.has_ended { panic("only a final that has ended is due") }
+  db.finals.put(key, Final { ..final, is_announced: true })
   reminders.announce_final(edit tx, key, final.member_ids, has_ended: true)
 }

@@ -3,7 +3,6 @@
 import error
 import json { Json }
 import smtp
-import system
 import server/backend { Tx }
 import server/jobs
 import server/mail
@@ -77,7 +76,6 @@ data FinalEmails {}
 FinalEmails is jobs.Queue {
   name = "finals"
   Value = FinalEmail
-  max_backlog_from_jobs = system.no_limit  // Unsent mail mustn't keep a final from ending.
 }
 
 pub fn announce_final(edit tx: Tx, key: FinalKey, member_ids: [Text], has_ended: Bool = false) {

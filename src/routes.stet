@@ -41,6 +41,7 @@ pub fn add(edit router: backend.Router) {
   backend.add_sign_out(edit router, database)
   router.background(() => account_mail.send_codes(database))
   router.background(() => account_mail.send_links(database))
+  router.background(() => finals.announce_when_ended())
   router.background(() => finals.end_when_due())
   router.background(() => organizing.close_when_due())
   router.background(() => reminders.queue_when_due())

@@ -125,13 +125,13 @@ pub fn finals_only_end(before: State, after: State, user_id: Str, now: Moment) -
   after.finals.all_changes(before.finals, ((contest_id, _), old_final, new_final) => {
     final = new_final else return false
     if old_final is some(was) {
-      return final == Final { ..was, has_ended: true }
-        and (now >= was.due or may_settle(before, contest_id, user_id))
+      return final == Final { ..was, has_ended: true, is_announced: was.has_ended }
+        and (was.has_ended or now >= was.due or may_settle(before, contest_id, user_id))
     }
 
     may_settle(before, contest_id, user_id)
       and not has_running_final(before, contest_id)
-      and not final.has_ended
+      and not (final.has_ended or final.is_announced)
       and now < final.due <= now + 365 * 24h
       and final.member_ids == before.members.all().under(contest_id).keys().map(key => key.1)
   })

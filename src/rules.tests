@@ -272,6 +272,11 @@ test "a final is ended by the organizer, or by its deadline" {
   expect allows(in_final(), "ann", db => put_final(edit db, ended))
   expect allows(in_final(), "", at: 200h, db => put_final(edit db, ended))
   expect not allows(in_final(), each("di", ""), at: 200h - 1ms, db => put_final(edit db, ended))
+
+  // Its emails can't be skipped.
+  announced = Final { ..ended, is_announced: true }
+  expect allows(in_final(has_ended: true), "", db => put_final(edit db, announced))
+  expect not allows(in_final(), "ann", db => put_final(edit db, announced))
 }
 
 test "a final isn't extended, redrawn, canceled or reopened" {

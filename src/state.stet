@@ -88,15 +88,27 @@ pub data Final {
 
   // As with a close, only a saved end is final, since a clock can be set back.
   has_ended: Bool = false,
+
+  // Whether the emails about its end have been queued.
+  is_announced: Bool = false,
 }
 
-pub data FinalIndexes { running_in: store.Index<Text>, ends: store.Due }
+pub data Announcing {}
+
+pub data FinalIndexes {
+  running_in: store.Index<Text>,
+  ends: store.Due,
+  announces: store.Due<Announcing>,
+}
 
 pub FinalIndexes is store.Indexes<FinalKey, Final> {
   fn add_keys(edit self, key: FinalKey, final: Final) {
-    if final.has_ended { return }
-    @running_in.add_unique(key.0)
-    @ends.add(final.due)
+    if not final.has_ended {
+      @running_in.add_unique(key.0)
+      @ends.add(final.due)
+    } else if not final.is_announced {
+      @announces.add(Moment.epoch())  // which is at once
+    }
   }
 }
 

@@ -1,0 +1,104 @@
+import runtime
+import server/scenarios { Checkpoint, TestClient, becomes_true, checkpoint, set_disk_fault, wait }
+import ./contests { started_by }
+import ./finals { cast_picks, open_final, running_for }
+import ./main { play }
+import ./organizing { Crew, crew_voting }
+import ./overview
+import ./rulings { Team, decision_for, refusal, tied_team }
+import ./voting
+
+with scenarios
+
+fn has_results(member: TestClient, id: Str) -> Bool {
+  member.send(Server.overview.show(id)).step is :results(_)
+}
+
+fn was_told_of_end(since: Checkpoint) -> Bool {
+  since.outgoing_calls("MAIL flo@example.com").any(email => email.contains("final has ended"))
+}
+
+// Returns a second before it closes.
+fn about_to_close() -> Crew {
+  crew = crew_voting()
+  schedule = crew.ann.send(Server.overview.show(crew.id)).schedule
+  wait((schedule.closes_at() else panic("it's under way")) - Clock.now() - 1s)
+  crew
+}
+
+fn about_to_end() -> Team {
+  team = tied_team()
+  open_final(team.ann, team.id)
+  cast_picks(team)
+  wait(running_for(team.ann, team.id).due - Clock.now() - 1s)
+  team
+}
+
+test "a close is saved whatever fails as it comes due" {
+  set_time_limit(5m)
+  play(() => {
+    Crew { id, ann, .. } = about_to_close()
+    simulate(() => wait(3s))
+    expect becomes_true(2m, () => has_results(ann, id))
+  })
+}
+
+test "a final's end is saved and announced whatever fails as it comes due" {
+  set_time_limit(5m)
+  play(() => {
+    Team { id, ann, .. } = about_to_end()
+    since = checkpoint()
+    simulate(() => wait(3s))
+    expect becomes_true(2m, () => decision_for(ann, id).verdict == :won("Nimbus", :picks(3, 2)))
+    expect becomes_true(30m, () => was_told_of_end(since))
+  })
+}
+
+fn fill_server(member: TestClient) {
+  runtime.simulate_memory_shortage(true)
+  expect started_by(member) fails _
+}
+
+test "a close is saved even if the server has no room for new data" {
+  play(() => {
+    Crew { id, ann, .. } = about_to_close()
+    fill_server(ann)
+    expect becomes_true(5s, () => has_results(ann, id))
+  })
+}
+
+test "a final's end is saved even if the server has no room for new data" {
+  play(() => {
+    Team { id, ann, .. } = about_to_end()
+    since = checkpoint()
+    fill_server(ann)
+    expect becomes_true(5s, () => decision_for(ann, id).running is none)
+    runtime.simulate_memory_shortage(false)
+    expect becomes_true(2m, () => was_told_of_end(since))
+  })
+}
+
+test "a close is saved once a disk that was failing works again" {
+  play(() => {
+    Crew { id, ann, .. } = about_to_close()
+    set_disk_fault(each(:full, :error))
+    wait(10m)
+    set_disk_fault(:ok)
+    expect becomes_true(2m, () => has_results(ann, id))
+  })
+}
+
+test "no pick is accepted past the deadline, though a failing disk holds up the end" {
+  play(() => {
+    Team { id, ann, ed, .. } = tied_team()
+    ed.send(Server.voting.recall(id, []))
+    open_final(ann, id)
+    wait(24h - 1s)
+    set_disk_fault(:full)
+    wait(10m)
+    set_disk_fault(:ok)
+    expect decision_for(ann, id).ended.is_empty()
+    expect refusal(() => ed.send(Server.finals.pick(id, "Nimbus"))) == "No final is under way."
+    expect becomes_true(2m, () => decision_for(ann, id).verdict == :won("Puffin", :recall(3, 2)))
+  })
+}
