@@ -5,6 +5,7 @@ import server/private_rows { Private }
 import server/store
 import ../share/schedule { Phase, forgetting_time }
 import ./ballots { Ballot }
+import ./decisions
 import ./entries { Entry, Suggestion }
 import ./facts
 import ./state { Contest, Final, FinalKey, Idea, IdeaKey, MemberKey, PickKey, State }
@@ -250,6 +251,7 @@ pub fn check_has_results(db: State, seat: Seat) {
 
 pub fn rulings(db: State, seat: Seat) -> List<RuledOut> {
   claim fails == (owes_recall(db, seat) or seat.contest.schedule is not :closed(_))
+  claim if succeeds { decisions.are_the_rulings(db, seat.contest_id, result) }
 
   check_has_results(db, seat)
   db.rulings.all().under(seat.contest_id).values().map(row => {
@@ -259,6 +261,11 @@ pub fn rulings(db: State, seat: Seat) -> List<RuledOut> {
 }
 
 pub fn running_final(db: State, seat: Seat) -> (FinalKey, Final)? {
+  claim (result is not none) == facts.has_running_final(db, seat.contest_id)
+  claim if result is some((key, final)) {
+    key.0 == seat.contest_id and db.finals.row(key) == final and not final.has_ended
+  }
+
   db.finals.find(it => it.running_in, seat.contest_id)
 }
 
@@ -286,6 +293,9 @@ pub fn final_to_pick_in(db: State, seat: Seat, now: Moment) -> (FinalKey, Final)
 
 pub fn own_pick(db: State, seat: Seat, final_id: Str) -> Text? {
   claim fails == (owes_recall(db, seat) or seat.contest.schedule is not :closed(_))
+  claim if succeeds {
+    result == facts.pick_of(db, (seat.contest_id, final_id), seat.user_id)
+  }
 
   check_has_results(db, seat)
   pick_at(db, (seat.contest_id, final_id, seat.user_id))
@@ -293,6 +303,16 @@ pub fn own_pick(db: State, seat: Seat, final_id: Str) -> Text? {
 
 // There's one for each member that the final had, which is none if they didn't pick.
 pub fn counted_picks(db: State, seat: Seat, final_id: Str) -> List<Text?> {
+  spec key = (seat.contest_id, final_id)
+  claim fails
+    == (owes_recall(db, seat)
+      or seat.contest.schedule is not :closed(_)
+      or db.finals.row(key)?.has_ended != true)
+  claim if succeeds {
+    db.finals.row(key) is some(saved)
+      and result == saved.member_ids.map(id => facts.pick_of(db, key, id))
+  }
+
   check_has_results(db, seat)
   final = db.finals.get((seat.contest_id, final_id)) else fail calls.not_found()
   if not final.has_ended {

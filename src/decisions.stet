@@ -2,8 +2,9 @@
 import ./access { Seat }
 import ./account
 import ./entries { Entry }
+import ./facts
 import ./results { RankedName }
-import ./state { Final, State }
+import ./state { Final, MemberKey, State }
 import ./steps { Choice }
 import ./turns { FinalTurn }
 import ./verdicts { Basis, Placing, RuledOut, Verdict }
@@ -29,6 +30,10 @@ pub data Decision {
 }
 
 pub fn of(db: State, seat: Seat, list: [Entry], ranking: [RankedName]) -> Decision {
+  claim fails == is_withheld(db, seat)
+  claim if succeeds { is_right(db, seat.key(), ranking, result) }
+  claim if succeeds { has_fit_winner(db, seat.contest_id, ranking, result.verdict) }
+
   rulings = access.rulings(db, seat)
   past = db.finals.all().under(seat.contest_id).to_list().filter(row => row.1.has_ended)
   ended = past.map(((key, final)) => ended_final(db, seat, ranking, key.1, final))
@@ -36,10 +41,35 @@ pub fn of(db: State, seat: Seat, list: [Entry], ranking: [RankedName]) -> Decisi
     .map(((key, final)) => { running_final(db, seat, list, key.1, final) })
 
   verdict = verdicts.decide(ranking, rulings, ended.map(it => it.placings))
+  proof winner_is_fit(db, seat.contest_id, ranking, rulings, ended.map(it => it.placings), verdict)
+  prove every i, it in ended { it.id == past[i].0.1 and past[i].0.0 == seat.contest_id }
+  prove every it in ended {
+    db.finals.row((seat.contest_id, it.id)) is some(final)
+      and final.has_ended
+      and is_right_in_the_end(db, seat.key(), ranking, final, it)
+  }
+
+  prove every (key, final) in db.finals.entries() {
+    if key.0 == seat.contest_id and final.has_ended {
+      any it in past { it.0 == key }
+    }
+  }
+
+  prove every (key, final) in db.finals.entries() {
+    if key.0 == seat.contest_id and final.has_ended {
+      any it in ended { it.id == key.1 }
+    }
+  }
+
   Decision { verdict, rulings, running, ended }
 }
 
 fn running_final(db: State, seat: Seat, list: [Entry], id: Str, final: Final) -> RunningFinal {
+  claim fails == is_withheld(db, seat)
+  claim if succeeds {
+    is_right_so_far(db, seat.key(), final, result) and result.id == id
+  }
+
   names = access.finalists(db, seat, final)
   choices = list
     .filter(it => names.has(it.name))
@@ -60,6 +90,12 @@ fn running_final(db: State, seat: Seat, list: [Entry], id: Str, final: Final) ->
 }
 
 fn ended_final(db: State, seat: Seat, ranking: [RankedName], id: Str, final: Final) -> EndedFinal {
+  proved require db.finals.row((seat.contest_id, id)) == final and final.has_ended
+  claim fails == is_withheld(db, seat)
+  claim if succeeds {
+    is_right_in_the_end(db, seat.key(), ranking, final, result) and result.id == id
+  }
+
   picks = access.counted_picks(db, seat, id)
   placings = verdicts.placings(ranking, access.finalists(db, seat, final), picks)
   EndedFinal {
@@ -67,5 +103,125 @@ fn ended_final(db: State, seat: Seat, ranking: [RankedName], id: Str, final: Fin
     placings,
     basis: verdicts.basis_of(placings),
     own_pick: access.own_pick(db, seat, id),
+  }
+}
+
+// ## What a decision has to be
+
+spec fn is_withheld(db: State, seat: Seat) -> Bool {
+  seat.contest.schedule is not :closed(_)
+    or (db.ticks.has(seat.key()) and not db.recalls.has(seat.key()))
+}
+
+pub spec fn is_right(db: State, member: MemberKey, ranking: [RankedName], shown: Decision) -> Bool {
+  opaque
+
+  has_ended_finals = every (key, final) in db.finals.entries() {
+    if key.0 == member.0 and final.has_ended {
+      any it in shown.ended { it.id == key.1 }
+    }
+  }
+
+  are_ended_right = every it in shown.ended {
+    db.finals.row((member.0, it.id)) is some(final)
+      and final.has_ended
+      and is_right_in_the_end(db, member, ranking, final, it)
+  }
+
+  is_running_right = if shown.running is some(it) {
+    db.finals.row((member.0, it.id)) is some(final)
+      and not final.has_ended
+      and is_right_so_far(db, member, final, it)
+  } else {
+    not facts.has_running_final(db, member.0)
+  }
+
+  are_the_rulings(db, member.0, shown.rulings)
+    and has_ended_finals
+    and are_ended_right
+    and is_running_right
+    and verdicts.is_verdict(
+      shown.verdict,
+      ranking,
+      shown.rulings,
+      shown.ended.map(it => it.placings),
+    )
+}
+
+pub spec fn are_the_rulings(db: State, contest_id: Str, shown: [RuledOut]) -> Bool {
+  opaque
+
+  (every name: Text {
+    facts.is_ruled_out(db, contest_id, name) == any it in shown { it.name == name }
+  })
+    and every it in shown {
+      any (key, row) in db.rulings.entries() {
+        key.0 == contest_id
+          and facts.inside(row)?.name == it.name
+          and facts.inside(row)?.reason == it.reason
+      }
+    }
+}
+
+spec fn is_right_so_far(db: State, member: MemberKey, final: Final, shown: RunningFinal) -> Bool {
+  opaque
+
+  shown.due == final.due
+    and shown.own_pick == facts.pick_of(db, (member.0, shown.id), member.1)
+    and every it in shown.choices { facts.is_finalist(final, it.name) }
+}
+
+spec fn is_right_in_the_end(
+  db: State,
+  member: MemberKey,
+  ranking: [RankedName],
+  final: Final,
+  shown: EndedFinal,
+) -> Bool {
+  opaque
+
+  key = (member.0, shown.id)
+  drawn = facts.inside(final.finalists) else return false
+  picks = final.member_ids.map(id => facts.pick_of(db, key, id))
+  verdicts.are_placings(shown.placings, ranking, drawn.names, picks)
+    and verdicts.is_basis(shown.basis, shown.placings)
+    and shown.own_pick == facts.pick_of(db, key, member.1)
+}
+
+// Whatever else is true, the winner isn't ruled out, and no name in the running scored higher.
+pub spec fn has_fit_winner(
+  db: State,
+  contest_id: Str,
+  ranking: [RankedName],
+  verdict: Verdict,
+) -> Bool {
+  opaque
+
+  :won(name, _) = verdict else return true
+  not facts.is_ruled_out(db, contest_id, name) and any winner in ranking {
+    winner.name == name and winner.score >= 1 and every other in ranking {
+      other.score <= winner.score or facts.is_ruled_out(db, contest_id, other.name)
+    }
+  }
+}
+
+proof fn winner_is_fit(
+  db: State,
+  contest_id: Str,
+  ranking: [RankedName],
+  rulings: [RuledOut],
+  finals: [List<Placing>],
+  verdict: Verdict,
+) {
+  require are_the_rulings(db, contest_id, rulings)
+  require verdicts.is_verdict(verdict, ranking, rulings, finals)
+
+  claim has_fit_winner(db, contest_id, ranking, verdict)
+
+  if verdict is :won(name, _) {
+    prove verdicts.leading_names(ranking, rulings).has(name)
+    prove any row in ranking {
+      row.name == name and verdicts.is_leader(row, ranking, rulings)
+    }
   }
 }

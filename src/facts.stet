@@ -4,7 +4,7 @@ import server/private_rows { Private }
 import ./ballots { Ballot }
 import ./entries { Entry }
 import ./matching
-import ./state { Answer, MemberKey, State }
+import ./state { Answer, Final, FinalKey, MemberKey, State }
 
 pub spec fn inside<T: Copy + Owned>(row: Private<T>) -> T? {
   row.read(private_rows.read_as(row.owner))
@@ -104,4 +104,32 @@ pub spec fn counted_voters(db: State, contest_id: Str) -> List<MemberKey> {
 pub spec fn are_counted_ballots(db: State, contest_id: Str, cast: [Ballot]) -> Bool {
   voters = counted_voters(db, contest_id)
   cast.size == voters.size and every i, ballot in cast { is_saved_ballot(db, voters[i], ballot) }
+}
+
+// ## Rulings and finals
+
+pub spec fn is_ruled_out(db: State, contest_id: Str, name: Str) -> Bool {
+  opaque
+
+  any (key, row) in db.rulings.entries() { key.0 == contest_id and inside(row)?.name == name }
+}
+
+pub spec fn is_finalist(final: Final, name: Str) -> Bool {
+  inside(final.finalists) is some(it) and it.names.has(name)
+}
+
+pub spec fn pick_of(db: State, final: FinalKey, user_id: Str) -> Text? {
+  inside(try db.picks.row((final.0, final.1, user_id)))?.name
+}
+
+pub spec fn has_running_final(db: State, contest_id: Str) -> Bool {
+  any (key, final) in db.finals.entries() { key.0 == contest_id and not final.has_ended }
+}
+
+// Whether they're in a contest whose close is saved, and owe it no recall.
+pub spec fn has_results(db: State, member: MemberKey) -> Bool {
+  db.members.has(member)
+    and db.contests.row(member.0) is some(contest)
+    and contest.schedule is :closed(_)
+    and (db.recalls.has(member) or not db.ticks.has(member))
 }

@@ -32,6 +32,13 @@ pub data Results {
 pub fn of(db: State, seat: Seat) -> Results {
   claim if succeeds { are_right(db, seat.contest_id, result) }
   claim if succeeds { recaps.is_own(db, seat.key(), result.recap) }
+  claim if succeeds {
+    decisions.is_right(db, seat.key(), result.ranking, result.decision)
+  }
+
+  claim if succeeds {
+    decisions.has_fit_winner(db, seat.contest_id, result.ranking, result.decision.verdict)
+  }
 
   (list, cast) = (access.list(db, seat), access.counted_ballots(db, seat))
   standings = scoring.standings(list, cast)

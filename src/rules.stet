@@ -131,7 +131,7 @@ pub fn finals_only_end(before: State, after: State, user_id: Str, now: Moment) -
 
     may_settle(before, contest_id, user_id)
       and not has_running_final(before, contest_id)
-      and not (final.has_ended or final.is_announced)
+      and not final.has_ended
       and now < final.due <= now + 365 * 24h
       and final.member_ids == before.members.all().under(contest_id).keys().map(key => key.1)
   })

@@ -91,7 +91,7 @@ pub data Final {
 
   // Whether the emails about its end have been queued.
   is_announced: Bool = false,
-}
+} where has_ended or not is_announced
 
 pub data Announcing {}
 

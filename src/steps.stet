@@ -1,6 +1,7 @@
 // What a member is shown for their turn. Every name that leaves the server leaves in a Step.
 import ./access { OwnIdea, Seat }
 import ./ballots { Recap }
+import ./decisions
 import ./entries
 import ./facts
 import ./recaps
@@ -55,8 +56,10 @@ pub spec fn is_right(db: State, member: MemberKey, step: Step) -> Bool {
     }
     :tick(shown) => are_right_choices(db, member, shown)
     :recap(recap) => recaps.is_right(db, member, recap)
-    :results(shown) =>
-      results.are_right(db, member.0, shown) and recaps.is_own(db, member, shown.recap)
+    :results(shown) => results.are_right(db, member.0, shown)
+      and recaps.is_own(db, member, shown.recap)
+      and decisions.is_right(db, member, shown.ranking, shown.decision)
+      and decisions.has_fit_winner(db, member.0, shown.ranking, shown.decision.verdict)
     :wait(_) | :recall | :missed_vote => true
   }
 }
