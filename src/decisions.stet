@@ -1,10 +1,12 @@
 // What a member is shown of how a closed contest is being settled.
+part proofs/decisions
+
 import ./access { Seat }
 import ./account
 import ./entries { Entry }
 import ./facts
 import ./results { RankedName }
-import ./state { Final, MemberKey, State }
+import ./state { Final, FinalKey, MemberKey, State }
 import ./steps { Choice }
 import ./turns { FinalTurn }
 import ./verdicts { Basis, Placing, RuledOut, Verdict }
@@ -201,27 +203,6 @@ pub spec fn has_fit_winner(
   not facts.is_ruled_out(db, contest_id, name) and any winner in ranking {
     winner.name == name and winner.score >= 1 and every other in ranking {
       other.score <= winner.score or facts.is_ruled_out(db, contest_id, other.name)
-    }
-  }
-}
-
-proof fn winner_is_fit(
-  db: State,
-  contest_id: Str,
-  ranking: [RankedName],
-  rulings: [RuledOut],
-  finals: [List<Placing>],
-  verdict: Verdict,
-) {
-  require are_the_rulings(db, contest_id, rulings)
-  require verdicts.is_verdict(verdict, ranking, rulings, finals)
-
-  claim has_fit_winner(db, contest_id, ranking, verdict)
-
-  if verdict is :won(name, _) {
-    prove verdicts.leading_names(ranking, rulings).has(name)
-    prove any row in ranking {
-      row.name == name and verdicts.is_leader(row, ranking, rulings)
     }
   }
 }

@@ -1,17 +1,33 @@
 // A final, which settles a tie between the leaders.
+part proofs/finals
+
 import calls { Seen }
 import sha256
 import server/backend { Tx }
 import server/jobs
 import server/private_rows { Private }
 import ./access
+import ./decisions
+import ./facts
 import ./organizing
 import ./reminders
-import ./results
-import ./state { Answer, Final, FinalKey, Pick, State, database }
+import ./results { Results }
+import ./state { Answer, Final, FinalKey, MemberKey, Pick, State, database }
 
 // `tied` is the names that the organizer was told would be in it.
 export mutation open(edit db: State, edit tx: Tx, id: Text, due: Moment, tied: Seen<List<Text>>) {
+  claim if succeeds {
+    any (key, final) in db.finals.entries() {
+      key.0 == id
+        and not (old db).finals.has(key)
+        and final.due == due
+        and is_among_leaders(old db, (id, (old tx).user_id), final)
+        and has_new_names(old db, id, final)
+    }
+  }
+
+  claim identical(db, State { ..old db, finals: db.finals })
+
   seat = access.organizer_seat(db, tx.user_id, id)
   access.check_has_results(db, seat)
   if access.running_final(db, seat) is not none {
@@ -19,8 +35,8 @@ export mutation open(edit db: State, edit tx: Tx, id: Text, due: Moment, tied: S
   }
 
   organizing.check_deadline(due, tx.now)
-  :tied(leaders) =
-    results.of(db, seat).decision.verdict else fail calls.invalid("There's no tie to settle.")
+  shown = results.of(db, seat)
+  :tied(leaders) = shown.decision.verdict else fail calls.invalid("There's no tie to settle.")
   tied.check_unchanged(
     leaders,
     message: "The leaders have changed. Check them, and then try again.",
@@ -31,7 +47,9 @@ export mutation open(edit db: State, edit tx: Tx, id: Text, due: Moment, tied: S
   choiceless_ids = member_ids.filter(member => entries.all(entry => entry.author_ids.has(member)))
   (final_id, seed) = (tx.new_id(), tx.new_id())
   finalists = Private(seat.user_id, Answer { names: drawn_by_lot(leaders, seed) })
-  db.finals.insert((id, final_id), Final { due, finalists, member_ids, choiceless_ids })
+  final = Final { due, finalists, member_ids, choiceless_ids }
+  proof tie_makes_a_final(db, seat.key(), shown, final)
+  db.finals.insert((id, final_id), final)
   reminders.announce_final(edit tx, (id, final_id), member_ids)
 }
 
@@ -44,6 +62,24 @@ fn drawn_by_lot(names: [Text], seed: Str) -> List<Text> {
 
 // No name is in two finals, so a request that comes late can't count in the next one.
 export mutation pick(edit db: State, edit tx: Tx, id: Text, name: Text) {
+  spec picker_id = (old tx).user_id
+
+  // What's saved is the name that was sent, which is a finalist and isn't their own.
+  claim if succeeds {
+    any (key, final) in (old db).finals.entries() {
+      key.0 == id
+        and not final.has_ended
+        and facts.is_finalist(final, name)
+        and facts.pick_of(db, key, picker_id) == name
+    }
+  }
+
+  claim if succeeds {
+    facts.key_of(name) is some(letters) and not facts.is_author(old db, id, picker_id, letters)
+  }
+
+  claim identical(db, State { ..old db, picks: db.picks })
+
   seat = access.seat(db, tx.user_id, id)
 
   // This comes first, so that a voter who owes their recall can't test guesses against the list.
@@ -56,10 +92,16 @@ export mutation pick(edit db: State, edit tx: Tx, id: Text, name: Text) {
     fail calls.invalid("You can't pick a name that you suggested.")
   }
 
+  spec running = (key, final)
+  prove db.finals.entries().has(running)
   db.picks.insert((key.0, key.1, seat.user_id), Private(seat.user_id, Pick { name }))
+  prove facts.pick_of(db, running.0, picker_id) == name
 }
 
 export mutation end_early(edit db: State, edit tx: Tx, id: Text, final_id: Text) {
+  claim if succeeds { db.finals.row((id, final_id))?.has_ended == true }
+  claim identical(db, State { ..old db, finals: db.finals })
+
   seat = access.organizer_seat(db, tx.user_id, id)
   access.check_has_results(db, seat)
   final = db.finals.get((id, final_id)) else fail calls.not_found()
@@ -91,4 +133,32 @@ fn announce_end(edit db: State, edit tx: Tx, key: FinalKey) {
   if not final.has_ended { panic("only a final that has ended is due") }
   db.finals.put(key, Final { ..final, is_announced: true })
   reminders.announce_final(edit tx, key, final.member_ids, has_ended: true)
+}
+
+// ## What a new final has to be
+
+// Whether it's among just the names that the organizer's results show as tied.
+spec fn is_among_leaders(db: State, organizer: MemberKey, final: Final) -> Bool {
+  opaque
+
+  any shown: Results { is_for_tie(db, organizer, shown, final) }
+}
+
+spec fn is_for_tie(db: State, organizer: MemberKey, shown: Results, final: Final) -> Bool {
+  results.are_right(db, organizer.0, shown)
+    and decisions.is_right(db, organizer, shown.ranking, shown.decision)
+    and shown.decision.verdict is :tied(leaders)
+    and every name: Text { facts.is_finalist(final, name) == leaders.has(name) }
+}
+
+spec fn has_new_names(db: State, contest_id: Str, final: Final) -> Bool {
+  opaque
+
+  every (key, earlier) in db.finals.entries() {
+    if key.0 == contest_id {
+      every name: Text {
+        not (facts.is_finalist(earlier, name) and facts.is_finalist(final, name))
+      }
+    }
+  }
 }

@@ -3,11 +3,22 @@ import calls
 import server/backend { Tx }
 import server/private_rows { Private }
 import ./access
+import ./facts
 import ./state { Ruling, State }
 
 pub type Reason = state.Reason
 
 export mutation rule_out(edit db: State, edit tx: Tx, id: Text, name: Text, reason: Reason) {
+  // Just that name is ruled out, and nothing else changes.
+  claim if succeeds {
+    every other: Text {
+      facts.is_ruled_out(db, id, other) == (other == name or facts.is_ruled_out(old db, id, other))
+    }
+  }
+
+  claim if succeeds { not facts.is_ruled_out(old db, id, name) }
+  claim identical(db, State { ..old db, rulings: db.rulings })
+
   seat = access.organizer_seat(db, tx.user_id, id)
   access.check_has_results(db, seat)
   if access.running_final(db, seat) is not none {
@@ -22,6 +33,9 @@ export mutation rule_out(edit db: State, edit tx: Tx, id: Text, name: Text, reas
     fail calls.invalid("That name has already been ruled out.")
   }
 
-  ruling_id = tx.new_id()
-  db.rulings.insert((id, ruling_id), Private(seat.user_id, Ruling { name, reason }))
+  key = (id, tx.new_id())
+  spec added = key
+  db.rulings.insert(key, Private(seat.user_id, Ruling { name, reason }))
+  prove db.rulings.row(added) is some(row) and db.rulings.entries().has((added, row))
+  prove facts.is_ruled_out(db, id, name)
 }
