@@ -1,1 +1,90 @@
-// How sure it is that a close or a final's end that's due gets saved. So far that's only tested.
+// Proves that a close or a final's end that's due gets saved, and that members are then shown its
+// result. Each function runs a job's step on a row that's due. Nothing calls them.
+//
+// `add_keys` in state.stet claims that each such row is in the index that its job watches.
+import server/backend { Now, Tx, User }
+import server/store
+import ./facts
+import ./finals
+import ./organizing
+import ./overview
+import ./rules
+import ./state { FinalKey, State }
+
+fn is_close_due(db: State, id: Str, now: Moment) -> Bool {
+  db.contests.get(id)?.schedule is some(:voting(ticks_due)) and now >= ticks_due + 48h
+}
+
+fn is_end_due(db: State, key: FinalKey, now: Moment) -> Bool {
+  db.finals.get(key) is some(final) and not final.has_ended and now >= final.due
+}
+
+// The step can't fail, panic or leave the contest open.
+pub fn due_close_is_saved(edit db: State, edit tx: Tx, id: Text) -> Bool fails nothing {
+  claim result
+  claim never panics except [store.panic_key_has_wrong_type]
+
+  if not is_close_due(db, id, tx.now) { return true }
+  was_discarded = tx.saves_nothing()
+  organizing.save_close(edit db, edit tx, id)
+  db.contests.get(id)?.schedule is some(:closed(_)) and tx.saves_nothing() == was_discarded
+}
+
+pub fn due_end_is_saved(edit db: State, edit tx: Tx, key: FinalKey) -> Bool fails nothing {
+  claim result
+  claim never panics except [store.panic_key_has_wrong_type]
+
+  if not is_end_due(db, key, tx.now) { return true }
+  was_discarded = tx.saves_nothing()
+  finals.save_end(edit db, edit tx, key)
+  db.finals.get(key)?.has_ended == true and tx.saves_nothing() == was_discarded
+}
+
+// No rule refuses the step, and every member who owes no recall then gets the results.
+pub fn due_close_gives_results(edit db: State, edit tx: Tx, user: User, now: Now, id: Text) -> Bool
+    fails nothing {
+  claim result
+
+  if not is_close_due(db, id, tx.now) { return true }
+  (before, is_owed) = (copy db, is_owed_results(db, id, user.id))
+  organizing.save_close(edit db, edit tx, id)
+  if not passes_guards(before, db, tx) { return false }
+  if not is_owed { return true }
+
+  shown = overview.show(user, now, db, id) catch _ { return false }
+  shown.step is :results(_)
+}
+
+// No rule refuses the step, and every member who has the results then finds that final among those
+// that have ended.
+pub fn due_end_gives_totals(
+  edit db: State,
+  edit tx: Tx,
+  user: User,
+  now: Now,
+  key: FinalKey,
+) -> Bool fails nothing {
+  claim result
+
+  if not is_end_due(db, key, tx.now) { return true }
+  is_closed = db.contests.get(key.0)?.schedule is some(:closed(_))
+  (before, is_owed) = (copy db, is_closed and is_owed_results(db, key.0, user.id))
+  finals.save_end(edit db, edit tx, key)
+  if not passes_guards(before, db, tx) { return false }
+  if not is_owed { return true }
+
+  shown = overview.show(user, now, db, key.0) catch _ { return false }
+  prove db.finals.row(key) is some(final) and db.finals.entries().has((key, final))
+  shown.step is :results(results) and results.decision.ended.any(it => it.id == key.1)
+}
+
+fn is_owed_results(db: State, id: Str, user_id: Str) -> Bool {
+  db.members.has((id, user_id))
+    and (db.recalls.has((id, user_id)) or not db.ticks.has((id, user_id)))
+}
+
+// The rest of `State.rules` is proved for every change. A new `guard_rule` belongs here too.
+fn passes_guards(before: State, after: State, tx: Tx) -> Bool {
+  rules.names_are_own(before, after, tx.user_id)
+    and rules.new_contests_are_limited(before, after, tx.now)
+}

@@ -125,11 +125,3 @@ pub spec fn pick_of(db: State, final: FinalKey, user_id: Str) -> Text? {
 pub spec fn has_running_final(db: State, contest_id: Str) -> Bool {
   any (key, final) in db.finals.entries() { key.0 == contest_id and not final.has_ended }
 }
-
-// Whether they're in a contest whose close is saved, and owe it no recall.
-pub spec fn has_results(db: State, member: MemberKey) -> Bool {
-  db.members.has(member)
-    and db.contests.row(member.0) is some(contest)
-    and contest.schedule is :closed(_)
-    and (db.recalls.has(member) or not db.ticks.has(member))
-}

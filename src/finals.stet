@@ -115,7 +115,7 @@ pub fn end_when_due() {
 }
 
 // This adds no rows, so that a server that's full can still save it.
-fn save_end(edit db: State, edit tx: Tx, key: FinalKey) {
+pub fn save_end(edit db: State, edit tx: Tx, key: FinalKey) {
   final = db.finals.get(key) else panic("a final that's due is there")
   if tx.now >= final.due {
     tx.allow_when_full()

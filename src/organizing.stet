@@ -52,7 +52,7 @@ pub fn close_when_due() {
 }
 
 // The members' reminders are already set for this time.
-fn save_close(edit db: State, edit tx: Tx, id: Str) {
+pub fn save_close(edit db: State, edit tx: Tx, id: Str) {
   contest = db.contests.get(id) else panic("a contest that's due is there")
   at = contest.schedule.closes_at() else panic("only a vote is ever due")
   if tx.now >= at {

@@ -42,6 +42,8 @@ pub data ContestIndexes { invitation_code: store.Index<Text>, closes: store.Due 
 
 pub ContestIndexes is store.Indexes<Text, Contest> {
   fn add_keys(edit self, _id: Text, contest: Contest) {
+    claim if contest.schedule is :voting(due) { @closes.index.has(due + 48h) }
+
     @invitation_code.add_unique(contest.invitation_code)
     if contest.schedule is :voting(_) { @closes.add(contest.schedule.closes_at()) }
   }
@@ -103,6 +105,8 @@ pub data FinalIndexes {
 
 pub FinalIndexes is store.Indexes<FinalKey, Final> {
   fn add_keys(edit self, key: FinalKey, final: Final) {
+    claim final.has_ended or @ends.index.has(final.due)
+
     if not final.has_ended {
       @running_in.add_unique(key.0)
       @ends.add(final.due)
