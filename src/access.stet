@@ -301,25 +301,61 @@ pub fn own_pick(db: State, seat: Seat, final_id: Str) -> Text? {
   pick_at(db, (seat.contest_id, final_id, seat.user_id))
 }
 
-// There's one for each member that the final had, which is none if they didn't pick.
-pub fn counted_picks(db: State, seat: Seat, final_id: Str) -> List<Text?> {
-  spec key = (seat.contest_id, final_id)
-  claim fails
-    == (owes_recall(db, seat)
-      or seat.contest.schedule is not :closed(_)
-      or db.finals.row(key)?.has_ended != true)
+// `drawn` is its finalists, and `picks` has one for each of its members, or none if they didn't
+// pick.
+pub data PastFinal { id: Text, drawn: List<Text>, picks: List<Text?>, own_pick: Text? }
+
+// The finals that have ended, with the oldest first.
+pub fn past_finals(db: State, seat: Seat) -> List<PastFinal> {
+  claim fails == (owes_recall(db, seat) or seat.contest.schedule is not :closed(_))
   claim if succeeds {
-    db.finals.row(key) is some(saved)
-      and result == saved.member_ids.map(id => facts.pick_of(db, key, id))
+    every it in result { is_saved_final(db, seat.key(), it) }
+  }
+
+  claim if succeeds {
+    every (key, final) in db.finals.entries() {
+      if key.0 == seat.contest_id and final.has_ended {
+        any it in result { it.id == key.1 }
+      }
+    }
   }
 
   check_has_results(db, seat)
-  final = db.finals.get((seat.contest_id, final_id)) else fail calls.not_found()
-  if not final.has_ended {
-    fail calls.forbidden("The picks are hidden until the final ends.")
+  ended_finals(db, seat.contest_id).map(((key, final)) => PastFinal {
+    id: key.1,
+    drawn: unseal(final.finalists).names,
+    picks: picks_in(db, key, final),
+    own_pick: pick_at(db, (key.0, key.1, seat.user_id)),
+  })
+}
+
+fn ended_finals(db: State, contest_id: Str) -> List<(FinalKey, Final)> {
+  claim every (key, final) in result {
+    key.0 == contest_id and db.finals.row(key) == final and final.has_ended
   }
 
-  final.member_ids.map(id => pick_at(db, (seat.contest_id, final_id, id)))
+  claim every (key, final) in db.finals.entries() {
+    if key.0 == contest_id and final.has_ended {
+      any it in result { it.0 == key }
+    }
+  }
+
+  db.finals.all().under(contest_id).to_list().filter(row => row.1.has_ended)
+}
+
+pub spec fn is_saved_final(db: State, member: MemberKey, past: PastFinal) -> Bool {
+  key = (member.0, past.id)
+  db.finals.row(key) is some(final)
+    and final.has_ended
+    and facts.inside(final.finalists)?.names == past.drawn
+    and past.picks == facts.picks_in(db, key, final)
+    and past.own_pick == facts.pick_of(db, key, member.1)
+}
+
+fn picks_in(db: State, key: FinalKey, final: Final) -> List<Text?> {
+  claim result == facts.picks_in(db, key, final)
+
+  final.member_ids.map(id => pick_at(db, (key.0, key.1, id)))
 }
 
 fn pick_at(db: State, key: PickKey) -> Text? { unseal(try db.picks.get(key)).name }

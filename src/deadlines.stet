@@ -52,7 +52,7 @@ pub fn due_close_gives_results(edit db: State, edit tx: Tx, user: User, now: Now
   if not is_owed { return true }
 
   shown = overview.show(user, now, db, id) catch _ { return false }
-  shown.step is :results(_)
+  shown.step is :results(_, _)
 }
 
 // No rule refuses the step, and every member who has the results then finds that final among those
@@ -75,7 +75,7 @@ pub fn due_end_gives_totals(
 
   shown = overview.show(user, now, db, key.0) catch _ { return false }
   prove db.finals.row(key) is some(final) and db.finals.entries().has((key, final))
-  shown.step is :results(results) and results.decision.ended.any(it => it.id == key.1)
+  shown.step is :results(_, decision) and decision.ended.any(it => it.id == key.1)
 }
 
 fn is_owed_results(db: State, id: Str, user_id: Str) -> Bool {

@@ -11,7 +11,7 @@ import ./voting
 with scenarios
 
 fn has_results(member: TestClient, id: Str) -> Bool {
-  member.send(Server.overview.show(id)).step is :results(_)
+  member.send(Server.overview.show(id)).step is :results(_, _)
 }
 
 fn was_told_of_end(since: Checkpoint) -> Bool {

@@ -1,9 +1,8 @@
 // What a member is shown of how a closed contest is being settled.
 part proofs/decisions
 
-import ./access { Seat }
+import ./access { PastFinal, Seat }
 import ./account
-import ./entries { Entry }
 import ./facts
 import ./results { RankedName }
 import ./state { Final, FinalKey, MemberKey, State }
@@ -31,49 +30,28 @@ pub data Decision {
   ended: List<EndedFinal>,  // the oldest first
 }
 
-pub fn of(db: State, seat: Seat, list: [Entry], ranking: [RankedName]) -> Decision {
+pub fn of(db: State, seat: Seat, ranking: [RankedName]) -> Decision {
   claim fails == is_withheld(db, seat)
   claim if succeeds { is_right(db, seat.key(), ranking, result) }
   claim if succeeds { has_fit_winner(db, seat.contest_id, ranking, result.verdict) }
 
   rulings = access.rulings(db, seat)
-  past = db.finals.all().under(seat.contest_id).to_list().filter(row => row.1.has_ended)
-  ended = past.map(((key, final)) => ended_final(db, seat, ranking, key.1, final))
-  running = access.running_final(db, seat)
-    .map(((key, final)) => { running_final(db, seat, list, key.1, final) })
-
+  past = access.past_finals(db, seat)
+  ended = counted(ranking, past)
+  running = running_final(db, seat)
   verdict = verdicts.decide(ranking, rulings, ended.map(it => it.placings))
   proof winner_is_fit(db, seat.contest_id, ranking, rulings, ended.map(it => it.placings), verdict)
-  prove every i, it in ended { it.id == past[i].0.1 and past[i].0.0 == seat.contest_id }
-  prove every it in ended {
-    db.finals.row((seat.contest_id, it.id)) is some(final)
-      and final.has_ended
-      and is_right_in_the_end(db, seat.key(), ranking, final, it)
-  }
-
-  prove every (key, final) in db.finals.entries() {
-    if key.0 == seat.contest_id and final.has_ended {
-      any it in past { it.0 == key }
-    }
-  }
-
-  prove every (key, final) in db.finals.entries() {
-    if key.0 == seat.contest_id and final.has_ended {
-      any it in ended { it.id == key.1 }
-    }
-  }
-
+  proof counts_are_right(db, seat.key(), ranking, past, ended)
   Decision { verdict, rulings, running, ended }
 }
 
-fn running_final(db: State, seat: Seat, list: [Entry], id: Str, final: Final) -> RunningFinal {
-  claim fails == is_withheld(db, seat)
-  claim if succeeds {
-    is_right_so_far(db, seat.key(), final, result) and result.id == id
-  }
+pub fn running_final(db: State, seat: Seat) -> RunningFinal? {
+  claim if fails { is_withheld(db, seat) }
+  claim if succeeds { is_the_running_final(db, seat.key(), result) }
 
+  ((_, id), final) = try access.running_final(db, seat)
   names = access.finalists(db, seat, final)
-  choices = list
+  choices = access.list(db, seat)
     .filter(it => names.has(it.name))
     .map(it => Choice { name: it.name, is_mine: it.author_ids.has(seat.user_id) })
 
@@ -91,21 +69,18 @@ fn running_final(db: State, seat: Seat, list: [Entry], id: Str, final: Final) ->
   }
 }
 
-fn ended_final(db: State, seat: Seat, ranking: [RankedName], id: Str, final: Final) -> EndedFinal {
-  proved require db.finals.row((seat.contest_id, id)) == final and final.has_ended
-  claim fails == is_withheld(db, seat)
-  claim if succeeds {
-    is_right_in_the_end(db, seat.key(), ranking, final, result) and result.id == id
-  }
+fn counted(ranking: [RankedName], finals: [PastFinal]) -> List<EndedFinal> {
+  claim result.size == finals.size and every i, it in result { is_count_of(it, ranking, finals[i]) }
 
-  picks = access.counted_picks(db, seat, id)
-  placings = verdicts.placings(ranking, access.finalists(db, seat, final), picks)
-  EndedFinal {
-    id,
-    placings,
-    basis: verdicts.basis_of(placings),
-    own_pick: access.own_pick(db, seat, id),
-  }
+  finals.map(final => {
+    placings = verdicts.placings(ranking, final.drawn, final.picks)
+    EndedFinal {
+      id: final.id,
+      placings,
+      basis: verdicts.basis_of(placings),
+      own_pick: final.own_pick,
+    }
+  })
 }
 
 // ## What a decision has to be
@@ -118,30 +93,9 @@ spec fn is_withheld(db: State, seat: Seat) -> Bool {
 pub spec fn is_right(db: State, member: MemberKey, ranking: [RankedName], shown: Decision) -> Bool {
   opaque
 
-  has_ended_finals = every (key, final) in db.finals.entries() {
-    if key.0 == member.0 and final.has_ended {
-      any it in shown.ended { it.id == key.1 }
-    }
-  }
-
-  are_ended_right = every it in shown.ended {
-    db.finals.row((member.0, it.id)) is some(final)
-      and final.has_ended
-      and is_right_in_the_end(db, member, ranking, final, it)
-  }
-
-  is_running_right = if shown.running is some(it) {
-    db.finals.row((member.0, it.id)) is some(final)
-      and not final.has_ended
-      and is_right_so_far(db, member, final, it)
-  } else {
-    not facts.has_running_final(db, member.0)
-  }
-
   are_the_rulings(db, member.0, shown.rulings)
-    and has_ended_finals
-    and are_ended_right
-    and is_running_right
+    and are_the_ended_finals(db, member, ranking, shown.ended)
+    and is_the_running_final(db, member, shown.running)
     and verdicts.is_verdict(
       shown.verdict,
       ranking,
@@ -165,10 +119,34 @@ pub spec fn are_the_rulings(db: State, contest_id: Str, shown: [RuledOut]) -> Bo
     }
 }
 
-spec fn is_right_so_far(db: State, member: MemberKey, final: Final, shown: RunningFinal) -> Bool {
+spec fn are_the_ended_finals(
+  db: State,
+  member: MemberKey,
+  ranking: [RankedName],
+  shown: [EndedFinal],
+) -> Bool {
   opaque
 
-  shown.due == final.due
+  is_complete = every (key, final) in db.finals.entries() {
+    if key.0 == member.0 and final.has_ended {
+      any it in shown { it.id == key.1 }
+    }
+  }
+
+  is_complete and every it in shown {
+    db.finals.row((member.0, it.id)) is some(final)
+      and final.has_ended
+      and is_right_in_the_end(db, member, ranking, final, it)
+  }
+}
+
+spec fn is_the_running_final(db: State, member: MemberKey, running: RunningFinal?) -> Bool {
+  opaque
+
+  shown = running else return not facts.has_running_final(db, member.0)
+  db.finals.row((member.0, shown.id)) is some(final)
+    and not final.has_ended
+    and shown.due == final.due
     and shown.own_pick == facts.pick_of(db, (member.0, shown.id), member.1)
     and every it in shown.choices { facts.is_finalist(final, it.name) }
 }
@@ -184,7 +162,7 @@ spec fn is_right_in_the_end(
 
   key = (member.0, shown.id)
   drawn = facts.inside(final.finalists) else return false
-  picks = final.member_ids.map(id => facts.pick_of(db, key, id))
+  picks = facts.picks_in(db, key, final)
   verdicts.are_placings(shown.placings, ranking, drawn.names, picks)
     and verdicts.is_basis(shown.basis, shown.placings)
     and shown.own_pick == facts.pick_of(db, key, member.1)

@@ -122,6 +122,12 @@ pub spec fn pick_of(db: State, final: FinalKey, user_id: Str) -> Text? {
   inside(try db.picks.row((final.0, final.1, user_id)))?.name
 }
 
+pub spec fn picks_in(db: State, key: FinalKey, final: Final) -> List<Text?> {
+  opaque
+
+  final.member_ids.map(id => pick_of(db, key, id))
+}
+
 pub spec fn has_running_final(db: State, contest_id: Str) -> Bool {
   any (key, final) in db.finals.entries() { key.0 == contest_id and not final.has_ended }
 }

@@ -7,7 +7,7 @@ import server/backend { Tx }
 import server/jobs
 import server/private_rows { Private }
 import ./access
-import ./decisions
+import ./decisions { Decision }
 import ./facts
 import ./organizing
 import ./reminders
@@ -36,7 +36,8 @@ export mutation open(edit db: State, edit tx: Tx, id: Text, due: Moment, tied: S
 
   organizing.check_deadline(due, tx.now)
   shown = results.of(db, seat)
-  :tied(leaders) = shown.decision.verdict else fail calls.invalid("There's no tie to settle.")
+  decision = decisions.of(db, seat, shown.ranking)
+  :tied(leaders) = decision.verdict else fail calls.invalid("There's no tie to settle.")
   tied.check_unchanged(
     leaders,
     message: "The leaders have changed. Check them, and then try again.",
@@ -48,7 +49,7 @@ export mutation open(edit db: State, edit tx: Tx, id: Text, due: Moment, tied: S
   (final_id, seed) = (tx.new_id(), tx.new_id())
   finalists = Private(seat.user_id, Answer { names: drawn_by_lot(leaders, seed) })
   final = Final { due, finalists, member_ids, choiceless_ids }
-  proof tie_makes_a_final(db, seat.key(), shown, final)
+  proof tie_makes_a_final(db, seat.key(), shown, decision, final)
   db.finals.insert((id, final_id), final)
   reminders.announce_final(edit tx, (id, final_id), member_ids)
 }
@@ -141,13 +142,21 @@ fn announce_end(edit db: State, edit tx: Tx, key: FinalKey) {
 spec fn is_among_leaders(db: State, organizer: MemberKey, final: Final) -> Bool {
   opaque
 
-  any shown: Results { is_for_tie(db, organizer, shown, final) }
+  any shown: Results {
+    any decision: Decision { is_for_tie(db, organizer, shown, decision, final) }
+  }
 }
 
-spec fn is_for_tie(db: State, organizer: MemberKey, shown: Results, final: Final) -> Bool {
+spec fn is_for_tie(
+  db: State,
+  organizer: MemberKey,
+  shown: Results,
+  decision: Decision,
+  final: Final,
+) -> Bool {
   results.are_right(db, organizer.0, shown)
-    and decisions.is_right(db, organizer, shown.ranking, shown.decision)
-    and shown.decision.verdict is :tied(leaders)
+    and decisions.is_right(db, organizer, shown.ranking, decision)
+    and decision.verdict is :tied(leaders)
     and every name: Text { facts.is_finalist(final, name) == leaders.has(name) }
 }
 

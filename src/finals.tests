@@ -15,13 +15,13 @@ with scenarios
 
 // It's among whichever names are tied, and is due in a day.
 pub fn open_final(organizer: TestClient, id: Str) {
-  verdict = results_for(organizer, id).decision.verdict
+  verdict = results_for(organizer, id).1.verdict
   tied: List<Text> = if verdict is :tied(leaders) { leaders } else { [] }
   organizer.send(Server.finals.open(id, Clock.now() + 24h, Seen.of(tied)))
 }
 
 pub fn running_for(member: TestClient, id: Str) -> RunningFinal {
-  results_for(member, id).decision.running else panic("no final is under way")
+  results_for(member, id).1.running else panic("no final is under way")
 }
 
 pub fn end_final(organizer: TestClient, id: Str) {
@@ -253,7 +253,7 @@ test "each final draws its own lot, which its choices don't give away" {
       open_final(ann, id)
       expect running_for(bo, id).choices.map(it => it.name) == names
       end_final(ann, id)
-      winners.add(results_for(bo, id).decision.ended[0].placings[0].name)
+      winners.add(results_for(bo, id).1.ended[0].placings[0].name)
     }
 
     expect winners.size == 2

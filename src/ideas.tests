@@ -142,7 +142,7 @@ test "a list is full at 200 suggestions, and a voter can tick and recall them al
     wait(24h)
     ann.send(Server.voting.recall(id, names))
     wait(27h)
-    :results(shown) = ann.send(Server.overview.show(id)).step else panic("it should have closed")
+    :results(shown, _) = ann.send(Server.overview.show(id)).step else panic("it should have closed")
     expect shown.ranking.map(row => row.score) == List.filled(200, 1)
   })
 }

@@ -14,6 +14,7 @@ import server/private_rows
 import server/saved_state
 import ./access
 import ./deadlines
+import ./decisions
 import ./finals
 import ./ideas
 import ./overview
@@ -34,7 +35,7 @@ claim never uses private_rows.read_as except [
   access.rulings,
   access.finalists,
   access.own_pick,
-  access.counted_picks,
+  access.past_finals,
 ]
 
 // So a saved name or vote reaches just one query. Some mutations read names, to check a request.
@@ -48,15 +49,16 @@ claim never uses access.list except [
   finals.pick,
 ]
 
-claim never uses access.rulings except [results.of, rulings.rule_out]
-claim never uses access.finalists except [results.of, finals.pick]
-claim never uses access.own_pick except [results.of]
-claim never uses access.own_ballot except [results.of, overview.show]
+claim never uses access.rulings except [decisions.of, rulings.rule_out]
+claim never uses access.finalists except [decisions.of, finals.pick]
+claim never uses access.own_ballot except [overview.show, results.of]
+claim never uses access.own_pick except [decisions.of]
 claim never uses results.of except [overview.show, finals.open]
+claim never uses decisions.of except [overview.show, finals.open]
 
-// Other people's ballots and picks go only to the function that adds them up.
+// Other people's ballots and picks go only to the functions that add them up.
 claim never uses access.counted_ballots except [results.of]
-claim never uses access.counted_picks except [results.of]
+claim never uses access.past_finals except [decisions.of]
 
 fn main() {
   system.private_file_modes()  // so that this machine's other users can't read what it saves

@@ -36,7 +36,7 @@ export query show(user: User, now: Now, db: State, id: Text) -> Overview {
   }
 
   // Results can't be unseen, so no other call may find the contest open, whatever its clock says.
-  claim if succeeds and result.step is :results(_) {
+  claim if succeeds and result.step is :results(_, _) {
     db.contests.get(id) is some(contest)
       and every at: Moment { contest.schedule.phase(at) is :closed }
   }
@@ -55,7 +55,7 @@ export query show(user: User, now: Now, db: State, id: Text) -> Overview {
     match contest.schedule {
       :voting(due) if now < due and not (has_ticked or has_recalled) =>
         succeeds and result.step is :tick(_)
-      :closed(_) if has_recalled or not has_ticked => succeeds and result.step is :results(_)
+      :closed(_) if has_recalled or not has_ticked => succeeds and result.step is :results(_, _)
       :voting(_) if has_ticked and has_recalled => succeeds and result.step is :recap(_)
       else => if has_ticked and not has_recalled { succeeds } else { true }
     }

@@ -4,7 +4,6 @@ part proofs/results
 import ./access { Seat }
 import ./account
 import ./ballots { Ballot, Recap }
-import ./decisions { Decision }
 import ./entries { Entry }
 import ./facts
 import ./recaps
@@ -26,19 +25,11 @@ pub data Results {
   voter_count: Int,       // those who ticked and recalled before the close
   unfinished_count: Int,  // those who only ticked
   recap: Recap?,          // none for a member who didn't vote
-  decision: Decision,
 }
 
 pub fn of(db: State, seat: Seat) -> Results {
   claim if succeeds { are_right(db, seat.contest_id, result) }
   claim if succeeds { recaps.is_own(db, seat.key(), result.recap) }
-  claim if succeeds {
-    decisions.is_right(db, seat.key(), result.ranking, result.decision)
-  }
-
-  claim if succeeds {
-    decisions.has_fit_winner(db, seat.contest_id, result.ranking, result.decision.verdict)
-  }
 
   (list, cast) = (access.list(db, seat), access.counted_ballots(db, seat))
   standings = scoring.standings(list, cast)
@@ -56,7 +47,6 @@ pub fn of(db: State, seat: Seat) -> Results {
 
   proof ranks_are_kept(db, standings, ranking)
   Results {
-    decision: decisions.of(db, seat, list, ranking),
     ranking,
     voter_count: cast.size,
     unfinished_count: db.ticks.count_under(seat.contest_id) - cast.size,

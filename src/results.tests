@@ -294,7 +294,7 @@ test "nothing counts after the close, even if the server's clock is set back" {
     (Crew { id, ann, .. }, ed) = crew_after_votes()
     wait(26h + 10s)
     before = ann.send(Server.overview.show(id)).step
-    expect before is :results(_)
+    expect before is :results(_, _)
     move_clock(0s - each(40s, 1h))
     ed.send(Server.voting.recall(id, ["Ferry Godmother"]))
     expect ann.send(Server.organizing.extend(id, Clock.now() + 2h)) fails e
@@ -323,7 +323,7 @@ test "an organizer can't both see the results and put off the close" {
     is_extended = replies[0].status() == 200
     expect not (is_extended and replies.any(reply => reply.contains("ranking")))
     wait(5s)
-    expect (ann.send(Server.overview.show(id)).step is :results(_)) != is_extended
+    expect (ann.send(Server.overview.show(id)).step is :results(_, _)) != is_extended
   })
 }
 
@@ -333,6 +333,6 @@ test "the results appear even if the server was down at the close" {
     kill()
     wait(60h)
     start([])
-    expect becomes_true(2s, () => ann.send(Server.overview.show(id)).step is :results(_))
+    expect becomes_true(2s, () => ann.send(Server.overview.show(id)).step is :results(_, _))
   })
 }

@@ -59,17 +59,18 @@ pub fn tied_team() -> Team {
   Team { id, ann, bo, cy, di, ed, flo }
 }
 
-pub fn results_for(member: TestClient, id: Str) -> Results {
-  :results(shown) = member.send(Server.overview.show(id)).step else panic("they have no results")
-  shown
+pub fn results_for(member: TestClient, id: Str) -> (Results, Decision) {
+  :results(shown, decision) =
+    member.send(Server.overview.show(id)).step else panic("they have no results")
+  (shown, decision)
 }
 
 // What one of the team is shown. Each look also tests that the ranking is as it was at the close.
 pub fn decision_for(member: TestClient, id: Str) -> Decision {
-  shown = results_for(member, id)
+  (shown, decision) = results_for(member, id)
   expect shown.ranking.map(it => Text("{it.name} {it.rank} {it.liked} {it.recalled} {it.score}"))
     == ["Nimbus 1 2 2 2", "Puffin 1 2 3 2", "Ember 3 1 1 1", "Lark 3 1 1 1", "Orbit 5 1 0 0"]
-  shown.decision
+  decision
 }
 
 // The message that a call is refused with.

@@ -1,7 +1,7 @@
 // What a member is shown for their turn. Every name that leaves the server leaves in a Step.
 import ./access { OwnIdea, Seat }
 import ./ballots { Recap }
-import ./decisions
+import ./decisions { Decision }
 import ./entries
 import ./facts
 import ./recaps
@@ -17,7 +17,7 @@ pub type Step =
   | recall
   | recap(Recap)
   | missed_vote
-  | results(Results)
+  | results(Results, Decision)
 
 pub fn current(db: State, seat: Seat, now: Moment) -> Step {
   claim if succeeds { is_right(db, seat.key(), result) }
@@ -42,7 +42,12 @@ fn choices(db: State, seat: Seat) -> List<Choice> {
 }
 
 fn after_voting(db: State, seat: Seat) -> Step {
-  if seat.contest.schedule is :closed(_) { return :results(results.of(db, seat)) }
+  if seat.contest.schedule is :closed(_) {
+    shown = results.of(db, seat)
+    decision = decisions.of(db, seat, shown.ranking)
+    return :results(shown, decision)
+  }
+
   if not db.recalls.has(seat.key()) { return :missed_vote }
   recap = recaps.own(db, seat, access.list(db, seat)) else panic("ticks come before a recall")
   :recap(recap)
@@ -56,10 +61,10 @@ pub spec fn is_right(db: State, member: MemberKey, step: Step) -> Bool {
     }
     :tick(shown) => are_right_choices(db, member, shown)
     :recap(recap) => recaps.is_right(db, member, recap)
-    :results(shown) => results.are_right(db, member.0, shown)
+    :results(shown, decision) => results.are_right(db, member.0, shown)
       and recaps.is_own(db, member, shown.recap)
-      and decisions.is_right(db, member, shown.ranking, shown.decision)
-      and decisions.has_fit_winner(db, member.0, shown.ranking, shown.decision.verdict)
+      and decisions.is_right(db, member, shown.ranking, decision)
+      and decisions.has_fit_winner(db, member.0, shown.ranking, decision.verdict)
     :wait(_) | :recall | :missed_vote => true
   }
 }

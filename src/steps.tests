@@ -122,7 +122,8 @@ fn cast(id: Str, voters: [TestClient], votes: [Vote]) -> scenarios.Reply {
 }
 
 fn scores_shown_to(member: TestClient, id: Str) -> List<Int> {
-  :results(shown) = member.send(Server.overview.show(id)).step else panic("it should have closed")
+  :results(shown, _) =
+    member.send(Server.overview.show(id)).step else panic("it should have closed")
   shown.ranking.map(row => row.score)
 }
 

@@ -48,10 +48,11 @@ view CurrentStep(contest: Overview) {
     :recall => <RecallStep id={contest.id} is_closed={contest.phase is :closed}/>
     :recap(mine) => <RecapStep recap={mine}/>
     :missed_vote => <MissedVoteStep/>
-    :results(results) => <ResultsStep
+    :results(results, decision) => <ResultsStep
       id={contest.id}
       is_organizer={contest.is_organizer}
       results={results}
+      decision={decision}
     />
   }
 }

@@ -3,6 +3,7 @@ import fields
 import locale
 import extra/data_table
 import ../../src/results { RankedName, Results }
+import ../../src/verdicts { RuledOut }
 
 data Row { rank: Int, name: Text, authors: Text, liked: Int, recalled: Int, score: Int }
 
@@ -13,7 +14,12 @@ fn Row.new(ranked: RankedName) -> Row {
   Row { rank, name, authors: locale.list(authors), liked, recalled, score }
 }
 
-pub view RankingTable(results: Results, may_rule_out: Bool, on.rule_out: Text) {
+pub view RankingTable(
+  results: Results,
+  rulings: [RuledOut],
+  may_rule_out: Bool,
+  on.rule_out: Text,
+) {
   live columns = [
     data_table.column("rank", "#"),
     data_table.column("name", "Name", cell_class: "wrap"),
@@ -29,7 +35,7 @@ pub view RankingTable(results: Results, may_rule_out: Bool, on.rule_out: Text) {
       match field {
         "name" => <NameCell
           row={row}
-          reason={results.decision.rulings.first_where(it => it.name == row.name)?.reason}
+          reason={rulings.first_where(it => it.name == row.name)?.reason}
           may_rule_out={may_rule_out}
           on.rule_out={on.rule_out(row.name)}
         />

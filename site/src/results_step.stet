@@ -16,11 +16,11 @@ table Tab  | label: Str {
   own      | "Your recall"
 }
 
-pub view ResultsStep(id: Text, is_organizer: Bool, results: Results) {
+pub view ResultsStep(id: Text, is_organizer: Bool, results: Results, decision: Decision) {
   var selected = Tab.everyone
 
-  <Winners id={id} is_organizer={is_organizer} results={results}/>
-  <Finals id={id} is_organizer={is_organizer} decision={results.decision}/>
+  <Winners id={id} is_organizer={is_organizer} results={results} decision={decision}/>
+  <Finals id={id} is_organizer={is_organizer} decision={decision}/>
   if results.recap is some(recap) {
     <tabs.Tabs
       id="results"
@@ -33,26 +33,31 @@ pub view ResultsStep(id: Text, is_organizer: Bool, results: Results) {
     </tabs.Tabs>
     <tabs.Panel id="results" class="stack">
       match @selected {
-        :everyone => <Totals id={id} is_organizer={is_organizer} results={results}/>
+        :everyone => <Totals
+          id={id}
+          is_organizer={is_organizer}
+          results={results}
+          decision={decision}
+        />
         :own => <RecapGroups recap={recap}/>
       }
     </tabs.Panel>
   } else {
-    <Totals id={id} is_organizer={is_organizer} results={results}/>
+    <Totals id={id} is_organizer={is_organizer} results={results} decision={decision}/>
   }
 }
 
 // The winner, or else the tied leaders.
-fn winners_of(results: Results) -> List<RankedName> {
-  results.ranking.filter(row => match results.decision.verdict {
+fn winners_of(results: Results, decision: Decision) -> List<RankedName> {
+  results.ranking.filter(row => match decision.verdict {
     :no_winner => false
     :won(winner, _) => winner == row.name
     :tied(leaders) => leaders.has(row.name)
   })
 }
 
-view Winners(id: Text, is_organizer: Bool, results: Results) {
-  live winners = winners_of(results)
+view Winners(id: Text, is_organizer: Bool, results: Results, decision: Decision) {
+  live winners = winners_of(results, decision)
 
   if not @winners.is_empty() {
     <div class="card winners">
@@ -62,10 +67,8 @@ view Winners(id: Text, is_organizer: Bool, results: Results) {
       <ul>
         for winner in @winners { <WinningNote winner={winner}/> }
       </ul>
-      if why_it_won(results) is some(why) { <p class="basis">{why}</p> }
-      if is_organizer
-          and results.decision.running is none
-          and results.decision.verdict is :tied(leaders) {
+      if why_it_won(results, decision) is some(why) { <p class="basis">{why}</p> }
+      if is_organizer and decision.running is none and decision.verdict is :tied(leaders) {
         <OpenFinalButton id={id} leaders={leaders}/>
       }
     </div>
@@ -83,8 +86,8 @@ view Winners(id: Text, is_organizer: Bool, results: Results) {
 }
 
 // This is none if the name simply scored highest.
-fn why_it_won(results: Results) -> Text? {
-  :won(name, basis) = results.decision.verdict else return none
+fn why_it_won(results: Results, decision: Decision) -> Text? {
+  :won(name, basis) = decision.verdict else return none
   if basis is :last_finalist { return "It's the only finalist that hasn't been ruled out." }
   if final_cards.margin(basis) is some(how) { return "It wins {how}." }
   if results.ranking.all(it => it.rank > 1 or it.name == name) { return none }
@@ -119,13 +122,13 @@ view WinningNote(winner: RankedName) {
   </li>
 }
 
-view Totals(id: Text, is_organizer: Bool, results: Results) {
-  live may_rule_out = is_organizer and results.decision.running is none
+view Totals(id: Text, is_organizer: Bool, results: Results, decision: Decision) {
+  live may_rule_out = is_organizer and decision.running is none
   var doubted: Text? = none
 
   if results.voter_count > 0 {
     <h2>"Liking against recall"</h2>
-    <Chart ranking={results.ranking} winners={winners_of(results).map(it => it.name)}/>
+    <Chart ranking={results.ranking} winners={winners_of(results, decision).map(it => it.name)}/>
   }
   <h2>"The ranking"</h2>
   <p class="muted counted">
@@ -135,7 +138,12 @@ view Totals(id: Text, is_organizer: Bool, results: Results) {
     }
     ". Authors don't count for their own names."
   </p>
-  <RankingTable results={results} may_rule_out={@may_rule_out} on.rule_out={@doubted = value}/>
+  <RankingTable
+    results={results}
+    rulings={decision.rulings}
+    may_rule_out={@may_rule_out}
+    on.rule_out={@doubted = value}
+  />
   if @doubted is some(name) {
     <RulingDialog id={id} name={name} on.close={@doubted = none}/>
   }

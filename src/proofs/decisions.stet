@@ -1,6 +1,40 @@
 // What follows from a decision's being right.
 part of decisions
 
+spec fn is_count_of(shown: EndedFinal, ranking: [RankedName], past: PastFinal) -> Bool {
+  shown.id == past.id
+    and shown.own_pick == past.own_pick
+    and verdicts.are_placings(shown.placings, ranking, past.drawn, past.picks)
+    and verdicts.is_basis(shown.basis, shown.placings)
+}
+
+proof fn counts_are_right(
+  db: State,
+  member: MemberKey,
+  ranking: [RankedName],
+  past: [PastFinal],
+  ended: [EndedFinal],
+) {
+  require every it in past { access.is_saved_final(db, member, it) }
+  require every (key, final) in db.finals.entries() {
+    if key.0 == member.0 and final.has_ended {
+      any it in past { it.id == key.1 }
+    }
+  }
+
+  require ended.size == past.size and every i, it in ended { is_count_of(it, ranking, past[i]) }
+
+  claim are_the_ended_finals(db, member, ranking, ended)
+
+  prove every it in ended {
+    db.finals.row((member.0, it.id)) is some(final)
+      and final.has_ended
+      and is_right_in_the_end(db, member, ranking, final, it)
+  }
+
+  prove every i, it in past { ended[i].id == it.id }
+}
+
 proof fn winner_is_fit(
   db: State,
   contest_id: Str,

@@ -1,8 +1,15 @@
 // From the results that an organizer sees to the final that they open.
 part of finals
 
-proof fn tie_makes_a_final(db: State, organizer: MemberKey, shown: Results, final: Final) {
-  require is_for_tie(db, organizer, shown, final) and not facts.has_running_final(db, organizer.0)
+proof fn tie_makes_a_final(
+  db: State,
+  organizer: MemberKey,
+  shown: Results,
+  decision: Decision,
+  final: Final,
+) {
+  require is_for_tie(db, organizer, shown, decision, final)
+    and not facts.has_running_final(db, organizer.0)
 
   claim is_among_leaders(db, organizer, final)
   claim has_new_names(db, organizer.0, final)
@@ -17,7 +24,7 @@ proof fn tie_makes_a_final(db: State, organizer: MemberKey, shown: Results, fina
     prove every name: Text {
       if facts.is_finalist(final, name) { not facts.is_finalist(earlier, name) }
     } by {
-      decisions.tied_names_are_new(db, organizer, shown.ranking, shown.decision, key, name)
+      decisions.tied_names_are_new(db, organizer, shown.ranking, decision, key, name)
     }
   }
 }
