@@ -301,8 +301,7 @@ pub fn own_pick(db: State, seat: Seat, final_id: Str) -> Text? {
   pick_at(db, (seat.contest_id, final_id, seat.user_id))
 }
 
-// `drawn` is its finalists, and `picks` has one for each of its members, or none if they didn't
-// pick.
+// `drawn` is its finalists. `picks` has each member's, which is none if they didn't pick.
 pub data PastFinal { id: Text, drawn: List<Text>, picks: List<Text?>, own_pick: Text? }
 
 // The finals that have ended, with the oldest first.

@@ -184,3 +184,18 @@ pub spec fn has_fit_winner(
     }
   }
 }
+
+// No ruling, final or pick changes any name's figures or rank. Nothing calls this.
+pub fn figures_are_untouched(db: State, seat: Seat, other: State) -> ProofOnly<Bool> {
+  claim if succeeds { result }
+
+  changed = State {
+    ..copy db,
+    rulings: copy other.rulings,
+    finals: copy other.finals,
+    picks: copy other.picks,
+  }
+
+  (before, after) = (results.of(db, seat), results.of(changed, seat))
+  proof_only(identical(before, after))
+}

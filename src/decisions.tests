@@ -1,8 +1,11 @@
+import calls { Seen }
 import test_tabs { BrowserTab, css }
 import server/scenarios { wait }
 import ./finals { cast_picks, end_final, open_final }
 import ./invitations { new_member }
 import ./main { play }
+import ./organizing { Crew, crew_voting }
+import ./voting
 import ./rulings { Team, decision_for, refusal, rule_out_by_form, tied_team }
 
 with scenarios
@@ -128,5 +131,31 @@ test "a voter who owes his recall learns nothing of a final, and takes part once
     wait(2m)
     expect tab.texts(css(".winners .note-name")) == ["Puffin"]
     expect tab.is_visible("It wins on picks, 1 to 0.")
+  })
+}
+
+test "after ruling out one of three leaders, the organizer holds a final of the other two"
+    with test_tabs {
+  play(() => {
+    Crew { id, ann, .. } = crew_voting()
+    names: List<Text> = ["Ferry Godmother", "Red Herring", "Tide & Seek"]
+    ann.send(Server.voting.tick(id, names))
+    wait(24h)
+    ann.send(Server.voting.recall(id, names))
+    ann.send(Server.organizing.close(id, Seen.of(0)))
+    tab = ann.open_tab("/contests/{id}")
+    expect tab.texts(css(".wide-only .winner .label")) == names
+    rule_out_by_form(tab, "Red Herring", "Taken")
+    expect tab.texts(css(".wide-only .winner .label")) == ["Ferry Godmother", "Tide & Seek +1"]
+    tab.click("Hold a final")
+    tab.click("Open the final")
+    expect tab.texts(css(".running .note-name")) == ["Ferry Godmother", "Tide & Seek"]
+
+    // A lost reply doesn't cost her the pick, or show as a refusal.
+    tab.click("Pick Tide & Seek")
+    tab.set_network(:lost_reply(1))
+    tab.click("Save my pick")
+    wait(45s)
+    expect tab.is_visible("You picked “Tide & Seek”.") and not tab.screen().contains("already")
   })
 }
