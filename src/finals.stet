@@ -6,7 +6,7 @@ import sha256
 import server/backend { Tx }
 import server/jobs
 import server/private_rows { Private }
-import ./access
+import ./access { Seat }
 import ./decisions { Decision }
 import ./facts
 import ./organizing
@@ -28,6 +28,28 @@ export mutation open(edit db: State, edit tx: Tx, id: Text, due: Moment, tied: S
 
   claim identical(db, State { ..old db, finals: db.finals })
 
+  // These are what the proof of `State.rules` needs to know.
+  claim if succeeds {
+    (old db).contests.row(id) is some(contest)
+      and contest.organizer_id == tx.user_id
+      and contest.schedule is :closed(_)
+      and (db.recalls.has((id, tx.user_id)) or not db.ticks.has((id, tx.user_id)))
+      and (old db).finals.find(it => it.running_in, id) is none
+      and tx.now < due <= tx.now + 365 * 24h
+  }
+
+  claim if succeeds {
+    every key: FinalKey {
+      db.finals.row(key) == (old db).finals.row(key)
+        or (key.0 == id
+          and not (old db).finals.has(key)
+          and db.finals.row(key) is some(added)
+          and added.due == due
+          and not added.has_ended
+          and added.member_ids == db.members.all().under(id).keys().map(it => it.1))
+    }
+  }
+
   seat = access.organizer_seat(db, tx.user_id, id)
   access.check_has_results(db, seat)
   if access.running_final(db, seat) is not none {
@@ -35,6 +57,30 @@ export mutation open(edit db: State, edit tx: Tx, id: Text, due: Moment, tied: S
   }
 
   organizing.check_deadline(due, tx.now)
+  (final_id, seed) = (tx.new_id(), tx.new_id())
+  member_ids = db.members.all().under(id).keys().map(key => key.1)
+  final = final_for_tie(db, seat, tied, seed, due, member_ids)
+  db.finals.insert((id, final_id), final)
+  reminders.announce_final(edit tx, (id, final_id), member_ids)
+}
+
+fn final_for_tie(
+  db: State,
+  seat: Seat,
+  tied: Seen<List<Text>>,
+  seed: Str,
+  due: Moment,
+  member_ids: [Text],
+) -> Final {
+  proved require not facts.has_running_final(db, seat.contest_id)
+  claim if succeeds {
+    result.due == due and result.member_ids == member_ids and not result.has_ended
+  }
+
+  claim if succeeds {
+    is_among_leaders(db, seat.key(), result) and has_new_names(db, seat.contest_id, result)
+  }
+
   shown = results.of(db, seat)
   decision = decisions.of(db, seat, shown.ranking)
   :tied(leaders) = decision.verdict else fail calls.invalid("There's no tie to settle.")
@@ -43,15 +89,12 @@ export mutation open(edit db: State, edit tx: Tx, id: Text, due: Moment, tied: S
     message: "The leaders have changed. Check them, and then try again.",
   )
 
-  member_ids = db.members.all().under(id).keys().map(key => key.1)
   entries = access.list(db, seat).filter(entry => leaders.has(entry.name))
   choiceless_ids = member_ids.filter(member => entries.all(entry => entry.author_ids.has(member)))
-  (final_id, seed) = (tx.new_id(), tx.new_id())
   finalists = Private(seat.user_id, Answer { names: drawn_by_lot(leaders, seed) })
   final = Final { due, finalists, member_ids, choiceless_ids }
   proof tie_makes_a_final(db, seat.key(), shown, decision, final)
-  db.finals.insert((id, final_id), final)
-  reminders.announce_final(edit tx, (id, final_id), member_ids)
+  final
 }
 
 // The seed can't be guessed, and isn't kept.
