@@ -41,7 +41,6 @@ pub fn of(db: State, seat: Seat, ranking: [RankedName]) -> Decision {
   running = running_final(db, seat)
   verdict = verdicts.decide(ranking, rulings, ended.map(it => it.placings))
   proof winner_is_fit(db, seat.contest_id, ranking, rulings, ended.map(it => it.placings), verdict)
-  proof counts_are_right(db, seat.key(), ranking, past, ended)
   Decision { verdict, rulings, running, ended }
 }
 

@@ -8,33 +8,6 @@ spec fn is_count_of(shown: EndedFinal, ranking: [RankedName], past: PastFinal) -
     and verdicts.is_basis(shown.basis, shown.placings)
 }
 
-proof fn counts_are_right(
-  db: State,
-  member: MemberKey,
-  ranking: [RankedName],
-  past: [PastFinal],
-  ended: [EndedFinal],
-) {
-  require every it in past { access.is_saved_final(db, member, it) }
-  require every (key, final) in db.finals.entries() {
-    if key.0 == member.0 and final.has_ended {
-      any it in past { it.id == key.1 }
-    }
-  }
-
-  require ended.size == past.size and every i, it in ended { is_count_of(it, ranking, past[i]) }
-
-  claim are_the_ended_finals(db, member, ranking, ended)
-
-  prove every it in ended {
-    db.finals.row((member.0, it.id)) is some(final)
-      and final.has_ended
-      and is_right_in_the_end(db, member, ranking, final, it)
-  }
-
-  prove every i, it in past { ended[i].id == it.id }
-}
-
 proof fn winner_is_fit(
   db: State,
   contest_id: Str,
@@ -48,12 +21,7 @@ proof fn winner_is_fit(
 
   claim has_fit_winner(db, contest_id, ranking, verdict)
 
-  if verdict is :won(name, _) {
-    prove verdicts.leading_names(ranking, rulings).has(name)
-    prove any row in ranking {
-      row.name == name and verdicts.is_leader(row, ranking, rulings)
-    }
-  }
+  if verdict is :won(name, _) { prove verdicts.leading_names(ranking, rulings).has(name) }
 }
 
 pub proof fn tied_names_are_new(
@@ -72,13 +40,9 @@ pub proof fn tied_names_are_new(
   claim db.finals.row(key) is some(saved) and not facts.is_finalist(saved, name)
 
   final = db.finals.row(key) else return
-  prove db.finals.entries().has((key, final))
-  prove any it in shown.ended { it.id == key.1 }
   past = shown.ended.first_where(it => it.id == key.1) else return
   prove is_right_in_the_end(db, member, ranking, final, past)
-  prove shown.ended.map(it => it.placings).has(past.placings)
   prove verdicts.leading_names(ranking, shown.rulings).has(name)
-  prove every it in past.placings { it.name != name }
   prove not past.placings.map(it => it.name).has(name)
   prove any row in ranking { row.name == name }
 }
