@@ -125,3 +125,11 @@ test "a line crosses an area only if it passes through it" {
   expect not Line { x1: 0, y1: 15, x2: 15, y2: 0 }.crosses(area)
   expect not Line { x1: 0, y1: 0, x2: 9, y2: 9 }.crosses(area)
 }
+
+test "the longest tie is labeled in full, with each name on a dot of its own" {
+  points = List.filled_by(200, i => {
+    Point { name: "Name {i}", liked: 1 + i % 20, recalled: 1 + i / 20, score: 1, is_winner: true }
+  })
+
+  expect_clear(dots(points, Axes(points, Area { ..frame, height: 400 })))
+}
