@@ -23,8 +23,13 @@ fn try_other_routes(outsider: TestClient, name: Str, id: Str) {
   try_invitation_routes(outsider, name)
   expect outsider.send(Server.organizing.extend(id, Clock.now() - 1h)) fails _
   expect outsider.send(Server.organizing.close(id, Seen.of(99))) fails _
+  expect outsider.send(Server.finals.open(id, Clock.now() + 1h, Seen.of([
+    "Albatross", "Puffin",
+  ]))) fails _
+  expect outsider.send(Server.finals.pick(id, "Albatross")) fails _
 
-  // Those two only work for an organizer during the vote, so the outsider holds one of their own.
+  // Extending and closing only work for an organizer during the vote, so the outsider holds one of
+  // their own.
   own = started_by(outsider, "Our band")
   for idea in ["Albatross", "Puffin"] { outsider.send(Server.ideas.suggest(own, idea)) }
   outsider.send(Server.organizing.open_voting(own, Clock.now() + 1h))
