@@ -37,6 +37,22 @@ fn try_other_routes(outsider: TestClient, name: Str, id: Str) {
   outsider.send(Server.organizing.close(own, Seen.of(0)))
 }
 
+// two_worlds also needs to see each outsider rule out, open a final and pick. This takes a day.
+fn hold_own_final(outsider: TestClient, name: Str) {
+  own = started_by(outsider, "Our shop")
+  friend = new_member(outsider, own, "rival-of-{name}")
+  ideas: List<Text> = ["Albatross", "Puffin"]
+  for idea in ideas + ["Tern"] { friend.send(Server.ideas.suggest(own, idea)) }
+  outsider.send(Server.organizing.open_voting(own, Clock.now() + 1h))
+  outsider.send(Server.voting.tick(own, ideas))
+  wait(24h)
+  outsider.send(Server.voting.recall(own, ideas))
+  outsider.send(Server.organizing.close(own, Seen.of(0)))
+  outsider.send(Server.rulings.rule_out(own, "Tern", "Taken"))
+  outsider.send(Server.finals.open(own, Clock.now() + 500h, Seen.of(ideas)))
+  outsider.send(Server.finals.pick(own, "Albatross"))
+}
+
 test "a voter who owes their recall can't tell what's on the list, even by guessing" {
   set_time_limit(5m)
 
@@ -47,6 +63,8 @@ test "a voter who owes their recall can't tell what's on the list, even by guess
     worlds => {
       Crew { id, ann, bo, .. } = crew_with_ideas()
       admin = signed_in("admin")
+      hold_own_final(ann, "ann")
+      hold_own_final(admin, "admin")
       _ = worlds.secretly_either(
         owner: bo,
         outsiders: [ann, admin],
@@ -83,6 +101,7 @@ test "before the close, nobody can tell who suggested which name" {
         bo.post_call(Server.ideas.suggest(id, "Auk"))
       },
     )
+    hold_own_final(ann, "ann")
     ann.send(Server.organizing.open_voting(id, Clock.now() + 48h))
     ann.send(Server.voting.tick(id, []))
     wait(24h)
@@ -103,6 +122,7 @@ test "before the close, even the organizer can't tell what a voter ticked or typ
       () => vote_for(bo, id, "Tide & Seek"),
     )
     ann.send(Server.voting.recall(id, []))
+    hold_own_final(ann, "ann")
     try_other_routes(ann, "ann", id)
   })
 }
@@ -158,7 +178,9 @@ test "after the close, nobody else can tell whose vote was which, or how it was 
     ann.send(Server.voting.recall(id, ["Albatross"]))
     wait(26h)
     expect scores_shown_to(ann, id) == [1, 1, 0, 0]
+    hold_own_final(ann, "ann")
     try_other_routes(ann, "ann", id)
+    hold_own_final(bo, "bo")
     try_other_routes(bo, "bo", id)
   })
 }
@@ -174,6 +196,7 @@ test "after the close, nobody else can tell what was in a vote that doesn't coun
       () => vote_in_vain(id, late: bo, liked: "Tide & Seek", author: cy, typed: "Red Herring"),
     )
     expect scores_shown_to(ann, id) == [0, 0, 0, 0]
+    hold_own_final(ann, "ann")
     try_other_routes(ann, "ann", id)
   })
 }
