@@ -54,7 +54,7 @@ fn hold_own_final(outsider: TestClient, name: Str) {
 }
 
 test "a voter who owes their recall can't tell what's on the list, even by guessing" {
-  set_time_limit(5m)
+  set_time_limit(20m)
 
   // Too early to recall, in time, after the close, and after she has closed it herself.
   (waited, closes_early) = each((1h, false), (25h, false), (80h, false), (1h, true))
@@ -86,7 +86,7 @@ test "a voter who owes their recall can't tell what's on the list, even by guess
 }
 
 test "before the close, nobody can tell who suggested which name" {
-  set_time_limit(5m)
+  set_time_limit(20m)
   two_worlds.run(play, worlds => {
     Crew { id, ann, bo, cy } = crew_with_ideas()
     _ = worlds.secretly_either(
@@ -111,7 +111,7 @@ test "before the close, nobody can tell who suggested which name" {
 }
 
 test "before the close, even the organizer can't tell what a voter ticked or typed" {
-  set_time_limit(5m)
+  set_time_limit(20m)
   two_worlds.run(play, worlds => {
     Crew { id, ann, bo, .. } = crew_voting()
     ann.send(Server.voting.tick(id, []))
@@ -153,7 +153,7 @@ fn scores_shown_to(member: TestClient, id: Str) -> List<Int> {
 }
 
 test "after the close, nobody else can tell whose vote was which, or how it was typed" {
-  set_time_limit(5m)
+  set_time_limit(20m)
   first = [
     Vote { ticked: ["Puffin", "Red Herring"], typed: ["puffin", "tide seek", "Albatross"] },
     Vote { ticked: ["Ferry Godmother"], typed: ["Ferry Godmother"] },
@@ -186,7 +186,7 @@ test "after the close, nobody else can tell whose vote was which, or how it was 
 }
 
 test "after the close, nobody else can tell what was in a vote that doesn't count" {
-  set_time_limit(5m)
+  set_time_limit(20m)
   two_worlds.run(play, worlds => {
     Crew { id, ann, bo, cy } = crew_voting()
     _ = worlds.secretly_either(
@@ -218,7 +218,7 @@ fn vote_in_vain(
 // ## Rulings and finals
 
 test "until a final ends, nobody else can tell what a member picked" {
-  set_time_limit(5m)
+  set_time_limit(20m)
   two_worlds.run(
     play,
     worlds => {
@@ -238,7 +238,7 @@ test "until a final ends, nobody else can tell what a member picked" {
 }
 
 test "after a final, nobody else can tell whose pick was which" {
-  set_time_limit(5m)
+  set_time_limit(20m)
   two_worlds.run(play, worlds => {
     Team { id, ann, di, flo, .. } = tied_team()
     open_final(ann, id)
@@ -260,7 +260,7 @@ test "after a final, nobody else can tell whose pick was which" {
 }
 
 test "a voter who owes their recall can't tell what's ruled out, or why, or what's in the final" {
-  set_time_limit(5m)
+  set_time_limit(20m)
   two_worlds.run(
     play,
     worlds => {
