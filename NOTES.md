@@ -1,11 +1,9 @@
 # Notes
 
 ## Open questions
-Neither the brief nor the ticket settles these. Each says what the app does until the owner decides otherwise.
+Neither the brief nor the ticket settles this. It says what the app does until the owner decides otherwise.
 
-- **What about someone who suggested every finalist?** They have nothing to pick, so they aren't told that it's their turn, or listed as yet to pick. They get both emails like anyone else.
-- **May a voter who owes their recall know that there's a final?** Yes, since they're emailed when it opens and when it ends. That tells them that there was a tie, but no name.
-- **What "decided" once a finalist is ruled out?** The winner is compared with the next finalist that's still in the running. If there's none, the page says that it's the only one left. The final's own card keeps what decided it at the time.
+- **What does a voter who owes their recall get in place of the line that says which name won?** Nothing, on their card or in their emails. The ticket gives the line to everyone, but rule 1 hides every name from them. "No winner" is left out too, since it can give away a ruling. Their card has the line once their recall is saved, and no email is sent again.
 
 ## Who may do what
 - **A visitor** can only sign in or create an account.
@@ -30,6 +28,7 @@ Neither the brief nor the ticket settles these. Each says what the app does unti
 13. I pick at most once in a final, never my own name, and nobody can see or change my pick. Nobody sees its totals until it has ended.
 14. A ruling is permanent. A final is never extended, canceled or reopened, its lot is drawn once, and no name is in two finals.
 15. A close or a final's end that's due gets saved without anyone acting, at the next start if the server was down. It then holds whatever the clock says, even if the clock was wrongly fast.
+16. The line on a contest's card or in an email never gives a different winner or tie from the contest's results at that moment, and never has a name that's ruled out.
 
 ## Other rules
 - A person may start 50 contests in any 24 hours, not counting those that they've deleted.
@@ -52,9 +51,18 @@ Neither the brief nor the ticket settles these. Each says what the app does unti
 - The leaders are the highest-scoring names that aren't ruled out, if they score at least 1. A sole leader wins, and with none there's no winner. Several share a rank, and are shown as tied until a final settles it.
 - The organizer may open a final among all the tied leaders, with a future deadline within a year, and can end it early. No name can be ruled out while it runs.
 - Everyone who was a member when it opened may pick one finalist, whether or not they voted. Later joiners only watch.
+- Someone who suggested every finalist has nothing to pick, so they aren't told that it's their turn, or listed as yet to pick. They get both emails like anyone else.
 - Until it ends, members see who has picked and their own pick. Afterwards they see each finalist's total, and earlier finals stay on show.
 - A final orders its finalists by most picks, then by "Recalled", then by lot. The first that isn't ruled out wins, and the page says what decided. If they're all ruled out, the next leaders may have their own final.
+- Once a finalist is ruled out, "what decided" compares the winner with the next finalist that's still in the running. If there's none, the page says that it's the only one left. The final's own card keeps what decided it at the time.
 - Those who were members when it opened are emailed then, and when it ends. If the first email can't be sent before the end, it's dropped. "Your contests" tells them when it's their turn.
+- A voter who owes their recall gets those emails too. That tells them that there was a tie, but no name.
+
+### The line that says which name won
+- In "Your contests", a closed contest's card has a line under its title: "The name that stuck: Puffin", "Tied: Ember, Lark" or "No winner". It follows rulings and finals, and a tie is shown until its final has ended.
+- Tied names are spelled and ordered as in the ranking. With more than three, the rest are counted, as in "Tied: Auk, Ember, Lark and 2 more".
+- The emails "The results are in" and "The final has ended" have the same line above the link, as things stand when each is sent. A winner's line is followed by "This can change if the name is ruled out." A ruling sends no email.
+- There's no line until the close is saved, so "The results are in" isn't sent before that.
 
 ### The results page
 - "2 of 3 voters" leaves out the name's authors.
