@@ -5,6 +5,7 @@ import ../share/limits { max_daily_contests }
 import ../share/schedule { Phase }
 import ./access { Seat }
 import ./account
+import ./headlines
 import ./state { Contest, Member, State }
 import ./turns { FinalTurn, Turn }
 
@@ -13,6 +14,7 @@ pub type Brief = state.Brief
 pub data Summary {
   key id: Text,
   title: Text,
+  headline: Text?,
   organizer: Text,
   member_count: Int,
   phase: Phase,
@@ -30,6 +32,7 @@ fn summary(db: State, seat: Seat, now: Moment) -> Summary {
   Summary {
     id: seat.contest_id,
     title: seat.contest.brief.title,
+    headline: headlines.of(db, seat)?.line,
     organizer: account.name_of(db, seat.contest.organizer_id),
     member_count: db.members.count_under(seat.contest_id),
     phase: seat.phase(now),

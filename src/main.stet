@@ -13,9 +13,11 @@ import server/http
 import server/private_rows
 import server/saved_state
 import ./access
+import ./contests
 import ./deadlines
 import ./decisions
 import ./finals
+import ./headlines
 import ./ideas
 import ./overview
 import ./people
@@ -38,11 +40,12 @@ claim never uses private_rows.read_as except [
   access.past_finals,
 ]
 
-// So a saved name or vote reaches just one query. Some mutations read names, to check a request.
+// So a saved name or vote reaches just one query, but for a headline. Some mutations read names, to check a request.
 claim never uses access.own_ideas except [overview.show, ideas.suggest]
 
 claim never uses access.list except [
   overview.show,
+  headlines.of,
   voting.tick,
   rulings.rule_out,
   finals.open,
@@ -53,8 +56,9 @@ claim never uses access.rulings except [decisions.of, rulings.rule_out]
 claim never uses access.finalists except [decisions.of, finals.pick]
 claim never uses access.own_ballot except [overview.show, results.of]
 claim never uses access.own_pick except [decisions.of]
-claim never uses results.of except [overview.show, finals.open]
-claim never uses decisions.of except [overview.show, finals.open]
+claim never uses results.of except [overview.show, finals.open, headlines.of]
+claim never uses decisions.of except [overview.show, finals.open, headlines.of]
+claim never uses headlines.of except [contests.mine]
 
 // Other people's ballots and picks go only to the functions that add them up.
 claim never uses access.counted_ballots except [results.of]

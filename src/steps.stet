@@ -1,4 +1,4 @@
-// What a member is shown for their turn. Every name that leaves the server leaves in a Step.
+// What a member is shown for their turn. A name only leaves the server in a Step or a Headline.
 import ./access { OwnIdea, Seat }
 import ./ballots { Recap }
 import ./decisions { Decision }

@@ -34,6 +34,7 @@ view HomeScreen() at "/" in Shell {
 view ContestCard(contest: Summary) {
   <li class="contest card">
     <h2><a href="/contests/{contest.id}">{contest.title}</a></h2>
+    if contest.headline is some(line) { <p class="headline">{line}</p> }
     <p class="muted">
       "Organized by {contest.organizer} · {contest.member_count.with_noun("member", "members")}"
     </p>

@@ -1,0 +1,24 @@
+// The line that says which name won, for a contest's card and its emails.
+import ./access { Seat }
+import ./decisions
+import ./results
+import ./state { State }
+import ./verdicts { Verdict }
+
+pub data Headline { line: Text, has_winner: Bool }
+
+// This is none until the close is saved, and for a voter who owes their recall.
+pub fn of(db: State, seat: Seat) -> Headline? {
+  access.check_has_results(db, seat) catch _ { return none }
+  verdict = decisions.of(db, seat, results.of(db, seat).ranking).verdict
+  Headline { line: line_for(verdict), has_winner: verdict is :won(_, _) }
+}
+
+fn line_for(verdict: Verdict) -> Text {
+  match verdict {
+    :no_winner => "No winner"
+    :won(name, _) => "The name that stuck: {name}"
+    :tied(names) if names.size <= 3 => "Tied: {names.join(", ")}"
+    :tied(names) => "Tied: {names[..3].join(", ")} and {names.size - 3} more"
+  }
+}

@@ -1,0 +1,168 @@
+import calls { Seen }
+import test_tabs { css }
+import server/scenarios { TestClient, becomes_true, kill, start, wait }
+import ./account { joined }
+import ./contests { Brief, started_by }
+import ./finals { end_final, open_final }
+import ./ideas
+import ./invitations { new_member }
+import ./main { play }
+import ./organizing { Crew, crew_voting }
+import ./rulings { Team, tied_team }
+import ./voting
+
+with scenarios
+
+expect line_for(:tied(["Auk", "Ember", "Lark"])) == "Tied: Auk, Ember, Lark"
+expect line_for(:tied(["Auk", "Ember", "Lark", "Tern"])) == "Tied: Auk, Ember, Lark and 1 more"
+
+pub data Club { id: Text, ann: TestClient, bo: TestClient, flo: TestClient }
+
+// A contest that Ann has yet to close, in which Puffin scores 3, Nimbus 2, and Ember and Lark 1
+// each. Flo didn't vote.
+pub fn club_after_votes() -> Club {
+  ann = joined("ann")
+  id = started_by(ann)
+  [bo, cy, di, flo] =
+    ["bo", "cy", "di", "flo"].map(name => new_member(ann, id, name)) else panic("there are four")
+  voters = [ann, bo, cy, di]
+  for i, name in ["Puffin", "Nimbus", "Ember", "Lark"] {
+    voters[i].send(Server.ideas.suggest(id, name))
+  }
+
+  votes: List<List<Text>> = [
+    ["Nimbus", "Ember"],
+    ["Puffin", "Lark"],
+    ["Puffin", "Nimbus"],
+    ["Puffin"],
+  ]
+  ann.send(Server.organizing.open_voting(id, Clock.now() + 2h))
+  for i, voter in voters { voter.send(Server.voting.tick(id, votes[i])) }
+  wait(24h)
+  for i, voter in voters { voter.send(Server.voting.recall(id, votes[i])) }
+  Club { id, ann, bo, flo }
+}
+
+// Ann suggests these and closes the contest once Bo, the only voter, has ticked and recalled them
+// all.
+pub fn close_with_tie(ann: TestClient, names: List<Text>) -> (Text, TestClient) {
+  id = ann.send(Server.contests.start(Brief { title: "Our boat", description: "", ideas_each: 5 }))
+  bo = new_member(ann, id, "bo")
+  for name in names { ann.send(Server.ideas.suggest(id, name)) }
+  ann.send(Server.organizing.open_voting(id, Clock.now() + 2h))
+  bo.send(Server.voting.tick(id, names))
+  wait(24h)
+  bo.send(Server.voting.recall(id, names))
+  ann.send(Server.organizing.close(id, Seen.of(0)))
+  (id, bo)
+}
+
+pub fn rule_out(organizer: TestClient, id: Str, name: Str) {
+  organizer.send(Server.rulings.rule_out(id, name, "Taken"))
+}
+
+// The lines and badges on their cards, from the top.
+fn cards(member: TestClient) -> List<Text> {
+  tab = member.open_tab("/")
+  shown = tab.texts(css(".contest h2 + .headline, .contest .badge"))
+  tab.close()
+  shown
+}
+
+test "a card says which name won once the contest closes, and follows rulings and a final"
+    with test_tabs {
+  play(() => {
+    Club { id, ann, bo, flo } = club_after_votes()
+    expect cards(bo) == ["Waiting for the close"]
+    ann.send(Server.organizing.close(id, Seen.of(0)))
+    for member in [bo, flo] {
+      expect cards(member) == ["The name that stuck: Puffin", "The results are in"]
+    }
+
+    rule_out(ann, id, "Puffin")
+    expect cards(bo) == ["The name that stuck: Nimbus", "The results are in"]
+    rule_out(ann, id, "Nimbus")
+    expect cards(bo) == ["Tied: Ember, Lark", "The results are in"]
+
+    open_final(ann, id)
+    expect cards(bo) == ["Tied: Ember, Lark", "Your turn to pick"]
+    bo.send(Server.finals.pick(id, "Lark"))
+    expect cards(bo) == ["Tied: Ember, Lark", "Waiting for the final to end"]
+    end_final(ann, id)
+    expect cards(bo) == ["The name that stuck: Lark", "The results are in"]
+
+    rule_out(ann, id, "Lark")
+    expect cards(bo) == ["The name that stuck: Ember", "The results are in"]
+    rule_out(ann, id, "Ember")
+    expect cards(bo) == ["No winner", "The results are in"]
+    kill()
+    start([])
+    expect cards(bo) == ["No winner", "The results are in"]
+  })
+}
+
+test "a card gives three tied names and counts the rest, and no other card gets them"
+    with test_tabs {
+  play(() => {
+    ann = joined("ann")
+    (id, bo) = close_with_tie(ann, ["Tern", "Puffin", "Lark", "Ember", "Auk"])
+    expect cards(bo) == ["Tied: Auk, Ember, Lark and 2 more", "The results are in"]
+    for name in ["Auk", "Ember"] { rule_out(ann, id, name) }
+    _ = started_by(bo, "Our band")
+    expect cards(bo) == ["Open for your ideas", "Tied: Lark, Puffin, Tern", "The results are in"]
+  })
+}
+
+test "an open card says that there's no winner when a contest with no votes reaches its deadline"
+    with test_tabs {
+  play(() => {
+    Crew { bo, .. } = crew_voting()
+    wait(50h - 1m)
+    tab = bo.open_tab("/")
+    expect tab.count(css(".headline")) == 0
+    wait(2m)
+    expect tab.texts(css(".headline")) == ["No winner"]
+  })
+}
+
+test "a card spells a name as the ranking does, and not as it was recalled" with test_tabs {
+  play(() => {
+    Crew { id, ann, cy, .. } = crew_voting()
+    ann.send(Server.voting.tick(id, ["Red Herring"]))
+    wait(24h)
+    ann.send(Server.voting.recall(id, ["REDHERRING"]))
+    ann.send(Server.organizing.close(id, Seen.of(0)))
+    expect cards(cy)[0] == "The name that stuck: Red Herring"
+  })
+}
+
+test "a voter who owes his recall has no line on his card until it's saved" with test_tabs {
+  (ruled_out, line) =
+    each((0, "Tied: Nimbus, Puffin"), (1, "The name that stuck: Nimbus"), (4, "No winner"))
+
+  play(() => {
+    Team { id, ann, ed, .. } = tied_team()
+    names = ["Puffin", "Nimbus", "Ember", "Lark"]
+    for name in names[..ruled_out] { rule_out(ann, id, name) }
+    tab = ed.open_tab("/")
+    expect tab.is_visible("Your turn to recall") and tab.count(css(".headline")) == 0
+    expect not names.any(name => tab.received_text().contains(name))
+    ed.send(Server.voting.recall(id, []))
+    expect becomes_true(5s, () => tab.texts(css(".headline")) == [line])
+  })
+}
+
+test "on a phone, the widest names wrap inside their card" with test_tabs {
+  play(() => {
+    names = ["M", "W", "Ж"].map(letter => letter.repeat(40))
+    (_, bo) = close_with_tie(joined("ann"), names)
+    tab = bo.open_tab("/")
+    tab.resize(390, 800)
+    expect tab.texts(css(".headline")) == ["Tied: {names.join(", ")}"]
+    (card, line) = (tab.bounding_box(css(".contest")), tab.bounding_box(css(".headline")))
+    expect card.x < line.x and line.x + line.width < card.x + card.width
+    for part in [".headline", ".contest", "html"] {
+      expect not tab.overflows_horizontally(css(part))
+    }
+  })
+}
