@@ -34,12 +34,15 @@ fn about_to_end() -> Team {
   team
 }
 
-test "a close is saved whatever fails as it comes due" {
+test "a close is saved and announced with its result whatever fails as it comes due" {
   set_time_limit(5m)
   play(() => {
     Crew { id, ann, .. } = about_to_close()
+    since = checkpoint()
     simulate(() => wait(3s))
     expect becomes_true(2m, () => has_results(ann, id))
+    expect becomes_true(30m, () => not since.outgoing_calls("MAIL cy@example.com").is_empty())
+    expect since.outgoing_calls("MAIL cy@example.com").all(email => email.contains("No winner"))
   })
 }
 

@@ -9,9 +9,13 @@ pub data Headline { line: Text, has_winner: Bool }
 
 // This is none until the close is saved, and for a voter who owes their recall.
 pub fn of(db: State, seat: Seat) -> Headline? {
-  access.check_has_results(db, seat) catch _ { return none }
-  verdict = decisions.of(db, seat, results.of(db, seat).ranking).verdict
+  verdict = verdict_for(db, seat) catch _ { return none }
   Headline { line: line_for(verdict), has_winner: verdict is :won(_, _) }
+}
+
+fn verdict_for(db: State, seat: Seat) -> Verdict {
+  access.check_has_results(db, seat)
+  decisions.of(db, seat, results.of(db, seat).ranking).verdict
 }
 
 fn line_for(verdict: Verdict) -> Text {

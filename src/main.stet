@@ -22,6 +22,7 @@ import ./ideas
 import ./overview
 import ./people
 import ./privacy
+import ./reminders
 import ./results
 import ./routes
 import ./rulings
@@ -58,7 +59,7 @@ claim never uses access.own_ballot except [overview.show, results.of]
 claim never uses access.own_pick except [decisions.of]
 claim never uses results.of except [overview.show, finals.open, headlines.of]
 claim never uses decisions.of except [overview.show, finals.open, headlines.of]
-claim never uses headlines.of except [contests.mine]
+claim never uses headlines.of except [contests.mine, reminders.headline_for]
 
 // Other people's ballots and picks go only to the functions that add them up.
 claim never uses access.counted_ballots except [results.of]

@@ -1,11 +1,13 @@
-// Emails that tell a member when it's their turn, since a vote only counts if they come back. These
-// never have any of the names in them.
+// Emails that tell a member when it's their turn, since a vote only counts if they come back. The
+// only names in them are those in a headline.
 import error
 import json { Json }
 import smtp
 import server/backend { Tx }
 import server/jobs
 import server/mail
+import ./access
+import ./headlines { Headline }
 import ./mail_settings { Mailer }
 import ./state { FinalKey, MemberKey, Reminder, State, database }
 import ./turns { Turn }
@@ -61,8 +63,14 @@ fn send(mailer: Mailer, site_url: Href, ids: Str) {
   contest = db.contests.get(contest_id) else return
   now = Clock.now()
   turn = turns.turn_of(db, (contest_id, user_id), contest.schedule, now)
-  subject = subject_for(turn, contest.schedule.phase(now) is :closed) else return
-  deliver(mailer, site_url, (contest_id, user_id), contest.brief.title, subject)
+  is_closed = contest.schedule.phase(now) is :closed
+  subject = subject_for(turn, is_closed) else return
+
+  // The close comes due with its reminders, and there's no winner to name until it's saved.
+  if is_closed and contest.schedule is not :closed(_) { fail jobs.again_in(5s) }
+
+  member = (contest_id, user_id)
+  deliver(mailer, site_url, member, contest.brief.title, subject, headline_for(db, member))
 }
 
 // ## Finals
@@ -105,10 +113,24 @@ fn announce(mailer: Mailer, site_url: Href, email: FinalEmail) {
   subject = if email.has_ended { "The final has ended" } else { "The final is open" }
   owes_recall = turns.turn_of(db, member, contest.schedule, Clock.now()) is :wait(_) | :recall
   note = if owes_recall { " You'll see the final once you've saved your recall." } else { "" }
-  deliver(mailer, site_url, member, contest.brief.title, subject, note: note)
+  headline = if email.has_ended { headline_for(db, member) } else { none }
+  deliver(mailer, site_url, member, contest.brief.title, subject, headline, note: note)
 }
 
 // ## Sending
+
+fn headline_for(db: State, member: MemberKey) -> Headline? {
+  seat = access.seat(db, member.1, member.0) catch _ {
+    panic("nobody leaves once the voting opens")
+  }
+
+  headlines.of(db, seat)
+}
+
+fn paragraph_for(headline: Headline?) -> Text {
+  Headline { line, has_winner } = headline else return ""
+  if has_winner { "{line}\nThis can change if the name is ruled out.\n\n" } else { "{line}\n\n" }
+}
 
 // If this fails, the job is tried again later.
 fn deliver(
@@ -117,6 +139,7 @@ fn deliver(
   to: MemberKey,
   title: Str,
   subject: Str,
+  headline: Headline?,
   note: Str = "",
 ) {
   (contest_id, user_id) = to
@@ -130,7 +153,7 @@ fn deliver(
     sender: smtp.Mailbox { name: "The Name That Sticks", address: mailer.sender },
     to: [smtp.Mailbox { name: "", address }],
     subject,
-    text: "You're helping to name “{title}”.{note}\n\n{link}\n",
+    text: "You're helping to name “{title}”.{note}\n\n{paragraph_for(headline)}{link}\n",
   }
 
   with mail.Transport = mailer.relay { jobs.require_sent(mail.try_send("", message)) }

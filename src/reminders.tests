@@ -1,6 +1,8 @@
 import calls { Seen }
 import server/scenarios { Checkpoint, checkpoint, kill, set_peer, start, wait }
+import ./account { joined }
 import ./finals { end_final, open_final }
+import ./headlines { Club, close_with_tie, club_after_votes, rule_out }
 import ./invitations { new_member }
 import ./main { play }
 import ./organizing { Crew, crew_voting, crew_with_ideas }
@@ -12,6 +14,24 @@ with scenarios
 fn subjects(since: Checkpoint, name: Str) -> List<Text> {
   emails = since.outgoing_calls("MAIL {name}@example.com").map(email => email.text).join("\n")
   emails.lines().filter_map(line => line.strip_prefix("Subject: ").map(subject => Text(subject)))
+}
+
+fn bodies(since: Checkpoint, name: Str) -> List<Text> {
+  since.outgoing_calls("MAIL {name}@example.com").map(email => email.body.lines().join("\n"))
+}
+
+// What an email should say, with this paragraph above its link.
+fn body(id: Str, paragraph: Str = "", note: Str = "") -> Text {
+  parts: List<Text> = [
+    "You're helping to name “Our boat”.{note}",
+    paragraph,
+    "https://app.example/contests/{id}",
+  ]
+  parts.filter(part => not part.is_empty()).join("\n\n")
+}
+
+fn won_by(name: Str) -> Text {
+  "The name that stuck: {name}\nThis can change if the name is ruled out."
 }
 
 test "a voter is emailed when the voting opens, when their day is up, and at the close" {
@@ -31,10 +51,8 @@ test "a voter is emailed when the voting opens, when their day is up, and at the
     expect subjects(since, "bo")
       == ["The voting is open", "Which names do you remember?", "The results are in"]
     expect subjects(since, "cy") == ["The voting is open", "The results are in"]
-    for email in since.outgoing_calls("MAIL bo@example.com") {
-      expect email.body.lines()
-        == ["You're helping to name “Our boat”.", "", "https://app.example/contests/{id}"]
-    }
+    expect bodies(since, "bo") == [body(id), body(id), body(id)]
+    expect bodies(since, "cy") == [body(id), body(id, "No winner")]
   })
 }
 
@@ -75,7 +93,7 @@ test "someone who joins during the vote hears of the results too" {
   })
 }
 
-test "those who may pick are emailed when a final opens and when it ends, and told no name" {
+test "those who may pick are emailed when a final opens and when it ends, and only then told a name" {
   ends_early = each(false, true)
   play(() => {
     Team { id, ann, bo, .. } = tied_team()
@@ -96,10 +114,11 @@ test "those who may pick are emailed when a final opens and when it ends, and to
     expect not subjects(since, "gus").any(subject => subject.contains("final"))
     for name in team {
       expect subjects(since, name) == ["The final is open", "The final has ended"]
-      note = if name == "ed" { " You'll see the final once you've saved your recall." } else { "" }
-      for email in since.outgoing_calls("MAIL {name}@example.com") {
-        expect email.body.lines()
-          == ["You're helping to name “Our boat”.{note}", "", "https://app.example/contests/{id}"]
+      if name == "ed" {
+        nameless = body(id, note: " You'll see the final once you've saved your recall.")
+        expect bodies(since, name) == [nameless, nameless]
+      } else {
+        expect bodies(since, name) == [body(id), body(id, won_by("Puffin"))]
       }
     }
   })
@@ -116,5 +135,112 @@ test "nobody is asked to a final that ended while the mail was down" {
     set_peer("smtp", :ok)
     wait(1h)
     expect subjects(since, "bo") == ["The final has ended"]
+  })
+}
+
+// ## Which name won
+
+test "the emails say which name won at the close and after a final, and a ruling sends none" {
+  play(() => {
+    Club { id, ann, bo, .. } = club_after_votes()
+    wait(1m)
+    closing = checkpoint()
+    ann.send(Server.organizing.close(id, Seen.of(0)))
+    wait(1m)
+    for name in ["Puffin", "Nimbus"] { rule_out(ann, id, name) }
+    wait(1h)
+    for name in ["bo", "flo"] {
+      expect subjects(closing, name) == ["The results are in"]
+      expect bodies(closing, name) == [body(id, won_by("Puffin"))]
+    }
+
+    opening = checkpoint()
+    open_final(ann, id)
+    bo.send(Server.finals.pick(id, "Lark"))
+    wait(1m)
+    end_final(ann, id)
+    wait(1m)
+    expect subjects(opening, "bo") == ["The final is open", "The final has ended"]
+    expect bodies(opening, "bo") == [body(id), body(id, won_by("Lark"))]
+  })
+}
+
+test "an email that was held up doesn't name a winner that has since been ruled out" {
+  play(() => {
+    Club { id, ann, .. } = club_after_votes()
+    wait(1m)
+    set_peer("smtp", :down)
+    ann.send(Server.organizing.close(id, Seen.of(0)))
+    wait(1m)
+    rule_out(ann, id, "Puffin")
+    since = checkpoint()
+    set_peer("smtp", :ok)
+    wait(1h)
+    expect subjects(since, "bo") == ["The results are in"]
+    expect bodies(since, "bo") == [body(id, won_by("Nimbus"))]
+  })
+}
+
+test "an email about a final's end that was held up gives the tie that has since come to lead" {
+  play(() => {
+    Team { id, ann, .. } = tied_team()
+    open_final(ann, id)
+    wait(1m)
+    set_peer("smtp", :down)
+    end_final(ann, id)
+    wait(1m)
+    for name in ["Puffin", "Nimbus"] { rule_out(ann, id, name) }
+    since = checkpoint()
+    set_peer("smtp", :ok)
+    wait(1h)
+    expect subjects(since, "bo") == ["The final has ended"]
+    expect bodies(since, "bo") == [body(id, "Tied: Ember, Lark")]
+  })
+}
+
+test "an email about a tie has no sentence about ruling out" {
+  play(() => {
+    since = checkpoint()
+    (id, _) = close_with_tie(joined("ann"), ["Tern", "Puffin", "Lark", "Ember", "Auk"])
+    wait(1m)
+    expect subjects(since, "bo").last() == "The results are in"
+    expect bodies(since, "bo").last() == body(id, "Tied: Auk, Ember, Lark and 2 more")
+  })
+}
+
+test "a leader with odd characters in its name doesn't stop the email" {
+  name = each("A\u{0}B", "A\rB", "A\r\n.\r\nB", "Ж🐦=3D\u{202e}B")
+  play(() => {
+    since = checkpoint()
+    _ = close_with_tie(joined("ann"), [name, "Tern"])
+    wait(1m)
+    expect bodies(since, "bo").last() is some(text) and text.contains("B") and text.contains("Tern")
+  })
+}
+
+test "a voter who owes his recall is told that the results are in, but not what they are" {
+  play(() => {
+    since = checkpoint()
+    Team { id, .. } = tied_team()
+    wait(1m)
+    for name in ["ed", "flo"] { expect subjects(since, name).last() == "The results are in" }
+    expect bodies(since, "ed").last() == body(id)
+    expect bodies(since, "flo").last() == body(id, "Tied: Nimbus, Puffin")
+  })
+}
+
+test "an email that's sent as the server comes back after the deadline waits for the close" {
+  play(() => {
+    Crew { id, ann, .. } = crew_with_ideas()
+    set_peer("smtp", :down)
+    ann.send(Server.organizing.open_voting(id, Clock.now() + 2h))
+    wait(1m)
+    kill()
+    since = checkpoint()
+    set_peer("smtp", :ok)
+    wait(51h)
+    start([])
+    wait(1m)
+    expect Set.of(bodies(since, "cy")) == Set.of([body(id, "No winner")])
   })
 }
