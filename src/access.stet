@@ -8,6 +8,7 @@ import ./ballots { Ballot }
 import ./decisions
 import ./entries { Entry, Suggestion }
 import ./facts
+import ./scoring { Standing }
 import ./state { Contest, Final, FinalKey, Idea, IdeaKey, MemberKey, PickKey, State }
 import ./turns { FinalTurn, Turn }
 import ./verdicts { RuledOut }
@@ -206,16 +207,22 @@ pub fn counted_ballots(db: State, seat: Seat) -> List<Ballot> {
     fail calls.forbidden("The votes are hidden until the close.")
   }
 
-  recallers = db.recalls.all().under(seat.contest_id).keys()
+  ballots_in(db, seat.contest_id)
+}
+
+fn ballots_in(db: State, contest_id: Str) -> List<Ballot> {
+  claim facts.are_counted_ballots(db, contest_id, result)
+
+  recallers = db.recalls.all().under(contest_id).keys()
   in_time = recallers.filter(key => db.ticks.has(key) and db.recalls.get(key)?.is_in_time == true)
 
   // These are the counted voters, since both lists are in key order and have the same members.
-  spec voters = facts.counted_voters(db, seat.contest_id)
+  spec voters = facts.counted_voters(db, contest_id)
   prove recallers.strictly_sorted((a, b) => a < b)
   prove db.recalls.entries().map(row => row.0).strictly_sorted((a, b) => a < b)
   prove in_time.strictly_sorted((a, b) => a < b)
   prove voters.strictly_sorted((a, b) => a < b)
-  prove every it in recallers { it.0 == seat.contest_id and db.recalls.has(it) }
+  prove every it in recallers { it.0 == contest_id and db.recalls.has(it) }
   prove every it in recallers {
     any row in db.recalls.entries() { row.0 == it }
   }
@@ -233,6 +240,25 @@ fn ballot_at(db: State, key: MemberKey) -> Ballot? {
 
   (ticks, recall) = (try db.ticks.get(key), try db.recalls.get(key))
   Ballot(key.1, unseal(ticks.liked).names, unseal(recall.typed).names)
+}
+
+// The ranking that was kept, or else a fresh one.
+pub fn standings(db: State, seat: Seat) -> List<Standing> {
+  check_has_results(db, seat)
+  if db.counts.get(seat.contest_id) is some(kept) {
+    unseal(kept)
+  } else {
+    count(db, seat.contest_id)
+  }
+}
+
+// Its owner is the contest, so no member can be mistaken for that.
+pub fn sealed_count(db: State, contest_id: Str) -> Private<List<Standing>> {
+  Private(contest_id, count(db, contest_id))
+}
+
+fn count(db: State, contest_id: Str) -> List<Standing> {
+  scoring.standings(entries.merge(suggestions(db.ideas, contest_id)), ballots_in(db, contest_id))
 }
 
 // ## Settling on a name

@@ -14,8 +14,8 @@ pub fn of(db: State, seat: Seat) -> Headline? {
 }
 
 fn verdict_for(db: State, seat: Seat) -> Verdict {
-  access.check_has_results(db, seat)
-  decisions.of(db, seat, results.of(db, seat).ranking).verdict
+  ranking = access.standings(db, seat).map(standing => results.row_for(db, standing))
+  decisions.of(db, seat, ranking).verdict
 }
 
 fn line_for(verdict: Verdict) -> Text {

@@ -14,6 +14,7 @@ import server/private_rows
 import server/saved_state
 import ./access
 import ./contests
+import ./counts
 import ./deadlines
 import ./decisions
 import ./finals
@@ -35,13 +36,16 @@ claim never uses private_rows.read_as except [
   access.list,
   access.own_ballot,
   access.counted_ballots,
+  access.standings,
+  access.sealed_count,
   access.rulings,
   access.finalists,
   access.own_pick,
   access.past_finals,
 ]
 
-// So a saved name or vote reaches just one query, but for a headline. Some mutations read names, to check a request.
+// So a saved name or vote reaches just one query, but for a headline. Some mutations read names, to
+// check a request.
 claim never uses access.own_ideas except [overview.show, ideas.suggest]
 
 claim never uses access.list except [
@@ -57,12 +61,14 @@ claim never uses access.rulings except [decisions.of, rulings.rule_out]
 claim never uses access.finalists except [decisions.of, finals.pick]
 claim never uses access.own_ballot except [overview.show, results.of]
 claim never uses access.own_pick except [decisions.of]
-claim never uses results.of except [overview.show, finals.open, headlines.of]
+claim never uses results.of except [overview.show, finals.open]
 claim never uses decisions.of except [overview.show, finals.open, headlines.of]
+claim never uses access.standings except [headlines.of]
 claim never uses headlines.of except [contests.mine, reminders.headline_for]
 
 // Other people's ballots and picks go only to the functions that add them up.
 claim never uses access.counted_ballots except [results.of]
+claim never uses access.sealed_count except [counts.keep]
 claim never uses access.past_finals except [decisions.of]
 
 fn main() {

@@ -54,7 +54,7 @@ pub fn of(db: State, seat: Seat) -> Results {
   }
 }
 
-fn row_for(db: State, standing: Standing) -> RankedName {
+pub fn row_for(db: State, standing: Standing) -> RankedName {
   claim is_row_for(db, result, standing)
 
   RankedName {

@@ -4,6 +4,7 @@ import server/http
 import ./account
 import ./account_mail
 import ./contests
+import ./counts
 import ./finals
 import ./ideas
 import ./invitations
@@ -41,6 +42,7 @@ pub fn add(edit router: backend.Router) {
   backend.add_sign_out(edit router, database)
   router.background(() => account_mail.send_codes(database))
   router.background(() => account_mail.send_links(database))
+  router.background(() => counts.keep_when_closed())
   router.background(() => finals.announce_when_ended())
   router.background(() => finals.end_when_due())
   router.background(() => organizing.close_when_due())

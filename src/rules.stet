@@ -150,6 +150,12 @@ pub fn picks_are_final(before: State, after: State, user_id: Str, now: Moment) -
   })
 }
 
+pub fn counts_follow_the_close(before: State, after: State) -> Bool {
+  after.counts.all_changes(before.counts, (contest_id, _, _) => {
+    before.contests.get(contest_id)?.schedule is some(:closed(_))
+  })
+}
+
 fn has_running_final(db: State, contest_id: Str) -> Bool {
   db.finals.find(it => it.running_in, contest_id) is not none
 }

@@ -321,3 +321,9 @@ test "a pick can't be replaced or removed" {
   expect not allows(picked, each("di", "ann"), db => add_pick(edit db, "di", name: "Tern"))
   expect not allows(picked, each("di", "ann"), db => db.picks.remove(("boat", "final", "di")))
 }
+
+test "a count is only kept for a contest that has closed" {
+  expect allows(after_close(), "", db => db.counts.put("boat", Private("boat", [])))
+  expect not allows(voting(), "", at: 149h, db => db.counts.put("boat", Private("boat", [])))
+  expect not allows(after_close(), "", db => db.counts.put("band", Private("band", [])))
+}

@@ -8,6 +8,7 @@ import ../share/limits { max_ideas_each, max_name_length, max_reason_length }
 import ../share/schedule { Schedule }
 import ./roles { Role }
 import ./rules
+import ./scoring { Standing }
 
 // A form shows the message that follows each `where`.
 pub type UserName = Text
@@ -38,7 +39,11 @@ pub data Contest {
   schedule: Schedule = :gathering,
 }
 
-pub data ContestIndexes { invitation_code: store.Index<Text>, closes: store.Due }
+pub data ContestIndexes {
+  invitation_code: store.Index<Text>,
+  closes: store.Due,
+  closed: store.Index<Moment>,
+}
 
 pub ContestIndexes is store.Indexes<Text, Contest> {
   fn add_keys(edit self, _id: Text, contest: Contest) {
@@ -46,6 +51,7 @@ pub ContestIndexes is store.Indexes<Text, Contest> {
 
     @invitation_code.add_unique(contest.invitation_code)
     if contest.schedule is :voting(_) { @closes.add(contest.schedule.closes_at()) }
+    if contest.schedule is :closed(at) { @closed.add(at) }
   }
 }
 
@@ -143,6 +149,9 @@ pub type State {
   pub rulings: store.Table<RulingKey, Private<Ruling>> = store.Table(),
   pub finals: store.Table<FinalKey, Final, store.InMemory, FinalIndexes> = store.Table(),
   pub picks: store.Table<PickKey, Private<Pick>> = store.Table(),
+
+  // By contest id. These aren't saved, so none outlives the release whose matching it counted by.
+  pub counts: store.Table<Text, Private<List<Standing>>, store.Unsaved> = store.Table(),
 }
 
 pub State is store.Tables
@@ -179,6 +188,7 @@ pub State is saved_state.Stored {
       rulings: _,
       finals: _,
       picks: _,
+      counts: _,
     } = after
 
     tx.guard_rule(
@@ -252,5 +262,11 @@ pub State is saved_state.Stored {
       rules.picks_are_final(before, after, tx.user_id, tx.now),
     )
     proved require kept_picks
+
+    kept_counts = tx.keeps_rule(
+      "a count is only kept for a contest that has closed",
+      rules.counts_follow_the_close(before, after),
+    )
+    proved require kept_counts
   }
 }
