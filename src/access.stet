@@ -1,10 +1,13 @@
 // Who may do what. Queries and mutations get their rows from these functions, and don't test the
 // user themselves.
+part proofs/access
+
 import calls
 import server/private_rows { Private }
 import server/store
 import ../share/schedule { Phase, forgetting_time }
 import ./ballots { Ballot }
+import ./counts
 import ./decisions
 import ./entries { Entry, Suggestion }
 import ./facts
@@ -176,8 +179,23 @@ fn suggestions(ideas: store.Table<IdeaKey, Private<Idea>>, contest_id: Str) -> L
     }
   }
 
-  rows = ideas.all().under(contest_id).to_list().sorted_by(((key, _)) => key.2)
-  rows.map(((key, idea)) => Suggestion { name: unseal(idea).name, author_id: key.1 })
+  claim idea_rows(ideas, contest_id) returns _
+    and result == oldest_first(idea_rows(ideas, contest_id))
+
+  oldest_first(idea_rows(ideas, contest_id))
+}
+
+fn idea_rows(
+  ideas: store.Table<IdeaKey, Private<Idea>>,
+  contest_id: Str,
+) -> List<(IdeaKey, Private<Idea>)> {
+  ideas.all().under(contest_id).to_list()
+}
+
+fn oldest_first(rows: [(IdeaKey, Private<Idea>)]) -> List<Suggestion> {
+  rows
+    .sorted_by(((key, _)) => key.2)
+    .map(((key, idea)) => Suggestion { name: unseal(idea).name, author_id: key.1 })
 }
 
 fn check_may_see_list(db: State, seat: Seat) {
@@ -212,6 +230,7 @@ pub fn counted_ballots(db: State, seat: Seat) -> List<Ballot> {
 
 fn ballots_in(db: State, contest_id: Str) -> List<Ballot> {
   claim facts.are_counted_ballots(db, contest_id, result)
+  claim every i, voter in facts.counted_voters(db, contest_id) { ballot_at(db, voter) == result[i] }
 
   recallers = db.recalls.all().under(contest_id).keys()
   in_time = recallers.filter(key => db.ticks.has(key) and db.recalls.get(key)?.is_in_time == true)
@@ -244,21 +263,37 @@ fn ballot_at(db: State, key: MemberKey) -> Ballot? {
 
 // The ranking that was kept, or else a fresh one.
 pub fn standings(db: State, seat: Seat) -> List<Standing> {
+  claim fails == (owes_recall(db, seat) or seat.contest.schedule is not :closed(_))
+  claim if succeeds and counts.are_current(db) { is_count_of(db, seat.contest_id, result) }
+
   check_has_results(db, seat)
-  if db.counts.get(seat.contest_id) is some(kept) {
-    unseal(kept)
-  } else {
-    count(db, seat.contest_id)
-  }
+  unseal(db.counts.get(seat.contest_id) else sealed_count(db, seat.contest_id))
 }
 
 // Its owner is the contest, so no member can be mistaken for that.
 pub fn sealed_count(db: State, contest_id: Str) -> Private<List<Standing>> {
-  Private(contest_id, count(db, contest_id))
+  claim facts.inside(result) is some(it) and is_count_of(db, contest_id, it)
+
+  fresh = count(db, contest_id)
+  prove was_counted_in(db, db, contest_id, fresh)
+  Private(contest_id, fresh)
 }
 
 fn count(db: State, contest_id: Str) -> List<Standing> {
   scoring.standings(entries.merge(suggestions(db.ideas, contest_id)), ballots_in(db, contest_id))
+}
+
+// Whether it was counted from the names and votes that the contest has now.
+pub spec fn is_count_of(db: State, contest_id: Str, kept: [Standing]) -> Bool {
+  opaque
+
+  any earlier: State { was_counted_in(earlier, db, contest_id, kept) }
+}
+
+spec fn was_counted_in(earlier: State, db: State, contest_id: Str, kept: [Standing]) -> Bool {
+  facts.have_same_votes(earlier, db, contest_id)
+    and count(earlier, contest_id) returns _
+    and count(earlier, contest_id) == kept
 }
 
 // ## Settling on a name

@@ -24,6 +24,15 @@ pub data Summary {
 }
 
 export query mine(user: User, now: Now, db: State) -> List<Summary> {
+  // Each card has its own contest's headline, as this member may see it.
+  claim if succeeds {
+    every card in result {
+      if access.seat(db, user.id, card.id) returns seat {
+        card.headline == headlines.of(db, seat)?.line
+      }
+    }
+  }
+
   access.seats(db, user.id).map(seat => summary(db, seat, now))
 }
 

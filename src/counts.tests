@@ -1,7 +1,6 @@
 import runtime
 import system
 import tasks
-import server/private_rows { Private }
 import server/saved_state
 import server/scenarios { TestClient, kill, start, wait }
 import ./contests { started_by }
@@ -10,7 +9,7 @@ import ./organizing { Crew, crew_voting }
 import ./rulings { Team, tied_team }
 import ./entries { Entry }
 import ./headlines
-import ./scoring { Standing, Tally }
+import ./scoring { Tally }
 import ./state { Brief, Contest, Member }
 import ../share/schedule { Schedule }
 import ./voting

@@ -84,7 +84,7 @@ fn counted(ranking: [RankedName], finals: [PastFinal]) -> List<EndedFinal> {
 
 // ## What a decision has to be
 
-spec fn is_withheld(db: State, seat: Seat) -> Bool {
+pub spec fn is_withheld(db: State, seat: Seat) -> Bool {
   seat.contest.schedule is not :closed(_)
     or (db.ticks.has(seat.key()) and not db.recalls.has(seat.key()))
 }

@@ -4,7 +4,7 @@ import server/private_rows { Private }
 import ./ballots { Ballot }
 import ./entries { Entry }
 import ./matching
-import ./state { Answer, Final, FinalKey, MemberKey, State }
+import ./state { Answer, Final, FinalKey, IdeaKey, MemberKey, Recall, State }
 
 pub spec fn inside<T: Copy + Owned>(row: Private<T>) -> T? {
   row.read(private_rows.read_as(row.owner))
@@ -104,6 +104,24 @@ pub spec fn counted_voters(db: State, contest_id: Str) -> List<MemberKey> {
 pub spec fn are_counted_ballots(db: State, contest_id: Str, cast: [Ballot]) -> Bool {
   voters = counted_voters(db, contest_id)
   cast.size == voters.size and every i, ballot in cast { is_saved_ballot(db, voters[i], ballot) }
+}
+
+// Whether two states agree on this contest's names and ticks, and on the recalls that count.
+pub spec fn have_same_votes(a: State, b: State, contest_id: Str) -> Bool {
+  has_same_ideas = every key: IdeaKey {
+    if key.0 == contest_id { identical(a.ideas.row(key), b.ideas.row(key)) }
+  }
+
+  has_same_ideas and every voter: MemberKey {
+    if voter.0 == contest_id {
+      identical(a.ticks.row(voter), b.ticks.row(voter))
+        and identical(timely_recall(a, voter), timely_recall(b, voter))
+    }
+  }
+}
+
+spec fn timely_recall(db: State, voter: MemberKey) -> Recall? {
+  if db.recalls.row(voter)?.is_in_time == true { db.recalls.row(voter) } else { none }
 }
 
 // ## Rulings and finals

@@ -1,7 +1,11 @@
 // The line that says which name won, for a contest's card and its emails.
+import server/backend { Now, User }
 import ./access { Seat }
+import ./counts
 import ./decisions
-import ./results
+import ./facts
+import ./overview
+import ./results { RankedName }
 import ./state { State }
 import ./verdicts { Verdict }
 
@@ -9,13 +13,25 @@ pub data Headline { line: Text, has_winner: Bool }
 
 // This is none until the close is saved, and for a voter who owes their recall.
 pub fn of(db: State, seat: Seat) -> Headline? {
+  claim (result is none) == decisions.is_withheld(db, seat)
+
   verdict = verdict_for(db, seat) catch _ { return none }
   Headline { line: line_for(verdict), has_winner: verdict is :won(_, _) }
 }
 
 fn verdict_for(db: State, seat: Seat) -> Verdict {
-  ranking = access.standings(db, seat).map(standing => results.row_for(db, standing))
-  decisions.of(db, seat, ranking).verdict
+  claim fails == decisions.is_withheld(db, seat)
+
+  // This holds even if a count were wrong.
+  claim if succeeds {
+    every name in names_in(result) { not facts.is_ruled_out(db, seat.contest_id, name) }
+  }
+
+  decisions.of(db, seat, ranking_for(db, seat)).verdict
+}
+
+fn ranking_for(db: State, seat: Seat) -> List<RankedName> {
+  results.rows_for(db, access.standings(db, seat))
 }
 
 fn line_for(verdict: Verdict) -> Text {
@@ -24,5 +40,41 @@ fn line_for(verdict: Verdict) -> Text {
     :won(name, _) => "The name that stuck: {name}"
     :tied(names) if names.size <= 3 => "Tied: {names.join(", ")}"
     :tied(names) => "Tied: {names[..3].join(", ")} and {names.size - 3} more"
+  }
+}
+
+// ## What a headline has to be
+
+spec fn names_in(verdict: Verdict) -> [Text] {
+  match verdict {
+    :no_winner => []
+    :won(name, _) => [name]
+    :tied(names) => names
+  }
+}
+
+// A member has a headline just if they have the results, and it gives their verdict.
+pub proof fn agrees_with_results(db: State, user: User, now: Now, id: Text) {
+  require counts.are_current(db)
+
+  claim if access.seat(db, user.id, id) returns seat
+      and of(db, seat) returns headline
+      and overview.show(user, now, db, id) returns shown {
+    if shown.step is :results(_, decision) {
+      headline?.line == line_for(decision.verdict)
+        and headline?.has_winner == (decision.verdict is :won(_, _))
+    } else {
+      headline is none
+    }
+  }
+
+  if access.seat(db, user.id, id) returns seat { ranking_is_same(db, seat) }
+}
+
+proof fn ranking_is_same(db: State, seat: Seat) {
+  require counts.are_current(db)
+
+  claim if ranking_for(db, seat) returns ranking and results.of(db, seat) returns shown {
+    identical(ranking, shown.ranking)
   }
 }

@@ -68,7 +68,7 @@ claim never uses headlines.of except [contests.mine, reminders.headline_for]
 
 // Other people's ballots and picks go only to the functions that add them up.
 claim never uses access.counted_ballots except [results.of]
-claim never uses access.sealed_count except [counts.keep]
+claim never uses access.sealed_count except [counts.fresh, access.standings]
 claim never uses access.past_finals except [decisions.of]
 
 fn main() {

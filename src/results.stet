@@ -31,9 +31,18 @@ pub fn of(db: State, seat: Seat) -> Results {
   claim if succeeds { are_right(db, seat.contest_id, result) }
   claim if succeeds { recaps.is_own(db, seat.key(), result.recap) }
 
+  // A count that was kept gives the same ranking.
+  claim if succeeds {
+    every kept: List<Standing> {
+      if access.is_count_of(db, seat.contest_id, kept) {
+        identical(result.ranking, rows_for(db, kept))
+      }
+    }
+  }
+
   (list, cast) = (access.list(db, seat), access.counted_ballots(db, seat))
   standings = scoring.standings(list, cast)
-  ranking = standings.map(standing => row_for(db, standing))
+  ranking = rows_for(db, standings)
 
   // The scoring's claims are about a list and ballots. These steps tie them to the saved rows.
   proof names_are_kept(db, seat.contest_id, list, standings, ranking)
@@ -46,6 +55,12 @@ pub fn of(db: State, seat: Seat) -> Results {
   }
 
   proof ranks_are_kept(db, standings, ranking)
+  prove every kept: List<Standing> {
+    if access.is_count_of(db, seat.contest_id, kept) { identical(standings, kept) }
+  } by {
+    access.count_is_of_list(db, seat, kept)
+  }
+
   Results {
     ranking,
     voter_count: cast.size,
@@ -54,7 +69,11 @@ pub fn of(db: State, seat: Seat) -> Results {
   }
 }
 
-pub fn row_for(db: State, standing: Standing) -> RankedName {
+pub fn rows_for(db: State, standings: [Standing]) -> List<RankedName> {
+  standings.map(standing => row_for(db, standing))
+}
+
+fn row_for(db: State, standing: Standing) -> RankedName {
   claim is_row_for(db, result, standing)
 
   RankedName {

@@ -6,6 +6,7 @@ import server/saved_state
 import server/store
 import ../share/limits { max_ideas_each, max_name_length, max_reason_length }
 import ../share/schedule { Schedule }
+import ./counts
 import ./roles { Role }
 import ./rules
 import ./scoring { Standing }
@@ -268,5 +269,11 @@ pub State is saved_state.Stored {
       rules.counts_follow_the_close(before, after),
     )
     proved require kept_counts
+
+    // So no count is ever out of date (`counts.stay_current`).
+    if not tx.skips_proof {
+      proved require counts.keeps_closed_votes(before, after)
+      proved require counts.adds_only_fresh(before, after)
+    }
   }
 }
