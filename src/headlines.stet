@@ -67,14 +67,4 @@ pub proof fn agrees_with_results(db: State, user: User, now: Now, id: Text) {
       headline is none
     }
   }
-
-  if access.seat(db, user.id, id) returns seat { ranking_is_same(db, seat) }
-}
-
-proof fn ranking_is_same(db: State, seat: Seat) {
-  require counts.are_current(db)
-
-  claim if ranking_for(db, seat) returns ranking and results.of(db, seat) returns shown {
-    identical(ranking, shown.ranking)
-  }
 }

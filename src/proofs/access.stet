@@ -19,7 +19,6 @@ proof fn idea_rows_are_same(a: State, b: State, contest_id: Str) {
       it.0.0 == contest_id and identical(a.ideas.row(it.0), some(it.1))
     }
 
-    prove every it in xs { ys.has(it) }
     prove every it in ys { xs.has(it) }
     same_members_sorted(xs, ys, (p, q) => p.0 < q.0)
   }
@@ -46,18 +45,7 @@ proof fn voters_are_same(a: State, b: State, contest_id: Str) {
   prove b.recalls.entries().map(row => row.0).strictly_sorted((p, q) => p < q)
   prove xs.strictly_sorted((p, q) => p < q)
   prove ys.strictly_sorted((p, q) => p < q)
-  prove every it in xs {
-    any row in b.recalls.entries() { row.0 == it }
-  }
 
-  prove every it in ys {
-    any row in a.recalls.entries() { row.0 == it }
-  }
-
-  prove every it in xs { b.recalls.entries().map(row => row.0).has(it) }
-  prove every it in ys { a.recalls.entries().map(row => row.0).has(it) }
-  prove every it in xs { ys.has(it) }
-  prove every it in ys { xs.has(it) }
   same_members_sorted(xs, ys, (p, q) => p < q)
 }
 
@@ -69,9 +57,6 @@ proof fn ballots_are_same(a: State, b: State, contest_id: Str) {
   }
 
   voters_are_same(a, b, contest_id)
-  prove every it in facts.counted_voters(a, contest_id) {
-    identical(ballot_at(a, it), ballot_at(b, it))
-  }
 }
 
 // The results page would rank its list and ballots in the same way.
@@ -101,8 +86,4 @@ pub proof fn count_stays_right(a: State, b: State, contest_id: Str, kept: [Stand
   require facts.have_same_votes(a, b, contest_id) and is_count_of(a, contest_id, kept)
 
   claim is_count_of(b, contest_id, kept)
-
-  prove every earlier: State {
-    if was_counted_in(earlier, a, contest_id, kept) { was_counted_in(earlier, b, contest_id, kept) }
-  }
 }

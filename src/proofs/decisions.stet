@@ -44,5 +44,4 @@ pub proof fn tied_names_are_new(
   prove is_right_in_the_end(db, member, ranking, final, past)
   prove verdicts.leading_names(ranking, shown.rulings).has(name)
   prove not past.placings.map(it => it.name).has(name)
-  prove any row in ranking { row.name == name }
 }
