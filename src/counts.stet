@@ -1,5 +1,6 @@
 // A closed contest's figures never change, so they're added up once and kept in memory. Otherwise
 // "Your contests" would count every vote in each of them, every two seconds.
+import tasks
 import server/private_rows { Private }
 import server/rules
 import ./access
@@ -12,6 +13,9 @@ pub fn keep_when_closed() {
   loop {
     for id in uncounted(database.state()) {
       database.change(rules.no_caller(), (db, _) => keep(edit db, id))
+
+      // Other saves wait for a count, so this lets them through before the next.
+      if tasks.sleep(10ms) is not :woke { return }
     }
 
     news = database.watch(db => db.counts.size() < db.contests.all_by(it => it.closed).count())

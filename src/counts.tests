@@ -1,6 +1,5 @@
 import runtime
 import system
-import tasks
 import server/saved_state
 import server/scenarios { TestClient, kill, start, wait }
 import ./contests { started_by }
