@@ -28,7 +28,7 @@ Neither the brief nor the ticket settles this. It says what the app does until t
 13. I pick at most once in a final, never my own name, and nobody can see or change my pick. Nobody sees its totals until it has ended.
 14. A ruling is permanent. A final is never extended, canceled or reopened, its lot is drawn once, and no name is in two finals.
 15. A close or a final's end that's due gets saved without anyone acting, at the next start if the server was down. It then holds whatever the clock says, even if the clock was wrongly fast.
-16. The line on a contest's card or in an email never gives a different winner or tie from the contest's results at that moment, and never has a name that's ruled out.
+16. The line on a contest's card, or in an email as it's sent, never gives a different winner or tie from the contest's results at that moment, and never has a name that's ruled out.
 
 ## Other rules
 - A person may start 50 contests in any 24 hours, not counting those that they've deleted.
