@@ -112,19 +112,23 @@ test "before the close, nobody can tell who suggested which name" {
 
 test "before the close, even the organizer can't tell what a voter ticked or typed" {
   set_time_limit(20m)
-  two_worlds.run(play, worlds => {
-    Crew { id, ann, bo, .. } = crew_voting()
-    ann.send(Server.voting.tick(id, []))
-    _ = worlds.secretly_either(
-      owner: bo,
-      outsiders: [ann],
-      () => vote_for(bo, id, "Puffin"),
-      () => vote_for(bo, id, "Tide & Seek"),
-    )
-    ann.send(Server.voting.recall(id, []))
-    hold_own_final(ann, "ann")
-    try_other_routes(ann, "ann", id)
-  })
+  two_worlds.run(
+    play,
+    worlds => {
+      Crew { id, ann, bo, .. } = crew_voting()
+      ann.send(Server.voting.tick(id, []))
+      _ = worlds.secretly_either(
+        owner: bo,
+        outsiders: [ann],
+        () => vote_for(bo, id, "Puffin"),
+        () => vote_for(bo, id, "Tide & Seek"),
+      )
+      ann.send(Server.voting.recall(id, []))
+      hold_own_final(ann, "ann")
+      try_other_routes(ann, "ann", id)
+    },
+    except: ["POST /_calls/organizing/close"],  // That's meant to show which name won.
+  )
 }
 
 fn vote_for(voter: TestClient, id: Str, name: Text) -> scenarios.Reply {
