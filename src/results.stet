@@ -30,15 +30,7 @@ pub data Results {
 pub fn of(db: State, seat: Seat) -> Results {
   claim if succeeds { are_right(db, seat.contest_id, result) }
   claim if succeeds { recaps.is_own(db, seat.key(), result.recap) }
-
-  // A count that was kept gives the same ranking.
-  claim if succeeds {
-    every kept: List<Standing> {
-      if access.is_count_of(db, seat.contest_id, kept) {
-        identical(result.ranking, rows_for(db, kept))
-      }
-    }
-  }
+  claim if succeeds { agrees_with_counts(db, seat.contest_id, result.ranking) }
 
   (list, cast) = (access.list(db, seat), access.counted_ballots(db, seat))
   standings = scoring.standings(list, cast)
@@ -98,6 +90,15 @@ pub spec fn are_right(db: State, contest_id: Str, results: Results) -> Bool {
     and is_ranked(results.ranking)
     and results.voter_count == facts.counted_voters(db, contest_id).size
     and results.voter_count + results.unfinished_count == db.ticks.count_under(contest_id)
+}
+
+// Whether a count that was kept would give the same ranking.
+pub spec fn agrees_with_counts(db: State, contest_id: Str, ranking: [RankedName]) -> Bool {
+  opaque
+
+  every kept: List<Standing> {
+    if access.is_count_of(db, contest_id, kept) { ranking == rows_for(db, kept) }
+  }
 }
 
 spec fn has_right_figures(db: State, contest_id: Str, row: RankedName) -> Bool {
