@@ -45,3 +45,34 @@ I tried each of these. Most are gaps that README.md or NOTES.md names.
 - **"The results are in" can come twice.** If mail is down from when Bo's day is up until after he has recalled and Ann has closed, he gets two copies. Two hours was enough.
 - **A tie is hard to read if a name has commas.** Two names gave "Tied: Lark, Ready, Set, Go".
 - **Nobody can take over from an organizer whose account is disabled,** not even an admin. That contest's names can then never be ruled out, nor its tie settled.
+
+## 2027-01-08, second review, of 06db0a7
+
+I looked where the first review didn't, and haven't repeated its findings. The code is the same.
+- **In scenes, some in Chromium:** typing that's left unsent, a shared device, a session that ends mid-vote, an outage while ticking, double clicks and a held Enter, editing the brief, joining with an address that's taken or invited, a deadline in the hour that the clocks skip, a ranking of 120 names, and names such as `__proto__`.
+- **As built:** HTML and control characters in titles and people's names, a second server on the same data, and a contest of 1,201 members whose relay deferred or refused a fifth of them. Everyone else had their email within 12 s, and once the relay took every address, each member got the results once.
+- **In copies whose day lasts four seconds:** upgrades from the last two releases, with a close overdue and with a final running, and a data file that's cut short or missing, on which the server refuses to start.
+
+I saw no lost vote, no panic, no wrong figure and no way into someone else's contest.
+
+### Bug
+It was seen in the program as it's committed.
+
+**1. A name that a voter typed and didn't suggest is shown to them while they owe their recall, even beside the recall's form.** Unlike the first review's bug 1, it happens on a good network, and stays after the server has answered.
+- Input: Ann has suggested "Puffin". While ideas are open, Bo types in "Your idea". Then either:
+  - (a) He types "Puffin", doesn't send it, and goes to "Your contests". Ann opens the voting, and he ticks Puffin from another device. A day later he opens the contest from that first tab.
+  - (b) He types "Puffin", and it's still in the field when Ann opens the voting. He ticks in that tab, doesn't press "Dismiss", and comes back to it a day later.
+  - (c) As (b), but he sends "Red Herring", which he has already suggested, and is refused.
+- Right: no name is shown. Rule 1 says "no name from that contest, even my own, until my recall is saved".
+- Seen: under "Which names do you remember?", a notice says "This page has changed, and your text may not have been saved. You had typed: “Puffin”". In (a) it first appears then, so he had no chance to dismiss it. He copied it into his recall, it scored, and Puffin won. In (b) it's there through the whole wait, and in "Your contests" too, until a reload. In (c) a second notice says "You've already suggested “Red Herring”."
+- It's only ever what he typed himself, so it changes a score only if someone else suggested the same name.
+
+### For the owner to decide
+I tried each of these.
+- **In a final of two names, an author's pick isn't secret.** The page says "Nimbus, Suggested by bo" and "Picked: bo", and he can't pick his own. So everyone knows that he picked Puffin while the final still runs, however large the group is, though he was told "Nobody else is shown your pick" (rule 13). It also means that an author can only help their rival.
+- **A numbered recall scores nothing.** "1. Puffin" and "2. Tide & Seek", each on its own line, both missed and used up the one attempt, since digits count. The form gave no warning, as it does for a comma.
+- **People who join after the close can decide a final.** The card "Share the results" hands out the invitation. Four people who joined by it before the final opened outvoted three voters, and nobody can be removed by then.
+- **The organizer can settle a tie alone.** Ann opened a final, picked, and ended it at once. Her pick won, against the name that recall would have put first.
+- **Ticks that aren't submitted are dropped with no notice** by a reload, or by a link and Back. With up to 200 names, the voter has to read the list again, which helps their recall.
+- **An outage can cost a voter their vote.** The server was down from just before Bo's day was up until after the close. It closed the contest as it started, so his recall was late, the result was "No winner", and the organizer had no chance to allow more time.
+- **One author's long name pushes the score off a phone's screen.** With a display name of 32 characters and no spaces, as an email address would be, the ranking's "Both" column is out of sight at 390 pixels until the table is scrolled sideways.
