@@ -1,0 +1,163 @@
+// The page shows a voter no name between their ticks and their recall, whatever it had loaded.
+import sim { always }
+import test_tabs { BrowserTab, css }
+import server/scenarios { becomes_true, wait }
+import ./account { joined }
+import ./contests { started_by }
+import ./ideas
+import ./invitations { new_member }
+import ./main { play }
+import ./organizing { Crew }
+import ./voting
+
+with scenarios, test_tabs
+
+fn crew_with_one_idea_each() -> Crew {
+  ann = joined("ann")
+  id = started_by(ann)
+  (bo, cy) = (new_member(ann, id, "bo"), new_member(ann, id, "cy"))
+  ann.send(Server.ideas.suggest(id, "Puffin"))
+  bo.send(Server.ideas.suggest(id, "Red Herring"))
+  cy.send(Server.ideas.suggest(id, "Tide & Seek"))
+  Crew { id, ann, bo, cy }
+}
+
+fn open_voting(crew: Crew) {
+  crew.ann.send(Server.organizing.open_voting(crew.id, Clock.now() + 2h))
+}
+
+fn shows_no_name(tab: BrowserTab) -> Bool {
+  screen = tab.screen()
+  not ["Puffin", "Red Herring", "Tide & Seek"].any(name => screen.contains(name))
+}
+
+fn is_waiting(tab: BrowserTab) -> Bool { tab.screen().contains("Waiting for the server") }
+
+fn submit_ticks(tab: BrowserTab) {
+  tab.click("Submit my ticks")
+  tab.click("Submit and hide the list")
+}
+
+// ## Coming back to a tab
+
+test "tabs that were left before the ticks show no name, and wait for the server" {
+  set_time_limit(2m)
+
+  // After five minutes, Back no longer starts from the screen's last results.
+  away = each(1s, 6m)
+  play(() => {
+    crew = crew_with_one_idea_each()
+    Crew { id, bo, .. } = copy crew
+    at_ideas = bo.open_tab("/contests/{id}")
+    expect at_ideas.is_visible("Red Herring")
+    at_ideas.hide()
+    open_voting(crew)
+    (at_list, at_home) = (bo.open_tab("/contests/{id}"), bo.open_tab("/contests/{id}"))
+    at_list.click("Show me the list")
+    expect at_list.is_visible("Puffin")
+    at_list.hide()
+    at_home.click("Your contests")
+    at_home.hide()
+    bo.send(Server.voting.tick(id, ["Puffin"]))
+    wait(away)
+
+    tabs = [at_ideas, at_list, at_home]
+    always(
+      () => tabs.all(shows_no_name),
+      () => {
+        at_list.set_network(:offline)
+        for tab in tabs { tab.show() }
+        at_home.back()
+        if at_home.is_visible("Show me the list") { at_home.click("Show me the list") }
+        wait(1m)
+        expect tabs.all(is_waiting)
+        at_list.set_network(:ok)
+        expect becomes_true(10s, () => tabs.all(tab => tab.is_visible("Now sleep on it")))
+      },
+    )
+  })
+}
+
+test "a tab shows no name while the server's answer is on its way" {
+  goes_back = each(false, true)
+  play(() => {
+    crew = crew_with_one_idea_each()
+    open_voting(crew)
+    tab = crew.bo.open_tab("/contests/{crew.id}")
+    tab.click(if goes_back { "Your contests" } else { "Show me the list" })
+    tab.hide()
+    crew.bo.send(Server.voting.tick(crew.id, ["Puffin"]))
+
+    always(
+      () => shows_no_name(tab),
+      () => {
+        tab.set_network(:late_reply(3s), only: "overview/show")
+        tab.show()
+        if goes_back { tab.back() }
+        if tab.is_visible("Show me the list") { tab.click("Show me the list") }
+        expect becomes_true(10s, () => tab.is_visible("Now sleep on it"))
+      },
+    )
+  })
+}
+
+test "switching tabs loses no half-typed idea and no tick" {
+  play(() => {
+    crew = crew_with_one_idea_each()
+    tab = crew.bo.open_tab("/contests/{crew.id}")
+    tab.type("Your idea", "Sea Bis")
+    tab.hide()
+    tab.show()
+    expect tab.value("Your idea") == "Sea Bis" and tab.is_focused("Your idea")
+    expect tab.is_visible("Red Herring")
+
+    open_voting(crew)
+    wait(5s)
+    tab.click("Show me the list")
+    tab.click("Puffin")
+    tab.hide()
+    tab.show()
+    expect tab.is_checked("Puffin") and not tab.is_checked("Tide & Seek")
+  })
+}
+
+// ## Submitting
+
+test "the list goes as the ticks are confirmed, and stays hidden if the reply is lost" {
+  set_time_limit(2m)
+  play(() => {
+    crew = crew_with_one_idea_each()
+    open_voting(crew)
+    tab = crew.bo.open_tab("/contests/{crew.id}")
+    for target in ["Show me the list", "Puffin"] { tab.click(target) }
+    tab.set_network(:lost_reply(1))
+    submit_ticks(tab)
+    always(
+      () => shows_no_name(tab),
+      () => {
+        tab.set_network(:offline)
+        wait(10m)
+        expect is_waiting(tab)
+        tab.set_network(:ok)
+        expect becomes_true(1m, () => tab.is_visible("Now sleep on it"))
+      },
+    )
+  })
+}
+
+test "ticks that never reached the server come back with the list, once the server says so" {
+  set_time_limit(2m)
+  play(() => {
+    crew = crew_with_one_idea_each()
+    open_voting(crew)
+    tab = crew.bo.open_tab("/contests/{crew.id}")
+    for target in ["Show me the list", "Puffin"] { tab.click(target) }
+    tab.set_network(:offline)
+    submit_ticks(tab)
+    always(() => shows_no_name(tab), () => wait(10m))
+    tab.set_network(:ok)
+    expect becomes_true(1m, () => tab.is_checked("Puffin"))
+    submit_ticks(tab)
+    expect tab.is_visible("Now sleep on it")
+  })
+}
