@@ -161,3 +161,82 @@ test "ticks that never reached the server come back with the list, once the serv
     expect tab.is_visible("Now sleep on it")
   })
 }
+
+// ## Whatever a voter does
+
+type Move =
+  | switch_away_and_back
+  | follow_link
+  | go_back
+  | show_list
+  | tick_puffin
+  | go_offline
+  | go_online
+  | delay_an_answer
+  | pause
+
+type Moves = List<Move> where it.size <= 6
+
+// `links` is how many times Back can be pressed without leaving the site.
+data Visit { tab: BrowserTab, links: Int = 0 }
+
+fn Visit.click_if_there(self, target: Str) {
+  if @tab.is_visible(target) { @tab.click(target) }
+}
+
+fn Visit.make(edit self, move: Move) {
+  match move {
+    :switch_away_and_back => {
+      @tab.hide()
+      @tab.show()
+    }
+    :follow_link => {
+      from = @tab.address()
+      @click_if_there(if from == "/" { css(".contest a") } else { css("hgroup a") })
+      if @tab.address() != from { @links += 1 }
+    }
+    :go_back => if @links > 0 {
+      @tab.back()
+      @links -= 1
+    }
+    :show_list => @click_if_there("Show me the list")
+    :tick_puffin => @click_if_there(css("label.note", text: "Puffin"))
+    :go_offline => @tab.set_network(:offline, optional: true)
+    :go_online => @tab.set_network(:ok)
+    :delay_an_answer => @tab.set_network(:late_reply(3s), only: "overview/show", optional: true)
+    :pause => wait(4s)
+  }
+}
+
+test "whatever a voter does in a tab, it shows no name from their ticks until their recall" (
+  at_ideas: Moves,
+  at_list: Moves,
+  submits_here: Bool,
+  afterwards: Moves,
+) {
+  set_time_limit(5m)
+  play(() => {
+    crew = crew_with_one_idea_each()
+    tab = crew.bo.open_tab("/contests/{crew.id}")
+    var visit = Visit { tab }
+    for move in at_ideas { visit.make(move) }
+    open_voting(crew)
+    wait(3s)
+    for move in [Move.show_list] + at_list { visit.make(move) }
+
+    // A screen that stays in view while they tick elsewhere may keep its names.
+    if submits_here and tab.is_visible("Submit my ticks") { submit_ticks(tab) } else { tab.hide() }
+    _ = crew.bo.post_call(Server.voting.tick(crew.id, []))
+    tab.show()
+    always(
+      () => shows_no_name(tab),
+      () => {
+        for move in afterwards { visit.make(move) }
+        tab.set_network(:ok)
+        wait(15s)
+        if tab.address() == "/" { visit.make(:follow_link) }
+        expect tab.is_visible("Now sleep on it")
+      },
+    )
+  })
+}
