@@ -59,15 +59,15 @@ Only staff can set someone else's display name, and nobody has more than 50 cont
 - That a valid set of ticks is accepted, and a bad one refused. The checks on its time and its names are each proved, and putting them together is tested.
 - That a shared name is spelled as its first author wrote it, that the shuffle is fair, and the order of names that tie.
 - Saving a suggestion, showing a member all of their own, and the limits on them. Accounts, invitations and emails.
-- All of the page, including hiding the list, showing the figures, the winner and the chart, and what happens with races, lost replies and restarts.
+- All of the page, including hiding the list, showing the figures, the winner and the chart, and what happens with races, lost replies and restarts. That it shows no name between a voter's ticks and their recall is tried with random links, Back, switches of tab, outages and late answers. (src/hiding.tests)
 
-[REVIEWS.md](REVIEWS.md) has the bugs that are known in these parts. In one, a tab that loaded the list before a voter submitted their ticks can still show it afterwards.
+[REVIEWS.md](REVIEWS.md) has what the reviews found in these parts.
 
 ## What it can't prevent
-A voter can write the list down, or join again from a second account. Members can see who has joined, but the contest relies on good faith. A member can split a rival's votes with a name that only looks the same, as by using a Cyrillic letter. Someone with many accounts can still fill the server. In a small group the totals can show how someone voted or picked, the counts of ideas can show whose a name is, and whoever runs the server can read everything. An email that has gone can't follow a later ruling, and the mail relay sees the names in it. If the server's clock jumps ahead, it cuts waits short and can close a contest or end a final for good (NOTES.md).
+A screen that stays in view while a voter ticks elsewhere may keep its names until the server next answers it. A voter can write the list down, or join again from a second account. Members can see who has joined, but the contest relies on good faith. A member can split a rival's votes with a name that only looks the same, as by using a Cyrillic letter. Someone with many accounts can still fill the server. In a small group the totals can show how someone voted or picked, the counts of ideas can show whose a name is, and whoever runs the server can read everything. An email that has gone can't follow a later ruling, and the mail relay sees the names in it. If the server's clock jumps ahead, it cuts waits short and can close a contest or end a final for good (NOTES.md).
 
 ## Reading the code
-Start at src/state.stet for the data, src/rules.stet for how it may change, and src/access.stet for who may see it. src/steps.stet picks what a member is shown, and site/src/contest_screen.stet draws that. src/verdicts.stet picks the winner, and src/decisions.stet shows it with the rulings and finals. src/headlines.stet puts it in one line, from the figures that src/counts.stet keeps. src/facts.stet defines the words that the claims use, and src/proofs/ has lemmas. Each .tests file tests the file beside it.
+Start at src/state.stet for the data, src/rules.stet for how it may change, and src/access.stet for who may see it. src/steps.stet picks what a member is shown, and site/src/contest_screen.stet draws that. site/src/unticked.stet keeps the page from drawing names that are out of date. src/verdicts.stet picks the winner, and src/decisions.stet shows it with the rulings and finals. src/headlines.stet puts it in one line, from the figures that src/counts.stet keeps. src/facts.stet defines the words that the claims use, and src/proofs/ has lemmas. Each .tests file tests the file beside it.
 
 The page uses Stet's look, data table, dialogs, tabs, menus, toasts and tooltips. Recall is typed in a plain text area and not in `MultiSelect`, which ends an entry at each comma, and so would split "Ready, Set, Go" into three. A final's totals are a plain list and not a data table, since their order is the result and mustn't be sorted. The chart is hand-written SVG, since Stet has no part for one.
 

@@ -24,6 +24,9 @@ view ErrorPage(error: CallError) at else in Layout {
   } else {
     <main class="flow narrow">
       <h1>{error.message}</h1>
+      if error.kind is :unreachable {
+        <p role="status">"Waiting for the server. This page will load once it answers."</p>
+      }
       <a href="/">"Go to your contests"</a>
     </main>
   }

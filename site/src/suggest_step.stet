@@ -3,16 +3,25 @@ import icons { Icon }
 import ../../src/access { OwnIdea }
 import ../../src/ideas
 import ../../src/overview { Overview }
+import ./unticked { WhileUnticked }
 
 pub view SuggestStep(contest: Overview, mine: [OwnIdea]) {
-  live left = contest.brief.ideas_each - mine.size
+  var typed = ""
 
   <h2>"Suggest a name"</h2>
   <p class="muted">
     "Nobody else sees your ideas until the voting opens, or learns whose they were until the close."
   </p>
+  <WhileUnticked id={contest.id} note_count={contest.brief.ideas_each}>
+    <OwnIdeas contest={contest} mine={mine} typed={edit @typed}/>
+  </WhileUnticked>
+}
+
+view OwnIdeas(contest: Overview, mine: [OwnIdea], edit typed: Text) {
+  live left = contest.brief.ideas_each - mine.size
+
   if @left > 0 {
-    <SuggestForm id={contest.id}/>
+    <SuggestForm id={contest.id} typed={edit @typed}/>
     <p class="muted" role="status">
       "You have {@left.with_noun("suggestion", "suggestions")} left."
     </p>
@@ -40,18 +49,20 @@ pub view SuggestStep(contest: Overview, mine: [OwnIdea]) {
 }
 
 // A half-typed name isn't kept on the device, where it could jog a memory later.
-view SuggestForm(id: Text) {
+view SuggestForm(id: Text, edit typed: Text) {
   <form
     class="row suggest"
     data-never-store=""
     on.submit={
       await Server.ideas.suggest(id, form)
-      form.reset()
+      @typed = ""
     }
   >
     <div>
       <input
         name="name"
+        value={edit @typed}
+        autofocus={not @typed.is_empty()}
         aria-label="Your idea"
         placeholder="Your idea"
         autocomplete="off"

@@ -4,6 +4,7 @@ import widgets/dialog
 import ../../src/steps { Choice }
 import ../../src/voting
 import ./notice { Notice }
+import ./unticked { WhileUnticked }
 
 // The list stays covered at first, so that nobody starts reading it by accident.
 pub view TickStep(id: Text, choices: [Choice]) {
@@ -48,30 +49,32 @@ view TickForm(id: Text, choices: [Choice]) {
 
   <h2 tabindex="-1" autofocus>"Tick the names you like"</h2>
 
-  // Ticks that were kept on the device would be a copy of part of the list.
-  <form data-never-store="" on.submit={submit()}>
-    <div class="notes">
-      for choice in choices {
-        if choice.is_mine {
-          <div class="note">
-            <span class="note-name">{choice.name}</span><small>"Your idea"</small>
-          </div>
-        } else {
-          <label class="note">
-            <input
-              class="note-corner"
-              type="checkbox"
-              checked={@liked.has(choice.name)}
-              on.change={set_liked(choice.name, checked)}
-            />
-            <span class="note-name">{choice.name}</span>
-          </label>
+  <WhileUnticked id={id} note_count={choices.size}>
+    // Ticks that were kept on the device would be a copy of part of the list.
+    <form data-never-store="" on.submit={submit()}>
+      <div class="notes">
+        for choice in choices {
+          if choice.is_mine {
+            <div class="note">
+              <span class="note-name">{choice.name}</span><small>"Your idea"</small>
+            </div>
+          } else {
+            <label class="note">
+              <input
+                class="note-corner"
+                type="checkbox"
+                checked={@liked.has(choice.name)}
+                on.change={set_liked(choice.name, checked)}
+              />
+              <span class="note-name">{choice.name}</span>
+            </label>
+          }
         }
-      }
-    </div>
-    <div class="row">
-      <button class="primary">"Submit my ticks"</button>
-      <span class="muted" role="status">"{@liked.size} ticked"</span>
-    </div>
-  </form>
+      </div>
+      <div class="row">
+        <button class="primary">"Submit my ticks"</button>
+        <span class="muted" role="status">"{@liked.size} ticked"</span>
+      </div>
+    </form>
+  </WhileUnticked>
 }
