@@ -162,6 +162,43 @@ test "ticks that never reached the server come back with the list, once the serv
   })
 }
 
+// ## Ideas that were typed
+
+type Leftover = left_behind | left_in_field | refused
+
+test "an idea that wasn't sent, or was refused, isn't quoted after the ticks" {
+  leftover = each(Leftover.all)
+  play(() => {
+    crew = crew_with_one_idea_each()
+    tab = crew.bo.open_tab("/contests/{crew.id}")
+    tab.type("Your idea", if leftover is :refused { "Red Herring" } else { "Puffin" })
+    if leftover is :left_behind { tab.click("Your contests") }
+    if leftover is :refused {
+      tab.click("Suggest it")
+      expect tab.is_visible("You've already suggested “Red Herring”.")
+    }
+
+    open_voting(crew)
+    wait(5s)
+    if leftover is :left_behind {
+      crew.bo.send(Server.voting.tick(crew.id, ["Puffin"]))
+      wait(5s)
+      tab.click("Our boat")
+    } else {
+      for target in ["Show me the list", "Puffin"] { tab.click(target) }
+      submit_ticks(tab)
+    }
+
+    for heading in ["Now sleep on it", "Which names do you remember?"] {
+      expect tab.is_visible(heading) and shows_no_name(tab)
+      tab.click("Your contests")
+      expect shows_no_name(tab)
+      tab.click("Our boat")
+      wait(24h + 1m)
+    }
+  })
+}
+
 // ## Whatever a voter does
 
 type Move =
