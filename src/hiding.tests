@@ -167,6 +167,7 @@ test "ticks that never reached the server come back with the list, once the serv
 type Leftover = left_behind | left_in_field | refused
 
 test "an idea that wasn't sent, or was refused, isn't quoted after the ticks" {
+  set_time_limit(2m)
   leftover = each(Leftover.all)
   play(() => {
     crew = crew_with_one_idea_each()
@@ -189,12 +190,14 @@ test "an idea that wasn't sent, or was refused, isn't quoted after the ticks" {
       submit_ticks(tab)
     }
 
-    for heading in ["Now sleep on it", "Which names do you remember?"] {
+    for (later, heading) in [(1m, "Now sleep on it"), (24h, "Which names do you remember?")] {
+      tab.hide()
+      wait(later)
+      tab.show()
       expect tab.is_visible(heading) and shows_no_name(tab)
       tab.click("Your contests")
       expect shows_no_name(tab)
       tab.click("Our boat")
-      wait(24h + 1m)
     }
   })
 }
@@ -211,6 +214,9 @@ type Move =
   | go_online
   | delay_an_answer
   | pause
+  | type_an_idea
+  | send_a_repeat
+  | send_slowly_and_type_on
 
 type Moves = List<Move> where it.size <= 6
 
@@ -242,7 +248,24 @@ fn Visit.make(edit self, move: Move) {
     :go_online => @tab.set_network(:ok)
     :delay_an_answer => @tab.set_network(:late_reply(3s), only: "overview/show", optional: true)
     :pause => wait(4s)
+    :type_an_idea => if @can_type() { @tab.type("Your idea", "Tide & Seek") }
+    :send_a_repeat => if @can_type() { @send_idea("Red Herring") }
+    :send_slowly_and_type_on => {
+      @tab.set_network(:late_reply(1800ms), only: "ideas/suggest", optional: true)
+      if not @can_type() { return }
+      @send_idea("Red Herring!")
+      for key in "Puffin".chars { @tab.press("{key}") }
+    }
   }
+}
+
+fn Visit.can_type(self) -> Bool {
+  @tab.is_visible(css("form:not([aria-busy]) [aria-label='Your idea']"))
+}
+
+fn Visit.send_idea(self, name: Str) {
+  @tab.type("Your idea", name)
+  @tab.press("enter")
 }
 
 test "whatever a voter does in a tab, it shows no name from their ticks until their recall" (
