@@ -13,7 +13,7 @@ Neither the brief nor the ticket settles this. It says what the app does until t
 - **Staff and admins** look after accounts. They have no special access to any contest.
 
 ## Rules that always hold
-1. Once I've submitted my ticks, I'm shown no name from that contest, even my own, until my recall is saved, however bad my network is. The one limit is that a screen that stays in view while I tick elsewhere may keep its names until the server next answers it. Until my recall I also see no finalist, ruling or reason, and can't pick, rule out, or open or end a final. No refusal tells me whether a name is on the list.
+1. Once I've submitted my ticks, I'm shown no name from that contest, even my own, nor anything that I typed as an idea, until my recall is saved, however bad my network is. The one limit is that a screen that stays in view while I tick elsewhere may keep its names until the server next answers it. Until my recall I also see no finalist, ruling or reason, and can't pick, rule out, or open or end a final. No refusal tells me whether a name is on the list.
 2. I can't recall until 24 hours after my ticks.
 3. I tick once and recall once. Nobody can do either for me, or change or remove what I saved.
 4. A name that I type matches only if its letters agree, ignoring case, spaces and punctuation.
@@ -41,6 +41,7 @@ Neither the brief nor the ticket settles this. It says what the app does until t
 - Each voter gets the list in an order of their own. They can reload it until they submit their ticks, and their day starts then. They can't tick their own names, and may tick or recall none.
 - The list goes as soon as a voter confirms their ticks. It returns, with those ticks, only if the server says that they weren't saved.
 - When a member returns to a tab or a page, or presses "Show me the list", the list and their own ideas stay hidden until the server has said afresh that they haven't ticked. The page says that it's waiting for the server. Switching tabs loses no tick and no half-typed idea.
+- What a member typed as an idea, and any refusal that quotes one, is only ever shown at "Your idea". It stays there until the page is reloaded, and goes with no notice when the voting opens.
 - Only voters who both ticked and recalled before the close are counted, even for "Liked". One who comes back later still has to recall before they see the results.
 - A recall has up to 200 names of up to 100 characters. Wrong guesses cost nothing, and a repeat counts once.
 - A name's "letters" are letters and digits in any script, with their accents. So "Café" isn't "Cafe", and "Studio 54" isn't "Studio 45". Symbols and emoji are ignored, as punctuation is, so "C++" and "C#" are one name. An accent that's on a symbol still counts.

@@ -59,7 +59,7 @@ Only staff can set someone else's display name, and nobody has more than 50 cont
 - That a valid set of ticks is accepted, and a bad one refused. The checks on its time and its names are each proved, and putting them together is tested.
 - That a shared name is spelled as its first author wrote it, that the shuffle is fair, and the order of names that tie.
 - Saving a suggestion, showing a member all of their own, and the limits on them. Accounts, invitations and emails.
-- All of the page, including hiding the list, showing the figures, the winner and the chart, and what happens with races, lost replies and restarts. That it shows no name between a voter's ticks and their recall is tried with random links, Back, switches of tab, outages and late answers. (src/hiding.tests)
+- All of the page, including hiding the list, showing the figures, the winner and the chart, and what happens with races, lost replies and restarts. That it shows no name between a voter's ticks and their recall is tried with random typing, refusals, links, Back, switches of tab, outages and late answers. (src/hiding.tests)
 
 [REVIEWS.md](REVIEWS.md) has what the reviews found in these parts.
 
@@ -69,7 +69,7 @@ A screen that stays in view while a voter ticks elsewhere may keep its names unt
 ## Reading the code
 Start at src/state.stet for the data, src/rules.stet for how it may change, and src/access.stet for who may see it. src/steps.stet picks what a member is shown, and site/src/contest_screen.stet draws that. site/src/unticked.stet keeps the page from drawing names that are out of date. src/verdicts.stet picks the winner, and src/decisions.stet shows it with the rulings and finals. src/headlines.stet puts it in one line, from the figures that src/counts.stet keeps. src/facts.stet defines the words that the claims use, and src/proofs/ has lemmas. Each .tests file tests the file beside it.
 
-The page uses Stet's look, data table, dialogs, tabs, menus, toasts and tooltips. Recall is typed in a plain text area and not in `MultiSelect`, which ends an entry at each comma, and so would split "Ready, Set, Go" into three. A final's totals are a plain list and not a data table, since their order is the result and mustn't be sorted. The chart is hand-written SVG, since Stet has no part for one.
+The page uses Stet's look, data table, dialogs, tabs, menus, toasts and tooltips. Recall is typed in a plain text area and not in `MultiSelect`, which ends an entry at each comma, and so would split "Ready, Set, Go" into three. A final's totals are a plain list and not a data table, since their order is the result and mustn't be sorted. "Your idea" is marked as a one-time code and draws its own refusals, since Stet would otherwise quote them in a notice that outlasts the ticks. The chart is hand-written SVG, since Stet has no part for one.
 
 ## Putting it online
 Stet's pages are experimental, and `stet doc KNOWN.pages` lists their known bugs.

@@ -42,7 +42,7 @@ test "a name that can't be used is explained" with test_tabs {
     tab = ann.open_tab("/contests/{started_by(ann)}")
     suggest_by_form(tab, "Red Herring")
     suggest_by_form(tab, "red-herring")
-    expect tab.is_visible("You've already suggested “Red Herring”.")
+    expect tab.is_visible("You've already suggested “Red Herring”.") and tab.is_focused("Your idea")
     suggest_by_form(tab, each("?!", "(•\u{300}_•\u{301})"))
     expect tab.is_visible("A name needs a letter or a digit.")
     suggest_by_form(tab, "a".repeat(41))

@@ -1,27 +1,26 @@
 // The first step, in which a member suggests names.
 import icons { Icon }
+import ../../share/limits { max_name_length }
 import ../../src/access { OwnIdea }
-import ../../src/ideas
+import ../../src/ideas { Name }
 import ../../src/overview { Overview }
 import ./unticked { WhileUnticked }
 
 pub view SuggestStep(contest: Overview, mine: [OwnIdea]) {
-  var typed = ""
-
   <h2>"Suggest a name"</h2>
   <p class="muted">
     "Nobody else sees your ideas until the voting opens, or learns whose they were until the close."
   </p>
   <WhileUnticked id={contest.id} note_count={contest.brief.ideas_each}>
-    <OwnIdeas contest={contest} mine={mine} typed={edit @typed}/>
+    <OwnIdeas contest={contest} mine={mine}/>
   </WhileUnticked>
 }
 
-view OwnIdeas(contest: Overview, mine: [OwnIdea], edit typed: Text) {
+view OwnIdeas(contest: Overview, mine: [OwnIdea]) {
   live left = contest.brief.ideas_each - mine.size
 
   if @left > 0 {
-    <SuggestForm id={contest.id} typed={edit @typed}/>
+    <SuggestForm id={contest.id}/>
     <p class="muted" role="status">
       "You have {@left.with_noun("suggestion", "suggestions")} left."
     </p>
@@ -48,26 +47,61 @@ view OwnIdeas(contest: Overview, mine: [OwnIdea], edit typed: Text) {
   </ul>
 }
 
-// A half-typed name isn't kept on the device, where it could jog a memory later.
-view SuggestForm(id: Text, edit typed: Text) {
+// ## "Your idea"
+
+// Stet shows lost typing, and a refusal whose form has gone, in a notice that stays on every screen.
+// That could put a name beside the recall's form, so both are kept here, and only this form draws them.
+data Attempt { text: Text = "", refusal: Text? = none }
+
+// By contest id.
+var attempts = Map<Text, Attempt>()
+
+// This is outside the view, since Stet reports even a caught error once its view has gone.
+action suggest(id: Text, text: Text) {
+  skip if running for id
+
+  name = Name.of(text) else {
+    @attempts[id] = Attempt { text, refusal: "Enter a name of up to {max_name_length} characters." }
+    return
+  }
+
+  await Server.ideas.suggest(id, name) catch error {
+    if error.field is none { fail error }  // Only a refusal of the name itself quotes one.
+    @attempts[id] = Attempt { text, refusal: error.message }
+    return
+  }
+
+  @attempts[id] = Attempt {}
+}
+
+view SuggestForm(id: Text) {
+  live attempt = @attempts.get(id) else Attempt {}
+
   <form
     class="row suggest"
     data-never-store=""
     on.submit={
-      await Server.ideas.suggest(id, form)
-      @typed = ""
+      suggest(id, @attempt.text)
+      await until not suggest.running_for(id)
+      if @attempt.refusal is not none { Window.focus_match(".suggest input", 0) }
     }
   >
     <div>
+      // Stet never keeps or quotes a one-time code. With no `name` or `id`, the browser doesn't
+      // remember it either.
       <input
-        name="name"
-        value={edit @typed}
-        autofocus={not @typed.is_empty()}
         aria-label="Your idea"
         placeholder="Your idea"
-        autocomplete="off"
+        autocomplete="one-time-code"
         required
+        autofocus={not @attempt.text.is_empty()}
+        aria-invalid={@attempt.refusal is not none}
+        value={@attempt.text}
+        on.input={@attempts[id] = Attempt { text: value }}
       />
+      if @attempt.refusal is some(message) {
+        <small class="field-error" role="alert">{message}</small>
+      }
     </div>
     <button class="primary">"Suggest it"</button>
   </form>
