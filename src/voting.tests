@@ -1,6 +1,6 @@
 import calls { Seen }
 import tasks
-import test_tabs { css }
+import test_tabs { BrowserTab, css, role }
 import server/scenarios { becomes_true, kill, start, wait }
 import ./account { joined }
 import ./ideas
@@ -204,6 +204,55 @@ test "a lost reply doesn't cost a voter their attempt" with test_tabs {
     wait(45s)
     expect tab.texts(css(".outcome-stuck li")) == ["Puffin"]
     expect not tab.screen().contains("already had")
+  })
+}
+
+const numbers_warning = "Numbers count as part of a name. Don't number your list."
+const comma_warning = "A comma doesn't start a new name. Put each on its own line."
+
+// Bo's tab, a day after he ticked Puffin and Tide & Seek.
+fn tab_at_recall() -> BrowserTab {
+  Crew { id, bo, .. } = crew_voting()
+  bo.send(Server.voting.tick(id, ["Puffin", "Tide & Seek"]))
+  wait(24h)
+  bo.open_tab("/contests/{id}")
+}
+
+// Checks that both the form and the dialog that confirms it have just these warnings.
+fn check_warnings(tab: BrowserTab, typed: Str, expected: List<Text>) {
+  tab.type("One name on each line", typed)
+  expect (typed, tab.texts(css("form .warning"))) == (typed, expected)
+  tab.click("Save my recall")
+  warnings: List<Text> = [numbers_warning, comma_warning]
+  repeated = warnings.filter(it => tab.has_text(role(:dialog), it))
+  expect (typed, repeated) == (typed, expected)
+  tab.click("Keep thinking")
+}
+
+test "a numbered recall is warned of twice, and counts once the numbers are out" with test_tabs {
+  play(() => {
+    tab = tab_at_recall()
+    for typed in ["1. Puffin\n2. Tide & Seek", "1.Puffin", "  12) Puffin"] {
+      check_warnings(tab, typed, [numbers_warning])
+    }
+
+    check_warnings(tab, "Puffin, Lark", [comma_warning])
+    check_warnings(tab, "1. Puffin, 2. Lark", [numbers_warning, comma_warning])
+    for typed in ["7 Up", "2.0 Labs", "Studio 54.", "Puffin\nTide & Seek"] {
+      check_warnings(tab, typed, [])
+    }
+
+    for target in ["Save my recall", "Save and show the list"] { tab.click(target) }
+    expect tab.texts(css(".outcome-stuck li")) == ["Puffin", "Tide & Seek"]
+  })
+}
+
+test "a numbered recall can still be saved, and its number counts" with test_tabs {
+  play(() => {
+    tab = tab_at_recall()
+    tab.type("One name on each line", "1. Puffin")
+    for target in ["Save my recall", "Save and show the list"] { tab.click(target) }
+    expect tab.texts(css(".misses li")) == ["1. Puffin"] and tab.count(css(".outcome-stuck")) == 0
   })
 }
 
