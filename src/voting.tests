@@ -247,6 +247,23 @@ test "a numbered recall is warned of twice, and counts once the numbers are out"
   })
 }
 
+test "any line is warned of just if it starts with a list's number" with test_tabs {
+  set_time_limit(2m)
+  (above, indent) = each(("", ""), ("Auk\n", "  "), ("7 Up\n\n", "\u{a0}\u{3000}"))
+  play(() => {
+    tab = tab_at_recall()
+    for number in ["", "1", "120", "٣", "a", "a1", "1 "] {
+      for mark in ["", ".", ")", ":"] {
+        for rest in ["", " 4 Us", "Tern", "0 Labs"] {
+          is_numbered = number is "1" | "120" | "٣" and mark is "." | ")" and rest != "0 Labs"
+          expected: List<Text> = if is_numbered { [numbers_warning] } else { [] }
+          check_warnings(tab, "{above}{indent}{number}{mark}{rest}\nLark", expected)
+        }
+      }
+    }
+  })
+}
+
 test "a numbered recall can still be saved, and its number counts" with test_tabs {
   play(() => {
     tab = tab_at_recall()
