@@ -1,4 +1,5 @@
 // The third step, in which a voter types the names that they remember.
+import unicode
 import widgets/dialog
 import ../../src/voting
 
@@ -7,14 +8,15 @@ pub view RecallStep(id: Text, is_closed: Bool) {
   live names: List<Text> =
     @text.lines().filter(line => not line.is_blank()).map(line => Text(line.trim()))
   live counted = @names.size.with_noun("name", "names")
+  live warnings = warnings_for(@text)
 
   action save() {
     skip if running
 
-    detail = "This is your only attempt. You'll see the list again once it's saved."
+    detail: Text = "This is your only attempt. You'll see the list again once it's saved."
     if await dialog.confirm(
       "Save {@counted}?",
-      detail: detail,
+      detail: (@warnings + [detail]).join(" "),
       accept: "Save and show the list",
       decline: "Keep thinking",
     ) {
@@ -46,9 +48,7 @@ pub view RecallStep(id: Text, is_closed: Bool) {
         ></textarea>
       </label>
     </div>
-    if @text.has(',') {
-      <p class="alert warning">"A comma doesn't start a new name. Put each on its own line."</p>
-    }
+    for warning in @warnings { <p class="alert warning">{warning}</p> }
     <div class="row">
       <button class="primary">"Save my recall"</button>
       <span class="muted" role="status">
@@ -56,4 +56,23 @@ pub view RecallStep(id: Text, is_closed: Bool) {
       </span>
     </div>
   </form>
+}
+
+// A name may have a number or a comma, so these don't stop the recall from being saved.
+fn warnings_for(text: Str) -> List<Text> {
+  var warnings = List<Text>()
+  if text.lines().any(is_numbered) {
+    warnings.push("Numbers count as part of a name. Don't number your list.")
+  }
+
+  if text.has(',') { warnings.push("A comma doesn't start a new name. Put each on its own line.") }
+  warnings
+}
+
+// "1. Puffin" and "12)Puffin" are numbered, but "2.0 Labs" isn't.
+fn is_numbered(line: Str) -> Bool {
+  (number, rest) = unicode.split_prefix_where(unicode.trim(line), unicode.is_digit)
+  name = rest.strip_prefix(".") else rest.strip_prefix(")") else return false
+  (next_digits, _) = unicode.split_prefix_where(name, unicode.is_digit)
+  not number.is_empty() and next_digits.is_empty()
 }
