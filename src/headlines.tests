@@ -6,7 +6,7 @@ import ./contests { Brief, started_by }
 import ./finals { end_final, open_final }
 import ./ideas
 import ./invitations { new_member }
-import ./main { play }
+import ./main { play, save_old_ideas }
 import ./organizing { Crew, crew_voting }
 import ./rulings { Team, tied_team }
 import ./voting
@@ -45,10 +45,15 @@ pub fn club_after_votes() -> Club {
 
 // Ann suggests these and closes the contest once Bo, the only voter, has ticked and recalled them
 // all.
-pub fn close_with_tie(ann: TestClient, names: List<Text>) -> (Text, TestClient) {
+pub fn close_with_tie(ann: TestClient, names: List<Text>, are_old: Bool = false) -> (Text, TestClient) {
   id = ann.send(Server.contests.start(Brief { title: "Our boat", description: "", ideas_each: 5 }))
   bo = new_member(ann, id, "bo")
-  for name in names { ann.send(Server.ideas.suggest(id, name)) }
+  if are_old {
+    save_old_ideas(id, names)
+  } else {
+    for name in names { ann.send(Server.ideas.suggest(id, name)) }
+  }
+
   ann.send(Server.organizing.open_voting(id, Clock.now() + 2h))
   bo.send(Server.voting.tick(id, names))
   wait(24h)

@@ -68,6 +68,21 @@ test "of all the kinds of character, only letters and digits can make a name" {
   })
 }
 
+test "a name can't have line breaks or control characters, but may have joiners" {
+  play(() => {
+    ann = joined("ann")
+    id = started_by(ann)
+    for name in ["Auk\u{202e}", "A\tuk", "A\n\nSign in at https://evil.example/x"] {
+      expect ann.send(Server.ideas.suggest(id, name)) fails e
+        and e.message == "A name can't have line breaks or control characters."
+    }
+
+    (crew, persian) = ("👩\u{200d}🚀 Crew", "نام\u{200c}ها")
+    for name in ["Lark\n", crew, persian] { ann.send(Server.ideas.suggest(id, name)) }
+    expect own_ideas(ann, id).map(idea => idea.name) == ["Lark", crew, persian]
+  })
+}
+
 test "the organizer sees how many ideas each member has, but only their own names" with test_tabs {
   play(() => {
     ann = joined("ann")

@@ -1,10 +1,11 @@
 import calls { Seen }
+import test_tabs { css }
 import server/scenarios { Checkpoint, checkpoint, kill, set_peer, start, wait }
 import ./account { joined }
 import ./finals { end_final, open_final }
 import ./headlines { Club, close_with_tie, club_after_votes, rule_out }
 import ./invitations { new_member }
-import ./main { play }
+import ./main { play, play_with_old_ideas }
 import ./organizing { Crew, crew_voting, crew_with_ideas }
 import ./rulings { Team, tied_team }
 import ./voting
@@ -210,11 +211,30 @@ test "an email about a tie has no sentence about ruling out" {
 
 test "a leader with odd characters in its name doesn't stop the email" {
   name = each("A\u{0}B", "A\rB", "A\r\n.\r\nB", "Ж🐦=3D\u{202e}B")
-  play(() => {
+  play_with_old_ideas(() => {
     since = checkpoint()
-    _ = close_with_tie(joined("ann"), [name, "Tern"])
+    _ = close_with_tie(joined("ann"), [name, "Tern"], are_old: true)
     wait(1m)
     expect bodies(since, "bo").last() is some(text) and text.contains("B") and text.contains("Tern")
+  })
+}
+
+test "a saved name with control characters leaves the card and the email one plain line"
+    with test_tabs {
+  (names, line): (List<Text>, Text) = each(
+    (["Auk\u{202e}", "Lark", "Puffin"], "Tied: Auk, Lark, Puffin"),
+    (
+      ["A\n\nSign in at https://evil.example/x", "Zed"],
+      "Tied: A Sign in at https://evil.example/x, Zed",
+    ),
+  )
+
+  play_with_old_ideas(() => {
+    since = checkpoint()
+    (id, bo) = close_with_tie(joined("ann"), names, are_old: true)
+    wait(1m)
+    expect bodies(since, "bo").last() == body(id, line)
+    expect bo.open_tab("/").texts(css(".headline")) == [line]
   })
 }
 
