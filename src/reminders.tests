@@ -2,6 +2,7 @@ import calls { Seen }
 import test_tabs { css }
 import server/scenarios { Checkpoint, checkpoint, kill, set_peer, start, wait }
 import ./account { joined }
+import ./contests { started_by }
 import ./finals { end_final, open_final }
 import ./headlines { Club, close_with_tie, club_after_votes, rule_out }
 import ./invitations { new_member }
@@ -9,6 +10,7 @@ import ./main { play, play_with_old_ideas }
 import ./organizing { Crew, crew_voting, crew_with_ideas }
 import ./rulings { Team, tied_team }
 import ./voting
+import ./ideas
 
 with scenarios
 
@@ -235,6 +237,18 @@ test "a saved name with control characters leaves the card and the email one pla
     wait(1m)
     expect bodies(since, "bo").last() == body(id, line)
     expect bo.open_tab("/").texts(css(".headline")) == [line]
+  })
+}
+
+test "a contest's title can't add a line to an email either" {
+  play(() => {
+    ann = joined("ann")
+    id = started_by(ann, "Our\r\n\r\nboat\u{202e}")
+    for name in ["Auk", "Tern"] { ann.send(Server.ideas.suggest(id, name)) }
+    since = checkpoint()
+    ann.send(Server.organizing.open_voting(id, Clock.now() + 2h))
+    wait(1m)
+    expect bodies(since, "ann") == [body(id)]
   })
 }
 
