@@ -29,10 +29,12 @@ Neither the brief nor the ticket settles this. It says what the app does until t
 14. A ruling is permanent. A final is never extended, canceled or reopened, its lot is drawn once, and no name is in two finals.
 15. A close or a final's end that's due gets saved without anyone acting, at the next start if the server was down. It then holds whatever the clock says, even if the clock was wrongly fast.
 16. The line on a contest's card, or in an email as it's sent, never gives a different winner or tie from the contest's results at that moment, and never has a name that's ruled out.
+17. No name can add a line to an email, or scramble the names beside it.
 
 ## Other rules
 - A person may start 50 contests in any 24 hours, not counting those that they've deleted.
 - The organizer chooses how many names each member may suggest, from 1 to 10. Lowering that removes none. A name has up to 40 characters, with at least one letter or digit, and a contest holds up to 200 suggestions.
+- Once it's trimmed, a name can't have a control character, U+2028 to U+202E, or U+2066 to U+2069. Joiners are allowed.
 - Until the voting opens, members see only their own ideas, and how many each of the others has.
 - Only before the voting opens can the organizer edit the brief, delete the contest, or remove a member, whose ideas go too. Someone who was removed can join again unless the link is replaced.
 - The link works in every phase. Someone who joins after ticks are due can only see the results.
@@ -65,6 +67,8 @@ Neither the brief nor the ticket settles this. It says what the app does until t
 ### The line that says which name won
 - In "Your contests", a closed contest's card has a line under its title: "The name that stuck: Puffin", "Tied: Ember, Lark" or "No winner". It follows rulings and finals, and a tie is shown until its final has ended.
 - Tied names are spelled and ordered as in the ranking. With more than three, the rest are counted, as in "Tied: Auk, Ember, Lark and 2 more".
+- In a name that was saved before those were refused, each run of control characters is shown as one space, or as nothing at either end. The same goes for a contest's title in an email, and for the names at a dot in the chart.
+- In the line and at a dot, a name that has right-to-left text is parted from the next by an invisible left-to-right mark (U+200E), so the list always reads from the left.
 - The emails "The results are in" and "The final has ended" have the same line above the link, as things stand when each is sent. A winner's line is followed by "This can change if the name is ruled out." A ruling sends no email.
 - There's no line until the close is saved, so "The results are in" isn't sent before that.
 

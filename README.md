@@ -55,10 +55,10 @@ Only staff can set someone else's display name, and nobody has more than 50 cont
 - That each deadline's job does the right work, and that Stet runs it on time. (A server that leaves one of those jobs out won't build.) Closes and ends are tried with crashes, power failures, a server that was down, and one with no room for new data. A disk that takes no writes holds them up until it works again.
 - That a valid ruling, final or pick is accepted, the checks on a ruling's name and reason, and that the reason is saved as it was written. That the lot is fair, and hidden until the end.
 - That a running final offers every finalist and marks a member's own, who it lists as having picked, and whose turn "Your contests" says it is.
-- That "Your contests" lists all of a member's contests. The wording of the line that says which name won, and which three of a longer tie it gives. That each email has its own reader's line as of when its sending begins, and that a closed contest's count gets kept.
+- That "Your contests" lists all of a member's contests. The wording of the line that says which name won, which three of a longer tie it gives, and that no name can break it or scramble another. That each email has its own reader's line as of when its sending begins, and that a closed contest's count gets kept.
 - That a valid set of ticks is accepted, and a bad one refused. The checks on its time and its names are each proved, and putting them together is tested.
 - That a shared name is spelled as its first author wrote it, that the shuffle is fair, and the order of names that tie.
-- Saving a suggestion, showing a member all of their own, and the limits on them. Accounts, invitations and emails.
+- Saving a suggestion, showing a member all of their own, and the limits on them and on their characters. Accounts, invitations and emails.
 - All of the page, including hiding the list, showing the figures, the winner and the chart, and what happens with races, lost replies and restarts. That it shows no name between a voter's ticks and their recall is tried with random typing, refusals, links, Back, switches of tab, outages and late answers. (src/hiding.tests)
 
 [REVIEWS.md](REVIEWS.md) has what the reviews found in these parts.

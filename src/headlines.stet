@@ -1,5 +1,6 @@
 // The line that says which name won, for a contest's card and its emails.
 import server/backend { Now, User }
+import ../share/one_line
 import ./access { Seat }
 import ./counts
 import ./decisions
@@ -37,9 +38,9 @@ fn ranking_for(db: State, seat: Seat) -> List<RankedName> {
 fn line_for(verdict: Verdict) -> Text {
   match verdict {
     :no_winner => "No winner"
-    :won(name, _) => "The name that stuck: {name}"
-    :tied(names) if names.size <= 3 => "Tied: {names.join(", ")}"
-    :tied(names) => "Tied: {names[..3].join(", ")} and {names.size - 3} more"
+    :won(name, _) => "The name that stuck: {one_line.of(name)}"
+    :tied(names) if names.size <= 3 => "Tied: {one_line.side_by_side(names).join(", ")}"
+    :tied(names) => "Tied: {one_line.side_by_side(names[..3]).join(", ")} and {names.size - 3} more"
   }
 }
 

@@ -4,6 +4,7 @@ import unicode
 import server/backend { Tx }
 import server/private_rows { Private }
 import ../share/limits { max_ideas }
+import ../share/one_line
 import ./access
 import ./matching
 import ./state { Idea, State }
@@ -15,6 +16,11 @@ pub type Name = state.Name
 export mutation suggest(edit db: State, edit tx: Tx, id: Text, name: Name) {
   seat = access.seat(db, tx.user_id, id)
   access.check_gathering(seat)
+  trimmed = unicode.trim(name)
+  if trimmed.chars.any(one_line.is_control) {
+    fail calls.invalid("A name can't have line breaks or control characters.", field: "name")
+  }
+
   key = matching.key(name)
 
   // A key may have accents that aren't on any letter.
@@ -36,9 +42,7 @@ export mutation suggest(edit db: State, edit tx: Tx, id: Text, name: Name) {
   }
 
   idea_id = tx.new_id()
-  db.ideas.insert((id, seat.user_id, idea_id), Private(seat.user_id, Idea {
-    name: unicode.trim(name),
-  }))
+  db.ideas.insert((id, seat.user_id, idea_id), Private(seat.user_id, Idea { name: trimmed }))
 }
 
 // It's harmless to take back an idea that has already gone.

@@ -6,6 +6,7 @@ import smtp
 import server/backend { Tx }
 import server/jobs
 import server/mail
+import ../share/one_line
 import ./access
 import ./headlines { Headline }
 import ./mail_settings { Mailer }
@@ -153,7 +154,7 @@ fn deliver(
     sender: smtp.Mailbox { name: "The Name That Sticks", address: mailer.sender },
     to: [smtp.Mailbox { name: "", address }],
     subject,
-    text: "You're helping to name “{title}”.{note}\n\n{paragraph_for(headline)}{link}\n",
+    text: "You're helping to name “{one_line.of(title)}”.{note}\n\n{paragraph_for(headline)}{link}\n",
   }
 
   with mail.Transport = mailer.relay { jobs.require_sent(mail.try_send("", message)) }

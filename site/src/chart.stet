@@ -1,12 +1,13 @@
 // The chart of liking against recall.
 import locale
+import ../../share/one_line
 import ../../src/results { RankedName }
 import ./chart_layout { Area, Axes, Dot, Label, Point, row_height }
 
 // A phone gets a layout of its own, since the wide one's words would shrink too far.
 pub view Chart(ranking: [RankedName], winners: [Text]) {
   live points = ranking.map(it => Point {
-    name: it.name,
+    name: one_line.of(it.name),
     liked: it.liked,
     recalled: it.recalled,
     score: it.score,
@@ -72,7 +73,7 @@ view Captions(frame: Area) {
 
 view NameDot(dot: Dot) {
   live summary =
-    "{locale.list(dot.names)}: liked by {dot.best.liked}, remembered by {dot.best.recalled}"
+    "{locale.list(one_line.side_by_side(dot.names))}: liked by {dot.best.liked}, remembered by {dot.best.recalled}"
 
   <g class.winner={dot.best.is_winner}>
     <circle
