@@ -146,6 +146,24 @@ test "a card spells a name as the ranking does, and not as it was recalled" with
   })
 }
 
+test "names that are recalled without their emoji tie, whichever emoji they have" with test_tabs {
+  play(() => {
+    ann = joined("ann")
+    id = started_by(ann)
+    bo = new_member(ann, id, "bo")
+    names: List<Text> = ["ℹ️ Info Desk", "🐧 Puffin"]
+    for name in names { ann.send(Server.ideas.suggest(id, name)) }
+    ann.send(Server.organizing.open_voting(id, Clock.now() + 2h))
+    bo.send(Server.voting.tick(id, names))
+    wait(24h)
+    bo.send(Server.voting.recall(id, ["Info Desk", "Puffin"]))
+    ann.send(Server.organizing.close(id, Seen.of(0)))
+    expect cards(bo)[0] == "Tied: ℹ️ Info Desk, 🐧 Puffin"
+    :results(shown, _) = bo.send(Server.overview.show(id)).step else panic("it has closed")
+    expect shown.ranking.map(row => row.score) == [1, 1]
+  })
+}
+
 test "a voter who owes his recall has no line on his card until it's saved" with test_tabs {
   (ruled_out, line) =
     each((0, "Tied: Nimbus, Puffin"), (1, "The name that stuck: Nimbus"), (4, "No winner"))

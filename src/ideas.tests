@@ -43,7 +43,7 @@ test "a name that can't be used is explained" with test_tabs {
     suggest_by_form(tab, "Red Herring")
     suggest_by_form(tab, "red-herring")
     expect tab.is_visible("You've already suggested “Red Herring”.") and tab.is_focused("Your idea")
-    suggest_by_form(tab, each("?!", "(•\u{300}_•\u{301})"))
+    suggest_by_form(tab, each("?!", "ℹ️", "(•\u{300}_•\u{301})"))
     expect tab.is_visible("A name needs a letter or a digit.")
     suggest_by_form(tab, "a".repeat(41))
     expect tab.is_visible("Enter a name of up to 40 characters.")

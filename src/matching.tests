@@ -33,6 +33,12 @@ test "symbols, emoji and invisible characters are ignored" {
   expect key(each("", "?!", "❤️", "\u{3164}")) == ""
 }
 
+test "the emoji ℹ️ isn't the letter i, but a keycap's digit is still a digit" {
+  name = each("Acme \u{2139}\u{fe0f}", "Acme \u{2139}")
+  expect key(name) == key("Acme") and key(name) != key("Acme i")
+  expect key("Studio 5️⃣4️⃣") == key("Studio 54")
+}
+
 test "a symbol that Unicode splits in two leaves nothing behind" {
   // a quaver twice, and a sign
   symbol = each("\u{1d160}", "\u{1d158}\u{1d165}\u{1d16e}", "\u{2adc}")
