@@ -86,6 +86,28 @@ test "every space, punctuation mark, symbol and control character is ignored" {
   expect kept == []
 }
 
+// Unicode lists the digits as emoji too, since a keycap starts with one.
+fn all_emoji() -> Set<Char> {
+  var all = Set<Char>()
+  for property in ["Emoji", "Extended_Pictographic", "Emoji_Component"] {
+    ranges = unicode.property_ranges(property) else panic("Unicode has that property")
+    for range in ranges.chunks(2) {
+      for code in range[0]..=range[1] {
+        if Char(code) is not '0'..='9' { all.add(Char(code)) }
+      }
+    }
+  }
+
+  all
+}
+
+test "every emoji is ignored, whatever category Unicode puts it in" {
+  emoji = all_emoji()
+  expect emoji.has('🐧') and not emoji.has('$')
+  kept = all_characters().filter(c => emoji.has(c) and key("a{c}b{c}\u{fe0f}") != "ab")
+  expect kept == []
+}
+
 fn visible_letters_and_digits() -> List<Char> {
   all_characters().filter(c => {
     unicode.category(c).label[0] is 'L' | 'N' and not unicode.is_default_ignorable(c)
