@@ -47,7 +47,7 @@ Neither the brief nor the ticket settles this. It says what the app does until t
 - Only voters who both ticked and recalled before the close are counted, even for "Liked". One who comes back later still has to recall before they see the results.
 - A recall has up to 200 names of up to 100 characters. Wrong guesses cost nothing, and a repeat counts once.
 - The recall's form, and the dialog that confirms it, warn of a comma and of a numbered line, but the voter may still save. A line is numbered if it starts, after any spaces, with digits in any script and then "." or ")", with no digit directly next.
-- A name's "letters" are letters and digits in any script, with their accents. So "Café" isn't "Cafe", and "Studio 54" isn't "Studio 45". Symbols and emoji are ignored, as punctuation is, so "C++" and "C#" are one name. An accent that's on a symbol still counts.
+- A name's "letters" are letters and digits in any script, with their accents. So "Café" isn't "Cafe", and "Studio 54" isn't "Studio 45". Symbols and emoji are ignored, as punctuation is, so "C++" and "C#" are one name. That includes ℹ️, but the digit in a keycap such as 5️⃣ counts. An accent that's on a symbol still counts.
 - The alphabet is Unicode's, for no one language. So the Turkish "İpek" doesn't match "ipek", nor "Işık" "ışık". Greek capitals that drop their accents are a miss too, and so is a plain ' for the Hawaiian and Uzbek letter ʻ (U+02BB). The Ukrainian apostrophe (U+02BC) and the strokes that stretch Arabic and N'Ko words are taken as punctuation.
 - A name that several people suggested is listed once, as the first of them wrote it. They're all its authors, and none of them is told.
 - Members are emailed when the voting opens, when their day is up, and when the results are in. If the close is put off, those who still have a turn to take may be reminded at the old time, but nobody is emailed about the new deadline.

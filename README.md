@@ -23,7 +23,7 @@ These hold for every request and background job in this build, but say nothing o
 - **Picks:** each of a final's members picks at most once, before it ends, and only if they owe no recall. Nobody can do that for them, or change or remove it.
 
 ### What today's requests and jobs do
-- **Matching:** two ASCII names match just if they have the same letters and digits in the same order, ignoring case. In any script, spaces, punctuation and symbols make no difference. That goes by Unicode's classes, in which the emoji ℹ️ is a letter. The rest of matching is only tested, and everything below relies on it. (src/matching.stet)
+- **Matching:** two ASCII names match just if they have the same letters and digits in the same order, ignoring case. In any script, spaces, punctuation and symbols make no difference. That goes by Unicode's classes, except that the emoji ℹ️ is a symbol. The rest of matching is only tested, and everything below relies on it. (src/matching.stet)
 - **Voting:** the ticks and the recall that are saved are just those that were sent. A recall is accepted just if it's the voter's first, a day has passed, and it's within the limits on size. (src/voting.stet)
 - **Settling:** a ruling rules out just the name that was sent. A new final has just the tied leaders, and none of them was in an earlier one. A saved pick is the name that was sent, is a finalist, and isn't one that the picker suggested in any spelling. (src/rulings.stet, src/finals.stet)
 - **Deadlines:** each vote and final that's under way is scheduled for its closing time. If its job then runs, the close or the end is saved, and every member who owes no recall gets the results, or that final's totals. That the job runs is only tested. (src/deadlines.stet)
@@ -50,7 +50,7 @@ These are all about that one reply. (`overview.show`)
 Only staff can set someone else's display name, and nobody has more than 50 contests that they started in the last day. A change that broke either would be refused.
 
 ## What's only tested
-- Beyond ASCII, that case is ignored and that different letters don't match. The same goes for which characters Unicode's tables call letters. Every letter, digit, space, punctuation mark and symbol is tried, and accented names in several scripts are compared with a hand-written model.
+- Beyond ASCII, that case is ignored and that different letters don't match. The same goes for which characters Unicode's tables call letters. Every letter, digit, space, punctuation mark, symbol and emoji is tried, and accented names in several scripts are compared with a hand-written model.
 - That after the close a member learns nothing of another's vote but the totals, and likewise of another's pick after a final, that before the close nobody learns who suggested a name, and that no other route's reply gives away a secret. Scenes are played twice with different secrets, and every route's replies are compared.
 - That each deadline's job does the right work, and that Stet runs it on time. (A server that leaves one of those jobs out won't build.) Closes and ends are tried with crashes, power failures, a server that was down, and one with no room for new data. A disk that takes no writes holds them up until it works again.
 - That a valid ruling, final or pick is accepted, the checks on a ruling's name and reason, and that the reason is saved as it was written. That the lot is fair, and hidden until the end.

@@ -45,7 +45,7 @@ spec fn counts(c: Char) -> Bool {
     return false
   }
 
-  if Int(c) is 0x2bc | 0x640 | 0x7fa { return false }
+  if Int(c) is 0x2bc | 0x640 | 0x7fa | 0x2139 { return false }
   category = unicode.category(c)
   (unicode.is_word_char(c) and category is not :enclosing_mark) or category is :other_number
 }
@@ -74,6 +74,7 @@ fn is_letter_or_digit(c: Char) -> Bool {
     return false
   }
 
+  if c == '\u{2139}' { return false }  // ℹ️ is the one emoji that Unicode classes as a letter.
   match unicode.category(c) {
     :other_number => true
     :enclosing_mark => false

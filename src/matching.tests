@@ -109,8 +109,11 @@ test "every emoji is ignored, whatever category Unicode puts it in" {
 }
 
 fn visible_letters_and_digits() -> List<Char> {
+  emoji = all_emoji()
   all_characters().filter(c => {
-    unicode.category(c).label[0] is 'L' | 'N' and not unicode.is_default_ignorable(c)
+    unicode.category(c).label[0] is 'L' | 'N'
+      and not unicode.is_default_ignorable(c)
+      and not emoji.has(c)
   })
 }
 
@@ -167,7 +170,7 @@ const apostrophes: List<Text> = [
 const strokes: List<Text> = ["-", "_", "—", "\u{5be}", "\u{640}", "\u{7fa}", "\u{180a}"]
 
 const fillers: List<Text> =
-  ["", " ", "\u{3000}", "…", "・", "।", "™", "\u{200d}", "❤️"] + apostrophes + strokes
+  ["", " ", "\u{3000}", "…", "・", "।", "™", "\u{200d}", "❤️", "ℹ️"] + apostrophes + strokes
 
 // One of those letters, which way it's spelled, and what follows it.
 data Keystrokes { letter: u8, spelling: u8, filler: u8 }
