@@ -1,0 +1,88 @@
+// An earlier release listed "Info Desk" and "ℹ️ Info Desk" as two names, so a saved ruling, final
+// or pick may have a spelling that's no longer on the list.
+import calls { CallError }
+import server/private_rows { Private }
+import server/saved_state
+import ./access
+import ./decisions { Decision }
+import ./finals
+import ./headlines
+import ./results
+import ./rulings
+import ./state { Answer, Brief, Contest, Final, Idea, Member, Pick, Recall, Ruling, State, Ticks }
+
+const voters: List<Text> = ["bo", "cy", "di"]
+
+// Ann suggested these, in this order. Everyone else ticked and recalled them all, so they tie.
+fn closed_with(names: List<Text>) -> State {
+  var db = State {}
+  (at, brief) = (Moment.epoch(), Brief { title: "Our boat", description: "" })
+  contest = Contest { organizer_id: "ann", brief, invitation_code: "code", schedule: :closed(at) }
+  db.contests.insert("boat", contest)
+  db.members.insert(("boat", "ann"), Member { joined_at: at })
+  for i, name in names {
+    db.ideas.insert(("boat", "ann", "{i}"), Private("ann", Idea { name }))
+  }
+
+  for id in voters {
+    answer = Private(id, Answer { names })
+    db.members.insert(("boat", id), Member { joined_at: at })
+    db.ticks.insert(("boat", id), Ticks { at, liked: answer })
+    db.recalls.insert(("boat", id), Recall { is_in_time: true, typed: answer })
+  }
+
+  db
+}
+
+fn add_ruling(edit db: State, name: Str) {
+  id = "{db.rulings.size()}"
+  db.rulings.insert(("boat", id), Private("ann", Ruling { name, reason: "Taken" }))
+}
+
+fn add_final(edit db: State, names: List<Text>, picks: List<Text>, has_ended: Bool) {
+  db.finals.insert(("boat", "final"), Final {
+    due: Moment.epoch() + 1h,
+    finalists: Private("ann", Answer { names }),
+    member_ids: voters,
+    choiceless_ids: [],
+    has_ended,
+  })
+
+  for i, name in picks {
+    db.picks.insert(("boat", "final", voters[i]), Private(voters[i], Pick { name }))
+  }
+}
+
+// As Ann sees it, who picks nothing.
+fn decision_in(db: State) -> Decision {
+  seat = access.seat(db, "ann", "boat")
+  decisions.of(db, seat, results.of(db, seat).ranking)
+}
+
+fn line_in(db: State) -> Text? { headlines.of(db, access.seat(db, "ann", "boat"))?.line }
+
+test "a saved name that's only ℹ️ stays on the list, and two that now match are one" {
+  expect line_in(closed_with(["ℹ️", "Info Desk", "ℹ️ Info Desk"])) == "Tied: ℹ️, Info Desk"
+}
+
+test "a name stays ruled out when its spelling leaves the list" {
+  var db = closed_with(["Info Desk", "ℹ️ Info Desk", "Puffin"])
+  add_ruling(edit db, "ℹ️ Info Desk")
+  expect line_in(db) == "The name that stuck: Puffin"
+  expect decision_in(db).rulings.map(it => it.name) == ["Info Desk"]
+
+  var tx = saved_state.fake_tx("ann", Moment.epoch(), 0)
+  expect rulings.rule_out(edit db, edit tx, "boat", "Info Desk", "Again") fails CallError(e)
+    and e.message == "That name has already been ruled out."
+}
+
+test "a finalist keeps its place and its picks when its spelling leaves the list" {
+  var db = closed_with(["Info Desk", "ℹ️ Info Desk", "Puffin"])
+  add_final(edit db, ["Puffin", "ℹ️ Info Desk"], ["ℹ️ Info Desk", "Puffin"], false)
+  expect decision_in(db).running?.choices.map(it => it.name) == ["Info Desk", "Puffin"]
+
+  var tx = saved_state.fake_tx("di", Moment.epoch(), 0)
+  finals.pick(edit db, edit tx, "boat", "Info Desk")
+  _ = db.finals.update(("boat", "final"), final => { final.has_ended = true })
+  expect decision_in(db).verdict == :won("Info Desk", :picks(2, 1))
+}
