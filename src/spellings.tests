@@ -86,3 +86,44 @@ test "a finalist keeps its place and its picks when its spelling leaves the list
   _ = db.finals.update(("boat", "final"), final => { final.has_ended = true })
   expect decision_in(db).verdict == :won("Info Desk", :picks(2, 1))
 }
+
+// ## Whichever spelling was saved
+
+// Each name's first spelling is the one that's listed.
+const spellings: List<List<Text>> = [
+  ["Info Desk", "ℹ️ Info Desk"],
+  ["Puffin ℹ", "Puffin"],
+  ["Lark", "La\u{2139}rk"],
+]
+
+type Which = Int where 0 <= it <= 2
+
+data Mention { name: Which, is_listed: Bool }
+
+fn settled(
+  ruled_out: [Mention],
+  finalists: [Mention],
+  picks: [Mention],
+  has_ended: Bool,
+  spelling: fn(Mention) -> Text,
+) -> State {
+  var db = closed_with(spellings.flat_map(ways => ways))
+  for it in ruled_out { add_ruling(edit db, spelling(it)) }
+  picked = picks[..min(picks.size, voters.size)]
+  add_final(edit db, finalists.map(spelling), picked.map(spelling), has_ended)
+  db
+}
+
+test "it makes no difference which of a name's spellings a ruling, a final or a pick has" (
+  ruled_out: List<Mention>,
+  finalists: List<Mention>,
+  picks: List<Mention>,
+  has_ended: Bool,
+) {
+  listed = settled(ruled_out, finalists, picks, has_ended, it => spellings[it.name][0])
+  mixed = settled(ruled_out, finalists, picks, has_ended, it => {
+    spellings[it.name][if it.is_listed { 0 } else { 1 }]
+  })
+
+  expect decision_in(mixed) == decision_in(listed) and line_in(mixed) == line_in(listed)
+}
