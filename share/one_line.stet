@@ -23,5 +23,6 @@ pub fn side_by_side(names: [Text]) -> List<Text> {
 
 // The right-to-left mark, and the blocks that Unicode keeps for scripts such as Hebrew and Arabic.
 fn is_right_to_left(c: Char) -> Bool {
-  Int(c) is 0x200f | 0x590..=0x8ff | 0xfb1d..=0xfdff | 0xfe70..=0xfefe | 0x10800..=0x10fff | 0x1e800..=0x1efff
+  Int(c) is 0x200f | 0x590..=0x8ff | 0xfb1d..=0xfdff | 0xfe70..=0xfefe | 0x10800..=0x10fff
+    | 0x1e800..=0x1efff
 }

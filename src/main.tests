@@ -1,8 +1,8 @@
 // Scenes run the real main on a simulated network, disk and clock.
 import json
+import server/private_rows { Private }
 import server/rules
 import server/scenarios
-import server/private_rows { Private }
 import ./account { joined }  // so that stet eval has it
 import ./state { Idea }
 
@@ -18,7 +18,9 @@ fn scene_settings() -> List<Text> {
 }
 
 // Starts the server and runs a scene.
-pub fn play(scene: fn()) { scenarios.run(main, settings: scene_settings().map(it => it[..]), scene) }
+pub fn play(scene: fn()) {
+  scenarios.run(main, settings: scene_settings().map(it => it[..]), scene)
+}
 
 // The same, for a scene that calls `save_old_ideas`.
 pub fn play_with_old_ideas(scene: fn()) {

@@ -72,8 +72,7 @@ view Captions(frame: Area) {
 }
 
 view NameDot(dot: Dot) {
-  live summary =
-    "{locale.list(one_line.side_by_side(dot.names))}: liked by {dot.best.liked}, remembered by {dot.best.recalled}"
+  live summary = "{locale.list(one_line.side_by_side(dot.names))}: liked by {dot.best.liked}, remembered by {dot.best.recalled}"
 
   <g class.winner={dot.best.is_winner}>
     <circle

@@ -65,7 +65,10 @@ fn warnings_for(text: Str) -> List<Text> {
     warnings.push("Numbers count as part of a name. Don't number your list.")
   }
 
-  if text.has(',') { warnings.push("A comma doesn't start a new name. Put each on its own line.") }
+  if text.has(',') {
+    warnings.push("A comma doesn't start a new name. Put each on its own line.")
+  }
+
   warnings
 }
 

@@ -49,8 +49,9 @@ view OwnIdeas(contest: Overview, mine: [OwnIdea]) {
 
 // ## "Your idea"
 
-// Stet shows lost typing, and a refusal whose form has gone, in a notice that stays on every screen.
-// That could put a name beside the recall's form, so both are kept here, and only this form draws them.
+// Stet shows lost typing, and a refusal whose form has gone, in a notice that stays on every
+// screen. That could put a name beside the recall's form, so both are kept here, and only this form
+// draws them.
 data Attempt { text: Text = "", refusal: Text? = none }
 
 // By contest id.
@@ -77,6 +78,7 @@ action suggest(id: Text, text: Text) {
 view SuggestForm(id: Text) {
   live attempt = @attempts.get(id) else Attempt {}
 
+  // allow(old-parameter): the form stays busy for the contest that it was sent to
   <form
     class="row suggest"
     data-never-store=""

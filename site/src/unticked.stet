@@ -1,12 +1,12 @@
-// The names that a tab has loaded may be out of date, since its member can tick in another tab or on
-// another device. So the list and their own ideas are only ever drawn inside `WhileUnticked`.
+// The names that a tab has loaded may be out of date, since its member can tick in another tab or
+// on another device. So the list and their own ideas are only ever drawn inside `WhileUnticked`.
 import tab
 import ../../src/overview
 import ../../src/voting
 
-// Draws its children once the server has said that this member hasn't ticked. It asks again whenever
-// the tab has been out of sight, or has sent ticks. Meanwhile `note_count` blank notes keep the
-// reader's place on the page.
+// Draws its children once the server has said that this member hasn't ticked. It asks again
+// whenever the tab has been out of sight, or has sent ticks. Meanwhile `note_count` blank notes
+// keep the reader's place on the page.
 pub view WhileUnticked(id: Text, note_count: Int, children: view()) {
   var is_unticked = false
   live is_sending = Server.voting.tick.pending_for(id) is not none
@@ -37,7 +37,8 @@ pub view WhileUnticked(id: Text, note_count: Int, children: view()) {
   }
 }
 
-// This is false if there's no answer. The screen's own query reports that, and brings the next step.
+// This is false if there's no answer. The screen's own query reports that, and brings the next
+// step.
 fn server_says_unticked(id: Text) -> Bool {
   contest = await Server.overview.show(id) catch _ { return false }
   contest.step is :suggest(_) | :tick(_)
