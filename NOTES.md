@@ -3,6 +3,10 @@
 ## Open questions
 Neither the brief nor the ticket settles this. It says what the app does until the owner decides otherwise.
 
+- **What happens to a contest that was saved while ℹ️ counted as a letter?** Its figures are corrected, and its rulings and finals stand.
+  - Two names that now match, such as "Info Desk" and "ℹ️ Info Desk", become one, even after the voting has opened. Rule 7 is taken to mean the same names, and not the same spellings. That name has the votes and picks of both, is a finalist if either was, and is ruled out if either was.
+  - A name that now outscores a final's winner wins. One that only draws level doesn't, since no finalist can be in a second final.
+  - A name that's only ℹ️ stays on the list, and any guess with no letter or digit matches it.
 - **What does a voter who owes their recall get in place of the line that says which name won?** Nothing, on their card or in their emails. The ticket gives the line to everyone, but rule 1 hides every name from them. "No winner" is left out too, since it can give away a ruling. Their card has the line once their recall is saved, and no email is sent again.
 
 ## Who may do what

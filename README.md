@@ -25,7 +25,7 @@ These hold for every request and background job in this build, but say nothing o
 ### What today's requests and jobs do
 - **Matching:** two ASCII names match just if they have the same letters and digits in the same order, ignoring case. In any script, spaces, punctuation and symbols make no difference. That goes by Unicode's classes, except that the emoji ℹ️ is a symbol. The rest of matching is only tested, and everything below relies on it. (src/matching.stet)
 - **Voting:** the ticks and the recall that are saved are just those that were sent. A recall is accepted just if it's the voter's first, a day has passed, and it's within the limits on size. (src/voting.stet)
-- **Settling:** a ruling rules out just the name that was sent. A new final has just the tied leaders, and none of them was in an earlier one. A saved pick is the name that was sent, is a finalist, and isn't one that the picker suggested in any spelling. (src/rulings.stet, src/finals.stet)
+- **Settling:** a ruling rules out just the name that was sent. A new final has just the tied leaders, and none of them was in an earlier one. A saved pick is the name that was sent, matches a finalist, and isn't one that the picker suggested in any spelling. (src/rulings.stet, src/finals.stet)
 - **Deadlines:** each vote and final that's under way is scheduled for its closing time. If its job then runs, the close or the end is saved, and every member who owes no recall gets the results, or that final's totals. That the job runs is only tested. (src/deadlines.stet)
 
 ### What a member gets when they open a contest
@@ -37,8 +37,8 @@ These are all about that one reply. (`overview.show`)
 - **The results** go to every member who owes no recall once the close is saved, and to nobody before. They have the same names as the list, each with just its authors.
 - **The figures:** a name's Liked, Recalled and Both count the voters who ticked it, who typed a match for it, and who did both. They leave out its authors, and anyone who didn't recall in time. The numbers of counted and uncounted voters are right too, and so is the number who could have scored for each name.
 - **The ranking:** a name's rank is one more than the number of names that scored higher, and the best comes first. No ruling, final or pick changes a figure or a rank.
-- **The winner** is always a leader, so it's never ruled out. With no leader there's no winner, and a sole leader wins. Several are tied until a final among them has ended, and then the leader that it placed highest wins. The reason that's given is what put it ahead of the next.
-- **Rulings and finals:** the results have each ruling with its reason, and each final that has ended. A finalist's total counts the picks of that final's members, and the order is by picks, then recall, then the saved lot. The pick that a member is shown is their own.
+- **The winner** is always a leader, so it's never ruled out, in any spelling. With no leader there's no winner, and a sole leader wins. Several are tied until a final that has any of them has ended, and then the leader that it placed highest wins. The reason that's given is what put it ahead of the next.
+- **Rulings and finals:** the results have each ruling with its reason, and each final that has ended. A finalist's total counts the picks of that final's members, and the order is by picks, then recall, then the saved lot. The pick that a member is shown is their own. A ruling, finalist or pick that was saved in a spelling that's no longer listed counts for the listed name that matches it.
 - **Other people's secrets:** what someone else ticked or typed makes no difference to the reply before the close, and nor does their pick until that final has ended. How long a reply takes isn't covered. (src/privacy.stet)
 
 ### Elsewhere
@@ -78,7 +78,7 @@ A contest has no limit on members, and each visible tab has its results added up
 
 For "Your contests" and the emails, each closed contest is added up once as it closes, and again after each start. Other saves wait for one contest at a time, which took 20 to 130 ms at that size, or 0.7 s with full ballots of 40-letter Cyrillic names. Until a contest's turn comes, or while the server is full, each card and email adds it up afresh. After that, a list of 71 closed contests took under 10 ms, and ten with a final of 200 names each took under 20 ms.
 
-Data from before there were rulings and finals opens as it is. Once one has been saved, the earlier release won't start on that data unless it's told to drop them.
+Data from before there were rulings and finals opens as it is. Once one has been saved, the earlier release won't start on that data unless it's told to drop them. A contest that was saved while ℹ️ counted as a letter is scored afresh without it, which can change its winner, and no email says so (NOTES.md).
 
 For a hosting service, run `stet release --verify --target x86_64-linux-gnu` and then `stet deploy docker`, which adds a Dockerfile and out/backup. Ship everything in out/, and give it these settings. `stet doc DEPLOY BACKUPS` has the rest.
 - HOST=0.0.0.0 serves other machines, and PORT is 8080 by default. HOSTS lists the names that people call it by, separated by commas, such as notes.example.com or a router's nas.lan or nas.fritz.box. The server refuses any other, apart from an address or a local name such as localhost.

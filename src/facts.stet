@@ -126,6 +126,18 @@ spec fn timely_recall(db: State, voter: MemberKey) -> Recall? {
 
 // ## Rulings and finals
 
+// The listed name that a saved one stands for.
+pub spec fn listed_as(listed: [Text], saved: Str) -> Text {
+  opaque
+
+  claim key_of(result) == key_of(saved)
+  claim if listed.has(saved) { result == saved }
+  claim if any name in listed { key_of(name) == key_of(saved) } { listed.has(result) }
+
+  if listed.has(saved) { return saved }
+  listed.first_where(name => key_of(name) == key_of(saved)) else saved
+}
+
 pub spec fn is_ruled_out(db: State, contest_id: Str, name: Str) -> Bool {
   opaque
 
@@ -134,6 +146,10 @@ pub spec fn is_ruled_out(db: State, contest_id: Str, name: Str) -> Bool {
 
 pub spec fn is_finalist(final: Final, name: Str) -> Bool {
   inside(final.finalists) is some(it) and it.names.has(name)
+}
+
+pub spec fn matches_a_finalist(final: Final, name: Str) -> Bool {
+  inside(final.finalists) is some(it) and any saved in it.names { key_of(saved) == key_of(name) }
 }
 
 pub spec fn pick_of(db: State, final: FinalKey, user_id: Str) -> Text? {

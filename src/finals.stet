@@ -8,6 +8,7 @@ import server/jobs
 import server/private_rows { Private }
 import ./access { Seat }
 import ./decisions { Decision }
+import ./entries
 import ./facts
 import ./organizing
 import ./reminders
@@ -89,8 +90,8 @@ fn final_for_tie(
     message: "The leaders have changed. Check them, and then try again.",
   )
 
-  entries = access.list(db, seat).filter(entry => leaders.has(entry.name))
-  choiceless_ids = member_ids.filter(member => entries.all(entry => entry.author_ids.has(member)))
+  leading = access.list(db, seat).filter(entry => leaders.has(entry.name))
+  choiceless_ids = member_ids.filter(member => leading.all(entry => entry.author_ids.has(member)))
   finalists = Private(seat.user_id, Answer { names: drawn_by_lot(leaders, seed) })
   final = Final { due, finalists, member_ids, choiceless_ids }
   proof tie_makes_a_final(db, seat.key(), shown, decision, final)
@@ -113,7 +114,7 @@ export mutation pick(edit db: State, edit tx: Tx, id: Text, name: Text) {
     any (key, final) in (old db).finals.entries() {
       key.0 == id
         and not final.has_ended
-        and facts.is_finalist(final, name)
+        and facts.matches_a_finalist(final, name)
         and facts.pick_of(db, key, picker_id) == name
     }
   }
@@ -128,11 +129,13 @@ export mutation pick(edit db: State, edit tx: Tx, id: Text, name: Text) {
 
   // This comes first, so that a voter who owes their recall can't test guesses against the list.
   (key, final) = access.final_to_pick_in(db, seat, tx.now)
-  if not access.finalists(db, seat, final).has(name) {
+  list = access.list(db, seat)
+  listed = list.map(entry => entry.name)
+  if not access.finalists(db, seat, final).any(it => entries.spelling_in(listed, it) == name) {
     fail calls.invalid("That name isn't in the final.")
   }
 
-  if not access.list(db, seat).any(it => it.name == name and not it.author_ids.has(seat.user_id)) {
+  if not list.any(it => it.name == name and not it.author_ids.has(seat.user_id)) {
     fail calls.invalid("You can't pick a name that you suggested.")
   }
 

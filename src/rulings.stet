@@ -3,6 +3,7 @@ import calls
 import server/backend { Tx }
 import server/private_rows { Private }
 import ./access
+import ./entries
 import ./facts
 import ./state { Ruling, State }
 
@@ -25,11 +26,9 @@ export mutation rule_out(edit db: State, edit tx: Tx, id: Text, name: Text, reas
     fail calls.invalid("No name can be ruled out until the final has ended.")
   }
 
-  if not access.list(db, seat).any(entry => entry.name == name) {
-    fail calls.invalid("That name isn't on the list.")
-  }
-
-  if access.rulings(db, seat).any(it => it.name == name) {
+  listed = access.list(db, seat).map(entry => entry.name)
+  if not listed.has(name) { fail calls.invalid("That name isn't on the list.") }
+  if access.rulings(db, seat).any(it => entries.spelling_in(listed, it.name) == name) {
     fail calls.invalid("That name has already been ruled out.")
   }
 

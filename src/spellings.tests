@@ -87,6 +87,16 @@ test "a finalist keeps its place and its picks when its spelling leaves the list
   expect decision_in(db).verdict == :won("Info Desk", :picks(2, 1))
 }
 
+test "a final's winner stays if a name that wasn't in it draws level, but not if that name passes it" {
+  var db = closed_with(["ℹ️ Info Desk", "Lark", "Puffin"])
+  add_final(edit db, ["Lark", "Puffin"], ["Puffin"], true)
+  expect line_in(db) == "The name that stuck: Puffin"
+
+  typed = Private("bo", Answer { names: ["Info Desk"] })
+  db.recalls.put(("boat", "bo"), Recall { is_in_time: true, typed })
+  expect line_in(db) == "The name that stuck: ℹ️ Info Desk"
+}
+
 // ## Whichever spelling was saved
 
 // Each name's first spelling is the one that's listed.
