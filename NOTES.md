@@ -7,7 +7,6 @@ Neither the brief nor the ticket settles this. It says what the app does until t
   - Two names that now match, such as "Info Desk" and "ℹ️ Info Desk", become one, even after the voting has opened. Rule 7 is taken to mean the same names, and not the same spellings. That name has the votes and picks of both, is a finalist if either was, and is ruled out if either was.
   - A name that now outscores a final's winner wins. One that only draws level doesn't, since no finalist can be in a second final.
   - A name that's only ℹ️ stays on the list, and any guess with no letter or digit matches it.
-- **What does a voter who owes their recall get in place of the line that says which name won?** Nothing, on their card or in their emails. The ticket gives the line to everyone, but rule 1 hides every name from them. "No winner" is left out too, since it can give away a ruling. Their card has the line once their recall is saved, and no email is sent again.
 
 ## Who may do what
 - **A visitor** can only sign in or create an account.
@@ -29,11 +28,12 @@ Neither the brief nor the ticket settles this. It says what the app does until t
 10. Only its members can see a contest or take part, and only its organizer can change it.
 11. The winner is never a name that's ruled out, and no name still in the running has a higher score.
 12. No ruling or final changes any name's Liked, Recalled, Both or rank.
-13. I pick at most once in a final, never my own name, and nobody can see or change my pick. Nobody sees its totals until it has ended.
+13. I pick at most once in a final, never my own name, and nobody can see or change my pick. Nobody sees its totals until it has ended. The one limit is that an author with only one finalist to choose from gives their pick away by picking.
 14. A ruling is permanent. A final is never extended, canceled or reopened, its lot is drawn once, and no name is in two finals.
 15. A close or a final's end that's due gets saved without anyone acting, at the next start if the server was down. It then holds whatever the clock says, even if the clock was wrongly fast.
-16. The line on a contest's card, or in an email as it's sent, never gives a different winner or tie from the contest's results at that moment, and never has a name that's ruled out.
+16. The line on a contest's card, or in an email, never gives a different winner or tie from the contest's results at that moment, and never has a name that's ruled out. An email's line is as of when its sending begins, however slow the relay is.
 17. No name can add a line to an email, or scramble the names beside it.
+18. While I owe my recall, my card and my emails have no line that says which name won, not even "No winner", which can give away a ruling. My card has the line once my recall is saved, and no email is sent again.
 
 ## Other rules
 - A person may start 50 contests in any 24 hours, not counting those that they've deleted.
@@ -73,7 +73,7 @@ Neither the brief nor the ticket settles this. It says what the app does until t
 - Tied names are spelled and ordered as in the ranking. With more than three, the rest are counted, as in "Tied: Auk, Ember, Lark and 2 more".
 - In a name that was saved before those were refused, each run of control characters is shown as one space, or as nothing at either end. The same goes for a contest's title in an email, and for the names at a dot in the chart.
 - In the line and at a dot, a name that has right-to-left text is parted from the next by an invisible left-to-right mark (U+200E), so the list always reads from the left.
-- The emails "The results are in" and "The final has ended" have the same line above the link, as things stand when each is sent. A winner's line is followed by "This can change if the name is ruled out." A ruling sends no email.
+- The emails "The results are in" and "The final has ended" have the same line above the link, as things stand when the sending of each begins. A winner's line is followed by "This can change if the name is ruled out." A ruling sends no email.
 - There's no line until the close is saved, so "The results are in" isn't sent before that.
 
 ### The results page

@@ -1,5 +1,7 @@
 # Reviews
 
+Each review is of the commit that it names. The bugs below have since been fixed, except for the slow mail relay, which the owner has accepted as a limit. A numbered recall now gets a warning.
+
 ## 2027-01-08, of 2890f18
 
 I read the server and the page, and tried them in scenes, and as built, with Chromium and a mail relay of my own. That covered a stranger and an admin, two tabs, Back, lost replies, restarts, a clock that jumps, mail that's down, slow or refused, deadlines in odd years, odd names in several scripts, rulings while a dialog is open, and two finals in a row. For 200 names and 300 voters, and some of the matching, I used a copy whose day lasts four seconds. At that size the results took 0.03 to 0.12 s. I saw no lost data, no panic and no way into someone else's contest.
