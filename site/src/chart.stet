@@ -72,7 +72,8 @@ view Captions(frame: Area) {
 }
 
 view NameDot(dot: Dot) {
-  live summary = "{locale.list(one_line.side_by_side(dot.names))}: liked by {dot.best.liked}, remembered by {dot.best.recalled}"
+  live names = locale.list(one_line.side_by_side(dot.names))
+  live summary = "{@names}: liked by {dot.best.liked}, remembered by {dot.best.recalled}"
 
   <g class.winner={dot.best.is_winner}>
     <circle
