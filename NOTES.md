@@ -1,13 +1,5 @@
 # Notes
 
-## Open questions
-Neither the brief nor the ticket settles this. It says what the app does until the owner decides otherwise.
-
-- **What happens to a contest that was saved while ℹ️ counted as a letter?** Its figures are corrected, and its rulings and finals stand.
-  - Two names that now match, such as "Info Desk" and "ℹ️ Info Desk", become one, even after the voting has opened. Rule 7 is taken to mean the same names, and not the same spellings. That name has the votes and picks of both, is a finalist if either was, and is ruled out if either was.
-  - A name that now outscores a final's winner wins. One that only draws level doesn't, since no finalist can be in a second final.
-  - A name that's only ℹ️ stays on the list, and any guess with no letter or digit matches it.
-
 ## Who may do what
 - **A visitor** can only sign in or create an account.
 - **Anyone who is signed in** can start a contest, and is then its organizer. They can join someone else's only by its invitation link.
@@ -16,29 +8,28 @@ Neither the brief nor the ticket settles this. It says what the app does until t
 - **Staff and admins** look after accounts. They have no special access to any contest.
 
 ## Rules that always hold
-1. Once I've submitted my ticks, I'm shown no name from that contest, even my own, nor anything that I typed as an idea, until my recall is saved, however bad my network is. The one limit is that a screen that stays in view while I tick elsewhere may keep its names until the server next answers it. Until my recall I also see no finalist, ruling or reason, and can't pick, rule out, or open or end a final. No refusal tells me whether a name is on the list.
-2. I can't recall until 24 hours after my ticks.
-3. I tick once and recall once. Nobody can do either for me, or change or remove what I saved.
-4. A name that I type matches only if its letters agree, ignoring case, spaces and punctuation.
-5. My ticks and my recall never count for a name that I suggested.
-6. A name's score is the number of people who both ticked it and recalled it, and a higher score always ranks higher.
-7. Every voter gets the same names: the list can't change once the voting is open.
-8. Nobody sees a name's totals, or who else suggested it, before the close. A closed contest never reopens, and nothing that's saved later counts.
-9. Nobody else is shown my ticks or what I typed. They only see totals.
-10. Only its members can see a contest or take part, and only its organizer can change it.
-11. The winner is never a name that's ruled out, and no name still in the running has a higher score.
-12. No ruling or final changes any name's Liked, Recalled, Both or rank.
-13. I pick at most once in a final, never my own name, and nobody can see or change my pick. Nobody sees its totals until it has ended. The one limit is that an author with only one finalist to choose from gives their pick away by picking.
-14. A ruling is permanent. A final is never extended, canceled or reopened, its lot is drawn once, and no name is in two finals.
-15. A close or a final's end that's due gets saved without anyone acting, at the next start if the server was down. It then holds whatever the clock says, even if the clock was wrongly fast.
-16. The line on a contest's card, or in an email, never gives a different winner or tie from the contest's results at that moment, and never has a name that's ruled out. An email's line is as of when its sending begins, however slow the relay is.
-17. No name can add a line to an email, or scramble the names beside it.
-18. While I owe my recall, my card and my emails have no line that says which name won, not even "No winner", which can give away a ruling. My card has the line once my recall is saved, and no email is sent again.
+1. From when I submit my ticks until my recall is saved, I owe my recall. Meanwhile, however bad my network is:
+   - I'm shown no name from that contest, even my own, nor anything that I typed as an idea. The one limit is that a screen that stays in view while I tick elsewhere may keep its names until the server next answers it.
+   - I see no finalist, ruling or reason. My card and my emails have no line that says which name won, not even "No winner", which can give away a ruling.
+   - I can't pick, rule out, or open or end a final, and no refusal tells me whether a name is on the list.
+2. I tick once, and recall once at least 24 hours later. Nobody can do either for me, or change or remove what I saved.
+3. A name that I type matches only if its letters agree, ignoring case, spaces and punctuation.
+4. My ticks and my recall never count for a name that I suggested.
+5. A name's score is the number of people who both ticked it and recalled it, and a higher score always ranks higher. No ruling or final changes any name's Liked, Recalled, Both or rank.
+6. Every voter gets the same names: the list can't change once the voting is open.
+7. Nobody else is shown my ticks or what I typed. Members only see totals, and nobody sees those, or who else suggested a name, before the close.
+8. Only its members can see a contest or take part, and only its organizer can change it.
+9. The winner is never a name that's ruled out, and no name still in the running has a higher score.
+10. I pick at most once in a final, never my own name, and nobody can see or change my pick. Nobody sees its totals until it has ended. The one limit is that an author with only one finalist to choose from gives their pick away by picking.
+11. A ruling is permanent. A final is never extended or canceled, its lot is drawn once, and no name is in two finals.
+12. A close or a final's end that's due gets saved without anyone acting, at the next start if the server was down. Once either is saved, it's never reopened and no later vote or pick counts, whatever the clock says, even if the clock was wrongly fast.
+13. The line on a contest's card, or in an email, never gives a different winner or tie from the contest's results at that moment, and never has a name that's ruled out. An email's line is as of when its sending begins, however slow the relay is.
+14. No name can add a line to an email, or scramble the names beside it.
 
 ## Other rules
 - A person may start 50 contests in any 24 hours, not counting those that they've deleted.
 - The organizer chooses how many names each member may suggest, from 1 to 10. Lowering that removes none. A name has up to 40 characters, with at least one letter or digit, and a contest holds up to 200 suggestions.
-- Once it's trimmed, a name can't have a control character, U+2028 to U+202E, or U+2066 to U+2069. Joiners are allowed.
+- Once it's trimmed, a name can't have a control character, U+2028 to U+202E, or U+2066 to U+2069.
 - Until the voting opens, members see only their own ideas, and how many each of the others has.
 - Only before the voting opens can the organizer edit the brief, delete the contest, or remove a member, whose ideas go too. Someone who was removed can join again unless the link is replaced.
 - The link works in every phase. Someone who joins after ticks are due can only see the results.
@@ -61,22 +52,28 @@ Neither the brief nor the ticket settles this. It says what the app does until t
 - The leaders are the highest-scoring names that aren't ruled out, if they score at least 1. A sole leader wins, and with none there's no winner. Several share a rank, and are shown as tied until a final settles it.
 - The organizer may open a final among all the tied leaders, with a future deadline within a year, and can end it early. No name can be ruled out while it runs.
 - Everyone who was a member when it opened may pick one finalist, whether or not they voted. Later joiners only watch.
-- Someone who suggested every finalist has nothing to pick, so they aren't told that it's their turn, or listed as yet to pick. They get both emails like anyone else.
+- Someone who suggested every finalist has nothing to pick, so they aren't told that it's their turn, or listed as yet to pick.
 - Until it ends, members see who has picked and their own pick. Afterwards they see each finalist's total, and earlier finals stay on show.
 - A final orders its finalists by most picks, then by "Recalled", then by lot. The first that isn't ruled out wins, and the page says what decided. If they're all ruled out, the next leaders may have their own final.
 - Once a finalist is ruled out, "what decided" compares the winner with the next finalist that's still in the running. If there's none, the page says that it's the only one left. The final's own card keeps what decided it at the time.
-- Those who were members when it opened are emailed then, and when it ends. If the first email can't be sent before the end, it's dropped. "Your contests" tells them when it's their turn.
-- A voter who owes their recall gets those emails too. That tells them that there was a tie, but no name.
+- Everyone who was a member when it opened is emailed then, and when it ends, so even a voter who owes their recall learns that there was a tie. If the first email can't be sent before the end, it's dropped. "Your contests" tells them when it's their turn.
 
 ### The line that says which name won
 - In "Your contests", a closed contest's card has a line under its title: "The name that stuck: Puffin", "Tied: Ember, Lark" or "No winner". It follows rulings and finals, and a tie is shown until its final has ended.
 - Tied names are spelled and ordered as in the ranking. With more than three, the rest are counted, as in "Tied: Auk, Ember, Lark and 2 more".
 - In a name that was saved before those were refused, each run of control characters is shown as one space, or as nothing at either end. The same goes for a contest's title in an email, and for the names at a dot in the chart.
 - In the line and at a dot, a name that has right-to-left text is parted from the next by an invisible left-to-right mark (U+200E), so the list always reads from the left.
-- The emails "The results are in" and "The final has ended" have the same line above the link, as things stand when the sending of each begins. A winner's line is followed by "This can change if the name is ruled out." A ruling sends no email.
-- There's no line until the close is saved, so "The results are in" isn't sent before that.
+- The emails "The results are in" and "The final has ended" have the same line above the link, as things stand when the sending of each begins. A winner's line is followed by "This can change if the name is ruled out."
+- There's no line until the close is saved, so "The results are in" isn't sent before that. A voter who owes their recall gets the line on their card once it's saved, but not by email.
 
 ### The results page
 - "2 of 3 voters" leaves out the name's authors.
 - Each of the chart's axes has its own scale. The winner, or else the leaders, are highlighted and labeled first, with a line to their dot. Names with the same figures share a dot, whose label has up to eight leaders and counts the rest.
 - No label covers a dot or another label. Any other name goes unlabeled if there's no room beside its dot.
+
+### Old data
+A contest that was saved while ℹ️ counted as a letter is scored afresh without it, and its rulings and finals stand. That can change its winner, and no email says so.
+- Two names that now match, such as "Info Desk" and "ℹ️ Info Desk", become one, even after the voting has opened, since rule 6 means the same names and not the same spellings. That name has the votes and picks of both, is a finalist if either was, and is ruled out if either was. A member's own pick keeps its spelling.
+- A name that now outscores a final's winner wins, and one that only draws level doesn't.
+- If a final's other finalists have merged with its winner or now score less, the page may call the winner "the only finalist that hasn't been ruled out". The winner is right, but that's the wrong reason.
+- A name that's only ℹ️ stays on the list, and any guess with no letter or digit matches it.
