@@ -3,13 +3,12 @@ import server/access_test { Customer }
 import server/scenarios { TestClient, anonymous, wait }
 import server/two_worlds
 import ./account { joined, signed_in }
-import ./contests { started_by }
-import ./invitations { new_member }
-import ./main { play }
-import ./people { invited, try_invitation_routes }
-import ./finals { end_final }
+import ./finals
+import ./helpers { end_final, new_member, started_by }
 import ./ideas
+import ./main { play }
 import ./organizing
+import ./people { invited, try_invitation_routes }
 import ./rulings
 import ./voting
 

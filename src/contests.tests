@@ -3,19 +3,15 @@ import tasks
 import test_tabs { css, open_tab }
 import server/scenarios { TestClient, wait }
 import ./account { join_by_form, joined }
-import ./finals { open_final }
-import ./invitations { code_of, new_member }
+import ./finals
+import ./helpers { code_of, new_member, open_final, started_by }
+import ./invitations
 import ./main { play }
-import ./organizing { Crew, crew_voting }
-import ./rulings { Team, tied_team }
+import ./organizing
+import ./samples { Crew, Team, crew_voting, tied_team }
 import ./voting
 
 with scenarios
-
-// Starts a contest, and returns its id.
-pub fn started_by(organizer: TestClient, title: Str = "Our boat") -> Text {
-  organizer.send(Server.contests.start(Brief { title, description: "A small red ferry" }))
-}
 
 test "a newcomer starts two contests, and sees the newest first" with test_tabs {
   play(() => {

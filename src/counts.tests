@@ -2,16 +2,16 @@ import runtime
 import system
 import server/saved_state
 import server/scenarios { TestClient, kill, start, wait }
-import ./contests { started_by }
-import ./main { play }
-import ./organizing { Crew, crew_voting }
-import ./rulings { Team, tied_team }
+import ./contests
 import ./entries { Entry }
 import ./headlines
+import ./helpers { started_by }
+import ./main { play }
+import ./samples { Crew, Team, crew_voting, tied_team }
 import ./scoring { Tally }
 import ./state { Brief, Contest, Member }
-import ../share/schedule { Schedule }
 import ./voting
+import ../share/schedule { Schedule }
 
 fn lines(member: TestClient) -> List<Text?> {
   member.send(Server.contests.mine()).map(contest => contest.headline)

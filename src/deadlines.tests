@@ -1,11 +1,10 @@
 import runtime
 import server/scenarios { Checkpoint, TestClient, becomes_true, checkpoint, set_disk_fault, wait }
-import ./contests { started_by }
-import ./finals { cast_picks, open_final, running_for }
+import ./finals
+import ./helpers { open_final, refusal, running_for, started_by }
 import ./main { play }
-import ./organizing { Crew, crew_voting }
 import ./overview
-import ./rulings { Team, decision_for, refusal, tied_team }
+import ./samples { Crew, Team, cast_picks, crew_voting, decision_for, tied_team }
 import ./voting
 
 with scenarios

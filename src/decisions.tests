@@ -1,19 +1,15 @@
 import calls { Seen }
 import test_tabs { BrowserTab, css }
 import server/scenarios { wait }
-import ./finals { cast_picks, end_final, open_final }
-import ./invitations { new_member }
+import ./finals
+import ./helpers { end_final, new_member, open_final, pick_by_form, refusal, rule_out_by_form }
 import ./main { play }
-import ./organizing { Crew, crew_voting }
+import ./organizing
+import ./rulings
+import ./samples { Crew, Team, cast_picks, crew_voting, decision_for, tied_team }
 import ./voting
-import ./rulings { Team, decision_for, refusal, rule_out_by_form, tied_team }
 
 with scenarios
-
-fn pick_by_form(tab: BrowserTab, name: Str) {
-  tab.click("Pick {name}")
-  tab.click("Save my pick")
-}
 
 test "a final is opened, picked in and won, on screens that follow it" with test_tabs {
   play(() => {

@@ -2,31 +2,18 @@ import calls { Seen }
 import tasks
 import server/scenarios { TestClient, becomes_true, kill, move_clock, start, wait }
 import ./account { joined }
-import ./contests { started_by }
-import ./decisions { RunningFinal }
+import ./helpers {
+  code_of, end_final, new_member, open_final, refusal, results_for, running_for, started_by,
+}
 import ./ideas
-import ./invitations { code_of, new_member }
+import ./invitations
 import ./main { play }
-import ./organizing { Crew, crew_voting }
-import ./rulings { Team, decision_for, refusal, results_for, tied_team }
+import ./organizing
+import ./rulings
+import ./samples { Crew, Team, cast_picks, crew_voting, decision_for, tied_team }
 import ./voting
 
 with scenarios
-
-// It's among whichever names are tied, and is due in a day.
-pub fn open_final(organizer: TestClient, id: Str) {
-  verdict = results_for(organizer, id).1.verdict
-  tied: List<Text> = if verdict is :tied(leaders) { leaders } else { [] }
-  organizer.send(Server.finals.open(id, Clock.now() + 24h, Seen.of(tied)))
-}
-
-pub fn running_for(member: TestClient, id: Str) -> RunningFinal {
-  results_for(member, id).1.running else panic("no final is under way")
-}
-
-pub fn end_final(organizer: TestClient, id: Str) {
-  organizer.send(Server.finals.end_early(id, running_for(organizer, id).id))
-}
 
 // ## Opening and ending
 
@@ -97,13 +84,6 @@ test "a late request to end one final doesn't end the next" {
 }
 
 // ## Picking
-
-// Nimbus gets three picks, and Puffin two.
-pub fn cast_picks(team: Team) {
-  Team { id, ann, bo, cy, di, flo, .. } = team
-  for member in [ann, cy, flo] { member.send(Server.finals.pick(id, "Nimbus")) }
-  for member in [bo, di] { member.send(Server.finals.pick(id, "Puffin")) }
-}
 
 fn totals(member: TestClient, id: Str) -> List<Text> {
   decision_for(member, id).ended.map(final => {

@@ -3,73 +3,18 @@ import test_tabs { css }
 import unicode
 import server/scenarios { TestClient, becomes_true, kill, start, wait }
 import ./account { joined }
-import ./contests { Brief, started_by }
-import ./finals { end_final, open_final }
-import ./ideas { own_ideas }
-import ./invitations { new_member }
+import ./finals
+import ./helpers { end_final, new_member, open_final, own_ideas, rule_out, started_by }
+import ./ideas
 import ./main { play, play_with_old_ideas, save_old_ideas }
-import ./organizing { Crew, crew_voting }
-import ./rulings { Team, tied_team }
+import ./organizing
+import ./samples { Club, Crew, Team, close_with_tie, club_after_votes, crew_voting, tied_team }
 import ./voting
 
 with scenarios
 
 expect line_for(:tied(["Auk", "Ember", "Lark"])) == "Tied: Auk, Ember, Lark"
 expect line_for(:tied(["Auk", "Ember", "Lark", "Tern"])) == "Tied: Auk, Ember, Lark and 1 more"
-
-pub data Club { id: Text, ann: TestClient, bo: TestClient, flo: TestClient }
-
-// A contest that Ann has yet to close, in which Puffin scores 3, Nimbus 2, and Ember and Lark 1
-// each. Flo didn't vote.
-pub fn club_after_votes() -> Club {
-  ann = joined("ann")
-  id = started_by(ann)
-  [bo, cy, di, flo] =
-    ["bo", "cy", "di", "flo"].map(name => new_member(ann, id, name)) else panic("there are four")
-  voters = [ann, bo, cy, di]
-  for i, name in ["Puffin", "Nimbus", "Ember", "Lark"] {
-    voters[i].send(Server.ideas.suggest(id, name))
-  }
-
-  votes: List<List<Text>> = [
-    ["Nimbus", "Ember"],
-    ["Puffin", "Lark"],
-    ["Puffin", "Nimbus"],
-    ["Puffin"],
-  ]
-  ann.send(Server.organizing.open_voting(id, Clock.now() + 2h))
-  for i, voter in voters { voter.send(Server.voting.tick(id, votes[i])) }
-  wait(24h)
-  for i, voter in voters { voter.send(Server.voting.recall(id, votes[i])) }
-  Club { id, ann, bo, flo }
-}
-
-// Ann suggests these and closes the contest once Bo, the only voter, has ticked and recalled them
-// all.
-pub fn close_with_tie(
-  ann: TestClient,
-  names: List<Text>,
-  are_old: Bool = false,
-) -> (Text, TestClient) {
-  id = ann.send(Server.contests.start(Brief { title: "Our boat", description: "", ideas_each: 5 }))
-  bo = new_member(ann, id, "bo")
-  if are_old {
-    save_old_ideas(id, names)
-  } else {
-    for name in names { ann.send(Server.ideas.suggest(id, name)) }
-  }
-
-  ann.send(Server.organizing.open_voting(id, Clock.now() + 2h))
-  bo.send(Server.voting.tick(id, names))
-  wait(24h)
-  bo.send(Server.voting.recall(id, names))
-  ann.send(Server.organizing.close(id, Seen.of(0)))
-  (id, bo)
-}
-
-pub fn rule_out(organizer: TestClient, id: Str, name: Str) {
-  organizer.send(Server.rulings.rule_out(id, name, "Taken"))
-}
 
 // The lines and badges on their cards, from the top.
 fn cards(member: TestClient) -> List<Text> {

@@ -2,25 +2,13 @@
 import sim { always }
 import test_tabs { BrowserTab, css }
 import server/scenarios { becomes_true, wait }
-import ./account { joined }
-import ./contests { started_by }
-import ./ideas
-import ./invitations { new_member }
+import ./helpers { submit_ticks }
 import ./main { play }
-import ./organizing { Crew }
+import ./organizing
+import ./samples { Crew, crew_with_one_idea_each }
 import ./voting
 
 with scenarios, test_tabs
-
-fn crew_with_one_idea_each() -> Crew {
-  ann = joined("ann")
-  id = started_by(ann)
-  (bo, cy) = (new_member(ann, id, "bo"), new_member(ann, id, "cy"))
-  ann.send(Server.ideas.suggest(id, "Puffin"))
-  bo.send(Server.ideas.suggest(id, "Red Herring"))
-  cy.send(Server.ideas.suggest(id, "Tide & Seek"))
-  Crew { id, ann, bo, cy }
-}
 
 fn open_voting(crew: Crew) {
   crew.ann.send(Server.organizing.open_voting(crew.id, Clock.now() + 2h))
@@ -32,11 +20,6 @@ fn shows_no_name(tab: BrowserTab) -> Bool {
 }
 
 fn is_waiting(tab: BrowserTab) -> Bool { tab.screen().contains("Waiting for the server") }
-
-fn submit_ticks(tab: BrowserTab) {
-  tab.click("Submit my ticks")
-  tab.click("Submit and hide the list")
-}
 
 // ## Coming back to a tab
 

@@ -1,26 +1,15 @@
 import tasks
 import test_tabs { BrowserTab, css }
 import server/scenarios { TestClient, wait }
-import ./access { OwnIdea }
 import ./account { joined }
-import ./contests { Brief, started_by }
-import ./invitations { new_member }
+import ./contests { Brief }
+import ./helpers { new_member, own_ideas, started_by, suggest_by_form }
 import ./main { play }
 import ./organizing
 import ./overview
 import ./voting
 
 with scenarios
-
-pub fn own_ideas(member: TestClient, id: Str) -> List<OwnIdea> {
-  :suggest(mine) = member.send(Server.overview.show(id)).step else panic("the voting is open")
-  mine
-}
-
-fn suggest_by_form(tab: BrowserTab, name: Str) {
-  tab.type("Your idea", name)
-  tab.click("Suggest it")
-}
 
 test "a member suggests names up to the limit, and takes one back" with test_tabs {
   play(() => {

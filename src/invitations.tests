@@ -1,22 +1,11 @@
 import test_tabs { css, open_tab }
 import server/scenarios { TestClient, anonymous, becomes_true }
 import ./account { join_by_form, joined, signed_in }
-import ./contests { started_by }
+import ./helpers { code_of, new_member, started_by }
 import ./main { play }
 import ./overview
 
 with scenarios
-
-pub fn code_of(organizer: TestClient, id: Str) -> Text {
-  organizer.send(Server.overview.show(id)).invitation_code else panic("they have no link")
-}
-
-// Creates an account, and has it join the contest.
-pub fn new_member(organizer: TestClient, id: Str, name: Str) -> TestClient {
-  member = joined(name)
-  _ = member.send(Server.invitations.accept(code_of(organizer, id)))
-  member
-}
 
 test "a newcomer follows the copied link, signs up and joins" with test_tabs {
   play(() => {

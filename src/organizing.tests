@@ -1,33 +1,12 @@
 import test_tabs { css, open_blank_tab }
 import server/scenarios { TestClient, wait }
 import ./account { joined, sign_in_by_form }
-import ./contests { started_by }
-import ./ideas { own_ideas }
-import ./invitations { new_member }
+import ./helpers { own_ideas, started_by }
+import ./ideas
 import ./main { play }
+import ./samples { Crew, crew_voting, crew_with_ideas }
 
 with scenarios
-
-// A contest that Ann organizes.
-pub data Crew { id: Text, ann: TestClient, bo: TestClient, cy: TestClient }
-
-// There are five ideas but only four names, since Bo and Cy both thought of Red Herring.
-pub fn crew_with_ideas() -> Crew {
-  ann = joined("ann")
-  id = started_by(ann)
-  (bo, cy) = (new_member(ann, id, "bo"), new_member(ann, id, "cy"))
-  ann.send(Server.ideas.suggest(id, "Puffin"))
-  for name in ["Red Herring", "Ferry Godmother"] { bo.send(Server.ideas.suggest(id, name)) }
-  for name in ["red-herring", "Tide & Seek"] { cy.send(Server.ideas.suggest(id, name)) }
-  Crew { id, ann, bo, cy }
-}
-
-// Ticks are due in two hours, so it closes in 50.
-pub fn crew_voting() -> Crew {
-  crew = crew_with_ideas()
-  crew.ann.send(Server.organizing.open_voting(crew.id, Clock.now() + 2h))
-  crew
-}
 
 test "the organizer opens the voting in their own time zone, and extends it" with test_tabs {
   play(() => {

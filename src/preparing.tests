@@ -1,8 +1,8 @@
 import test_tabs { css }
 import server/scenarios { becomes_true }
 import ./main { play }
-import ./organizing { Crew, crew_voting, crew_with_ideas }
 import ./overview
+import ./samples { Crew, crew_voting, crew_with_ideas }
 
 with scenarios
 

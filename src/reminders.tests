@@ -2,15 +2,16 @@ import calls { Seen }
 import test_tabs { css }
 import server/scenarios { Checkpoint, checkpoint, kill, set_peer, start, wait }
 import ./account { joined }
-import ./contests { started_by }
-import ./finals { end_final, open_final }
-import ./headlines { Club, close_with_tie, club_after_votes, rule_out }
-import ./invitations { new_member }
-import ./main { play, play_with_old_ideas }
-import ./organizing { Crew, crew_voting, crew_with_ideas }
-import ./rulings { Team, tied_team }
-import ./voting
+import ./finals
+import ./helpers { end_final, new_member, open_final, rule_out, started_by }
 import ./ideas
+import ./main { play, play_with_old_ideas }
+import ./organizing
+import ./rulings
+import ./samples {
+  Club, Crew, Team, close_with_tie, club_after_votes, crew_voting, crew_with_ideas, tied_team,
+}
+import ./voting
 
 with scenarios
 

@@ -3,40 +3,16 @@ import tasks
 import test_tabs { BoundingBox, BrowserTab, css }
 import server/scenarios { TestClient, becomes_true, kill, move_clock, start, wait }
 import ./account { joined }
-import ./contests { Brief, started_by }
+import ./contests { Brief }
+import ./helpers { new_member, started_by }
 import ./ideas
-import ./invitations { new_member }
 import ./main { play }
-import ./organizing { Crew, crew_voting, crew_with_ideas }
-import ./voting
+import ./organizing
 import ./overview
+import ./samples { Crew, crew_after_votes, crew_voting, crew_with_ideas }
+import ./voting
 
 with scenarios
-
-// Four people finish voting. Ed, who is returned too, only ticks. Without Ed and each name's
-// authors:
-//
-//     Name             By      Liked by     Recalled by  Both
-//     Puffin           Ann     Bo, Cy       Bo, Cy, Di   2
-//     Ferry Godmother  Bo      Ann, Cy, Di  Di           1
-//     Red Herring      Bo, Cy  Ann          Di           0
-//     Tide & Seek      Cy      Bo           Ann          0
-pub fn crew_after_votes() -> (Crew, TestClient) {
-  crew = crew_voting()
-  Crew { id, ann, bo, cy } = crew
-  (di, ed) = (new_member(ann, id, "di"), new_member(ann, id, "ed"))
-  ann.send(Server.voting.tick(id, ["Ferry Godmother", "Red Herring"]))
-  bo.send(Server.voting.tick(id, ["Puffin", "Tide & Seek"]))
-  cy.send(Server.voting.tick(id, ["Puffin", "Ferry Godmother"]))
-  di.send(Server.voting.tick(id, ["Ferry Godmother"]))
-  ed.send(Server.voting.tick(id, ["Ferry Godmother"]))
-  wait(24h)
-  ann.send(Server.voting.recall(id, ["Puffin", "tide seek", "Fairy Godmother"]))
-  bo.send(Server.voting.recall(id, ["puffin", "Red Herring", "Ferry Godmother"]))
-  cy.send(Server.voting.recall(id, ["PUFFIN", "Puffin!", "Red Herring"]))
-  di.send(Server.voting.recall(id, ["Puffin", "ferrygodmother", "red herring"]))
-  (crew, ed)
-}
 
 fn expect_ranking(tab: BrowserTab) {
   expect tab.texts(css("td:nth-child(1)")) == ["1", "2", "3", "3"]

@@ -3,81 +3,14 @@ import json
 import tasks
 import test_tabs { BrowserTab, css }
 import server/scenarios { TestClient, becomes_true, wait }
-import ./account { joined }
-import ./contests { started_by }
-import ./decisions { Decision }
-import ./ideas
-import ./invitations { new_member }
+import ./helpers { refusal, rule_out_by_form }
 import ./main { play }
-import ./organizing { Crew, crew_voting }
-import ./overview
-import ./results { Results }
+import ./organizing
+import ./samples { Crew, Team, crew_voting, decision_for, tied_team }
 import ./verdicts { RuledOut }
 import ./voting
 
 with scenarios
-
-pub data Team {
-  id: Text,
-  ann: TestClient,
-  bo: TestClient,
-  cy: TestClient,
-  di: TestClient,
-  ed: TestClient,
-  flo: TestClient,
-}
-
-// A contest that Ann has closed, in which Puffin and Nimbus tie, and so do Ember and Lark below
-// them. Ed still owes his recall, and Flo didn't vote.
-pub fn tied_team() -> Team {
-  ann = joined("ann")
-  id = started_by(ann)
-  [bo, cy, di, ed, flo] = ["bo", "cy", "di", "ed", "flo"].map(name => new_member(ann, id, name))
-    else panic("there are five")
-  for (author, name) in [
-    (ann, "Puffin"),
-    (bo, "Nimbus"),
-    (cy, "Ember"),
-    (di, "Lark"),
-    (ed, "Orbit"),
-  ] {
-    author.send(Server.ideas.suggest(id, name))
-  }
-
-  ann.send(Server.organizing.open_voting(id, Clock.now() + 2h))
-  ann.send(Server.voting.tick(id, ["Nimbus", "Ember"]))
-  bo.send(Server.voting.tick(id, ["Puffin", "Lark"]))
-  cy.send(Server.voting.tick(id, ["Puffin", "Nimbus"]))
-  di.send(Server.voting.tick(id, ["Orbit"]))
-  ed.send(Server.voting.tick(id, ["Puffin"]))
-  wait(24h)
-  ann.send(Server.voting.recall(id, ["Nimbus", "Ember"]))
-  bo.send(Server.voting.recall(id, ["Puffin", "Lark"]))
-  cy.send(Server.voting.recall(id, ["Puffin", "Nimbus"]))
-  di.send(Server.voting.recall(id, ["Puffin"]))
-  ann.send(Server.organizing.close(id, Seen.of(1)))
-  Team { id, ann, bo, cy, di, ed, flo }
-}
-
-pub fn results_for(member: TestClient, id: Str) -> (Results, Decision) {
-  :results(shown, decision) =
-    member.send(Server.overview.show(id)).step else panic("they have no results")
-  (shown, decision)
-}
-
-// What one of the team is shown. Each look also tests that the ranking is as it was at the close.
-pub fn decision_for(member: TestClient, id: Str) -> Decision {
-  (shown, decision) = results_for(member, id)
-  expect shown.ranking.map(it => Text("{it.name} {it.rank} {it.liked} {it.recalled} {it.score}"))
-    == ["Nimbus 1 2 2 2", "Puffin 1 2 3 2", "Ember 3 1 1 1", "Lark 3 1 1 1", "Orbit 5 1 0 0"]
-  decision
-}
-
-// The message that a call is refused with.
-pub fn refusal(send: fn() fails CallError) -> Text {
-  send() catch e { return e.message }
-  panic("it was accepted")
-}
 
 test "as names are ruled out, the best of the rest lead, until none has scored" {
   play(() => {
@@ -129,12 +62,6 @@ test "no name is ruled out before the close, or by an organizer who owes her rec
     ann.send(Server.organizing.close(id, Seen.of(1)))
     expect refusal(() => ann.send(ruling)) == "The list is hidden until you've saved your recall."
   })
-}
-
-pub fn rule_out_by_form(tab: BrowserTab, name: Str, reason: Str) {
-  tab.click("Rule out {name}")
-  tab.type("Reason, which the members will see", reason)
-  tab.click("Rule it out")
 }
 
 test "the organizer confirms a ruling, and everyone sees the reason and the new winner"

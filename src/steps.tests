@@ -4,17 +4,17 @@ import calls { Edit, Seen }
 import server/scenarios { TestClient, wait }
 import server/two_worlds
 import ./account { signed_in }
-import ./contests { started_by }
-import ./finals { end_final, open_final, running_for }
-import ./ideas { own_ideas }
-import ./invitations { new_member }
+import ./finals
+import ./helpers { end_final, new_member, open_final, own_ideas, running_for, started_by }
+import ./ideas
 import ./main { play }
-import ./organizing { Crew, crew_voting, crew_with_ideas }
-import ./people { try_invitation_routes }
-import ./rulings { Team, tied_team }
-import ./voting
+import ./organizing
 import ./overview { Overview }
+import ./people { try_invitation_routes }
 import ./preparing
+import ./rulings
+import ./samples { Crew, Team, crew_voting, crew_with_ideas, tied_team }
+import ./voting
 
 with scenarios
 

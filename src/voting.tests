@@ -3,11 +3,12 @@ import tasks
 import test_tabs { BrowserTab, css, role }
 import server/scenarios { becomes_true, kill, start, wait }
 import ./account { joined }
+import ./helpers { new_member }
 import ./ideas
-import ./invitations { new_member }
 import ./main { play }
-import ./organizing { Crew, crew_voting, crew_with_ideas }
+import ./organizing
 import ./overview
+import ./samples { Crew, crew_voting, crew_with_ideas }
 
 with scenarios
 
