@@ -4,7 +4,7 @@ import server/scenarios { TestClient, anonymous, wait }
 import server/two_worlds
 import ./account { joined, signed_in }
 import ./finals
-import ./helpers { end_final, new_member, started_by }
+import ./helpers { close_now, end_final, new_member, started_by, vote }
 import ./ideas
 import ./main { play }
 import ./organizing
@@ -77,9 +77,7 @@ fn hold_contests(user: TestClient, name: Str) {
 
   user.send(Server.organizing.open_voting(under_way, Clock.now() + 200h))
   user.send(Server.organizing.extend(under_way, Clock.now() + 300h))
-  user.send(Server.voting.tick(under_way, ["{name} one", "{name} two"]))
-  wait(24h)
-  user.send(Server.voting.recall(under_way, ["{name} one", "{name} three"]))
+  vote(user, under_way, ["{name} one", "{name} two"], typed: ["{name} one", "{name} three"])
 }
 
 // Leaves them with a contest whose final has ended, and another whose final is under way.
@@ -96,7 +94,7 @@ fn settle_contests(user: TestClient, name: Str) {
   wait(24h)
   for id in ids {
     user.send(Server.voting.recall(id, ideas))
-    user.send(Server.organizing.close(id, Seen.of(0)))
+    close_now(user, id)
     user.send(Server.rulings.rule_out(id, ideas[2], "{name} can't use it"))
     user.send(Server.finals.open(id, Clock.now() + 300h, Seen.of([ideas[0], ideas[1]])))
   }

@@ -4,10 +4,9 @@ import test_tabs { css, open_tab }
 import server/scenarios { TestClient, wait }
 import ./account { join_by_form, joined }
 import ./finals
-import ./helpers { code_of, new_member, open_final, started_by }
+import ./helpers { cards, close_after_one_vote, code_of, new_member, open_final, started_by }
 import ./invitations
 import ./main { play }
-import ./organizing
 import ./samples { Crew, Team, crew_voting, tied_team }
 import ./voting
 
@@ -64,11 +63,11 @@ test "the home screen says what each contest is waiting for" with test_tabs {
   play(() => {
     Crew { id, bo, .. } = crew_voting()
     _ = started_by(bo, "Our band")
-    expect statuses(bo) == ["Open for your ideas", "Your turn to tick"]
+    expect cards(bo) == ["Open for your ideas", "Your turn to tick"]
     bo.send(Server.voting.tick(id, []))
-    expect statuses(bo)[1] == "Come back Mar 2, 9:00 AM"
+    expect cards(bo)[1] == "Come back Mar 2, 9:00 AM"
     wait(24h)
-    expect statuses(bo)[1] == "Your turn to recall"
+    expect cards(bo)[1] == "Your turn to recall"
     bo.send(Server.voting.recall(id, []))
 
     wait(25h + 59m)
@@ -87,15 +86,14 @@ test "the home screen says whose turn it is to pick" with test_tabs {
     open_final(ann, id)
     gus = new_member(ann, id, "gus")
     bo.send(Server.finals.pick(id, "Puffin"))
-    expect [flo, ed, bo, gus].flat_map(member => statuses(member)) == [
-      "Your turn to pick",
-      "Your turn to recall",
-      "Waiting for the final to end",
-      "Waiting for the final to end",
-    ]
+    expect cards(flo) == ["Tied: Nimbus, Puffin", "Your turn to pick"]
+    expect cards(ed) == ["Your turn to recall"]
+    for member in [bo, gus] {
+      expect cards(member) == ["Tied: Nimbus, Puffin", "Waiting for the final to end"]
+    }
 
     ed.send(Server.voting.recall(id, []))
-    expect statuses(ed) == ["Your turn to pick"]
+    expect cards(ed) == ["Tied: Nimbus, Puffin", "Your turn to pick"]
     wait(24h - 1m)
     tab = flo.open_tab("/")
     expect tab.texts(css(".badge.due")) == ["Your turn to pick"]
@@ -107,12 +105,9 @@ test "the home screen says whose turn it is to pick" with test_tabs {
 test "someone who suggested every finalist isn't asked to pick, or waited for" with test_tabs {
   play(() => {
     Crew { id, ann, cy, .. } = crew_voting()
-    ann.send(Server.voting.tick(id, ["Red Herring", "Tide & Seek"]))
-    wait(24h)
-    ann.send(Server.voting.recall(id, ["Red Herring", "Tide & Seek"]))
-    ann.send(Server.organizing.close(id, Seen.of(0)))
+    close_after_one_vote(ann, id, ann, ["Red Herring", "Tide & Seek"])
     open_final(ann, id)
-    expect statuses(cy) == ["Waiting for the final to end"]
+    expect cards(cy) == ["Tied: Red Herring, Tide & Seek", "Waiting for the final to end"]
     tab = cy.open_tab("/contests/{id}")
     expect tab.is_visible("You suggested every finalist, so you have nothing to pick.")
     expect tab.is_visible("0 of 2 picked") and tab.is_visible("Yet to pick: ann and bo")
@@ -121,11 +116,4 @@ test "someone who suggested every finalist isn't asked to pick, or waited for" w
     expect cy.send(Server.finals.pick(id, "Red Herring")) fails e
       and e.message == "You can't pick a name that you suggested."
   })
-}
-
-fn statuses(member: TestClient) -> List<Text> {
-  tab = member.open_tab("/")
-  shown = tab.texts(css(".contest .badge"))
-  tab.close()
-  shown
 }

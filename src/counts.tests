@@ -5,7 +5,7 @@ import server/scenarios { TestClient, kill, start, wait }
 import ./contests
 import ./entries { Entry }
 import ./headlines
-import ./helpers { started_by }
+import ./helpers { started_by, vote }
 import ./main { play }
 import ./samples { Crew, Team, crew_voting, tied_team }
 import ./scoring { Tally }
@@ -36,9 +36,7 @@ test "a late recall changes no line, whether it comes before or after the count"
 test "a card has its line even if the server has no room to keep the count" with scenarios {
   play(() => {
     Crew { id, ann, bo, .. } = crew_voting()
-    bo.send(Server.voting.tick(id, ["Puffin"]))
-    wait(24h)
-    bo.send(Server.voting.recall(id, ["Puffin"]))
+    vote(bo, id, ["Puffin"])
     wait(26h - 1m)
     runtime.simulate_memory_shortage(true)
     wait(2m)

@@ -2,12 +2,13 @@ import calls { Seen }
 import test_tabs { BrowserTab, css }
 import server/scenarios { wait }
 import ./finals
-import ./helpers { end_final, new_member, open_final, pick_by_form, refusal, rule_out_by_form }
+import ./helpers {
+  close_after_one_vote, end_final, new_member, open_final, pick_by_form, recall_by_form, refusal,
+  rule_out_by_form,
+}
 import ./main { play }
-import ./organizing
 import ./rulings
 import ./samples { Crew, Team, cast_picks, crew_voting, decision_for, tied_team }
-import ./voting
 
 with scenarios
 
@@ -117,9 +118,7 @@ test "a voter who owes his recall learns nothing of a final, and takes part once
         == "The list is hidden until you've saved your recall."
     }
 
-    tab.type("One name on each line", "Puffin")
-    tab.click("Save my recall")
-    tab.click("Save and show the list")
+    recall_by_form(tab, "Puffin")
     expect tab.is_visible("Ruled out: Too like Puffin")
     pick_by_form(tab, "Puffin")
     wait(24h - 1m)
@@ -135,10 +134,7 @@ test "after ruling out one of three leaders, the organizer holds a final of the 
   play(() => {
     Crew { id, ann, .. } = crew_voting()
     names: List<Text> = ["Ferry Godmother", "Red Herring", "Tide & Seek"]
-    ann.send(Server.voting.tick(id, names))
-    wait(24h)
-    ann.send(Server.voting.recall(id, names))
-    ann.send(Server.organizing.close(id, Seen.of(0)))
+    close_after_one_vote(ann, id, ann, names)
     tab = ann.open_tab("/contests/{id}")
     expect tab.texts(css(".wide-only .winner .label")) == names
     rule_out_by_form(tab, "Red Herring", "Taken")

@@ -3,7 +3,8 @@ import tasks
 import server/scenarios { TestClient, becomes_true, kill, move_clock, start, wait }
 import ./account { joined }
 import ./helpers {
-  code_of, end_final, new_member, open_final, refusal, results_for, running_for, started_by,
+  close_now, code_of, end_final, new_member, open_final, refusal, results_for, rule_out,
+  running_for, started_by, vote,
 }
 import ./ideas
 import ./invitations
@@ -45,7 +46,7 @@ test "only the organizer opens a final, for the tie that she saw, with a sensibl
     opening = Server.finals.open(id, Clock.now() + 8_760h, Seen.of(tied))
     ann.send(Server.rulings.rule_out(id, "Puffin", "It's a trademark"))
     expect refusal(() => ann.send(opening)) == "There's no tie to settle."
-    ann.send(Server.rulings.rule_out(id, "Nimbus", "Taken"))
+    rule_out(ann, id, "Nimbus")
     expect ann.send(opening) fails e and e.code == "changed_elsewhere"
   })
 }
@@ -57,10 +58,8 @@ test "no final opens before the close, or for an organizer who owes her recall, 
     opening = Server.finals.open(id, Clock.now() + 99h, Seen.of(["Puffin", "Tide & Seek"]))
     expect refusal(() => ann.send(opening)) == "This contest hasn't closed yet."
     ann.send(Server.voting.tick(id, []))
-    bo.send(Server.voting.tick(id, ["Puffin", "Tide & Seek"]))
-    wait(24h)
-    bo.send(Server.voting.recall(id, typed))
-    ann.send(Server.organizing.close(id, Seen.of(1)))
+    vote(bo, id, ["Puffin", "Tide & Seek"], typed: typed)
+    close_now(ann, id, unfinished: 1)
     for call in [opening, Server.finals.end_early(id, "any")] {
       expect refusal(() => ann.send(call)) == "The list is hidden until you've saved your recall."
     }
@@ -76,7 +75,7 @@ test "a late request to end one final doesn't end the next" {
     open_final(ann, id)
     ending = Server.finals.end_early(id, running_for(ann, id).id)
     ann.send(ending)
-    for name in ["Puffin", "Nimbus"] { ann.send(Server.rulings.rule_out(id, name, "Taken")) }
+    for name in ["Puffin", "Nimbus"] { rule_out(ann, id, name) }
     open_final(ann, id)
     expect refusal(() => ann.send(ending)) == "That final has already ended."
     expect running_for(ann, id).choices.map(it => it.name) == ["Ember", "Lark"]
@@ -158,9 +157,9 @@ test "the next finalist wins in place of one that's ruled out, and then the next
     open_final(ann, id)
     cast_picks(team)
     wait(25h)
-    ann.send(Server.rulings.rule_out(id, "Nimbus", "Taken"))
+    rule_out(ann, id, "Nimbus")
     expect decision_for(bo, id).verdict == :won("Puffin", :last_finalist)
-    ann.send(Server.rulings.rule_out(id, "Puffin", "Taken"))
+    rule_out(ann, id, "Puffin")
     expect decision_for(bo, id).verdict == :tied(["Ember", "Lark"])
 
     open_final(ann, id)
@@ -174,9 +173,9 @@ test "the next finalist wins in place of one that's ruled out, and then the next
       expect totals(member, id) == ["Nimbus 3, Puffin 2", "{lucky} 0, {other} 0"]
     }
 
-    ann.send(Server.rulings.rule_out(id, lucky, "Taken"))
+    rule_out(ann, id, lucky)
     expect decision_for(bo, id).verdict == :won(other, :last_finalist)
-    ann.send(Server.rulings.rule_out(id, other, "Taken"))
+    rule_out(ann, id, other)
     expect decision_for(bo, id).verdict == :no_winner
   })
 }
@@ -229,7 +228,7 @@ test "each final draws its own lot, which its choices don't give away" {
     var winners = Set<Text>()
     for id in ids {
       bo.send(Server.voting.recall(id, names))
-      ann.send(Server.organizing.close(id, Seen.of(0)))
+      close_now(ann, id)
       open_final(ann, id)
       expect running_for(bo, id).choices.map(it => it.name) == names
       end_final(ann, id)

@@ -4,10 +4,12 @@ import unicode
 import server/scenarios { TestClient, becomes_true, kill, start, wait }
 import ./account { joined }
 import ./finals
-import ./helpers { end_final, new_member, open_final, own_ideas, rule_out, started_by }
+import ./helpers {
+  cards, close_after_one_vote, close_now, end_final, new_member, open_final, own_ideas, results_for,
+  rule_out, start_voting, started_by,
+}
 import ./ideas
 import ./main { play, play_with_old_ideas, save_old_ideas }
-import ./organizing
 import ./samples { Club, Crew, Team, close_with_tie, club_after_votes, crew_voting, tied_team }
 import ./voting
 
@@ -16,20 +18,12 @@ with scenarios
 expect line_for(:tied(["Auk", "Ember", "Lark"])) == "Tied: Auk, Ember, Lark"
 expect line_for(:tied(["Auk", "Ember", "Lark", "Tern"])) == "Tied: Auk, Ember, Lark and 1 more"
 
-// The lines and badges on their cards, from the top.
-fn cards(member: TestClient) -> List<Text> {
-  tab = member.open_tab("/")
-  shown = tab.texts(css(".contest h2 + .headline, .contest .badge"))
-  tab.close()
-  shown
-}
-
 test "a card says which name won once the contest closes, and follows rulings and a final"
     with test_tabs {
   play(() => {
     Club { id, ann, bo, flo } = club_after_votes()
     expect cards(bo) == ["Waiting for the close"]
-    ann.send(Server.organizing.close(id, Seen.of(0)))
+    close_now(ann, id)
     for member in [bo, flo] {
       expect cards(member) == ["The name that stuck: Puffin", "The results are in"]
     }
@@ -83,10 +77,7 @@ test "an open card says that there's no winner when a contest with no votes reac
 test "a card spells a name as the ranking does, and not as it was recalled" with test_tabs {
   play(() => {
     Crew { id, ann, cy, .. } = crew_voting()
-    ann.send(Server.voting.tick(id, ["Red Herring"]))
-    wait(24h)
-    ann.send(Server.voting.recall(id, ["REDHERRING"]))
-    ann.send(Server.organizing.close(id, Seen.of(0)))
+    close_after_one_vote(ann, id, ann, ["Red Herring"], typed: ["REDHERRING"])
     expect cards(cy)[0] == "The name that stuck: Red Herring"
   })
 }
@@ -98,13 +89,10 @@ test "names that are recalled without their emoji tie, whichever emoji they have
     bo = new_member(ann, id, "bo")
     names: List<Text> = ["ℹ️ Info Desk", "🐧 Puffin"]
     for name in names { ann.send(Server.ideas.suggest(id, name)) }
-    ann.send(Server.organizing.open_voting(id, Clock.now() + 2h))
-    bo.send(Server.voting.tick(id, names))
-    wait(24h)
-    bo.send(Server.voting.recall(id, ["Info Desk", "Puffin"]))
-    ann.send(Server.organizing.close(id, Seen.of(0)))
+    start_voting(ann, id)
+    close_after_one_vote(ann, id, bo, names, typed: ["Info Desk", "Puffin"])
     expect cards(bo)[0] == "Tied: ℹ️ Info Desk, 🐧 Puffin"
-    :results(shown, _) = bo.send(Server.overview.show(id)).step else panic("it has closed")
+    (shown, _) = results_for(bo, id)
     expect shown.ranking.map(row => row.score) == [1, 1]
   })
 }

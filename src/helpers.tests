@@ -1,8 +1,8 @@
 // What people do and see in scenes. samples.tests has contests to start from, account.tests has
 // users, and main.tests starts the server.
 import calls { CallError, Seen }
-import test_tabs { BrowserTab }
-import server/scenarios { TestClient }
+import test_tabs { BrowserTab, css }
+import server/scenarios { TestClient, wait }
 import ./access { OwnIdea }
 import ./account { joined }
 import ./contests { Brief }
@@ -12,6 +12,8 @@ import ./invitations
 import ./overview
 import ./results { Results }
 import ./rulings
+import ./organizing
+import ./voting
 
 with scenarios
 
@@ -31,6 +33,34 @@ pub fn new_member(organizer: TestClient, id: Str, name: Str) -> TestClient {
   member = joined(name)
   _ = member.send(Server.invitations.accept(code_of(organizer, id)))
   member
+}
+
+// Ticks are due in two hours, so it closes in 50.
+pub fn start_voting(organizer: TestClient, id: Str) {
+  organizer.send(Server.organizing.open_voting(id, Clock.now() + 2h))
+}
+
+// Ticks these names, waits a day, and recalls them, or else what's `typed`.
+pub fn vote(voter: TestClient, id: Str, names: List<Text>, typed: List<Text>? = none) {
+  voter.send(Server.voting.tick(id, names))
+  wait(24h)
+  voter.send(Server.voting.recall(id, typed else names))
+}
+
+// `unfinished` is how many voters still owe their recall.
+pub fn close_now(organizer: TestClient, id: Str, unfinished: Int = 0) {
+  organizer.send(Server.organizing.close(id, Seen.of(unfinished)))
+}
+
+pub fn close_after_one_vote(
+  organizer: TestClient,
+  id: Str,
+  voter: TestClient,
+  names: List<Text>,
+  typed: List<Text>? = none,
+) {
+  vote(voter, id, names, typed: typed)
+  close_now(organizer, id)
 }
 
 pub fn rule_out(organizer: TestClient, id: Str, name: Str) {
@@ -73,6 +103,14 @@ pub fn refusal(send: fn() fails CallError) -> Text {
 
 // ## On the page
 
+// The lines and badges on their cards in "Your contests", from the top.
+pub fn cards(member: TestClient) -> List<Text> {
+  tab = member.open_tab("/")
+  shown = tab.texts(css(".contest h2 + .headline, .contest .badge"))
+  tab.close()
+  shown
+}
+
 pub fn suggest_by_form(tab: BrowserTab, name: Str) {
   tab.type("Your idea", name)
   tab.click("Suggest it")
@@ -81,6 +119,12 @@ pub fn suggest_by_form(tab: BrowserTab, name: Str) {
 pub fn submit_ticks(tab: BrowserTab) {
   tab.click("Submit my ticks")
   tab.click("Submit and hide the list")
+}
+
+pub fn recall_by_form(tab: BrowserTab, typed: Str) {
+  tab.type("One name on each line", typed)
+  tab.click("Save my recall")
+  tab.click("Save and show the list")
 }
 
 pub fn rule_out_by_form(tab: BrowserTab, name: Str, reason: Str) {

@@ -2,17 +2,12 @@
 import sim { always }
 import test_tabs { BrowserTab, css }
 import server/scenarios { becomes_true, wait }
-import ./helpers { submit_ticks }
+import ./helpers { start_voting, submit_ticks }
 import ./main { play }
-import ./organizing
 import ./samples { Crew, crew_with_one_idea_each }
 import ./voting
 
 with scenarios, test_tabs
-
-fn open_voting(crew: Crew) {
-  crew.ann.send(Server.organizing.open_voting(crew.id, Clock.now() + 2h))
-}
 
 fn shows_no_name(tab: BrowserTab) -> Bool {
   screen = tab.screen()
@@ -34,7 +29,7 @@ test "tabs that were left before the ticks show no name, and wait for the server
     at_ideas = bo.open_tab("/contests/{id}")
     expect at_ideas.is_visible("Red Herring")
     at_ideas.hide()
-    open_voting(crew)
+    start_voting(crew.ann, crew.id)
     (at_list, at_home) = (bo.open_tab("/contests/{id}"), bo.open_tab("/contests/{id}"))
     at_list.click("Show me the list")
     expect at_list.is_visible("Puffin")
@@ -65,7 +60,7 @@ test "a tab shows no name while the server's answer is on its way" {
   goes_back = each(false, true)
   play(() => {
     crew = crew_with_one_idea_each()
-    open_voting(crew)
+    start_voting(crew.ann, crew.id)
     tab = crew.bo.open_tab("/contests/{crew.id}")
     tab.click(if goes_back { "Your contests" } else { "Show me the list" })
     tab.hide()
@@ -94,7 +89,7 @@ test "switching tabs loses no half-typed idea and no tick" {
     expect tab.value("Your idea") == "Sea Bis" and tab.is_focused("Your idea")
     expect tab.is_visible("Red Herring")
 
-    open_voting(crew)
+    start_voting(crew.ann, crew.id)
     wait(5s)
     tab.click("Show me the list")
     tab.click("Puffin")
@@ -110,7 +105,7 @@ test "the list goes as the ticks are confirmed, and stays hidden if the reply is
   set_time_limit(2m)
   play(() => {
     crew = crew_with_one_idea_each()
-    open_voting(crew)
+    start_voting(crew.ann, crew.id)
     tab = crew.bo.open_tab("/contests/{crew.id}")
     for target in ["Show me the list", "Puffin"] { tab.click(target) }
     tab.set_network(:lost_reply(1))
@@ -132,7 +127,7 @@ test "ticks that never reached the server come back with the list, once the serv
   set_time_limit(2m)
   play(() => {
     crew = crew_with_one_idea_each()
-    open_voting(crew)
+    start_voting(crew.ann, crew.id)
     tab = crew.bo.open_tab("/contests/{crew.id}")
     for target in ["Show me the list", "Puffin"] { tab.click(target) }
     tab.set_network(:offline)
@@ -162,7 +157,7 @@ test "an idea that wasn't sent, or was refused, isn't quoted after the ticks" {
       expect tab.is_visible("You've already suggested “Red Herring”.")
     }
 
-    open_voting(crew)
+    start_voting(crew.ann, crew.id)
     wait(5s)
     if leftover is :left_behind {
       crew.bo.send(Server.voting.tick(crew.id, ["Puffin"]))
@@ -263,7 +258,7 @@ test "whatever a voter does in a tab, it shows no name from their ticks until th
     tab = crew.bo.open_tab("/contests/{crew.id}")
     var visit = Visit { tab }
     for move in at_ideas { visit.make(move) }
-    open_voting(crew)
+    start_voting(crew.ann, crew.id)
     wait(3s)
     for move in [Move.show_list] + at_list { visit.make(move) }
 

@@ -3,11 +3,11 @@ import test_tabs { BrowserTab, css }
 import server/scenarios { TestClient, wait }
 import ./account { joined }
 import ./contests { Brief }
-import ./helpers { new_member, own_ideas, started_by, suggest_by_form }
+import ./helpers {
+  new_member, own_ideas, results_for, start_voting, started_by, suggest_by_form, vote,
+}
 import ./main { play }
-import ./organizing
 import ./overview
-import ./voting
 
 with scenarios
 
@@ -139,14 +139,12 @@ test "a list is full at 200 suggestions, and a voter can tick and recall them al
     expect ann.send(Server.ideas.suggest(id, "Puffin")) fails e
       and e.message == "The list is full, with 200 suggestions."
 
-    ann.send(Server.organizing.open_voting(id, Clock.now() + 2h))
+    start_voting(ann, id)
     :tick(choices) = ann.send(Server.overview.show(id)).step else panic("it's her turn to tick")
     names = choices.map(choice => choice.name)
-    ann.send(Server.voting.tick(id, names))
-    wait(24h)
-    ann.send(Server.voting.recall(id, names))
+    vote(ann, id, names)
     wait(27h)
-    :results(shown, _) = ann.send(Server.overview.show(id)).step else panic("it should have closed")
+    (shown, _) = results_for(ann, id)
     expect shown.ranking.map(row => row.score) == List.filled(200, 1)
   })
 }

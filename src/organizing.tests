@@ -1,7 +1,7 @@
 import test_tabs { css, open_blank_tab }
 import server/scenarios { TestClient, wait }
 import ./account { joined, sign_in_by_form }
-import ./helpers { own_ideas, started_by }
+import ./helpers { own_ideas, start_voting, started_by }
 import ./ideas
 import ./main { play }
 import ./samples { Crew, crew_voting, crew_with_ideas }
@@ -57,7 +57,7 @@ test "the list can't change once the voting is open" {
   play(() => {
     Crew { id, ann, bo, .. } = crew_with_ideas()
     take_back = Server.ideas.take_back(id, own_ideas(bo, id)[0].id)
-    ann.send(Server.organizing.open_voting(id, Clock.now() + 2h))
+    start_voting(ann, id)
     for call in [take_back, Server.ideas.suggest(id, "Latecomer")] {
       expect bo.send(call) fails e
         and e.message == "The voting has opened, so the list can't change."

@@ -3,7 +3,9 @@ import test_tabs { css }
 import server/scenarios { Checkpoint, checkpoint, kill, set_peer, start, wait }
 import ./account { joined }
 import ./finals
-import ./helpers { end_final, new_member, open_final, rule_out, started_by }
+import ./helpers {
+  close_now, end_final, new_member, open_final, rule_out, start_voting, started_by,
+}
 import ./ideas
 import ./main { play, play_with_old_ideas }
 import ./organizing
@@ -42,7 +44,7 @@ test "a voter is emailed when the voting opens, when their day is up, and at the
   play(() => {
     Crew { id, ann, bo, .. } = crew_with_ideas()
     since = checkpoint()
-    ann.send(Server.organizing.open_voting(id, Clock.now() + 2h))
+    start_voting(ann, id)
     wait(1h)
     bo.send(Server.voting.tick(id, ["Puffin"]))
     kill()
@@ -66,7 +68,7 @@ test "after an early close, a voter who is waiting isn't emailed until they can 
     wait(1m)
     since = checkpoint()
     bo.send(Server.voting.tick(id, []))
-    ann.send(Server.organizing.close(id, Seen.of(1)))
+    close_now(ann, id, unfinished: 1)
     wait(1m)
     expect subjects(since, "cy") == ["The results are in"] and subjects(since, "bo").is_empty()
     wait(24h)
@@ -149,7 +151,7 @@ test "the emails say which name won at the close and after a final, and a ruling
     Club { id, ann, bo, .. } = club_after_votes()
     wait(1m)
     closing = checkpoint()
-    ann.send(Server.organizing.close(id, Seen.of(0)))
+    close_now(ann, id)
     wait(1m)
     for name in ["Puffin", "Nimbus"] { rule_out(ann, id, name) }
     wait(1h)
@@ -174,7 +176,7 @@ test "an email that was held up doesn't name a winner that has since been ruled 
     Club { id, ann, .. } = club_after_votes()
     wait(1m)
     set_peer("smtp", :down)
-    ann.send(Server.organizing.close(id, Seen.of(0)))
+    close_now(ann, id)
     wait(1m)
     rule_out(ann, id, "Puffin")
     since = checkpoint()
@@ -247,7 +249,7 @@ test "a contest's title can't add a line to an email either" {
     id = started_by(ann, "Our\r\n\r\nboat\u{202e}")
     for name in ["Auk", "Tern"] { ann.send(Server.ideas.suggest(id, name)) }
     since = checkpoint()
-    ann.send(Server.organizing.open_voting(id, Clock.now() + 2h))
+    start_voting(ann, id)
     wait(1m)
     expect bodies(since, "ann") == [body(id)]
   })
@@ -268,7 +270,7 @@ test "an email that's sent as the server comes back after the deadline waits for
   play(() => {
     Crew { id, ann, .. } = crew_with_ideas()
     set_peer("smtp", :down)
-    ann.send(Server.organizing.open_voting(id, Clock.now() + 2h))
+    start_voting(ann, id)
     wait(1m)
     kill()
     since = checkpoint()

@@ -4,7 +4,9 @@ import test_tabs { BoundingBox, BrowserTab, css }
 import server/scenarios { TestClient, becomes_true, kill, move_clock, start, wait }
 import ./account { joined }
 import ./contests { Brief }
-import ./helpers { new_member, started_by }
+import ./helpers {
+  close_after_one_vote, close_now, new_member, recall_by_form, start_voting, started_by,
+}
 import ./ideas
 import ./main { play }
 import ./organizing
@@ -60,9 +62,7 @@ test "a late voter has to recall before seeing the results, and doesn't change t
       "The contest has closed, so this won't count. Save it to see the results."
     )
     expect not tab.received_text().contains("Puffin")
-    tab.type("One name on each line", "Ferry Godmother")
-    tab.click("Save my recall")
-    tab.click("Save and show the list")
+    recall_by_form(tab, "Ferry Godmother")
     expect_ranking(tab)
   })
 }
@@ -88,7 +88,7 @@ test "only the organizer can close, and not if someone has ticked since they loo
     expect bo.send(closing) fails e and e.kind is :forbidden
     bo.send(Server.voting.tick(id, []))
     expect ann.send(closing) fails e and e.code == "changed_elsewhere"
-    ann.send(Server.organizing.close(id, Seen.of(1)))
+    close_now(ann, id, unfinished: 1)
     expect ann.send(closing) fails e and e.message == "This contest has already closed."
   })
 }
@@ -96,10 +96,7 @@ test "only the organizer can close, and not if someone has ticked since they loo
 test "names that tie win together" with test_tabs {
   play(() => {
     Crew { id, ann, cy, .. } = crew_voting()
-    ann.send(Server.voting.tick(id, ["Red Herring", "Tide & Seek"]))
-    wait(24h)
-    ann.send(Server.voting.recall(id, ["Red Herring", "Tide & Seek"]))
-    ann.send(Server.organizing.close(id, Seen.of(0)))
+    close_after_one_vote(ann, id, ann, ["Red Herring", "Tide & Seek"])
     tab = cy.open_tab("/contests/{id}")
     expect tab.is_visible("2 names tied") and not tab.is_visible("Your recall")
     expect tab.texts(css(".winners .note-name")) == ["Red Herring", "Tide & Seek"]
@@ -115,7 +112,7 @@ test "a name's voters leave out just those of its authors who were counted" with
     wait(24h)
     ann.send(Server.voting.recall(id, names))
     bo.send(Server.voting.recall(id, []))
-    ann.send(Server.organizing.close(id, Seen.of(1)))
+    close_now(ann, id, unfinished: 1)
     cy.send(Server.voting.recall(id, []))  // This is too late to count.
     expect ann.open_tab("/contests/{id}").texts(css(".support")) == [
       "1 of 1 voter both liked and remembered it.",
@@ -160,12 +157,12 @@ test "a label in wide letters stays off its dot" with test_tabs {
   play(() => {
     Crew { id, ann, bo, cy } = crew_with_ideas()
     ann.send(Server.ideas.suggest(id, wide))
-    ann.send(Server.organizing.open_voting(id, Clock.now() + 2h))
+    start_voting(ann, id)
     for voter in [bo, cy] { voter.send(Server.voting.tick(id, [wide, "Puffin"])) }
     wait(24h)
     bo.send(Server.voting.recall(id, [wide]))
     cy.send(Server.voting.recall(id, ["Puffin", wide]))
-    ann.send(Server.organizing.close(id, Seen.of(0)))
+    close_now(ann, id)
     tab = ann.open_tab("/contests/{id}")
     for (chart, width) in [(".wide-only", 1280), (".narrow-only", 390)] {
       tab.resize(width, 900)
@@ -199,7 +196,7 @@ pub fn crowded_contest() -> (Text, TestClient) {
   numbers = List.filled_by(200, i => Int(i))
   names = numbers.map(i => Text(["HOMEWARD MOONWALK", "Puffin"].get(i) else "Gannet {i}"))
   for i, name in names { voters[80 + i / 10].send(Server.ideas.suggest(id, name)) }
-  ann.send(Server.organizing.open_voting(id, Clock.now() + 2h))
+  start_voting(ann, id)
   for v, voter in voters {
     voter.send(
       Server.voting.tick(id, numbers.filter(i => v < reception(i).liked).map(i => names[i]))
@@ -216,7 +213,7 @@ pub fn crowded_contest() -> (Text, TestClient) {
     voter.send(Server.voting.recall(id, typed.map(i => names[i])))
   }
 
-  ann.send(Server.organizing.close(id, Seen.of(0)))
+  close_now(ann, id)
   (id, ann)
 }
 
@@ -256,7 +253,7 @@ test "another contest's names and votes stay out of the results" with test_tabs 
     other = started_by(ann, "Our band")
     flo = new_member(ann, other, "flo")
     for name in ["Puffin", "The Gannets"] { ann.send(Server.ideas.suggest(other, name)) }
-    ann.send(Server.organizing.open_voting(other, Clock.now() + 2h))
+    start_voting(ann, other)
     flo.send(Server.voting.tick(other, ["Puffin"]))
     wait(26h)
     flo.send(Server.voting.recall(other, ["Puffin"]))

@@ -3,9 +3,8 @@ import json
 import tasks
 import test_tabs { BrowserTab, css }
 import server/scenarios { TestClient, becomes_true, wait }
-import ./helpers { refusal, rule_out_by_form }
+import ./helpers { close_now, refusal, rule_out_by_form }
 import ./main { play }
-import ./organizing
 import ./samples { Crew, Team, crew_voting, decision_for, tied_team }
 import ./verdicts { RuledOut }
 import ./voting
@@ -59,7 +58,7 @@ test "no name is ruled out before the close, or by an organizer who owes her rec
     ruling = Server.rulings.rule_out(id, name, "Taken")
     expect refusal(() => ann.send(ruling)) == "This contest hasn't closed yet."
     ann.send(Server.voting.tick(id, []))
-    ann.send(Server.organizing.close(id, Seen.of(1)))
+    close_now(ann, id, unfinished: 1)
     expect refusal(() => ann.send(ruling)) == "The list is hidden until you've saved your recall."
   })
 }

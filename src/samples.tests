@@ -5,10 +5,11 @@ import ./account { joined }
 import ./contests { Brief }
 import ./decisions { Decision }
 import ./finals
-import ./helpers { new_member, results_for, started_by }
+import ./helpers {
+  close_after_one_vote, close_now, new_member, results_for, start_voting, started_by,
+}
 import ./ideas
 import ./main { save_old_ideas }
-import ./organizing
 import ./voting
 
 with scenarios
@@ -29,19 +30,16 @@ pub fn crew_with_one_idea_each() -> Crew {
 
 // There are five ideas but only four names, since Bo and Cy both thought of Red Herring.
 pub fn crew_with_ideas() -> Crew {
-  ann = joined("ann")
-  id = started_by(ann)
-  (bo, cy) = (new_member(ann, id, "bo"), new_member(ann, id, "cy"))
-  ann.send(Server.ideas.suggest(id, "Puffin"))
-  for name in ["Red Herring", "Ferry Godmother"] { bo.send(Server.ideas.suggest(id, name)) }
-  for name in ["red-herring", "Tide & Seek"] { cy.send(Server.ideas.suggest(id, name)) }
-  Crew { id, ann, bo, cy }
+  crew = crew_with_one_idea_each()
+  crew.bo.send(Server.ideas.suggest(crew.id, "Ferry Godmother"))
+  crew.cy.send(Server.ideas.suggest(crew.id, "red-herring"))
+  crew
 }
 
 // Ticks are due in two hours, so it closes in 50.
 pub fn crew_voting() -> Crew {
   crew = crew_with_ideas()
-  crew.ann.send(Server.organizing.open_voting(crew.id, Clock.now() + 2h))
+  start_voting(crew.ann, crew.id)
   crew
 }
 
@@ -92,7 +90,7 @@ pub fn club_after_votes() -> Club {
     ["Puffin", "Nimbus"],
     ["Puffin"],
   ]
-  ann.send(Server.organizing.open_voting(id, Clock.now() + 2h))
+  start_voting(ann, id)
   for i, voter in voters { voter.send(Server.voting.tick(id, votes[i])) }
   wait(24h)
   for i, voter in voters { voter.send(Server.voting.recall(id, votes[i])) }
@@ -128,7 +126,7 @@ pub fn tied_team() -> Team {
     author.send(Server.ideas.suggest(id, name))
   }
 
-  ann.send(Server.organizing.open_voting(id, Clock.now() + 2h))
+  start_voting(ann, id)
   ann.send(Server.voting.tick(id, ["Nimbus", "Ember"]))
   bo.send(Server.voting.tick(id, ["Puffin", "Lark"]))
   cy.send(Server.voting.tick(id, ["Puffin", "Nimbus"]))
@@ -139,7 +137,7 @@ pub fn tied_team() -> Team {
   bo.send(Server.voting.recall(id, ["Puffin", "Lark"]))
   cy.send(Server.voting.recall(id, ["Puffin", "Nimbus"]))
   di.send(Server.voting.recall(id, ["Puffin"]))
-  ann.send(Server.organizing.close(id, Seen.of(1)))
+  close_now(ann, id, unfinished: 1)
   Team { id, ann, bo, cy, di, ed, flo }
 }
 
@@ -175,10 +173,7 @@ pub fn close_with_tie(
     for name in names { ann.send(Server.ideas.suggest(id, name)) }
   }
 
-  ann.send(Server.organizing.open_voting(id, Clock.now() + 2h))
-  bo.send(Server.voting.tick(id, names))
-  wait(24h)
-  bo.send(Server.voting.recall(id, names))
-  ann.send(Server.organizing.close(id, Seen.of(0)))
+  start_voting(ann, id)
+  close_after_one_vote(ann, id, bo, names)
   (id, bo)
 }

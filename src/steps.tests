@@ -5,7 +5,10 @@ import server/scenarios { TestClient, wait }
 import server/two_worlds
 import ./account { signed_in }
 import ./finals
-import ./helpers { end_final, new_member, open_final, own_ideas, running_for, started_by }
+import ./helpers {
+  close_after_one_vote, close_now, end_final, new_member, open_final, own_ideas, results_for,
+  rule_out, running_for, started_by, vote,
+}
 import ./ideas
 import ./main { play }
 import ./organizing
@@ -34,7 +37,7 @@ fn try_other_routes(outsider: TestClient, name: Str, id: Str) {
   for idea in ["Albatross", "Puffin"] { outsider.send(Server.ideas.suggest(own, idea)) }
   outsider.send(Server.organizing.open_voting(own, Clock.now() + 1h))
   outsider.send(Server.organizing.extend(own, Clock.now() + 100h))
-  outsider.send(Server.organizing.close(own, Seen.of(0)))
+  close_now(outsider, own)
 }
 
 // two_worlds also needs to see each outsider rule out, open a final and pick. This takes a day.
@@ -44,11 +47,8 @@ fn hold_own_final(outsider: TestClient, name: Str) {
   ideas: List<Text> = ["Albatross", "Puffin"]
   for idea in ideas + ["Tern"] { friend.send(Server.ideas.suggest(own, idea)) }
   outsider.send(Server.organizing.open_voting(own, Clock.now() + 1h))
-  outsider.send(Server.voting.tick(own, ideas))
-  wait(24h)
-  outsider.send(Server.voting.recall(own, ideas))
-  outsider.send(Server.organizing.close(own, Seen.of(0)))
-  outsider.send(Server.rulings.rule_out(own, "Tern", "Taken"))
+  close_after_one_vote(outsider, own, outsider, ideas)
+  rule_out(outsider, own, "Tern")
   outsider.send(Server.finals.open(own, Clock.now() + 500h, Seen.of(ideas)))
   outsider.send(Server.finals.pick(own, "Albatross"))
 }
@@ -77,7 +77,7 @@ test "a voter who owes their recall can't tell what's on the list, even by guess
       wait(waited)
       expect ann.send(Server.voting.tick(id, ["Albatross"])) fails _
       expect ann.send(Server.ideas.suggest(id, "Albatross")) fails _
-      if closes_early { ann.send(Server.organizing.close(id, Seen.of(1))) }
+      if closes_early { close_now(ann, id, unfinished: 1) }
       try_other_routes(ann, "ann", id)
       try_other_routes(admin, "admin", id)
     },
@@ -103,9 +103,7 @@ test "before the close, nobody can tell who suggested which name" {
     )
     hold_own_final(ann, "ann")
     ann.send(Server.organizing.open_voting(id, Clock.now() + 48h))
-    ann.send(Server.voting.tick(id, []))
-    wait(24h)
-    ann.send(Server.voting.recall(id, []))
+    vote(ann, id, [])
     try_other_routes(ann, "ann", id)
   })
 }
@@ -151,8 +149,7 @@ fn cast(id: Str, voters: [TestClient], votes: [Vote]) -> scenarios.Reply {
 }
 
 fn scores_shown_to(member: TestClient, id: Str) -> List<Int> {
-  :results(shown, _) =
-    member.send(Server.overview.show(id)).step else panic("it should have closed")
+  (shown, _) = results_for(member, id)
   shown.ranking.map(row => row.score)
 }
 

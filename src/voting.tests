@@ -3,7 +3,7 @@ import tasks
 import test_tabs { BrowserTab, css, role }
 import server/scenarios { becomes_true, kill, start, wait }
 import ./account { joined }
-import ./helpers { new_member }
+import ./helpers { close_now, new_member, recall_by_form, start_voting, submit_ticks }
 import ./ideas
 import ./main { play }
 import ./organizing
@@ -48,18 +48,11 @@ test "going Back doesn't show the list again, even with no network" with test_ta
   play(() => {
     Crew { id, cy, .. } = crew_voting()
     tab = cy.open_tab("/contests/{id}")
-    for target in [
-      "Show me the list",
-      "Your contests",
-      "Our boat",
-      "Show me the list",
-      "Puffin",
-      "Submit my ticks",
-      "Submit and hide the list",
-    ] {
+    for target in ["Show me the list", "Your contests", "Our boat", "Show me the list", "Puffin"] {
       tab.click(target)
     }
 
+    submit_ticks(tab)
     tab.back()
     tab.set_network(:offline)
     tab.back()
@@ -85,7 +78,7 @@ test "a name that two people suggested is spelled as the first did, whoever join
     Crew { id, ann, bo, cy } = crew_with_ideas()
     cy.send(Server.ideas.suggest(id, "Sea Biscuit"))
     bo.send(Server.ideas.suggest(id, "SEABISCUIT"))
-    ann.send(Server.organizing.open_voting(id, Clock.now() + 2h))
+    start_voting(ann, id)
     :tick(choices) = ann.send(Server.overview.show(id)).step else panic("it's her turn to tick")
     expect choices.map(choice => choice.name).sorted()
       == ["Ferry Godmother", "Puffin", "Red Herring", "Sea Biscuit", "Tide & Seek"]
@@ -268,8 +261,7 @@ test "any line is warned of just if it starts with a list's number" with test_ta
 test "a numbered recall can still be saved, and its number counts" with test_tabs {
   play(() => {
     tab = tab_at_recall()
-    tab.type("One name on each line", "1. Puffin")
-    for target in ["Save my recall", "Save and show the list"] { tab.click(target) }
+    recall_by_form(tab, "1. Puffin")
     expect tab.texts(css(".misses li")) == ["1. Puffin"] and tab.count(css(".outcome-stuck")) == 0
   })
 }
@@ -289,7 +281,7 @@ test "a half-typed recall is still there after a reload or Back, whatever the ot
       :recall => bo.send(Server.voting.recall(id, []))
       :newcomer => _ = new_member(ann, id, "di")
       :extension => ann.send(Server.organizing.extend(id, Clock.now() + 2h))
-      :close => ann.send(Server.organizing.close(id, Seen.of(2)))
+      :close => close_now(ann, id, unfinished: 2)
     }
 
     wait(5s)
