@@ -1,7 +1,7 @@
-import calls { Seen }
+import calls
 import tasks
 import test_tabs { css, open_tab }
-import server/scenarios { TestClient, wait }
+import server/scenarios { wait }
 import ./account { join_by_form, joined }
 import ./finals
 import ./helpers { cards, close_after_one_vote, code_of, new_member, open_final, started_by }

@@ -1,10 +1,16 @@
+// A close and a final's end come at their deadlines, whatever the clock, the server and its disk
+// do.
 import runtime
-import server/scenarios { Checkpoint, TestClient, becomes_true, checkpoint, set_disk_fault, wait }
+import tasks
+import server/scenarios {
+  Checkpoint, TestClient, becomes_true, checkpoint, kill, move_clock, set_disk_fault, start, wait,
+}
 import ./finals
 import ./helpers { open_final, refusal, running_for, started_by }
 import ./main { play }
+import ./organizing
 import ./overview
-import ./samples { Crew, Team, cast_picks, crew_voting, decision_for, tied_team }
+import ./samples { Crew, Team, cast_picks, crew_after_votes, crew_voting, decision_for, tied_team }
 import ./voting
 
 with scenarios
@@ -32,6 +38,59 @@ fn about_to_end() -> Team {
   wait(running_for(team.ann, team.id).due - Clock.now() - 1s)
   team
 }
+
+// ## The clock
+
+// The store's own time stands still through a step of up to a minute, and follows a larger one.
+test "nothing counts after the close, even if the server's clock is set back" {
+  play(() => {
+    (Crew { id, ann, .. }, ed) = crew_after_votes()
+    wait(26h + 10s)
+    before = ann.send(Server.overview.show(id)).step
+    expect before is :results(_, _)
+    move_clock(0s - each(40s, 1h))
+    ed.send(Server.voting.recall(id, ["Ferry Godmother"]))
+    expect ann.send(Server.organizing.extend(id, Clock.now() + 2h)) fails e
+      and e.message == "This contest has already closed."
+    wait(1m)
+    expect ann.send(Server.overview.show(id)).step == before
+  })
+}
+
+test "an organizer can't both see the results and put off the close" {
+  play(() => {
+    Crew { id, ann, .. } = crew_voting()
+    close = ann.send(Server.overview.show(id)).schedule.closes_at() else panic("it's under way")
+    wait(close - Clock.now() - 1ms * each(0..4))
+
+    // She looks every millisecond while the extension is being saved.
+    replies = tasks.map_index(10, i => {
+      if i == 0 {
+        return ann.post_call(Server.organizing.extend(id, close + 1h))
+      }
+
+      wait(1ms * i)
+      ann.post_call(Server.overview.show(id))
+    })
+
+    is_extended = replies[0].status() == 200
+    expect not (is_extended and replies.any(reply => reply.contains("ranking")))
+    wait(5s)
+    expect has_results(ann, id) != is_extended
+  })
+}
+
+test "the results appear even if the server was down at the close" {
+  play(() => {
+    Crew { id, ann, .. } = crew_voting()
+    kill()
+    wait(60h)
+    start([])
+    expect becomes_true(2s, () => has_results(ann, id))
+  })
+}
+
+// ## Crashes, and a server or a disk that's full
 
 test "a close is saved and announced with its result whatever fails as it comes due" {
   set_time_limit(5m)

@@ -1,5 +1,5 @@
-import calls { Seen }
-import test_tabs { BrowserTab, css }
+import calls
+import test_tabs { css }
 import server/scenarios { wait }
 import ./finals
 import ./helpers {

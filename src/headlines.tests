@@ -1,15 +1,15 @@
-import calls { Seen }
+import calls
 import test_tabs { css }
-import unicode
-import server/scenarios { TestClient, becomes_true, kill, start, wait }
+import server/scenarios { becomes_true, kill, start, wait }
+import ../share/one_line { Part, built_from }
 import ./account { joined }
 import ./finals
 import ./helpers {
-  cards, close_after_one_vote, close_now, end_final, new_member, open_final, own_ideas, results_for,
-  rule_out, start_voting, started_by,
+  cards, close_after_one_vote, close_now, end_final, new_member, open_final, results_for, rule_out,
+  start_voting, started_by,
 }
 import ./ideas
-import ./main { play, play_with_old_ideas, save_old_ideas }
+import ./main { play }
 import ./samples { Club, Crew, Team, close_with_tie, club_after_votes, crew_voting, tied_team }
 import ./voting
 
@@ -17,6 +17,18 @@ with scenarios
 
 expect line_for(:tied(["Auk", "Ember", "Lark"])) == "Tied: Auk, Ember, Lark"
 expect line_for(:tied(["Auk", "Ember", "Lark", "Tern"])) == "Tied: Auk, Ember, Lark and 1 more"
+expect line_for(:tied(["1\u{5d0}", "7 Up", "a\u{5d0}"])) == "Tied: 1\u{5d0}\u{200e}, 7 Up, a\u{5d0}"
+
+test "no kind of line has a name's control characters" (
+  start: List<u8>,
+  parts: List<Part>,
+  end: List<u8>,
+) {
+  (saved, shown) = built_from(start, parts, end)
+  expect line_for(:won(saved, :score)) == "The name that stuck: {shown}"
+  expect line_for(:tied([saved, "Lark"])) == "Tied: {shown}, Lark"
+  expect line_for(:tied(["Auk", saved, saved, saved])) == "Tied: Auk, {shown}, {shown} and 1 more"
+}
 
 test "a card says which name won once the contest closes, and follows rulings and a final"
     with test_tabs {
@@ -125,91 +137,5 @@ test "on a phone, the widest names wrap inside their card" with test_tabs {
     for part in [".headline", ".contest", "html"] {
       expect not tab.overflows_horizontally(css(part))
     }
-  })
-}
-
-// ## Whatever is in a name
-
-// The ticket's list, by way of Unicode's tables where they have it.
-fn control_characters() -> List<Char> {
-  var all = List<Char>()
-  for code in 0..0xd800 {
-    if unicode.category(Char(code)).label == "Cc" or code is 0x2028..=0x202e | 0x2066..=0x2069 {
-      all.push(Char(code))
-    }
-  }
-
-  all
-}
-
-const controls: List<Char> = control_characters()
-
-// A word, and a run of control characters to go before it.
-data Part { first: u8, more: List<u8>, word: u8 }
-
-// A name as it was saved, and as it should read.
-fn built_from(start: List<u8>, parts: [Part], end: List<u8>) -> (Text, Text) {
-  words = ["Auk", "7", "Ж🐦", "a\u{200d}b", "Sea Biscuit", "https://evil.example/x"]
-  var saved = run_of(start) + "Tern", shown = "Tern"
-  for part in parts {
-    word = words[Int(part.word) % words.size]
-    saved.add(run_of([part.first] + part.more) + word)
-    shown.add(" {word}")
-  }
-
-  (saved + run_of(end), shown)
-}
-
-fn run_of(picks: [u8]) -> Text {
-  picks.map(it => Text("{controls[Int(it) % controls.size]}")).join("")
-}
-
-test "each run of control characters in a name is one space in the line, or nothing at an end" (
-  start: List<u8>,
-  parts: List<Part>,
-  end: List<u8>,
-) {
-  (saved, shown) = built_from(start, parts, end)
-  expect line_for(:won(saved, :score)) == "The name that stuck: {shown}"
-  expect line_for(:tied([saved, "Lark"])) == "Tied: {shown}, Lark"
-  expect line_for(:tied(["Auk", saved, saved, saved])) == "Tied: Auk, {shown}, {shown} and 1 more"
-}
-
-// Without the mark, "Cafe אב" and "גד Bar" would trade their Hebrew words, and the 7 of "7 Up"
-// would jump into the name before it.
-test "a name with right-to-left text is closed off from the next by a left-to-right mark" {
-  var characters: List<Char> = ['\u{200f}', '\u{61c}', '٣']
-  for code in 0..0x2_0000 {
-    if 0xd800 <= code < 0xe000 or not unicode.is_letter(Char(code)) { continue }
-    script = unicode.script(Char(code))
-    if script is :hebrew | :arabic | :syriac | :thaana | :nko | :adlam | :phoenician {
-      characters.push(Char(code))
-    }
-  }
-
-  expect characters.has('א') and characters.has('ب')
-  for c in characters {
-    expect line_for(:tied(["1{c}", "7 Up", "a{c}"])) == "Tied: 1{c}\u{200e}, 7 Up, a{c}"
-  }
-}
-
-test "a suggestion is refused for just the characters that a line leaves out" {
-  play(() => {
-    ann = joined("ann")
-    id = started_by(ann)
-    neighbors = [' ', '~', '\u{a0}', '\u{200f}', '\u{2027}', '\u{202f}', '\u{2065}', '\u{206a}']
-    for c in controls + neighbors {
-      is_refused = ann.post_call(Server.ideas.suggest(id, "A{c}uk")).contains("control characters")
-      expect (c, is_refused) == (c, controls.has(c))
-      for idea in own_ideas(ann, id) { ann.send(Server.ideas.take_back(id, idea.id)) }
-    }
-  })
-}
-
-test "a saved name doesn't scramble those that share its dot in the chart" with test_tabs {
-  play_with_old_ideas(() => {
-    (id, bo) = close_with_tie(joined("ann"), ["Auk\u{202e}", "Lark\u{200f}", "Tern"], are_old: true)
-    expect bo.open_tab("/contests/{id}").attribute(css(".wide-only circle"), "data-tip")
-      == "Auk, Lark\u{200f}\u{200e}, and Tern: liked by 1, remembered by 1"
   })
 }

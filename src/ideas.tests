@@ -1,6 +1,7 @@
 import tasks
-import test_tabs { BrowserTab, css }
-import server/scenarios { TestClient, wait }
+import test_tabs { css }
+import server/scenarios { wait }
+import ../share/one_line { controls }
 import ./account { joined }
 import ./contests { Brief }
 import ./helpers {
@@ -69,6 +70,19 @@ test "a name can't have line breaks or control characters, but may have joiners"
     (crew, persian) = ("👩\u{200d}🚀 Crew", "نام\u{200c}ها")
     for name in ["Lark\n", crew, persian] { ann.send(Server.ideas.suggest(id, name)) }
     expect own_ideas(ann, id).map(idea => idea.name) == ["Lark", crew, persian]
+  })
+}
+
+test "a suggestion is refused for just the characters that a line leaves out" {
+  play(() => {
+    ann = joined("ann")
+    id = started_by(ann)
+    neighbors = [' ', '~', '\u{a0}', '\u{200f}', '\u{2027}', '\u{202f}', '\u{2065}', '\u{206a}']
+    for c in controls + neighbors {
+      is_refused = ann.post_call(Server.ideas.suggest(id, "A{c}uk")).contains("control characters")
+      expect (c, is_refused) == (c, controls.has(c))
+      for idea in own_ideas(ann, id) { ann.send(Server.ideas.take_back(id, idea.id)) }
+    }
   })
 }
 

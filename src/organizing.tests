@@ -1,10 +1,11 @@
 import test_tabs { css, open_blank_tab }
-import server/scenarios { TestClient, wait }
-import ./account { joined, sign_in_by_form }
-import ./helpers { own_ideas, start_voting, started_by }
+import server/scenarios { wait }
+import ./account { sign_in_by_form }
+import ./helpers { close_now, own_ideas, start_voting, started_by }
 import ./ideas
 import ./main { play }
 import ./samples { Crew, crew_voting, crew_with_ideas }
+import ./voting
 
 with scenarios
 
@@ -75,5 +76,31 @@ test "an open screen follows the deadlines, and a closed contest can't be extend
     expect tab.texts(css("[aria-current=step] strong")) == ["Results"]
     expect ann.send(Server.organizing.extend(id, Clock.now() + 2h)) fails e
       and e.message == "This contest has already closed."
+  })
+}
+
+test "an organizer who closes early is told who is left out, and still has to wait" with test_tabs {
+  play(() => {
+    Crew { id, ann, bo, .. } = crew_voting()
+    ann.send(Server.voting.tick(id, ["Red Herring"]))
+    tab = ann.open_tab("/contests/{id}")
+    tab.click("Close now")
+    expect tab.is_visible("1 voter has ticked but not yet recalled, and won't be counted.")
+    tab.click("Close the contest")
+    expect tab.is_visible("Now sleep on it") and not tab.is_visible("Close now")
+    expect bo.open_tab("/contests/{id}").is_visible("Nothing stuck")
+    expect bo.send(Server.voting.tick(id, [])) fails e and e.message.contains("too late")
+  })
+}
+
+test "only the organizer can close, and not if someone has ticked since they looked" {
+  play(() => {
+    Crew { id, ann, bo, .. } = crew_voting()
+    closing = Server.organizing.close(id, Seen.of(0))
+    expect bo.send(closing) fails e and e.kind is :forbidden
+    bo.send(Server.voting.tick(id, []))
+    expect ann.send(closing) fails e and e.code == "changed_elsewhere"
+    close_now(ann, id, unfinished: 1)
+    expect ann.send(closing) fails e and e.message == "This contest has already closed."
   })
 }

@@ -1,8 +1,8 @@
-import calls { CallError, Seen }
+import calls
 import json
 import tasks
-import test_tabs { BrowserTab, css }
-import server/scenarios { TestClient, becomes_true, wait }
+import test_tabs { css }
+import server/scenarios { becomes_true }
 import ./helpers { close_now, refusal, rule_out_by_form }
 import ./main { play }
 import ./samples { Crew, Team, crew_voting, decision_for, tied_team }

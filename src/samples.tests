@@ -1,5 +1,5 @@
 // Contests for scenes to start from. Ann organizes each of them.
-import calls { Seen }
+import calls
 import server/scenarios { TestClient, wait }
 import ./account { joined }
 import ./contests { Brief }

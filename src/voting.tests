@@ -1,4 +1,4 @@
-import calls { Seen }
+import calls
 import tasks
 import test_tabs { BrowserTab, css, role }
 import server/scenarios { becomes_true, kill, start, wait }
