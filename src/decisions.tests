@@ -3,12 +3,14 @@ import test_tabs { css }
 import server/scenarios { wait }
 import ./finals
 import ./helpers {
-  close_after_one_vote, end_final, new_member, open_final, pick_by_form, recall_by_form, refusal,
-  rule_out_by_form,
+  cards, close_after_one_vote, end_final, new_member, open_final, pick_by_form, recall_by_form,
+  refusal, rule_out_by_form, start_voting,
 }
 import ./main { play }
 import ./rulings
-import ./samples { Crew, Team, cast_picks, crew_voting, decision_for, tied_team }
+import ./samples {
+  Crew, Team, cast_picks, crew_voting, crew_with_one_idea_each, decision_for, tied_team,
+}
 
 with scenarios
 
@@ -67,6 +69,30 @@ test "the organizer ends a final early, and the page says that recall decided" w
     expect tab.texts(css(".winners .note-name")) == ["Puffin"]
     expect tab.is_visible("It wins on recall, 3 to 2, as the picks were level.")
     expect tab.texts(css(".total")) == ["1 pick", "1 pick"] and not tab.is_visible("Hold a final")
+  })
+}
+
+test "a final in which everyone has picked runs until it's ended" with test_tabs {
+  play(() => {
+    Crew { id, ann, bo, cy } = crew_with_one_idea_each()
+    start_voting(ann, id)
+    close_after_one_vote(ann, id, ann, ["Red Herring", "Tide & Seek"])
+    open_final(ann, id)
+    picking = bo.open_tab("/contests/{id}")
+    expect picking.texts(css(".running .note > *"))
+      == ["Red Herring", "Your idea", "Tide & Seek", "Pick"]
+    expect not picking.is_visible("Pick Red Herring")
+    pick_by_form(picking, "Tide & Seek")
+    picking.close()
+    for member in [cy, ann] { member.send(Server.finals.pick(id, "Red Herring")) }
+
+    wait(1h)
+    expect cards(ann) == ["Tied: Red Herring, Tide & Seek", "Waiting for the final to end"]
+    tab = ann.open_tab("/contests/{id}")
+    expect tab.is_visible("3 of 3 picked")
+    for target in ["End now", "End the final"] { tab.click(target) }
+    expect tab.is_visible("It wins on picks, 2 to 1.")
+    expect cards(ann) == ["The name that stuck: Red Herring", "The results are in"]
   })
 }
 

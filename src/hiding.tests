@@ -2,7 +2,7 @@
 import sim { always }
 import test_tabs { BrowserTab, css }
 import server/scenarios { becomes_true, wait }
-import ./helpers { start_voting, submit_ticks }
+import ./helpers { recall_by_form, start_voting, submit_ticks }
 import ./main { play }
 import ./samples { Crew, crew_with_one_idea_each }
 import ./voting
@@ -100,6 +100,31 @@ test "switching tabs loses no half-typed idea and no tick" {
 }
 
 // ## Submitting
+
+test "switching tabs while asked to confirm loses neither the dialog nor the ticks" {
+  play(() => {
+    Crew { id, ann, bo, .. } = crew_with_one_idea_each()
+    start_voting(ann, id)
+    tab = bo.open_tab("/contests/{id}")
+    for target in ["Show me the list", "Puffin", "Submit my ticks"] { tab.click(target) }
+    expect tab.is_visible("Submit 1 tick?")
+    tab.hide()
+    tab.show()
+    expect tab.is_visible("Submit 1 tick?")
+    tab.click("Not yet")
+    expect tab.is_checked("Puffin")
+    for target in ["Tide & Seek", "Submit my ticks"] { tab.click(target) }
+    expect tab.is_visible("Submit 2 ticks?")
+    tab.click("Submit and hide the list")
+
+    tab.hide()
+    wait(24h)
+    tab.show()
+    recall_by_form(tab, "")
+    expect tab.texts(css(".outcome-only_liked :is(h3, li)"))
+      == ["You liked, but forgot (2)", "Puffin", "Tide & Seek"]
+  })
+}
 
 test "the list goes as the ticks are confirmed, and stays hidden if the reply is lost" {
   set_time_limit(2m)

@@ -2,13 +2,14 @@ import tasks
 import test_tabs { css }
 import server/scenarios { wait }
 import ../share/one_line { controls }
-import ./account { joined }
+import ./account { joined, sign_in_by_form }
 import ./contests { Brief }
 import ./helpers {
   new_member, own_ideas, results_for, start_voting, started_by, suggest_by_form, vote,
 }
 import ./main { play }
 import ./overview
+import ./samples { Crew, crew_with_one_idea_each }
 
 with scenarios
 
@@ -130,6 +131,38 @@ test "a name is suggested once, whatever the network does" with test_tabs {
     suggest_by_form(tab, "Puffin")
     wait(45s)
     expect tab.texts(css(".note-name")) == ["Puffin"] and tab.value("Your idea") == ""
+  })
+}
+
+test "each contest keeps its own half-typed idea, until a reload" with test_tabs {
+  play(() => {
+    Crew { id, bo, .. } = crew_with_one_idea_each()
+    _ = started_by(bo, "Our band")
+    tab = bo.open_tab("/contests/{id}")
+    tab.type("Your idea", "Sea Bis")
+    for link in ["Your contests", "Our band"] { tab.click(link) }
+    expect tab.value("Your idea") == ""
+    tab.type("Your idea", "Drum")
+    for (title, typed) in [("Our boat", "Sea Bis"), ("Our band", "Drum")] {
+      for link in ["Your contests", title] { tab.click(link) }
+      expect tab.value("Your idea") == typed
+    }
+
+    tab.reload()
+    expect tab.value("Your idea") == ""
+  })
+}
+
+test "a half-typed idea isn't left for the next person who signs in on that tab" with test_tabs {
+  play(() => {
+    Crew { id, ann, .. } = crew_with_one_idea_each()
+    tab = ann.open_tab("/contests/{id}")
+    tab.type("Your idea", "Auk")
+    tab.click("Sign out")
+    sign_in_by_form(tab, "bo", "a-password")
+    tab.click("Our boat")
+    expect tab.value("Your idea") == "" and not tab.screen().contains("Auk")
+    expect tab.texts(css(".note-name")) == ["Red Herring"]
   })
 }
 

@@ -1,10 +1,10 @@
 import test_tabs { css, open_blank_tab }
-import server/scenarios { wait }
+import server/scenarios { becomes_true, wait }
 import ./account { sign_in_by_form }
-import ./helpers { close_now, own_ideas, start_voting, started_by }
+import ./helpers { cards, close_now, own_ideas, start_voting, started_by, submit_ticks }
 import ./ideas
 import ./main { play }
-import ./samples { Crew, crew_voting, crew_with_ideas }
+import ./samples { Crew, crew_voting, crew_with_ideas, crew_with_one_idea_each }
 import ./voting
 
 with scenarios
@@ -76,6 +76,29 @@ test "an open screen follows the deadlines, and a closed contest can't be extend
     expect tab.texts(css("[aria-current=step] strong")) == ["Results"]
     expect ann.send(Server.organizing.extend(id, Clock.now() + 2h)) fails e
       and e.message == "This contest has already closed."
+  })
+}
+
+test "more time lets a member who missed the deadline tick, and puts off the close" with test_tabs {
+  play(() => {
+    Crew { id, ann, cy, .. } = crew_with_one_idea_each()
+    start_voting(ann, id)
+    opened = Clock.now()
+    wait(3h)
+    tab = cy.open_tab("/contests/{id}")
+    expect tab.is_visible("The deadline for ticks has passed")
+    ann.send(Server.organizing.extend(id, Clock.now() + 12h))
+    expect becomes_true(5s, () => tab.is_visible("Ready to read 3 names?"))
+    for target in ["Show me the list", "Puffin"] { tab.click(target) }
+    submit_ticks(tab)
+    tab.close()
+
+    wait(24h)
+    cy.send(Server.voting.recall(id, ["puffin"]))
+    wait(opened + 62h - Clock.now())
+    expect cards(cy) == ["Waiting for the close"]
+    wait(2h)
+    expect cards(cy) == ["The name that stuck: Puffin", "The results are in"]
   })
 }
 

@@ -1,8 +1,10 @@
 import test_tabs { css }
 import server/scenarios { becomes_true }
+import ./helpers { close_after_one_vote, code_of, start_voting }
+import ./ideas
 import ./main { play }
 import ./overview
-import ./samples { Crew, crew_voting, crew_with_ideas }
+import ./samples { Crew, crew_voting, crew_with_ideas, crew_with_one_idea_each }
 
 with scenarios
 
@@ -33,6 +35,27 @@ test "someone who is removed loses the contest, and their ideas go too" with tes
 
     own_id = ann.send(Server.overview.show(id)).participants[0].id
     expect ann.send(Server.preparing.remove_member(id, own_id)) fails e and e.kind is :invalid
+  })
+}
+
+test "someone who was removed can join again, as the author of nothing" with test_tabs {
+  play(() => {
+    Crew { id, ann, bo, .. } = crew_with_one_idea_each()
+    bo.send(Server.ideas.suggest(id, "Puffin!"))
+    link = "/join/{code_of(ann, id)}"
+    bo_id = ann.send(Server.overview.show(id)).participants[1].id
+    ann.send(Server.preparing.remove_member(id, bo_id))
+    tab = bo.open_tab(link)
+    tab.click("Join the contest")
+    expect tab.is_visible("You have 3 suggestions left.")
+    tab.close()
+
+    start_voting(ann, id)
+    close_after_one_vote(ann, id, bo, ["Puffin"])
+    closed = bo.open_tab("/contests/{id}")
+    expect closed.texts(css("td .note-name")) == ["Puffin", "Tide & Seek"]
+    expect closed.texts(css(".winners .note > *")) == ["Puffin", "Suggested by ann"]
+    expect closed.is_visible("1 of 1 voter both liked and remembered it.")
   })
 }
 

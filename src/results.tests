@@ -7,7 +7,7 @@ import ./helpers {
 }
 import ./ideas
 import ./main { play }
-import ./samples { Crew, crew_after_votes, crew_voting }
+import ./samples { Crew, crew_after_votes, crew_voting, crew_with_one_idea_each }
 import ./voting
 
 with scenarios
@@ -60,6 +60,35 @@ test "a late voter has to recall before seeing the results, and doesn't change t
     expect not tab.received_text().contains("Puffin")
     recall_by_form(tab, "Ferry Godmother")
     expect_ranking(tab)
+  })
+}
+
+test "a voter who was cut off by an early close still gets his recap" with test_tabs {
+  play(() => {
+    Crew { id, ann, bo, .. } = crew_with_one_idea_each()
+    start_voting(ann, id)
+    bo.send(Server.voting.tick(id, ["Puffin"]))
+    close_now(ann, id, unfinished: 1)
+    waiting = bo.open_tab("/contests/{id}")
+    expect waiting.is_visible(
+      "The organizer closed the contest early, so your vote won't count. You'll see the results once you've tried your recall."
+    )
+    waiting.close()
+
+    wait(24h)
+    tab = bo.open_tab("/contests/{id}")
+    recall_by_form(tab, "Puffin")
+    expect tab.is_visible("Nothing stuck") and tab.count(css("figure")) == 0
+    expect tab.texts(css(".members .badge")) == ["Didn't vote", "Recalled late", "Didn't vote"]
+    tab.click("Your recall")
+    expect tab.texts(css(".group h3, .group li")) == [
+      "You liked and remembered (1)",
+      "Puffin",
+      "These passed you by (1)",
+      "Tide & Seek",
+      "Your own, which you can't score for (1)",
+      "Red Herring",
+    ]
   })
 }
 

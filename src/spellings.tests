@@ -53,9 +53,9 @@ fn add_final(edit db: State, names: List<Text>, picks: List<Text>, has_ended: Bo
   }
 }
 
-// As Ann sees it, who picks nothing.
-fn decision_in(db: State) -> Decision {
-  seat = access.seat(db, "ann", "boat")
+// Ann picks nothing.
+fn decision_in(db: State, member_id: Str = "ann") -> Decision {
+  seat = access.seat(db, member_id, "boat")
   decisions.of(db, seat, results.of(db, seat).ranking)
 }
 
@@ -85,6 +85,16 @@ test "a finalist keeps its place and its picks when its spelling leaves the list
   finals.pick(edit db, edit tx, "boat", "Info Desk")
   _ = db.finals.update(("boat", "final"), final => { final.has_ended = true })
   expect decision_in(db).verdict == :won("Info Desk", :picks(2, 1))
+}
+
+test "two finalists that are now one name have the picks of both, and a pick keeps its spelling" {
+  names: List<Text> = ["Info Desk", "ℹ️ Info Desk", "Puffin"]
+  var db = closed_with(names)
+  add_final(edit db, names, ["ℹ️ Info Desk", "Info Desk", "Puffin"], true)
+  final = decision_in(db, "bo").ended[0]
+  expect final.placings.map(it => (it.name, it.picks)) == [("Info Desk", 2), ("Puffin", 1)]
+  expect final.own_pick == "ℹ️ Info Desk"
+  expect line_in(db) == "The name that stuck: Info Desk"
 }
 
 test "a final's winner stays if a name that wasn't in it draws level, but not if that name passes it" {

@@ -8,7 +8,7 @@ import ./ideas
 import ./main { play }
 import ./organizing
 import ./overview
-import ./samples { Crew, crew_voting, crew_with_ideas }
+import ./samples { Crew, crew_voting, crew_with_ideas, crew_with_one_idea_each }
 
 with scenarios
 
@@ -180,6 +180,25 @@ test "a recall that's refused for its size doesn't use up the attempt" {
     expect bo.send(Server.voting.recall(id, ["a".repeat(101)])) fails e
       and e.message.contains("too long")
     bo.send(Server.voting.recall(id, ["Puffin"]))
+  })
+}
+
+test "a line that's too long is refused and stays in the form, and one of 100 letters is a miss"
+    with test_tabs {
+  play(() => {
+    Crew { id, ann, bo, .. } = crew_with_one_idea_each()
+    start_voting(ann, id)
+    bo.send(Server.voting.tick(id, ["Puffin"]))
+    wait(24h)
+    tab = bo.open_tab("/contests/{id}")
+    longest = "a".repeat(100)
+    recall_by_form(tab, "Puffin\n{longest}a")
+    expect tab.is_visible("One of those is too long to be a name. Put each on its own line.")
+    expect tab.value("One name on each line") == "Puffin\n{longest}a"
+    recall_by_form(tab, "Puffin\n{longest}")
+    expect tab.texts(css(".outcome-stuck :is(h3, li)"))
+      == ["You liked and remembered (1)", "Puffin"]
+    expect tab.texts(css(".misses li")) == [longest]
   })
 }
 
