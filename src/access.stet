@@ -8,11 +8,11 @@ import server/store
 import ../share/schedule { Phase, forgetting_time }
 import ./ballots { Ballot }
 import ./counts
-import ./decisions
 import ./entries { Entry, Suggestion }
 import ./facts
+import ./matching
 import ./scoring { Standing }
-import ./state { Contest, Final, FinalKey, Idea, IdeaKey, MemberKey, PickKey, State }
+import ./state { Contest, Final, FinalKey, Idea, IdeaKey, MemberKey, PickKey, Ruling, State }
 import ./turns { FinalTurn, Turn }
 import ./verdicts { RuledOut }
 
@@ -310,15 +310,38 @@ pub fn check_has_results(db: State, seat: Seat) {
   check_may_see_list(db, seat)
 }
 
-pub fn rulings(db: State, seat: Seat) -> List<RuledOut> {
+// A ruling, a final or a pick is saved with the list's spelling at the time. A release that
+// corrects the matching can merge that name into an earlier one, which then takes its place. So the
+// functions that read them take the names that are `listed` now, and answer in those spellings.
+fn spelling_in(listed: [Text], saved: Str) -> Text {
+  claim result == facts.listed_as(listed, saved)
+
+  if listed.has(saved) { return saved }  // This is usual, and takes no keys.
+  letters = matching.key(saved)
+  listed.first_where(name => matching.key(name) == letters) else saved
+}
+
+pub fn rulings(db: State, seat: Seat, listed: [Text]) -> List<RuledOut> {
   claim fails == (owes_recall(db, seat) or seat.contest.schedule is not :closed(_))
-  claim if succeeds { decisions.are_the_rulings(db, seat.contest_id, result) }
+  claim if succeeds { facts.are_the_rulings(db, seat.contest_id, listed, result) }
 
   check_has_results(db, seat)
-  db.rulings.all().under(seat.contest_id).values().map(row => {
-    ruling = unseal(row)
-    RuledOut { name: ruling.name, reason: ruling.reason }
-  })
+  saved_rulings(db, seat.contest_id)
+    .map(it => RuledOut { name: spelling_in(listed, it.name), reason: it.reason })
+}
+
+fn saved_rulings(db: State, contest_id: Str) -> List<Ruling> {
+  claim every (key, row) in db.rulings.entries() {
+    if key.0 == contest_id {
+      any it in result { facts.inside(row) == it }
+    }
+  }
+
+  claim every it in result {
+    any (key, row) in db.rulings.entries() { key.0 == contest_id and facts.inside(row) == it }
+  }
+
+  db.rulings.all().under(contest_id).values().map(row => unseal(row))
 }
 
 pub fn running_final(db: State, seat: Seat) -> (FinalKey, Final)? {
@@ -331,12 +354,18 @@ pub fn running_final(db: State, seat: Seat) -> (FinalKey, Final)? {
 }
 
 // They're in the order that the lot drew them, which isn't shown until the final has ended.
-pub fn finalists(db: State, seat: Seat, final: Final) -> List<Text> {
+pub fn finalists(db: State, seat: Seat, final: Final, listed: [Text]) -> List<Text> {
   claim fails == (owes_recall(db, seat) or seat.contest.schedule is not :closed(_))
-  claim if succeeds { facts.inside(final.finalists)?.names == result }
+  claim if succeeds { facts.finalists_in(final, listed) == result }
 
   check_has_results(db, seat)
-  unseal(final.finalists).names
+  finalists_in(final, listed)
+}
+
+fn finalists_in(final: Final, listed: [Text]) -> List<Text> {
+  claim facts.finalists_in(final, listed) == result
+
+  unseal(final.finalists).names.map(name => spelling_in(listed, name))
 }
 
 // Returns the final that they may pick in now.
@@ -352,6 +381,7 @@ pub fn final_to_pick_in(db: State, seat: Seat, now: Moment) -> (FinalKey, Final)
   (key, final)
 }
 
+// This is only shown back to them, so it keeps the spelling that they picked.
 pub fn own_pick(db: State, seat: Seat, final_id: Str) -> Text? {
   claim fails == (owes_recall(db, seat) or seat.contest.schedule is not :closed(_))
   claim if succeeds {
@@ -366,10 +396,10 @@ pub fn own_pick(db: State, seat: Seat, final_id: Str) -> Text? {
 pub data PastFinal { id: Text, drawn: List<Text>, picks: List<Text?>, own_pick: Text? }
 
 // The finals that have ended, with the oldest first.
-pub fn past_finals(db: State, seat: Seat) -> List<PastFinal> {
+pub fn past_finals(db: State, seat: Seat, listed: [Text]) -> List<PastFinal> {
   claim fails == (owes_recall(db, seat) or seat.contest.schedule is not :closed(_))
   claim if succeeds {
-    every it in result { is_saved_final(db, seat.key(), it) }
+    every it in result { is_saved_final(db, seat.key(), listed, it) }
   }
 
   claim if succeeds {
@@ -383,8 +413,8 @@ pub fn past_finals(db: State, seat: Seat) -> List<PastFinal> {
   check_has_results(db, seat)
   ended_finals(db, seat.contest_id).map(((key, final)) => PastFinal {
     id: key.1,
-    drawn: unseal(final.finalists).names,
-    picks: picks_in(db, key, final),
+    drawn: finalists_in(final, listed),
+    picks: picks_in(db, key, final, listed),
     own_pick: pick_at(db, (key.0, key.1, seat.user_id)),
   })
 }
@@ -403,19 +433,19 @@ fn ended_finals(db: State, contest_id: Str) -> List<(FinalKey, Final)> {
   db.finals.all().under(contest_id).to_list().filter(row => row.1.has_ended)
 }
 
-pub spec fn is_saved_final(db: State, member: MemberKey, past: PastFinal) -> Bool {
+pub spec fn is_saved_final(db: State, member: MemberKey, listed: [Text], past: PastFinal) -> Bool {
   key = (member.0, past.id)
   db.finals.row(key) is some(final)
     and final.has_ended
-    and facts.inside(final.finalists)?.names == past.drawn
-    and past.picks == facts.picks_in(db, key, final)
+    and facts.finalists_in(final, listed) == past.drawn
+    and past.picks == facts.picks_in(db, key, final, listed)
     and past.own_pick == facts.pick_of(db, key, member.1)
 }
 
-fn picks_in(db: State, key: FinalKey, final: Final) -> List<Text?> {
-  claim result == facts.picks_in(db, key, final)
+fn picks_in(db: State, key: FinalKey, final: Final, listed: [Text]) -> List<Text?> {
+  claim result == facts.picks_in(db, key, final, listed)
 
-  final.member_ids.map(id => pick_at(db, (key.0, key.1, id)))
+  final.member_ids.map(id => pick_at(db, (key.0, key.1, id)).map(name => spelling_in(listed, name)))
 }
 
 fn pick_at(db: State, key: PickKey) -> Text? { unseal(try db.picks.get(key)).name }

@@ -36,24 +36,14 @@ pub fn of(db: State, seat: Seat, ranking: [RankedName]) -> Decision {
   claim if succeeds { is_right(db, seat.key(), ranking, result) }
   claim if succeeds { has_fit_winner(db, seat.contest_id, ranking, result.verdict) }
 
-  rulings = listed_rulings(db, seat, ranking)
-  past = access.past_finals(db, seat)
+  listed = ranking.map(row => row.name)
+  rulings = access.rulings(db, seat, listed)
+  past = access.past_finals(db, seat, listed)
   ended = counted(ranking, past)
   running = running_final(db, seat)
   verdict = verdicts.decide(ranking, rulings, ended.map(it => it.placings))
   proof winner_is_fit(db, seat.contest_id, ranking, rulings, ended.map(it => it.placings), verdict)
   Decision { verdict, rulings, running, ended }
-}
-
-fn names_in(ranking: [RankedName]) -> List<Text> { ranking.map(row => row.name) }
-
-fn listed_rulings(db: State, seat: Seat, ranking: [RankedName]) -> List<RuledOut> {
-  claim fails == is_withheld(db, seat)
-  claim if succeeds { are_the_listed_rulings(db, seat.contest_id, ranking, result) }
-
-  listed = names_in(ranking)
-  access.rulings(db, seat)
-    .map(it => RuledOut { name: entries.spelling_in(listed, it.name), reason: it.reason })
 }
 
 pub fn running_final(db: State, seat: Seat) -> RunningFinal? {
@@ -62,8 +52,7 @@ pub fn running_final(db: State, seat: Seat) -> RunningFinal? {
 
   ((_, id), final) = try access.running_final(db, seat)
   list = access.list(db, seat)
-  listed = list.map(entry => entry.name)
-  names = access.finalists(db, seat, final).map(name => entries.spelling_in(listed, name))
+  names = access.finalists(db, seat, final, list.map(entry => entry.name))
   choices = list
     .filter(it => names.has(it.name))
     .map(it => Choice { name: it.name, is_mine: it.author_ids.has(seat.user_id) })
@@ -86,7 +75,7 @@ fn counted(ranking: [RankedName], finals: [PastFinal]) -> List<EndedFinal> {
   claim result.size == finals.size and every i, it in result { is_count_of(it, ranking, finals[i]) }
 
   finals.map(final => {
-    placings = placings_in(ranking, final)
+    placings = verdicts.placings(ranking, final.drawn, final.picks)
     EndedFinal {
       id: final.id,
       placings,
@@ -94,15 +83,6 @@ fn counted(ranking: [RankedName], finals: [PastFinal]) -> List<EndedFinal> {
       own_pick: final.own_pick,
     }
   })
-}
-
-fn placings_in(ranking: [RankedName], final: PastFinal) -> List<Placing> {
-  claim are_listed_placings(result, ranking, final.drawn, final.picks)
-
-  listed = names_in(ranking)
-  drawn = final.drawn.map(name => entries.spelling_in(listed, name))
-  picks = final.picks.map(pick => pick.map(name => entries.spelling_in(listed, name)))
-  verdicts.placings(ranking, drawn, picks)
 }
 
 // ## What a decision has to be
@@ -115,7 +95,7 @@ pub spec fn is_withheld(db: State, seat: Seat) -> Bool {
 pub spec fn is_right(db: State, member: MemberKey, ranking: [RankedName], shown: Decision) -> Bool {
   opaque
 
-  are_the_listed_rulings(db, member.0, ranking, shown.rulings)
+  facts.are_the_rulings(db, member.0, ranking.map(row => row.name), shown.rulings)
     and are_the_ended_finals(db, member, ranking, shown.ended)
     and is_the_running_final(db, member, shown.running)
     and verdicts.is_verdict(
@@ -124,73 +104,6 @@ pub spec fn is_right(db: State, member: MemberKey, ranking: [RankedName], shown:
       shown.rulings,
       shown.ended.map(it => it.placings),
     )
-}
-
-pub spec fn are_the_rulings(db: State, contest_id: Str, shown: [RuledOut]) -> Bool {
-  opaque
-
-  (every name: Text {
-    facts.is_ruled_out(db, contest_id, name) == any it in shown { it.name == name }
-  })
-    and every it in shown {
-      any (key, row) in db.rulings.entries() {
-        key.0 == contest_id
-          and facts.inside(row)?.name == it.name
-          and facts.inside(row)?.reason == it.reason
-      }
-    }
-}
-
-spec fn listed_as(ranking: [RankedName], saved: Str) -> Text {
-  facts.listed_as(ranking.map(row => row.name), saved)
-}
-
-// Every real name passes the test of its size, which a proof's list of them doesn't show.
-spec fn listed_pick(ranking: [RankedName], pick: Text?) -> Text? {
-  name = try pick
-  if name.size <= Size.max_items() { listed_as(ranking, name) } else { name }
-}
-
-// Whether a ruling stands for this name, however it was spelled.
-spec fn is_out(db: State, contest_id: Str, ranking: [RankedName], name: Str) -> Bool {
-  any saved: Text {
-    facts.is_ruled_out(db, contest_id, saved) and listed_as(ranking, saved) == name
-  }
-}
-
-spec fn are_the_listed_rulings(
-  db: State,
-  contest_id: Str,
-  ranking: [RankedName],
-  shown: [RuledOut],
-) -> Bool {
-  opaque
-
-  (every name: Text {
-    is_out(db, contest_id, ranking, name) == any it in shown { it.name == name }
-  })
-    and every it in shown {
-      any (key, row) in db.rulings.entries() {
-        key.0 == contest_id
-          and facts.inside(row) is some(saved)
-          and listed_as(ranking, saved.name) == it.name
-          and saved.reason == it.reason
-      }
-    }
-}
-
-spec fn are_listed_placings(
-  order: [Placing],
-  ranking: [RankedName],
-  drawn: [Text],
-  picks: [Text?],
-) -> Bool {
-  verdicts.are_placings(
-    order,
-    ranking,
-    drawn.map(name => listed_as(ranking, name)),
-    picks.map(pick => listed_pick(ranking, pick)),
-  )
 }
 
 spec fn are_the_ended_finals(
@@ -234,10 +147,9 @@ spec fn is_right_in_the_end(
 ) -> Bool {
   opaque
 
-  key = (member.0, shown.id)
-  drawn = facts.inside(final.finalists) else return false
-  picks = facts.picks_in(db, key, final)
-  are_listed_placings(shown.placings, ranking, drawn.names, picks)
+  (key, listed) = ((member.0, shown.id), ranking.map(row => row.name))
+  drawn = facts.finalists_in(final, listed) else return false
+  verdicts.are_placings(shown.placings, ranking, drawn, facts.picks_in(db, key, final, listed))
     and verdicts.is_basis(shown.basis, shown.placings)
     and shown.own_pick == facts.pick_of(db, key, member.1)
 }
@@ -252,9 +164,10 @@ pub spec fn has_fit_winner(
   opaque
 
   :won(name, _) = verdict else return true
-  not is_out(db, contest_id, ranking, name) and any winner in ranking {
+  listed = ranking.map(row => row.name)
+  not facts.is_ruled_out(db, contest_id, listed, name) and any winner in ranking {
     winner.name == name and winner.score >= 1 and every other in ranking {
-      other.score <= winner.score or is_out(db, contest_id, ranking, other.name)
+      other.score <= winner.score or facts.is_ruled_out(db, contest_id, listed, other.name)
     }
   }
 }
@@ -265,13 +178,15 @@ pub proof fn no_ruled_out_spelling_wins(
   contest_id: Str,
   ranking: [RankedName],
   verdict: Verdict,
-  saved: Text,
 ) {
   require facts.are_the_names(db, contest_id, ranking.map(row => row.name))
   require has_fit_winner(db, contest_id, ranking, verdict)
-    and facts.is_ruled_out(db, contest_id, saved)
 
-  claim if verdict is :won(name, _) { facts.key_of(name) != facts.key_of(saved) }
+  claim every (key, row) in db.rulings.entries() {
+    if key.0 == contest_id and facts.inside(row) is some(ruling) and verdict is :won(name, _) {
+      facts.key_of(name) != facts.key_of(ruling.name)
+    }
+  }
 }
 
 // No ruling, final or pick changes any name's figures or rank. Nothing calls this.

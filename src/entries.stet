@@ -1,6 +1,5 @@
 // The list that people vote on, which has each name once however many of them suggested it.
 import sha256
-import ./facts
 import ./matching
 
 pub data Suggestion { name: Text, author_id: Text }
@@ -53,16 +52,6 @@ pub fn merge(suggestions: [Suggestion]) -> List<Entry> {
 
   merged.sort_by(entry => entry.letters[..])
   merged
-}
-
-// A ruling, a final or a pick is saved with the list's spelling at the time. A release that
-// corrects the matching can merge that name into an earlier one, which then takes its place.
-pub fn spelling_in(listed: [Text], saved: Str) -> Text {
-  claim result == facts.listed_as(listed, saved)
-
-  if listed.has(saved) { return saved }  // This is usual, and takes no keys.
-  letters = matching.key(saved)
-  listed.first_where(name => matching.key(name) == letters) else saved
 }
 
 // People best remember the start and the end of a list, so each voter gets an order of their own.

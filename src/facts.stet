@@ -5,6 +5,7 @@ import ./ballots { Ballot }
 import ./entries { Entry }
 import ./matching
 import ./state { Answer, Final, FinalKey, IdeaKey, MemberKey, Recall, State }
+import ./verdicts { RuledOut }
 
 pub spec fn inside<T: Copy + Owned>(row: Private<T>) -> T? {
   row.read(private_rows.read_as(row.owner))
@@ -126,7 +127,8 @@ spec fn timely_recall(db: State, voter: MemberKey) -> Recall? {
 
 // ## Rulings and finals
 
-// The listed name that a saved one stands for.
+// A ruling, a final or a pick may have been saved in a spelling that has since left the list. This
+// is the name that it stands for among those that are `listed` now.
 pub spec fn listed_as(listed: [Text], saved: Str) -> Text {
   opaque
 
@@ -138,12 +140,40 @@ pub spec fn listed_as(listed: [Text], saved: Str) -> Text {
   listed.first_where(name => key_of(name) == key_of(saved)) else saved
 }
 
-pub spec fn is_ruled_out(db: State, contest_id: Str, name: Str) -> Bool {
+pub spec fn is_ruled_out(db: State, contest_id: Str, listed: [Text], name: Str) -> Bool {
   opaque
 
-  any (key, row) in db.rulings.entries() { key.0 == contest_id and inside(row)?.name == name }
+  any (key, row) in db.rulings.entries() {
+    key.0 == contest_id and inside(row) is some(ruling) and listed_as(listed, ruling.name) == name
+  }
 }
 
+// Whether these are just the names that are ruled out, each with the reason that was given.
+pub spec fn are_the_rulings(db: State, contest_id: Str, listed: [Text], shown: [RuledOut]) -> Bool {
+  opaque
+
+  is_complete = every (key, row) in db.rulings.entries() {
+    if key.0 == contest_id and inside(row) is some(ruling) {
+      any it in shown { it.name == listed_as(listed, ruling.name) }
+    }
+  }
+
+  is_complete and every it in shown {
+    any (key, row) in db.rulings.entries() {
+      key.0 == contest_id
+        and inside(row) is some(ruling)
+        and listed_as(listed, ruling.name) == it.name
+        and ruling.reason == it.reason
+    }
+  }
+}
+
+// They're in the order that the lot drew them.
+pub spec fn finalists_in(final: Final, listed: [Text]) -> List<Text>? {
+  (try inside(final.finalists)).names.map(name => listed_as(listed, name))
+}
+
+// Whether the final was saved with just this spelling.
 pub spec fn is_finalist(final: Final, name: Str) -> Bool {
   inside(final.finalists) is some(it) and it.names.has(name)
 }
@@ -156,10 +186,11 @@ pub spec fn pick_of(db: State, final: FinalKey, user_id: Str) -> Text? {
   inside(try db.picks.row((final.0, final.1, user_id)))?.name
 }
 
-pub spec fn picks_in(db: State, key: FinalKey, final: Final) -> List<Text?> {
+// What each of a final's members picked, which is none if they didn't.
+pub spec fn picks_in(db: State, key: FinalKey, final: Final, listed: [Text]) -> List<Text?> {
   opaque
 
-  final.member_ids.map(id => pick_of(db, key, id))
+  final.member_ids.map(id => pick_of(db, key, id).map(name => listed_as(listed, name)))
 }
 
 pub spec fn has_running_final(db: State, contest_id: Str) -> Bool {

@@ -130,8 +130,7 @@ export mutation pick(edit db: State, edit tx: Tx, id: Text, name: Text) {
   // This comes first, so that a voter who owes their recall can't test guesses against the list.
   (key, final) = access.final_to_pick_in(db, seat, tx.now)
   list = access.list(db, seat)
-  listed = list.map(entry => entry.name)
-  if not access.finalists(db, seat, final).any(it => entries.spelling_in(listed, it) == name) {
+  if not access.finalists(db, seat, final, list.map(entry => entry.name)).has(name) {
     fail calls.invalid("That name isn't in the final.")
   }
 

@@ -25,10 +25,25 @@ fn verdict_for(db: State, seat: Seat) -> Verdict {
 
   // This holds even if a count were wrong.
   claim if succeeds {
-    every name in names_in(result) { not facts.is_ruled_out(db, seat.contest_id, name) }
+    every (key, row) in db.rulings.entries() {
+      if key.0 == seat.contest_id and facts.inside(row) is some(ruling) {
+        not names_in(result).has(ruling.name)
+      }
+    }
   }
 
-  decisions.of(db, seat, ranking_for(db, seat)).verdict
+  ranking = ranking_for(db, seat)
+  decision = decisions.of(db, seat, ranking)
+  prove facts.are_the_rulings(db, seat.contest_id, ranking.map(row => row.name), decision.rulings)
+  prove every name in names_in(decision.verdict) {
+    verdicts.leading_names(ranking, decision.rulings).has(name)
+  }
+
+  prove every name in names_in(decision.verdict) {
+    ranking.map(row => row.name).has(name) and every it in decision.rulings { it.name != name }
+  }
+
+  decision.verdict
 }
 
 fn ranking_for(db: State, seat: Seat) -> List<RankedName> {

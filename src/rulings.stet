@@ -10,14 +10,22 @@ import ./state { Ruling, State }
 pub type Reason = state.Reason
 
 export mutation rule_out(edit db: State, edit tx: Tx, id: Text, name: Text, reason: Reason) {
-  // Just that name is ruled out, and nothing else changes.
+  // One ruling is added, for the name that was sent, which had none. Nothing else changes.
   claim if succeeds {
-    every other: Text {
-      facts.is_ruled_out(db, id, other) == (other == name or facts.is_ruled_out(old db, id, other))
+    any (key, row) in db.rulings.entries() {
+      key.0 == id
+        and facts.inside(row)?.name == name
+        and not (old db).rulings.has(key)
+        and db.rulings.differs_only_at((old db).rulings, key)
     }
   }
 
-  claim if succeeds { not facts.is_ruled_out(old db, id, name) }
+  claim if succeeds {
+    every (key, row) in (old db).rulings.entries() {
+      key.0 != id or facts.inside(row)?.name != name
+    }
+  }
+
   claim identical(db, State { ..old db, rulings: db.rulings })
 
   seat = access.organizer_seat(db, tx.user_id, id)
@@ -28,7 +36,7 @@ export mutation rule_out(edit db: State, edit tx: Tx, id: Text, name: Text, reas
 
   listed = access.list(db, seat).map(entry => entry.name)
   if not listed.has(name) { fail calls.invalid("That name isn't on the list.") }
-  if access.rulings(db, seat).any(it => entries.spelling_in(listed, it.name) == name) {
+  if access.rulings(db, seat, listed).any(it => it.name == name) {
     fail calls.invalid("That name has already been ruled out.")
   }
 
@@ -36,5 +44,4 @@ export mutation rule_out(edit db: State, edit tx: Tx, id: Text, name: Text, reas
   spec added = key
   db.rulings.insert(key, Private(seat.user_id, Ruling { name, reason }))
   prove db.rulings.row(added) is some(row) and db.rulings.entries().has((added, row))
-  prove facts.is_ruled_out(db, id, name)
 }

@@ -4,7 +4,7 @@ part of decisions
 spec fn is_count_of(shown: EndedFinal, ranking: [RankedName], past: PastFinal) -> Bool {
   shown.id == past.id
     and shown.own_pick == past.own_pick
-    and are_listed_placings(shown.placings, ranking, past.drawn, past.picks)
+    and verdicts.are_placings(shown.placings, ranking, past.drawn, past.picks)
     and verdicts.is_basis(shown.basis, shown.placings)
 }
 
@@ -16,7 +16,7 @@ proof fn winner_is_fit(
   finals: [List<Placing>],
   verdict: Verdict,
 ) {
-  require are_the_listed_rulings(db, contest_id, ranking, rulings)
+  require facts.are_the_rulings(db, contest_id, ranking.map(row => row.name), rulings)
   require verdicts.is_verdict(verdict, ranking, rulings, finals)
 
   claim has_fit_winner(db, contest_id, ranking, verdict)

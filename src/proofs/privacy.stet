@@ -11,16 +11,17 @@ spec fn differ_in_secret_pick(a: State, b: State, user_id: Str, key: PickKey) ->
     and a.finals.row((key.0, key.1))?.has_ended != true
 }
 
-proof fn past_finals_ignore_pick(a: State, b: State, seat: Seat, key: PickKey) {
+proof fn past_finals_ignore_pick(a: State, b: State, seat: Seat, key: PickKey, listed: [Text]) {
   require differ_in_secret_pick(a, b, seat.user_id, key)
 
-  claim if access.past_finals(a, seat) returns x and access.past_finals(b, seat) returns y {
+  claim if access.past_finals(a, seat, listed) returns x
+      and access.past_finals(b, seat, listed) returns y {
     identical(x, y)
   }
 
   prove every (final_key, final) in a.finals.entries() {
     if final.has_ended {
-      facts.picks_in(a, final_key, final) == facts.picks_in(b, final_key, final)
+      facts.picks_in(a, final_key, final, listed) == facts.picks_in(b, final_key, final, listed)
     }
   }
 }
@@ -47,7 +48,7 @@ proof fn decision_ignores_pick(
     identical(x, y)
   }
 
-  past_finals_ignore_pick(a, b, seat, key)
+  past_finals_ignore_pick(a, b, seat, key, ranking.map(row => row.name))
   running_final_ignores_pick(a, b, seat, key)
 }
 
