@@ -135,13 +135,8 @@ pub fn own_ideas(db: State, seat: Seat) -> List<OwnIdea> {
   rows.map(((key, idea)) => OwnIdea { id: key.2, name: unseal(idea).name })
 }
 
-spec fn owes_recall(db: State, seat: Seat) -> Bool {
-  db.ticks.has((seat.contest_id, seat.user_id))
-    and not db.recalls.has((seat.contest_id, seat.user_id))
-}
-
 pub fn list(db: State, seat: Seat) -> List<Entry> {
-  claim fails == (owes_recall(db, seat) or seat.contest.schedule is :gathering)
+  claim fails == (facts.owes_recall(db, seat.key()) or seat.contest.schedule is :gathering)
   claim if succeeds { result.all_distinct(entry => entry.name) }
   claim if succeeds {
     facts.are_the_names(db, seat.contest_id, result.map(it => it.name))
@@ -200,7 +195,7 @@ fn oldest_first(rows: [(IdeaKey, Private<Idea>)]) -> List<Suggestion> {
 
 fn check_may_see_list(db: State, seat: Seat) {
   if seat.contest.schedule is :gathering { fail calls.forbidden("The voting hasn't opened yet.") }
-  if db.ticks.has(seat.key()) and not db.recalls.has(seat.key()) {
+  if turns.owes_recall(db, seat.key()) {
     fail calls.forbidden("The list is hidden until you've saved your recall.")
   }
 }
@@ -217,7 +212,7 @@ pub fn own_ballot(db: State, seat: Seat) -> Ballot? {
 
 // The ballots that were finished before the close.
 pub fn counted_ballots(db: State, seat: Seat) -> List<Ballot> {
-  claim fails == (owes_recall(db, seat) or seat.contest.schedule is not :closed(_))
+  claim succeeds == facts.may_see_results(db, seat)
   claim if succeeds { facts.are_counted_ballots(db, seat.contest_id, result) }
 
   check_may_see_list(db, seat)
@@ -263,7 +258,7 @@ fn ballot_at(db: State, key: MemberKey) -> Ballot? {
 
 // The ranking that was kept, or else a fresh one.
 pub fn standings(db: State, seat: Seat) -> List<Standing> {
-  claim fails == (owes_recall(db, seat) or seat.contest.schedule is not :closed(_))
+  claim succeeds == facts.may_see_results(db, seat)
   claim if succeeds and counts.are_current(db) { is_count_of(db, seat.contest_id, result) }
 
   check_has_results(db, seat)
@@ -301,7 +296,7 @@ spec fn was_counted_in(earlier: State, db: State, contest_id: Str, kept: [Standi
 // A mutation calls this before it looks at any name, so that a voter who owes their recall gets the
 // same refusal whatever they ask.
 pub fn check_has_results(db: State, seat: Seat) {
-  claim fails == (owes_recall(db, seat) or seat.contest.schedule is not :closed(_))
+  claim succeeds == facts.may_see_results(db, seat)
 
   if seat.contest.schedule is not :closed(_) {
     fail calls.invalid("This contest hasn't closed yet.")
@@ -322,7 +317,7 @@ fn spelling_in(listed: [Text], saved: Str) -> Text {
 }
 
 pub fn rulings(db: State, seat: Seat, listed: [Text]) -> List<RuledOut> {
-  claim fails == (owes_recall(db, seat) or seat.contest.schedule is not :closed(_))
+  claim succeeds == facts.may_see_results(db, seat)
   claim if succeeds { facts.are_the_rulings(db, seat.contest_id, listed, result) }
 
   check_has_results(db, seat)
@@ -355,7 +350,7 @@ pub fn running_final(db: State, seat: Seat) -> (FinalKey, Final)? {
 
 // They're in the order that the lot drew them, which isn't shown until the final has ended.
 pub fn finalists(db: State, seat: Seat, final: Final, listed: [Text]) -> List<Text> {
-  claim fails == (owes_recall(db, seat) or seat.contest.schedule is not :closed(_))
+  claim succeeds == facts.may_see_results(db, seat)
   claim if succeeds { facts.finalists_in(final, listed) == result }
 
   check_has_results(db, seat)
@@ -383,7 +378,7 @@ pub fn final_to_pick_in(db: State, seat: Seat, now: Moment) -> (FinalKey, Final)
 
 // This is only shown back to them, so it keeps the spelling that they picked.
 pub fn own_pick(db: State, seat: Seat, final_id: Str) -> Text? {
-  claim fails == (owes_recall(db, seat) or seat.contest.schedule is not :closed(_))
+  claim succeeds == facts.may_see_results(db, seat)
   claim if succeeds {
     result == facts.pick_of(db, (seat.contest_id, final_id), seat.user_id)
   }
@@ -397,7 +392,7 @@ pub data PastFinal { id: Text, drawn: List<Text>, picks: List<Text?>, own_pick: 
 
 // The finals that have ended, with the oldest first.
 pub fn past_finals(db: State, seat: Seat, listed: [Text]) -> List<PastFinal> {
-  claim fails == (owes_recall(db, seat) or seat.contest.schedule is not :closed(_))
+  claim succeeds == facts.may_see_results(db, seat)
   claim if succeeds {
     every it in result { is_saved_final(db, seat.key(), listed, it) }
   }

@@ -9,7 +9,7 @@ import ./finals
 import ./organizing
 import ./overview
 import ./rules
-import ./state { FinalKey, State }
+import ./state { FinalKey, MemberKey, State }
 
 fn is_close_due(db: State, id: Str, now: Moment) -> Bool {
   db.contests.get(id)?.schedule is some(:voting(ticks_due)) and now >= ticks_due + 48h
@@ -41,18 +41,23 @@ pub fn due_end_is_saved(edit db: State, edit tx: Tx, key: FinalKey) -> Bool fail
 }
 
 // No rule refuses the step, and every member who owes no recall then gets the results.
-pub fn due_close_gives_results(edit db: State, edit tx: Tx, user: User, now: Now, id: Text) -> Bool
-    fails nothing {
+pub fn due_close_gives_results(
+  edit db: State,
+  edit tx: Tx,
+  user: User,
+  now: Now,
+  id: Text,
+) -> ProofOnly<Bool> fails nothing {
   claim result
 
-  if not is_close_due(db, id, tx.now) { return true }
-  (before, is_owed) = (copy db, is_owed_results(db, id, user.id))
+  if not is_close_due(db, id, tx.now) { return proof_only(true) }
+  before = copy db
   organizing.save_close(edit db, edit tx, id)
-  if not passes_guards(before, db, tx) { return false }
-  if not is_owed { return true }
+  if not passes_guards(before, db, tx) { return proof_only(false) }
 
-  shown = overview.show(user, now, db, id) catch _ { return false }
-  shown.step is :results(_, _)
+  spec is_owed = is_owed_results(before, (id, user.id))
+  shown = overview.show(user, now, db, id) catch _ { return proof_only(not is_owed) }
+  proof_only(if is_owed { shown.step is :results(_, _) })
 }
 
 // No rule refuses the step, and every member who has the results then finds that final among those
@@ -63,24 +68,27 @@ pub fn due_end_gives_totals(
   user: User,
   now: Now,
   key: FinalKey,
-) -> Bool fails nothing {
+) -> ProofOnly<Bool> fails nothing {
   claim result
 
-  if not is_end_due(db, key, tx.now) { return true }
-  is_closed = db.contests.get(key.0)?.schedule is some(:closed(_))
-  (before, is_owed) = (copy db, is_closed and is_owed_results(db, key.0, user.id))
+  if not is_end_due(db, key, tx.now) { return proof_only(true) }
+  before = copy db
   finals.save_end(edit db, edit tx, key)
-  if not passes_guards(before, db, tx) { return false }
-  if not is_owed { return true }
+  if not passes_guards(before, db, tx) { return proof_only(false) }
 
-  shown = overview.show(user, now, db, key.0) catch _ { return false }
+  spec is_closed = before.contests.get(key.0)?.schedule is some(:closed(_))
+  spec is_owed = is_closed and is_owed_results(before, (key.0, user.id))
+  shown = overview.show(user, now, db, key.0) catch _ { return proof_only(not is_owed) }
   prove db.finals.row(key) is some(final) and db.finals.entries().has((key, final))
-  shown.step is :results(_, decision) and decision.ended.any(it => it.id == key.1)
+  proof_only(
+    if is_owed {
+      shown.step is :results(_, decision) and decision.ended.any(it => it.id == key.1)
+    }
+  )
 }
 
-fn is_owed_results(db: State, id: Str, user_id: Str) -> Bool {
-  db.members.has((id, user_id))
-    and (db.recalls.has((id, user_id)) or not db.ticks.has((id, user_id)))
+spec fn is_owed_results(db: State, member: MemberKey) -> Bool {
+  db.members.has(member) and not facts.owes_recall(db, member)
 }
 
 // The rest of `State.rules` is proved for every change. A new `guard_rule` belongs here too.

@@ -32,7 +32,7 @@ pub data Decision {
 }
 
 pub fn of(db: State, seat: Seat, ranking: [RankedName]) -> Decision {
-  claim fails == is_withheld(db, seat)
+  claim succeeds == facts.may_see_results(db, seat)
   claim if succeeds { is_right(db, seat.key(), ranking, result) }
   claim if succeeds { has_fit_winner(db, seat.contest_id, ranking, result.verdict) }
 
@@ -47,7 +47,7 @@ pub fn of(db: State, seat: Seat, ranking: [RankedName]) -> Decision {
 }
 
 pub fn running_final(db: State, seat: Seat) -> RunningFinal? {
-  claim if fails { is_withheld(db, seat) }
+  claim if facts.may_see_results(db, seat) { succeeds }
   claim if succeeds { is_the_running_final(db, seat.key(), result) }
 
   ((_, id), final) = try access.running_final(db, seat)
@@ -86,11 +86,6 @@ fn counted(ranking: [RankedName], finals: [PastFinal]) -> List<EndedFinal> {
 }
 
 // ## What a decision has to be
-
-pub spec fn is_withheld(db: State, seat: Seat) -> Bool {
-  seat.contest.schedule is not :closed(_)
-    or (db.ticks.has(seat.key()) and not db.recalls.has(seat.key()))
-}
 
 pub spec fn is_right(db: State, member: MemberKey, ranking: [RankedName], shown: Decision) -> Bool {
   opaque

@@ -1,6 +1,7 @@
 // What the saved rows say, in the brief's words. Claims are stated in these terms, and no code runs
 // them. Apart from `matching.key`, they use none of the code that they check, so keep it that way.
 import server/private_rows { Private }
+import ./access { Seat }
 import ./ballots { Ballot }
 import ./entries { Entry }
 import ./matching
@@ -14,6 +15,19 @@ pub spec fn inside<T: Copy + Owned>(row: Private<T>) -> T? {
 // A proof has to allow for `matching.key` running out of memory (`stet doc PROVE-MORE.grows`).
 pub spec fn key_of(name: Str) -> Text? {
   if matching.key(name) returns _ { matching.key(name) } else { none }
+}
+
+// ## Owing a recall
+
+// A voter owes their recall from when their ticks are saved until their recall is. Meanwhile every
+// name in that contest is hidden from them.
+pub spec fn owes_recall(db: State, member: MemberKey) -> Bool {
+  db.ticks.has(member) and not db.recalls.has(member)
+}
+
+// The results include the rulings, the finals and the line that says which name won.
+pub spec fn may_see_results(db: State, seat: Seat) -> Bool {
+  seat.contest.schedule is :closed(_) and not owes_recall(db, (seat.contest_id, seat.user_id))
 }
 
 // ## Names

@@ -34,7 +34,7 @@ export mutation open(edit db: State, edit tx: Tx, id: Text, due: Moment, tied: S
     (old db).contests.row(id) is some(contest)
       and contest.organizer_id == tx.user_id
       and contest.schedule is :closed(_)
-      and (db.recalls.has((id, tx.user_id)) or not db.ticks.has((id, tx.user_id)))
+      and not facts.owes_recall(db, (id, tx.user_id))
       and (old db).finals.find(it => it.running_in, id) is none
       and tx.now < due <= tx.now + 365 * 24h
   }

@@ -14,14 +14,14 @@ pub data Headline { line: Text, has_winner: Bool }
 
 // This is none until the close is saved, and for a voter who owes their recall.
 pub fn of(db: State, seat: Seat) -> Headline? {
-  claim (result is none) == decisions.is_withheld(db, seat)
+  claim (result is not none) == facts.may_see_results(db, seat)
 
   verdict = verdict_for(db, seat) catch _ { return none }
   Headline { line: line_for(verdict), has_winner: verdict is :won(_, _) }
 }
 
 fn verdict_for(db: State, seat: Seat) -> Verdict {
-  claim fails == decisions.is_withheld(db, seat)
+  claim succeeds == facts.may_see_results(db, seat)
 
   // This holds even if a count were wrong.
   claim if succeeds {

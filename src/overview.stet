@@ -4,6 +4,7 @@ import ../share/schedule { Phase, Schedule }
 import ./access { Seat }
 import ./account
 import ./contests { Brief }
+import ./facts
 import ./state { State }
 import ./steps { Step }
 import ./turns { Turn }
@@ -26,8 +27,8 @@ export query show(user: User, now: Now, db: State, id: Text) -> Overview {
   // A voter who owes their recall waits for a day, and is then asked for it. Neither step has
   // names.
   claim if succeeds
-      and db.ticks.get((id, user.id)) is some(ticks)
-      and not db.recalls.has((id, user.id)) {
+      and facts.owes_recall(db, (id, user.id))
+      and db.ticks.get((id, user.id)) is some(ticks) {
     if now < ticks.at + 24h {
       result.step is :wait(until) and until == ticks.at + 24h
     } else {
@@ -52,12 +53,13 @@ export query show(user: User, now: Now, db: State, id: Text) -> Overview {
   // has finished gets their recap. One who owes their recall is never refused.
   claim if db.members.has((id, user.id)) and db.contests.get(id) is some(contest) {
     (has_ticked, has_recalled) = (db.ticks.has((id, user.id)), db.recalls.has((id, user.id)))
+    owes_recall = facts.owes_recall(db, (id, user.id))
     match contest.schedule {
       :voting(due) if now < due and not (has_ticked or has_recalled) =>
         succeeds and result.step is :tick(_)
-      :closed(_) if has_recalled or not has_ticked => succeeds and result.step is :results(_, _)
+      :closed(_) if not owes_recall => succeeds and result.step is :results(_, _)
       :voting(_) if has_ticked and has_recalled => succeeds and result.step is :recap(_)
-      else => if has_ticked and not has_recalled { succeeds } else { true }
+      else => if owes_recall { succeeds } else { true }
     }
   }
 

@@ -7,7 +7,7 @@ import server/backend { Now, Tx, User }
 import server/private_rows { Private }
 import ./access { Seat }
 import ./decisions
-import ./entries { Entry }
+import ./entries
 import ./results { RankedName }
 import ./facts
 import ./finals
@@ -72,10 +72,8 @@ pub fn names_are_hidden(
   key: IdeaKey,
   other: Private<Idea>,
 ) -> ProofOnly<Bool> fails nothing {
+  proved require facts.owes_recall(db, (id, user.id)) and db.ideas.has(key)
   claim result
-
-  owes_recall = db.ticks.has((id, user.id)) and not db.recalls.has((id, user.id))
-  if not (owes_recall and db.ideas.has(key)) { return proof_only(true) }
 
   before = outcome(() => overview.show(user, now, db, id))
   db.ideas.put(key, other)
@@ -116,10 +114,8 @@ pub fn settling_is_hidden(
   id: Text,
   other: State,
 ) -> ProofOnly<Bool> fails nothing {
+  proved require facts.owes_recall(db, (id, user.id))
   claim result
-
-  owes_recall = db.ticks.has((id, user.id)) and not db.recalls.has((id, user.id))
-  if not owes_recall { return proof_only(true) }
 
   changed = State {
     ..copy db,
@@ -158,10 +154,9 @@ pub fn refusals_are_alike(
   second: Attempt,
   edit other: State,
 ) -> ProofOnly<Bool> fails nothing {
+  proved require facts.owes_recall(db, (id, tx.user_id))
+  proved require (first is :pick(_)) == (second is :pick(_))
   claim result
-
-  owes_recall = db.ticks.has((id, tx.user_id)) and not db.recalls.has((id, tx.user_id))
-  if not owes_recall or (first is :pick(_)) != (second is :pick(_)) { return proof_only(true) }
 
   (other.contests, other.members) = (copy db.contests, copy db.members)
   (other.ticks, other.recalls) = (copy db.ticks, copy db.recalls)

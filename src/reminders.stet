@@ -112,7 +112,7 @@ fn announce(mailer: Mailer, site_url: Href, email: FinalEmail) {
 
   member = (email.contest_id, email.user_id)
   subject = if email.has_ended { "The final has ended" } else { "The final is open" }
-  owes_recall = turns.turn_of(db, member, contest.schedule, Clock.now()) is :wait(_) | :recall
+  owes_recall = turns.owes_recall(db, member)
   note = if owes_recall { " You'll see the final once you've saved your recall." } else { "" }
   headline = if email.has_ended { headline_for(db, member) } else { none }
   deliver(mailer, site_url, member, contest.brief.title, subject, headline, note: note)

@@ -168,6 +168,7 @@ fn may_settle(db: State, contest_id: Str, user_id: Str) -> Bool {
     and not owes_recall(db, contest_id, user_id)
 }
 
+// This isn't `turns.owes_recall`, so that a slip in what the mutations use can't loosen a rule too.
 fn owes_recall(db: State, contest_id: Str, user_id: Str) -> Bool {
   db.ticks.has((contest_id, user_id)) and not db.recalls.has((contest_id, user_id))
 }

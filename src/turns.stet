@@ -1,6 +1,7 @@
 // How far a member has got in a contest, and so what they have to do next. This has no names or
 // votes.
 import ../share/schedule { Schedule, forgetting_time }
+import ./facts
 import ./state { Final, FinalKey, MemberKey, State }
 
 pub type Turn =
@@ -23,6 +24,13 @@ pub fn turn_of(db: State, member: MemberKey, schedule: Schedule, now: Moment) ->
     :ticking => :tick
     :recalling | :closed => :missed_vote
   }
+}
+
+// Their turn is then `wait` or `recall`.
+pub fn owes_recall(db: State, member: MemberKey) -> Bool {
+  claim result == facts.owes_recall(db, member)
+
+  db.ticks.has(member) and not db.recalls.has(member)
 }
 
 // When a member's screen will be out of date, even if nobody does anything.
