@@ -67,7 +67,7 @@ Only staff can set someone else's display name, and nobody has more than 50 cont
 A screen that stays in view while a voter ticks elsewhere may keep its names until the server next answers it. A voter can write the list down, or join again from a second account. Members can see who has joined, but the contest relies on good faith. A number in a recall counts as part of the name. The form warns of "1. Puffin" and "1) Puffin", but other numbering, such as "1 Puffin", "(1) Puffin" or "a. Puffin", gets no warning. A member can split a rival's votes with a name that only looks the same, as by using a Cyrillic letter. Someone with many accounts can still fill the server. In a small group the totals can show how someone voted or picked, the counts of ideas can show whose a name is, and whoever runs the server can read everything. In a final, an author with only one finalist to choose from gives their pick away by picking. An email's line is as of when its sending begins, however slow the relay is, so it can't follow a later ruling. The mail relay sees the names in it. If the server's clock jumps ahead, it cuts waits short and can close a contest or end a final for good (NOTES.md).
 
 ## Reading the code
-Start at src/state.stet for the data, src/rules.stet for how it may change, and src/access.stet for who may see it. src/steps.stet picks what a member is shown, and site/src/contest_screen.stet draws that. site/src/unticked.stet keeps the page from drawing names that are out of date. src/verdicts.stet picks the winner, and src/decisions.stet shows it with the rulings and finals. src/headlines.stet puts it in one line, from the figures that src/counts.stet keeps. src/facts.stet defines the words that the claims use, and src/proofs/ has lemmas. Each .tests file tests the file beside it.
+Start at src/state.stet for the data, src/rules.stet for how it may change, src/access.stet for who may do what, and src/secrets.stet for reading names and votes. src/steps.stet picks what a member is shown, and site/src/contest_screen.stet draws that. site/src/unticked.stet keeps the page from drawing names that are out of date. src/verdicts.stet picks the winner, and src/decisions.stet shows it with the rulings and finals. src/headlines.stet puts it in one line, from the figures that src/counts.stet keeps. src/facts.stet defines the words that the claims use, and src/proofs/ has lemmas. Each .tests file tests the file beside it.
 
 The page uses Stet's look, data table, dialogs, tabs, menus, toasts and tooltips. Recall is typed in a plain text area and not in `MultiSelect`, which ends an entry at each comma, and so would split "Ready, Set, Go" into three. A final's totals are a plain list and not a data table, since their order is the result and mustn't be sorted. "Your idea" is marked as a one-time code and draws its own refusals, since Stet would otherwise quote them in a notice that outlasts the ticks. The chart is hand-written SVG, since Stet has no part for one.
 

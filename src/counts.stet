@@ -6,6 +6,7 @@ import server/rules
 import ./access
 import ./facts
 import ./scoring { Standing }
+import ./secrets
 import ./state { State, database }
 
 // Runs until the server stops. After a start, the contest that closed last is counted first.
@@ -33,7 +34,7 @@ fn keep(edit db: State, id: Str) {
 
 fn fresh(db: State, id: Str) -> Private<List<Standing>>? {
   if db.contests.get(id)?.schedule is not some(:closed(_)) { return none }
-  access.sealed_count(db, id)
+  secrets.sealed_count(db, id)
 }
 
 // ## Why a count is never out of date
@@ -48,7 +49,7 @@ pub spec fn are_current(db: State) -> Bool {
 }
 
 spec fn is_current(db: State, id: Str, row: Private<List<Standing>>) -> Bool {
-  is_closed(db, id) and facts.inside(row) is some(kept) and access.is_count_of(db, id, kept)
+  is_closed(db, id) and facts.inside(row) is some(kept) and secrets.is_count_of(db, id, kept)
 }
 
 spec fn is_closed(db: State, id: Str) -> Bool { db.contests.row(id)?.schedule is some(:closed(_)) }
@@ -88,7 +89,7 @@ pub proof fn stay_current(before: State, after: State) {
     if after.counts.row(id) is some(row) { is_current(after, id, row) }
   } by {
     if after.counts.row(id) is some(row) and facts.inside(row) is some(kept) {
-      access.count_stays_right(before, after, id, kept)
+      secrets.count_stays_right(before, after, id, kept)
     }
   }
 }

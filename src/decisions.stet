@@ -1,11 +1,12 @@
 // What a member is shown of how a closed contest is being settled.
 part proofs/decisions
 
-import ./access { PastFinal, Seat }
+import ./access { Seat }
 import ./account
 import ./entries
 import ./facts
 import ./results { RankedName }
+import ./secrets { PastFinal }
 import ./state { Final, FinalKey, MemberKey, State }
 import ./steps { Choice }
 import ./turns { FinalTurn }
@@ -37,8 +38,8 @@ pub fn of(db: State, seat: Seat, ranking: [RankedName]) -> Decision {
   claim if succeeds { has_fit_winner(db, seat.contest_id, ranking, result.verdict) }
 
   listed = ranking.map(row => row.name)
-  rulings = access.rulings(db, seat, listed)
-  past = access.past_finals(db, seat, listed)
+  rulings = secrets.rulings(db, seat, listed)
+  past = secrets.past_finals(db, seat, listed)
   ended = counted(ranking, past)
   running = running_final(db, seat)
   verdict = verdicts.decide(ranking, rulings, ended.map(it => it.placings))
@@ -51,8 +52,8 @@ pub fn running_final(db: State, seat: Seat) -> RunningFinal? {
   claim if succeeds { is_the_running_final(db, seat.key(), result) }
 
   ((_, id), final) = try access.running_final(db, seat)
-  list = access.list(db, seat)
-  names = access.finalists(db, seat, final, list.map(entry => entry.name))
+  list = secrets.list(db, seat)
+  names = secrets.finalists(db, seat, final, list.map(entry => entry.name))
   choices = list
     .filter(it => names.has(it.name))
     .map(it => Choice { name: it.name, is_mine: it.author_ids.has(seat.user_id) })
@@ -65,7 +66,7 @@ pub fn running_final(db: State, seat: Seat) -> RunningFinal? {
     due: final.due,
     choices,
     turn: turns.final_turn_of(db, (seat.contest_id, id), final, seat.user_id),
-    own_pick: access.own_pick(db, seat, id),
+    own_pick: secrets.own_pick(db, seat, id),
     picked: picked.map(it => account.name_of(db, it.0)),
     awaited: awaited.map(it => account.name_of(db, it.0)),
   }

@@ -13,6 +13,7 @@ import ./facts
 import ./organizing
 import ./reminders
 import ./results { Results }
+import ./secrets
 import ./state { Answer, Final, FinalKey, MemberKey, Pick, State, database }
 
 // `tied` is the names that the organizer was told would be in it.
@@ -90,7 +91,7 @@ fn final_for_tie(
     message: "The leaders have changed. Check them, and then try again.",
   )
 
-  leading = access.list(db, seat).filter(entry => leaders.has(entry.name))
+  leading = secrets.list(db, seat).filter(entry => leaders.has(entry.name))
   choiceless_ids = member_ids.filter(member => leading.all(entry => entry.author_ids.has(member)))
   finalists = Private(seat.user_id, Answer { names: drawn_by_lot(leaders, seed) })
   final = Final { due, finalists, member_ids, choiceless_ids }
@@ -129,8 +130,8 @@ export mutation pick(edit db: State, edit tx: Tx, id: Text, name: Text) {
 
   // This comes first, so that a voter who owes their recall can't test guesses against the list.
   (key, final) = access.final_to_pick_in(db, seat, tx.now)
-  list = access.list(db, seat)
-  if not access.finalists(db, seat, final, list.map(entry => entry.name)).has(name) {
+  list = secrets.list(db, seat)
+  if not secrets.finalists(db, seat, final, list.map(entry => entry.name)).has(name) {
     fail calls.invalid("That name isn't in the final.")
   }
 

@@ -7,6 +7,7 @@ import ./decisions
 import ./facts
 import ./overview
 import ./results { RankedName }
+import ./secrets
 import ./state { State }
 import ./verdicts { Verdict }
 
@@ -47,7 +48,7 @@ fn verdict_for(db: State, seat: Seat) -> Verdict {
 }
 
 fn ranking_for(db: State, seat: Seat) -> List<RankedName> {
-  results.rows_for(db, access.standings(db, seat))
+  results.rows_for(db, secrets.standings(db, seat))
 }
 
 fn line_for(verdict: Verdict) -> Text {

@@ -3,7 +3,6 @@
 import calls { CallError, Seen }
 import test_tabs { BrowserTab, css }
 import server/scenarios { TestClient, wait }
-import ./access { OwnIdea }
 import ./account { joined }
 import ./contests { Brief }
 import ./decisions { Decision, RunningFinal }
@@ -13,6 +12,7 @@ import ./overview
 import ./results { Results }
 import ./rulings
 import ./organizing
+import ./secrets { OwnIdea }
 import ./voting
 
 with scenarios

@@ -7,6 +7,7 @@ import ../share/limits { max_ideas }
 import ../share/one_line
 import ./access
 import ./matching
+import ./secrets
 import ./state { Idea, State }
 
 pub type Name = state.Name
@@ -28,7 +29,7 @@ export mutation suggest(edit db: State, edit tx: Tx, id: Text, name: Name) {
     fail calls.invalid("A name needs a letter or a digit.", field: "name")
   }
 
-  mine = access.own_ideas(db, seat)
+  mine = secrets.own_ideas(db, seat)
   if mine.first_where(it => matching.key(it.name) == key) is some(same) {
     fail calls.invalid("You've already suggested “{same.name}”.", field: "name")
   }

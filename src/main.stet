@@ -27,28 +27,29 @@ import ./reminders
 import ./results
 import ./routes
 import ./rulings
+import ./secrets
 import ./state { database }
 import ./voting
 
 // These are the only ways to look inside a private row.
 claim never uses private_rows.read_as except [
-  access.own_ideas,
-  access.list,
-  access.own_ballot,
-  access.counted_ballots,
-  access.standings,
-  access.sealed_count,
-  access.rulings,
-  access.finalists,
-  access.own_pick,
-  access.past_finals,
+  secrets.own_ideas,
+  secrets.list,
+  secrets.own_ballot,
+  secrets.counted_ballots,
+  secrets.standings,
+  secrets.sealed_count,
+  secrets.rulings,
+  secrets.finalists,
+  secrets.own_pick,
+  secrets.past_finals,
 ]
 
 // So a saved name or vote reaches just one query, but for a headline. Some mutations read names, to
 // check a request.
-claim never uses access.own_ideas except [overview.show, ideas.suggest]
+claim never uses secrets.own_ideas except [overview.show, ideas.suggest]
 
-claim never uses access.list except [
+claim never uses secrets.list except [
   overview.show,
   headlines.of,
   voting.tick,
@@ -57,19 +58,19 @@ claim never uses access.list except [
   finals.pick,
 ]
 
-claim never uses access.rulings except [decisions.of, rulings.rule_out]
-claim never uses access.finalists except [decisions.of, finals.pick]
-claim never uses access.own_ballot except [overview.show, results.of]
-claim never uses access.own_pick except [decisions.of]
+claim never uses secrets.rulings except [decisions.of, rulings.rule_out]
+claim never uses secrets.finalists except [decisions.of, finals.pick]
+claim never uses secrets.own_ballot except [overview.show, results.of]
+claim never uses secrets.own_pick except [decisions.of]
 claim never uses results.of except [overview.show, finals.open]
 claim never uses decisions.of except [overview.show, finals.open, headlines.of]
-claim never uses access.standings except [headlines.of]
+claim never uses secrets.standings except [headlines.of]
 claim never uses headlines.of except [contests.mine, reminders.headline_for]
 
 // Other people's ballots and picks go only to the functions that add them up.
-claim never uses access.counted_ballots except [results.of]
-claim never uses access.sealed_count except [counts.fresh, access.standings]
-claim never uses access.past_finals except [decisions.of]
+claim never uses secrets.counted_ballots except [results.of]
+claim never uses secrets.sealed_count except [counts.fresh, secrets.standings]
+claim never uses secrets.past_finals except [decisions.of]
 
 fn main() {
   system.private_file_modes()  // so that this machine's other users can't read what it saves

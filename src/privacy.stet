@@ -15,6 +15,7 @@ import ./overview
 import ./recaps
 import ./rulings
 import ./scoring
+import ./secrets
 import ./state { Answer, Idea, IdeaKey, MemberKey, Pick, PickKey, Reason, Recall, State, Ticks }
 
 type Outcome<T, E> = replied(T) | refused(E)

@@ -3,6 +3,7 @@ import ./access { Seat }
 import ./ballots { Ballot, Recap, RecapName }
 import ./entries { Entry }
 import ./facts
+import ./secrets
 import ./state { MemberKey, State }
 
 pub fn own(db: State, seat: Seat, list: [Entry]) -> Recap? {
@@ -10,7 +11,7 @@ pub fn own(db: State, seat: Seat, list: [Entry]) -> Recap? {
   proved require every entry in list { facts.is_saved_entry(db, seat.contest_id, entry) }
   claim is_own(db, seat.key(), result)
 
-  ballot = try access.own_ballot(db, seat)
+  ballot = try secrets.own_ballot(db, seat)
   recap = ballot.recap(list)
   proof recap_is_right(db, seat.key(), ballot, list, recap)
   recap

@@ -8,6 +8,7 @@ import ./entries { Entry }
 import ./facts
 import ./recaps
 import ./scoring { Standing }
+import ./secrets
 import ./state { State }
 
 pub data RankedName {
@@ -32,7 +33,7 @@ pub fn of(db: State, seat: Seat) -> Results {
   claim if succeeds { recaps.is_own(db, seat.key(), result.recap) }
   claim if succeeds { agrees_with_counts(db, seat.contest_id, result.ranking) }
 
-  (list, cast) = (access.list(db, seat), access.counted_ballots(db, seat))
+  (list, cast) = (secrets.list(db, seat), secrets.counted_ballots(db, seat))
   standings = scoring.standings(list, cast)
   ranking = rows_for(db, standings)
 
@@ -48,9 +49,9 @@ pub fn of(db: State, seat: Seat) -> Results {
 
   proof ranks_are_kept(db, standings, ranking)
   prove every kept: List<Standing> {
-    if access.is_count_of(db, seat.contest_id, kept) { identical(standings, kept) }
+    if secrets.is_count_of(db, seat.contest_id, kept) { identical(standings, kept) }
   } by {
-    access.count_is_of_list(db, seat, kept)
+    secrets.count_is_of_list(db, seat, kept)
   }
 
   Results {
@@ -97,7 +98,7 @@ pub spec fn agrees_with_counts(db: State, contest_id: Str, ranking: [RankedName]
   opaque
 
   every kept: List<Standing> {
-    if access.is_count_of(db, contest_id, kept) { ranking == rows_for(db, kept) }
+    if secrets.is_count_of(db, contest_id, kept) { ranking == rows_for(db, kept) }
   }
 }
 

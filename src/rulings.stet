@@ -5,6 +5,7 @@ import server/private_rows { Private }
 import ./access
 import ./entries
 import ./facts
+import ./secrets
 import ./state { Ruling, State }
 
 pub type Reason = state.Reason
@@ -34,9 +35,9 @@ export mutation rule_out(edit db: State, edit tx: Tx, id: Text, name: Text, reas
     fail calls.invalid("No name can be ruled out until the final has ended.")
   }
 
-  listed = access.list(db, seat).map(entry => entry.name)
+  listed = secrets.list(db, seat).map(entry => entry.name)
   if not listed.has(name) { fail calls.invalid("That name isn't on the list.") }
-  if access.rulings(db, seat, listed).any(it => it.name == name) {
+  if secrets.rulings(db, seat, listed).any(it => it.name == name) {
     fail calls.invalid("That name has already been ruled out.")
   }
 

@@ -137,7 +137,7 @@ pub ReminderIndexes is store.Indexes<MemberKey, Reminder> {
   fn add_keys(edit self, _key: MemberKey, reminder: Reminder) { @due.add(reminder.at) }
 }
 
-// Only access.stet can look inside what's `Private`.
+// Only secrets.stet can look inside what's `Private`.
 pub type State {
   // By user id. Show these to others, and not email addresses.
   pub names: store.Table<Text, UserName> = store.Table(),

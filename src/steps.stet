@@ -1,11 +1,12 @@
 // What a member is shown for their turn. A name only leaves the server in a Step or a Headline.
-import ./access { OwnIdea, Seat }
+import ./access { Seat }
 import ./ballots { Recap }
 import ./decisions { Decision }
 import ./entries
 import ./facts
 import ./recaps
 import ./results { Results }
+import ./secrets { OwnIdea }
 import ./state { MemberKey, State }
 
 pub data Choice { key name: Text, is_mine: Bool }
@@ -23,7 +24,7 @@ pub fn current(db: State, seat: Seat, now: Moment) -> Step {
   claim if succeeds { is_right(db, seat.key(), result) }
 
   match seat.turn(db, now) {
-    :suggest => :suggest(access.own_ideas(db, seat))
+    :suggest => :suggest(secrets.own_ideas(db, seat))
     :tick => :tick(choices(db, seat))
     :wait(until) => :wait(until)
     :recall => :recall
@@ -34,7 +35,7 @@ pub fn current(db: State, seat: Seat, now: Moment) -> Step {
 fn choices(db: State, seat: Seat) -> List<Choice> {
   claim if succeeds { are_right_choices(db, seat.key(), result) }
 
-  list = access.list(db, seat)
+  list = secrets.list(db, seat)
   shuffled = entries.shuffled_for(seat.user_id, list)
   shown = shuffled.map(it => Choice { name: it.name, is_mine: it.author_ids.has(seat.user_id) })
   proof facts.order_is_ignored(db, seat.contest_id, list, shuffled)
@@ -49,7 +50,7 @@ fn after_voting(db: State, seat: Seat) -> Step {
   }
 
   if not db.recalls.has(seat.key()) { return :missed_vote }
-  recap = recaps.own(db, seat, access.list(db, seat)) else panic("ticks come before a recall")
+  recap = recaps.own(db, seat, secrets.list(db, seat)) else panic("ticks come before a recall")
   :recap(recap)
 }
 

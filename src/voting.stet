@@ -7,6 +7,7 @@ import ../share/schedule { forgetting_time }
 import ./access
 import ./entries { Entry }
 import ./facts
+import ./secrets
 import ./state { Answer, Recall, Reminder, State, Ticks }
 
 // This leaves room for a name that's typed with more spaces or punctuation than it had.
@@ -25,7 +26,7 @@ export mutation tick(edit db: State, edit tx: Tx, id: Text, names: List<Text>) {
   // This comes first, so that a voter who is waiting can't test guesses against the list.
   access.check_may_tick(db, seat, tx.now)
   check_count(names)
-  liked = checked_ticks(access.list(db, seat), seat.user_id, names)
+  liked = checked_ticks(secrets.list(db, seat), seat.user_id, names)
   db.ticks.insert(seat.key(), Ticks { at: tx.now, liked: Private(seat.user_id, liked) })
   db.reminders.put(seat.key(), Reminder { at: tx.now + forgetting_time })
 }

@@ -1,9 +1,9 @@
 // The first step, in which a member suggests names.
 import icons { Icon }
 import ../../share/limits { max_name_length }
-import ../../src/access { OwnIdea }
 import ../../src/ideas { Name }
 import ../../src/overview { Overview }
+import ../../src/secrets { OwnIdea }
 import ./unticked { WhileUnticked }
 
 pub view SuggestStep(contest: Overview, mine: [OwnIdea]) {

@@ -14,8 +14,8 @@ spec fn differ_in_secret_pick(a: State, b: State, user_id: Str, key: PickKey) ->
 proof fn past_finals_ignore_pick(a: State, b: State, seat: Seat, key: PickKey, listed: [Text]) {
   require differ_in_secret_pick(a, b, seat.user_id, key)
 
-  claim if access.past_finals(a, seat, listed) returns x
-      and access.past_finals(b, seat, listed) returns y {
+  claim if secrets.past_finals(a, seat, listed) returns x
+      and secrets.past_finals(b, seat, listed) returns y {
     identical(x, y)
   }
 

@@ -1,5 +1,5 @@
 // A contest's count depends only on its own names, and on the votes that were finished in time.
-part of access
+part of secrets
 
 proof fn idea_rows_are_same(a: State, b: State, contest_id: Str) {
   require facts.have_same_votes(a, b, contest_id)
