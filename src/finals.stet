@@ -10,8 +10,8 @@ import ./access { Seat }
 import ./decisions { Decision }
 import ./entries
 import ./facts
+import ./final_emails
 import ./organizing
-import ./reminders
 import ./results { Results }
 import ./secrets
 import ./state { Answer, Final, FinalKey, MemberKey, Pick, State, database }
@@ -63,7 +63,7 @@ export mutation open(edit db: State, edit tx: Tx, id: Text, due: Moment, tied: S
   member_ids = db.members.all().under(id).keys().map(key => key.1)
   final = final_for_tie(db, seat, tied, seed, due, member_ids)
   db.finals.insert((id, final_id), final)
-  reminders.announce_final(edit tx, (id, final_id), member_ids)
+  final_emails.queue(edit tx, (id, final_id), final)
 }
 
 fn final_for_tie(
@@ -168,18 +168,6 @@ pub fn save_end(edit db: State, edit tx: Tx, key: FinalKey) {
     tx.allow_when_full()
     db.finals.put(key, Final { ..final, has_ended: true })
   }
-}
-
-// Runs until the server stops.
-pub fn announce_when_ended() {
-  jobs.when_due(database, db => db.finals.times(it => it.announces), announce_end)
-}
-
-fn announce_end(edit db: State, edit tx: Tx, key: FinalKey) {
-  final = db.finals.get(key) else panic("a final that's due is there")
-  if not final.has_ended { panic("only a final that has ended is due") }
-  db.finals.put(key, Final { ..final, is_announced: true })
-  reminders.announce_final(edit tx, key, final.member_ids, has_ended: true)
 }
 
 // ## What a new final has to be

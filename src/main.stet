@@ -17,13 +17,13 @@ import ./contests
 import ./counts
 import ./deadlines
 import ./decisions
+import ./emails
 import ./finals
 import ./headlines
 import ./ideas
 import ./overview
 import ./people
 import ./privacy
-import ./reminders
 import ./results
 import ./routes
 import ./rulings
@@ -65,7 +65,7 @@ claim never uses secrets.own_pick except [decisions.of]
 claim never uses results.of except [overview.show, finals.open]
 claim never uses decisions.of except [overview.show, finals.open, headlines.of]
 claim never uses secrets.standings except [headlines.of]
-claim never uses headlines.of except [contests.mine, reminders.headline_for]
+claim never uses headlines.of except [contests.mine, emails.body_of]
 
 // Other people's ballots and picks go only to the functions that add them up.
 claim never uses secrets.counted_ballots except [results.of]

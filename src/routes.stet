@@ -5,6 +5,7 @@ import ./account
 import ./account_mail
 import ./contests
 import ./counts
+import ./final_emails
 import ./finals
 import ./ideas
 import ./invitations
@@ -43,12 +44,12 @@ pub fn add(edit router: backend.Router) {
   router.background(() => account_mail.send_codes(database))
   router.background(() => account_mail.send_links(database))
   router.background(() => counts.keep_when_closed())
-  router.background(() => finals.announce_when_ended())
+  router.background(() => final_emails.queue_when_ended())
+  router.background(() => final_emails.send_queued())
   router.background(() => finals.end_when_due())
   router.background(() => organizing.close_when_due())
   router.background(() => reminders.queue_when_due())
   router.background(() => reminders.send_queued())
-  router.background(() => reminders.send_announcements())
 }
 
 // Says who sent each request.
