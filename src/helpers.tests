@@ -2,7 +2,7 @@
 // users, and main.tests starts the server.
 import calls { CallError, Seen }
 import test_tabs { BrowserTab, css }
-import server/scenarios { TestClient, wait }
+import server/scenarios { Checkpoint, TestClient, wait }
 import ./account { joined }
 import ./contests { Brief }
 import ./decisions { Decision, RunningFinal }
@@ -136,4 +136,29 @@ pub fn rule_out_by_form(tab: BrowserTab, name: Str, reason: Str) {
 pub fn pick_by_form(tab: BrowserTab, name: Str) {
   tab.click("Pick {name}")
   tab.click("Save my pick")
+}
+
+// ## Emails
+
+pub fn subjects(since: Checkpoint, name: Str) -> List<Text> {
+  emails = since.outgoing_calls("MAIL {name}@example.com").map(email => email.text).join("\n")
+  emails.lines().filter_map(line => line.strip_prefix("Subject: ").map(subject => Text(subject)))
+}
+
+pub fn bodies(since: Checkpoint, name: Str) -> List<Text> {
+  since.outgoing_calls("MAIL {name}@example.com").map(email => email.body.lines().join("\n"))
+}
+
+// What an email should say, with this paragraph above its link.
+pub fn body(id: Str, paragraph: Str = "", note: Str = "") -> Text {
+  parts: List<Text> = [
+    "You're helping to name “Our boat”.{note}",
+    paragraph,
+    "https://app.example/contests/{id}",
+  ]
+  parts.filter(part => not part.is_empty()).join("\n\n")
+}
+
+pub fn won_by(name: Str) -> Text {
+  "The name that stuck: {name}\nThis can change if the name is ruled out."
 }

@@ -7,7 +7,7 @@ import ./account { joined }  // so that stet eval has it
 import ./state { Idea }
 
 // Put any settings that the server needs here, as in "LIMIT=5".
-fn scene_settings() -> List<Text> {
+pub fn scene_settings() -> List<Text> {
   [
     "ADMIN_EMAIL=admin@example.com",
     "ADMIN_PASSWORD=a-password",
@@ -33,16 +33,20 @@ pub fn save_old_ideas(id: Text, names: List<Text>) {
   scenarios.start(["OLD_IDEAS={json.encode((id, names))}"])
 }
 
-fn main_after_old_ideas() -> u8 {
+// Runs main once `prepare` has saved what an earlier release might have left.
+pub fn run_main_after<E>(prepare: fn() fails E) -> u8 {
   {
-    if Env.get("OLD_IDEAS") is some(text) { insert_ideas(text) }
+    prepare()
     main()
   } catch _ {
     panic("the server didn't start")
   }
 }
 
-fn insert_ideas(text: Str) {
+fn main_after_old_ideas() -> u8 { run_main_after(insert_old_ideas) }
+
+fn insert_old_ideas() {
+  text = Env.get("OLD_IDEAS") else return
   (id, names) = json.decode<(Text, List<Text>)>(text)
   with saved_state.Store = database.open(state.store_options) {
     database.change(rules.no_caller(), (db, tx) => {

@@ -3,7 +3,7 @@ import json
 import tasks
 import test_tabs { css }
 import server/scenarios { becomes_true }
-import ./helpers { close_now, refusal, rule_out_by_form }
+import ./helpers { body, close_now, refusal, rule_out_by_form }
 import ./main { play }
 import ./samples { Crew, Team, crew_voting, decision_for, tied_team }
 import ./verdicts { RuledOut }
