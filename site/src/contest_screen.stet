@@ -7,7 +7,7 @@ import ./organizer_panel { OrganizerPanel }
 import ./recall_step { RecallStep }
 import ./recap { RecapStep }
 import ./refresh { RefreshAt }
-import ./results_step { ResultsStep }
+import ./results_step { ClosedContest, ResultsStep }
 import ./suggest_step { SuggestStep }
 import ./tick_step { TickStep }
 import ./timeline { Timeline }
@@ -49,10 +49,12 @@ view CurrentStep(contest: Overview) {
     :recap(mine) => <RecapStep recap={mine}/>
     :missed_vote => <MissedVoteStep/>
     :results(results, decision) => <ResultsStep
-      id={contest.id}
-      is_organizer={contest.is_organizer}
-      results={results}
-      decision={decision}
+      contest={ClosedContest {
+        id: contest.id,
+        is_organizer: contest.is_organizer,
+        results,
+        decision,
+      }}
     />
   }
 }

@@ -2,6 +2,7 @@
 import icons { Icon }
 import locale
 import widgets/tabs
+import ../../src/ballots { Recap }
 import ../../src/decisions { Decision }
 import ../../src/results { RankedName, Results }
 import ./chart { Chart }
@@ -11,17 +12,38 @@ import ./ranking_table { RankingTable }
 import ./recap { RecapGroups }
 import ./ruling_dialog { RulingDialog }
 
+// A contest as a member who has its results sees it.
+pub data ClosedContest { id: Text, is_organizer: Bool, results: Results, decision: Decision }
+
+// Whether they're offered to rule names out, and to open a final.
+fn ClosedContest.may_settle(self) -> Bool { @is_organizer and @decision.running is none }
+
+// The winner, or else the tied leaders.
+fn ClosedContest.winners(self) -> List<RankedName> {
+  @results.ranking.filter(row => match @decision.verdict {
+    :no_winner => false
+    :won(winner, _) => winner == row.name
+    :tied(leaders) => leaders.has(row.name)
+  })
+}
+
+pub view ResultsStep(contest: ClosedContest) {
+  <Winners contest={contest}/>
+  <Finals contest={contest}/>
+  <BesideRecap recap={contest.results.recap}><Totals contest={contest}/></BesideRecap>
+}
+
 table Tab  | label: Str {
   everyone | "Everyone's votes"
   own      | "Your recall"
 }
 
-pub view ResultsStep(id: Text, is_organizer: Bool, results: Results, decision: Decision) {
+// A voter gets one tab for the children and one for their recap. Anyone else gets just the
+// children.
+view BesideRecap(recap: Recap?, children: view()) {
   var selected = Tab.everyone
 
-  <Winners id={id} is_organizer={is_organizer} results={results} decision={decision}/>
-  <Finals id={id} is_organizer={is_organizer} decision={decision}/>
-  if results.recap is some(recap) {
+  if recap is some(own) {
     <tabs.Tabs
       id="results"
       aria-label="Results"
@@ -33,31 +55,17 @@ pub view ResultsStep(id: Text, is_organizer: Bool, results: Results, decision: D
     </tabs.Tabs>
     <tabs.Panel id="results" class="stack">
       match @selected {
-        :everyone => <Totals
-          id={id}
-          is_organizer={is_organizer}
-          results={results}
-          decision={decision}
-        />
-        :own => <RecapGroups recap={recap}/>
+        :everyone => children()
+        :own => <RecapGroups recap={own}/>
       }
     </tabs.Panel>
   } else {
-    <Totals id={id} is_organizer={is_organizer} results={results} decision={decision}/>
+    children()
   }
 }
 
-// The winner, or else the tied leaders.
-fn winners_of(results: Results, decision: Decision) -> List<RankedName> {
-  results.ranking.filter(row => match decision.verdict {
-    :no_winner => false
-    :won(winner, _) => winner == row.name
-    :tied(leaders) => leaders.has(row.name)
-  })
-}
-
-view Winners(id: Text, is_organizer: Bool, results: Results, decision: Decision) {
-  live winners = winners_of(results, decision)
+view Winners(contest: ClosedContest) {
+  live winners = contest.winners()
 
   if not @winners.is_empty() {
     <div class="card winners">
@@ -67,12 +75,12 @@ view Winners(id: Text, is_organizer: Bool, results: Results, decision: Decision)
       <ul>
         for winner in @winners { <WinningNote winner={winner}/> }
       </ul>
-      if why_it_won(results, decision) is some(why) { <p class="basis">{why}</p> }
-      if is_organizer and decision.running is none and decision.verdict is :tied(leaders) {
-        <OpenFinalButton id={id} leaders={leaders}/>
+      if why_it_won(contest) is some(why) { <p class="basis">{why}</p> }
+      if contest.may_settle() and contest.decision.verdict is :tied(leaders) {
+        <OpenFinalButton id={contest.id} leaders={leaders}/>
       }
     </div>
-  } else if results.ranking.any(it => it.score > 0) {
+  } else if contest.results.ranking.any(it => it.score > 0) {
     <Notice title="No winner">
       view picture() { <Icon name={icons.ban}/> }
       <p>"Every name that scored has been ruled out."</p>
@@ -86,26 +94,32 @@ view Winners(id: Text, is_organizer: Bool, results: Results, decision: Decision)
 }
 
 // This is none if the name simply scored highest.
-fn why_it_won(results: Results, decision: Decision) -> Text? {
-  :won(name, basis) = decision.verdict else return none
+fn why_it_won(contest: ClosedContest) -> Text? {
+  :won(name, basis) = contest.decision.verdict else return none
   if basis is :last_finalist { return "It's the only finalist that hasn't been ruled out." }
   if final_cards.margin(basis) is some(how) { return "It wins {how}." }
-  if results.ranking.all(it => it.rank > 1 or it.name == name) { return none }
+  if contest.results.ranking.all(it => it.rank > 1 or it.name == name) { return none }
   "It's the highest-scoring name that hasn't been ruled out."
 }
 
 // The newest comes first.
-view Finals(id: Text, is_organizer: Bool, decision: Decision) {
-  live is_only_one = decision.ended.size == 1 and decision.running is none
+view Finals(contest: ClosedContest) {
+  Decision { running, ended, rulings, .. } = contest.decision
+  is_only_one = ended.size == 1 and running is none
 
-  if decision.running is some(final) {
-    <RunningFinalCard key={final.id} id={id} is_organizer={is_organizer} final={final}/>
-  }
-  for i, final in reverse decision.ended {
-    <EndedFinalCard
-      title={if @is_only_one { "The final" } else { "Final {i + 1}" }}
+  if running is some(final) {
+    <RunningFinalCard
+      key={final.id}
+      id={contest.id}
+      is_organizer={contest.is_organizer}
       final={final}
-      rulings={decision.rulings}
+    />
+  }
+  for i, final in reverse ended {
+    <EndedFinalCard
+      title={if is_only_one { "The final" } else { "Final {i + 1}" }}
+      final={final}
+      rulings={rulings}
     />
   }
 }
@@ -122,13 +136,14 @@ view WinningNote(winner: RankedName) {
   </li>
 }
 
-view Totals(id: Text, is_organizer: Bool, results: Results, decision: Decision) {
-  live may_rule_out = is_organizer and decision.running is none
+view Totals(contest: ClosedContest) {
   var doubted: Text? = none
+
+  results = contest.results
 
   if results.voter_count > 0 {
     <h2>"Liking against recall"</h2>
-    <Chart ranking={results.ranking} winners={winners_of(results, decision).map(it => it.name)}/>
+    <Chart ranking={results.ranking} winners={contest.winners().map(it => it.name)}/>
   }
   <h2>"The ranking"</h2>
   <p class="muted counted">
@@ -140,11 +155,11 @@ view Totals(id: Text, is_organizer: Bool, results: Results, decision: Decision) 
   </p>
   <RankingTable
     results={results}
-    rulings={decision.rulings}
-    may_rule_out={@may_rule_out}
+    rulings={contest.decision.rulings}
+    may_rule_out={contest.may_settle()}
     on.rule_out={@doubted = value}
   />
   if @doubted is some(name) {
-    <RulingDialog id={id} name={name} on.close={@doubted = none}/>
+    <RulingDialog id={contest.id} name={name} on.close={@doubted = none}/>
   }
 }
