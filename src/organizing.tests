@@ -1,7 +1,7 @@
 import test_tabs { css, open_blank_tab }
 import server/scenarios { becomes_true, wait }
 import ./account { sign_in_by_form }
-import ./helpers { cards, close_now, own_ideas, start_voting, started_by, submit_ticks }
+import ./helpers { cards, close_now, own_ideas, start_voting, started_by, submit_ticks, vote }
 import ./ideas
 import ./main { play }
 import ./samples { Crew, crew_voting, crew_with_ideas, crew_with_one_idea_each }
@@ -32,6 +32,28 @@ test "the organizer opens the voting in their own time zone, and extends it" wit
     tab.type("Ticks are due on", "2027-03-08")
     tab.click("Move the deadline")
     expect bo.open_tab("/contests/{id}").is_visible("By Mar 8, 8:00 AM")
+  })
+}
+
+test "each dialog for a deadline starts from a day that suits it" with test_tabs {
+  play(() => {
+    Crew { id, ann, .. } = crew_with_one_idea_each()
+    tab = ann.open_tab("/contests/{id}")
+    tab.click("Open the voting")
+    expect tab.value("Ticks are due on") == "2027-03-04"
+    for target in ["Open it", "Allow more time"] { tab.click(target) }
+    expect tab.value("Ticks are due on") == "2027-03-05"
+    tab.click("Cancel")
+
+    // Once the deadline has passed, it counts from today.
+    tab.hide()
+    vote(ann, id, ["Red Herring", "Tide & Seek"])
+    wait(72h)
+    tab.show()
+    tab.click("Allow more time")
+    expect tab.value("Ticks are due on") == "2027-03-06"
+    for target in ["Cancel", "Close now", "Close the contest", "Hold a final"] { tab.click(target) }
+    expect tab.value("Picks are due on") == "2027-03-07"
   })
 }
 

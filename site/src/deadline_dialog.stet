@@ -10,16 +10,19 @@ pub table DueFor | label: Str {
   picks          | "Picks are due on"
 }
 
+// The day that it offers at first is `usual_wait` from now, or from a `current` deadline that's
+// still to come.
 pub view DeadlineDialog(
   title: Str,
   accept: Str,
-  suggested: Moment,
+  usual_wait: Duration,
+  current: Moment = Moment.epoch(),
   due_for: DueFor = :ticks,
   children: view(),
   on.choose: Moment,
   on.close,
 ) {
-  var day: time.Date? = locale.local_date(suggested)
+  var day: time.Date? = locale.local_date(max(current, Clock.now()) + usual_wait)
   var time_of_day: time.TimeOfDay? = time.TimeOfDay.parse("17:00")
   live due = moment_of(@day, @time_of_day)
 

@@ -6,22 +6,23 @@ import ../../src/decisions { EndedFinal, RunningFinal }
 import ../../src/finals
 import ../../src/steps { Choice }
 import ../../src/verdicts { Basis, RuledOut }
+import ./dates
 import ./deadline_dialog { DeadlineDialog }
-import ./timeline
+import ./own_idea_note { OwnIdeaNote }
 
 pub view OpenFinalButton(id: Text, leaders: List<Text>) {
   live decision = calls.deciding_on(leaders)
-  var suggested: Moment? = none
+  var is_opening = false
 
-  <button class="primary" on.click={@suggested = Clock.now() + 48h}>"Hold a final"</button>
-  if @suggested is some(suggested) {
+  <button class="primary" on.click={@is_opening = true}>"Hold a final"</button>
+  if @is_opening {
     <DeadlineDialog
       title="Hold a final?"
       accept="Open the final"
-      suggested={suggested}
+      usual_wait={48h}
       due_for={:picks}
       on.choose={await Server.finals.open(id, value, @decision.seen)}
-      on.close={@suggested = none}
+      on.close={@is_opening = false}
     >
       "Each member can pick one of the {leaders.size} tied names. You can end it early, but you can't extend or cancel it, or rule out a name while it runs."
     </DeadlineDialog>
@@ -42,7 +43,9 @@ pub view RunningFinalCard(id: Text, is_organizer: Bool, final: RunningFinal) {
 
   <section class="card stack final running" aria-label="The final">
     <h2>"The final"</h2>
-    <p class="muted">"It ends on {timeline.short(final.due)}. The totals are hidden until then."</p>
+    <p class="muted">
+      "It ends on {dates.day_and_time(final.due)}. The totals are hidden until then."
+    </p>
     match final.turn {
       :pick => <PickButtons id={id} choices={final.choices}/>
       :picked => <OwnPick name={final.own_pick}/>
@@ -74,9 +77,7 @@ view PickButtons(id: Text, choices: [Choice]) {
   <div class="notes">
     for choice in choices {
       if choice.is_mine {
-        <div class="note">
-          <span class="note-name">{choice.name}</span><small>"Your idea"</small>
-        </div>
+        <OwnIdeaNote name={choice.name}/>
       } else {
         <div class="note">
           <span class="note-name">{choice.name}</span>

@@ -1,10 +1,10 @@
 // The contests that a person is in.
 import icons { Icon }
 import ../../src/contests { Summary }
+import ./dates
 import ./how_it_works { HowItWorks }
 import ./layout { Shell }
 import ./refresh { RefreshAt }
-import ./timeline
 
 view HomeScreen() at "/" in Shell {
   live mine = await Server.contests.mine()
@@ -55,7 +55,7 @@ fn status(contest: Summary) -> Text {
   match contest.turn {
     :suggest => "Open for your ideas"
     :tick => "Your turn to tick"
-    :wait(until) => "Come back {timeline.short(until)}"
+    :wait(until) => "Come back {dates.day_and_time(until)}"
     :recall => "Your turn to recall"
     :finished(_) | :missed_vote if contest.phase is :closed => "The results are in"
     :finished(_) | :missed_vote => "Waiting for the close"

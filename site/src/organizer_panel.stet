@@ -22,23 +22,21 @@ pub view OrganizerPanel(contest: Overview) {
 
 view OpeningCard(contest: Overview) {
   live idea_count = contest.participants.sum(person => person.idea_count)
-  var suggested: Moment? = none
+  var is_opening = false
 
   <section class="card stack" aria-label="Organize">
     <h2>"{@idea_count.with_noun("idea", "ideas")} so far"</h2>
     <p class="muted">
       "Open the voting once everyone has had their say. It takes at least two ideas."
     </p>
-    <button disabled={@idea_count < 2} on.click={@suggested = Clock.now() + 72h}>
-      "Open the voting"
-    </button>
-    if @suggested is some(suggested) {
+    <button disabled={@idea_count < 2} on.click={@is_opening = true}>"Open the voting"</button>
+    if @is_opening {
       <DeadlineDialog
         title="Open the voting?"
         accept="Open it"
-        suggested={suggested}
+        usual_wait={72h}
         on.choose={await Server.organizing.open_voting(contest.id, value)}
-        on.close={@suggested = none}
+        on.close={@is_opening = false}
       >
         "After this, nobody can add a name or take one back."
       </DeadlineDialog>
@@ -49,7 +47,7 @@ view OpeningCard(contest: Overview) {
 view VotingCard(contest: Overview, ticks_due: Moment) {
   live finished = contest.participants.count(person => person.turn is :finished(_))
   var is_closing = false
-  var suggested: Moment? = none
+  var is_extending = false
 
   <section class="card stack" aria-label="Organize">
     <h2>"{@finished} of {contest.participants.size} finished voting"</h2>
@@ -57,19 +55,20 @@ view VotingCard(contest: Overview, ticks_due: Moment) {
       "The contest closes by itself, but you needn't wait once everyone has recalled."
     </p>
     <div class="row">
-      <button on.click={@suggested = max(ticks_due, Clock.now()) + 24h}>"Allow more time"</button>
+      <button on.click={@is_extending = true}>"Allow more time"</button>
       <button on.click={@is_closing = true}>"Close now"</button>
     </div>
     if @is_closing {
       <CloseDialog contest={contest} on.close={@is_closing = false}/>
     }
-    if @suggested is some(suggested) {
+    if @is_extending {
       <DeadlineDialog
         title="Allow more time?"
         accept="Move the deadline"
-        suggested={suggested}
+        usual_wait={24h}
+        current={ticks_due}
         on.choose={await Server.organizing.extend(contest.id, value)}
-        on.close={@suggested = none}
+        on.close={@is_extending = false}
       >
         "Those who haven't ticked yet will have until then."
       </DeadlineDialog>

@@ -1,6 +1,6 @@
 // The first step, in which a member suggests names.
 import icons { Icon }
-import ../../share/limits { max_name_length }
+import json
 import ../../src/ideas { Name }
 import ../../src/overview { Overview }
 import ../../src/secrets { OwnIdea }
@@ -57,12 +57,21 @@ data Attempt { text: Text = "", refusal: Text? = none }
 // By contest id.
 var attempts = Map<Text, Attempt>()
 
+// `Name.of` doesn't say why it refuses a text, so the build gets `Name`'s own message by reading
+// one.
+const name_refusal: Text = refusal_of_blank_name()
+
+fn refusal_of_blank_name() -> Text {
+  _ = json.decode<Name>(`""`) catch error { return error.reason }
+  panic("a name can't be blank")
+}
+
 // This is outside the view, since Stet reports even a caught error once its view has gone.
 action suggest(id: Text, text: Text) {
   skip if running for id
 
   name = Name.of(text) else {
-    @attempts[id] = Attempt { text, refusal: "Enter a name of up to {max_name_length} characters." }
+    @attempts[id] = Attempt { text, refusal: name_refusal }
     return
   }
 

@@ -4,6 +4,7 @@ import widgets/dialog
 import ../../src/steps { Choice }
 import ../../src/voting
 import ./notice { Notice }
+import ./own_idea_note { OwnIdeaNote }
 import ./unticked { WhileUnticked }
 
 // The list stays covered at first, so that nobody starts reading it by accident.
@@ -55,9 +56,7 @@ view TickForm(id: Text, choices: [Choice]) {
       <div class="notes">
         for choice in choices {
           if choice.is_mine {
-            <div class="note">
-              <span class="note-name">{choice.name}</span><small>"Your idea"</small>
-            </div>
+            <OwnIdeaNote name={choice.name}/>
           } else {
             <label class="note">
               <input

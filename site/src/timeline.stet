@@ -1,7 +1,7 @@
 // A contest's four phases, with the one that this member has reached marked.
-import locale
 import ../../share/schedule { Phase, Schedule }
 import ../../src/overview { Overview }
+import ./dates
 
 pub view Timeline(contest: Overview) {
   // Someone who has ticked has moved on, though others may still be ticking.
@@ -32,12 +32,8 @@ fn timing(schedule: Schedule, phase: Phase, current: Phase) -> Text {
   if Int(phase) < Int(current) { return "Finished" }
   match phase {
     :suggesting => "Open now"
-    :ticking => if schedule is :voting(due) { "By {short(due)}" } else { "Up next" }
+    :ticking => if schedule is :voting(due) { "By {dates.day_and_time(due)}" } else { "Up next" }
     :recalling => "A day after you tick"
-    :closed => schedule.closes_at().map(at => short(at)) else "At the close"
+    :closed => schedule.closes_at().map(at => dates.day_and_time(at)) else "At the close"
   }
-}
-
-pub fn short(at: Moment) -> Text {
-  "{locale.moment_date(at, :month_and_day)}, {locale.moment_time(at)}"
 }

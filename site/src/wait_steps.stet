@@ -1,8 +1,8 @@
 // What a member sees while there's nothing for them to do.
 import icons { Icon }
 import widgets/relative_time { RelativeTime }
+import ./dates
 import ./notice { Notice }
-import ./timeline
 
 pub view WaitStep(until: Moment, is_closed: Bool) {
   <Notice title="Now sleep on it">
@@ -14,7 +14,9 @@ pub view WaitStep(until: Moment, is_closed: Bool) {
         "Your ticks are saved, and the list is hidden. They'll count once you've come back and typed the names that you remember."
       }
     </p>
-    <strong>"Your recall opens " <RelativeTime at={until}/> ", on {timeline.short(until)}."</strong>
+    <strong>
+      "Your recall opens " <RelativeTime at={until}/> ", on {dates.day_and_time(until)}."
+    </strong>
     <small class="muted">"We'll email you when it's time."</small>
   </Notice>
 }
