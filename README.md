@@ -26,7 +26,7 @@ These hold for every request and background job in this build, but say nothing o
 - **Matching:** two ASCII names match just if they have the same letters and digits in the same order, ignoring case. In any script, spaces, punctuation and symbols make no difference. That goes by Unicode's classes, except that the emoji ℹ️ is a symbol. The rest of matching is only tested, and everything below relies on it. (src/matching.stet)
 - **Voting:** the ticks and the recall that are saved are just those that were sent. A recall is accepted just if it's the voter's first, a day has passed, and it's within the limits on size. (src/voting.stet)
 - **Settling:** a ruling rules out just the name that was sent. A new final has just the tied leaders, and none of them was in an earlier one. A saved pick is the name that was sent, matches a finalist, and isn't one that the picker suggested in any spelling. (src/rulings.stet, src/finals.stet)
-- **Deadlines:** each vote and final that's under way is scheduled for its closing time. If its job then runs, the close or the end is saved, and every member who owes no recall gets the results, or that final's totals. That the job runs is only tested. (src/deadlines.stet)
+- **Deadlines:** each vote and final that's under way is scheduled for its closing time. If its job then runs, the close or the end is saved, and every member who owes no recall gets the results, or that final's totals. That the job runs is only tested. (src/proofs/deadlines.stet)
 
 ### What a member gets when they open a contest
 These are all about that one reply. (`overview.show`)

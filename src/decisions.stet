@@ -40,7 +40,7 @@ pub fn of(db: State, seat: Seat, ranking: [RankedName]) -> Decision {
   listed = ranking.map(row => row.name)
   rulings = secrets.rulings(db, seat, listed)
   past = secrets.past_finals(db, seat, listed)
-  ended = counted(ranking, past)
+  ended = with_totals(ranking, past)
   running = running_final(db, seat)
   verdict = verdicts.decide(ranking, rulings, ended.map(it => it.placings))
   proof winner_is_fit(db, seat.contest_id, ranking, rulings, ended.map(it => it.placings), verdict)
@@ -72,8 +72,9 @@ pub fn running_final(db: State, seat: Seat) -> RunningFinal? {
   }
 }
 
-fn counted(ranking: [RankedName], finals: [PastFinal]) -> List<EndedFinal> {
-  claim result.size == finals.size and every i, it in result { is_count_of(it, ranking, finals[i]) }
+fn with_totals(ranking: [RankedName], finals: [PastFinal]) -> List<EndedFinal> {
+  claim result.size == finals.size
+    and every i, it in result { shows_past_final(it, ranking, finals[i]) }
 
   finals.map(final => {
     placings = verdicts.placings(ranking, final.drawn, final.picks)

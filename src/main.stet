@@ -15,7 +15,6 @@ import server/saved_state
 import ./access
 import ./contests
 import ./counts
-import ./deadlines
 import ./decisions
 import ./emails
 import ./finals
@@ -23,7 +22,8 @@ import ./headlines
 import ./ideas
 import ./overview
 import ./people
-import ./privacy
+import ./privacy           // for its claims
+import ./proofs/deadlines  // for its claims
 import ./results
 import ./routes
 import ./rulings

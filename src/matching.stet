@@ -70,11 +70,8 @@ fn letters_of(text: Str) -> Text {
 fn is_letter_or_digit(c: Char) -> Bool {
   claim result == counts(c)
 
-  if unicode.is_default_ignorable(c) or is_part_of_symbol(c) or is_used_as_punctuation(c) {
-    return false
-  }
-
-  if c == '\u{2139}' { return false }  // ℹ️ is the one emoji that Unicode classes as a letter.
+  if unicode.is_default_ignorable(c) { return false }
+  if is_part_of_symbol(c) or is_used_as_punctuation(c) or is_used_as_emoji(c) { return false }
   match unicode.category(c) {
     :other_number => true
     :enclosing_mark => false
@@ -89,3 +86,6 @@ fn is_part_of_symbol(c: Char) -> Bool { c is '\u{338}' | '\u{1d165}' | '\u{1d16e
 // Unicode classes these as letters so that they don't split a word. They're the Ukrainian
 // apostrophe, and the strokes that stretch a word in Arabic and N'Ko.
 fn is_used_as_punctuation(c: Char) -> Bool { c is '\u{2bc}' | '\u{640}' | '\u{7fa}' }
+
+// ℹ️ is the one emoji that Unicode classes as a letter.
+fn is_used_as_emoji(c: Char) -> Bool { c == '\u{2139}' }

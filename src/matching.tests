@@ -50,7 +50,7 @@ test "the Ukrainian apostrophe and the Arabic stroke that stretches a word aren'
   expect key("جم\u{640}\u{640}يل") == key("جميل")
 }
 
-// NOTES.md asks the owner about both of these.
+// The alphabet is Unicode's, and no one language's.
 test "Turkish capitals don't match, and the Hawaiian okina is a letter" {
   expect key("İpek") != key("ipek") and key("Işık") != key("ışık")
   expect key("Hawai\u{2bb}i") != key("Hawai'i")

@@ -92,7 +92,7 @@ test "a voter who was cut off by an early close still gets his recap" with test_
   })
 }
 
-test "names that tie win together" with test_tabs {
+test "names that tie are shown side by side, even to a member who didn't vote" with test_tabs {
   play(() => {
     Crew { id, ann, cy, .. } = crew_voting()
     close_after_one_vote(ann, id, ann, ["Red Herring", "Tide & Seek"])

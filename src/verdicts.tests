@@ -21,7 +21,7 @@ test "once a finalist is ruled out, what decides is what parts the next two" {
   expect decide(ranking, ruled_out(["Auk", "Puffin"]), [order]) == :won("Tern", :last_finalist)
 }
 
-// ## A plain model, in the ticket's words
+// ## A plain model of rulings and finals
 
 type Few = Int where 0 <= it <= 2
 

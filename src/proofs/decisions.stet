@@ -1,7 +1,7 @@
 // What follows from a decision's being right.
 part of decisions
 
-spec fn is_count_of(shown: EndedFinal, ranking: [RankedName], past: PastFinal) -> Bool {
+spec fn shows_past_final(shown: EndedFinal, ranking: [RankedName], past: PastFinal) -> Bool {
   shown.id == past.id
     and shown.own_pick == past.own_pick
     and verdicts.are_placings(shown.placings, ranking, past.drawn, past.picks)

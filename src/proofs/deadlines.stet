@@ -1,15 +1,16 @@
 // Proves that a close or a final's end that's due gets saved, and that members are then shown its
 // result. Each function runs a job's step on a row that's due. Nothing calls them.
 //
-// `add_keys` in state.stet claims that each such row is in the index that its job watches.
+// The jobs are `organizing.close_when_due` and `finals.end_when_due`. `add_keys` in state.stet
+// claims that each such row is in the index that its job watches.
 import server/backend { Now, Tx, User }
 import server/store
-import ./facts
-import ./finals
-import ./organizing
-import ./overview
-import ./rules
-import ./state { FinalKey, MemberKey, State }
+import ../facts
+import ../finals
+import ../organizing
+import ../overview
+import ../rules
+import ../state { FinalKey, MemberKey, State }
 
 fn is_close_due(db: State, id: Str, now: Moment) -> Bool {
   db.contests.get(id)?.schedule is some(:voting(ticks_due)) and now >= ticks_due + 48h
