@@ -117,11 +117,11 @@ test "switching tabs while asked to confirm loses neither the dialog nor the tic
     expect tab.is_visible("Submit 2 ticks?")
     tab.click("Submit and hide the list")
 
-    tab.hide()
+    tab.close()
     wait(24h)
-    tab.show()
-    recall_by_form(tab, "")
-    expect tab.texts(css(".outcome-only_liked :is(h3, li)"))
+    later = bo.open_tab("/contests/{id}")
+    recall_by_form(later, "")
+    expect later.texts(css(".outcome-only_liked :is(h3, li)"))
       == ["You liked, but forgot (2)", "Puffin", "Tide & Seek"]
   })
 }

@@ -43,17 +43,19 @@ test "each dialog for a deadline starts from a day that suits it" with test_tabs
     expect tab.value("Ticks are due on") == "2027-03-04"
     for target in ["Open it", "Allow more time"] { tab.click(target) }
     expect tab.value("Ticks are due on") == "2027-03-05"
-    tab.click("Cancel")
+    tab.close()
 
     // Once the deadline has passed, it counts from today.
-    tab.hide()
     vote(ann, id, ["Red Herring", "Tide & Seek"])
     wait(72h)
-    tab.show()
-    tab.click("Allow more time")
-    expect tab.value("Ticks are due on") == "2027-03-06"
-    for target in ["Cancel", "Close now", "Close the contest", "Hold a final"] { tab.click(target) }
-    expect tab.value("Picks are due on") == "2027-03-07"
+    later = ann.open_tab("/contests/{id}")
+    later.click("Allow more time")
+    expect later.value("Ticks are due on") == "2027-03-06"
+    for target in ["Cancel", "Close now", "Close the contest", "Hold a final"] {
+      later.click(target)
+    }
+
+    expect later.value("Picks are due on") == "2027-03-07"
   })
 }
 
